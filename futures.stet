@@ -1,10 +1,11 @@
 // Futures in a slot table, whose continuations are stored as data.
 //
-// V is the type of a result, and E the type of an error.
+// V is the type of a result, E the type of an error, and S the type of a step, which is usually a
+// variant with a case for each thing that the program can do next.
 
 pub module
 
-part slots
+part slots, settling, abandoning
 
 import tasks
 import ./core/rings { Ring, Rings, no_node }
@@ -23,20 +24,31 @@ pub type Outcome<V, E> = value(V) | failure(Failure<E>)
 // What a future is settled with.
 pub type Reply<V, E> = value(V) | error(E)
 
+// What a step is given. One that `start` queued gets nothing, and a continuation gets the outcome
+// of the future that it was attached to.
+pub type Input<V, E> = nothing | value(V) | failure(Failure<E>)
+
+// A step that's ready to run. Whoever takes it from the table settles `promise` with its reply.
+pub data Job<V, E, S> { step: S, input: Input<V, E>, promise: Promise }
+
 // Use a Table directly, or make a port from it for tasks or threads to share.
-pub port type Table<V: Copy + Owned, E: Copy + Owned> {
+pub port type Table<V: Copy + Owned, E: Copy + Owned, S: Owned> {
   // No two tables have the same key, so it shows which one a handle belongs to.
   key: tasks.Notify,
-  slots: List<Slot<V, E>> = [],
+  slots: List<Slot<V, E, S>> = [],
   first_vacant: u32 = no_node,
   used_slots: Size = 0,
   links: Rings<Link>,
+  // Has a link for each step that's ready to run, oldest first.
+  queue: Ring,
+  // The settled slots that still have listeners to tell. It stands in for the call stack.
+  announcing: List<u32> = [],
   // Each promise has a number of its own, so an old one can't settle its slot's next future.
   last_serial: Int = 0,
 }
 
-pub fn Table.new() -> Table<V, E> uses tasks {
-  Table { key: tasks.Notify.new(), links: Rings.new() }
+pub fn Table.new() -> Table<V, E, S> uses tasks {
+  Table { key: tasks.Notify.new(), links: Rings.new(), queue: Ring.new() }
 }
 
 // Returns a future that has already succeeded.
@@ -48,10 +60,48 @@ pub fn Table.failed(edit self, take error: E) -> Future {
 }
 
 // Returns a future for something outside the table to settle, and the promise to do that with.
-pub fn Table.promise(edit self) -> (Promise, Future) {
-  @last_serial += 1
-  future = @add_future(:promised(@last_serial))
-  (Promise { table: @key, slot: @links.at(future.link).source, serial: @last_serial }, future)
+pub fn Table.promise(edit self) -> (Promise, Future) { @add_promise(none) }
+
+// Like `promise`, but if the future is abandoned before the promise is used, `cleanup` is queued as
+// a detached step. That's the place to call off the operation.
+pub fn Table.promise_with_cleanup(edit self, take cleanup: S) -> (Promise, Future) {
+  @add_promise(cleanup)
+}
+
+// Queues a step, and returns the future of its reply.
+pub fn Table.start(edit self, take step: S) -> Future {
+  future = @add_future(:empty)
+  @enqueue(@slot_of(future), step, no_node)
+  future
+}
+
+// Runs `step` with the future's value. If the future fails, the step is skipped, and the future
+// that's returned fails in the same way.
+pub fn Table.then(edit self, take future: Future, take step: S) -> Future {
+  @chain(future, :success, step)
+}
+
+// Runs `step` with the future's failure. If the future succeeds, the step is skipped, and the
+// future that's returned has the same value.
+pub fn Table.recover(edit self, take future: Future, take step: S) -> Future {
+  @chain(future, :failure, step)
+}
+
+// Runs `step` with the future's value or its failure.
+pub fn Table.after(edit self, take future: Future, take step: S) -> Future {
+  @chain(future, :either, step)
+}
+
+// Takes the step that has been ready for longest. Use it to run steps from a loop of your own.
+pub fn Table.next_job(edit self) -> Job<V, E, S>? {
+  entry = try @links.pop_front(edit @queue)
+  slot = @links.at(entry).source
+  @links.free(entry)
+  promise = @issue_promise(slot)
+  :queued(step, link, _) = replace(edit @slots[slot].state, :promised(promise.serial, none))
+    else panic("only queued slots are in the queue")
+
+  Job { step, input: @take_input(link), promise }
 }
 
 // Settles a promise's future. Returns false, and leaves that future alone, if the promise has been
@@ -63,13 +113,14 @@ pub fn Table.settle(edit self, promise: Promise, take reply: Reply<V, E>) -> Boo
     :error(error) => @settle_slot(promise.slot, :failure(:error(error)))
   }
 
+  @announce()
   true
 }
 
 // Whether the promise is unused, and something is still waiting for its future.
 pub fn Table.is_wanted(self, promise: Promise) -> Bool {
   if promise.table != @key { panic("the promise belongs to another table") }
-  @slots[promise.slot].state is :promised(serial) and serial == promise.serial
+  @slots[promise.slot].state is :promised(serial, _) and serial == promise.serial
 }
 
 // Returns a second handle to the same result.
@@ -77,6 +128,13 @@ pub fn Table.share(edit self, future: Future) -> Future { @add_handle(@slot_of(f
 
 // Gives up a handle. If nothing else is waiting for the future, its work is abandoned.
 pub fn Table.release(edit self, take future: Future) { @drop_link(@link_of(future)) }
+
+// Gives up a handle, but lets the future's work run to its end. The outcome is dropped, even if
+// it's a failure.
+pub fn Table.detach(edit self, take future: Future) {
+  link = @link_of(future)
+  if @has_settled(link) { @drop_link(link) } else { @links.at(link).role = :detached }
+}
 
 // Returns a copy of the future's outcome, or none if it hasn't settled.
 pub fn Table.peek(self, future: Future) -> Outcome<V, E>? {

@@ -1,4 +1,23 @@
-type Numbers = Table<Int, Text>
+type Step = give(Int) | add(Int) | refuse(Text)
+type Numbers = Table<Int, Text, Step>
+
+// Runs steps until none is ready, and returns them in the order that they ran.
+fn run_steps(edit table: Numbers) -> List<Step> {
+  var ran = List<Step>()
+  while table.next_job() is some(job) {
+    reply: Reply<Int, Text> = match (job.step, job.input) {
+      (:give(n), _) => :value(n)
+      (:add(n), :value(value)) => :value(value + n)
+      (:add(_), _) => :error("no value")
+      (:refuse(why), _) => :error(why)
+    }
+
+    expect table.settle(job.promise, reply)
+    ran.push(job.step)
+  }
+
+  ran
+}
 
 test "a future settles once" {
   var table = Numbers.new()
@@ -43,4 +62,94 @@ test "an old promise can't settle the next future in its slot" {
   (fresh, future) = table.promise()
   expect fresh.slot == stale.slot and table.capacity() == 1
   expect not table.settle(stale, :value(1)) and table.peek(future) is none
+}
+
+test "each step of a chain gets the value of the one before" {
+  var table = Numbers.new()
+  future = table.then(table.then(table.start(:give(1)), :add(10)), :add(100))
+  expect run_steps(edit table) == [:give(1), :add(10), :add(100)]
+  expect table.collect(future) == :value(111) and table.slots_in_use() == 0
+}
+
+test "a failure skips to the next recover, and a value skips that" {
+  var table = Numbers.new()
+  skipped = table.then(table.start(:refuse("no")), :add(1))
+  future = table.recover(table.recover(table.share(skipped), :give(2)), :give(3))
+  expect run_steps(edit table) == [:refuse("no"), :give(2)]
+  expect table.collect(skipped) == :failure(:error("no")) and table.collect(future) == :value(2)
+}
+
+test "after is given either outcome" {
+  var table = Numbers.new()
+  table.detach(table.after(table.succeeded(1), :give(0)))
+  table.detach(table.after(table.failed("no"), :give(0)))
+  expect table.next_job()?.input == :value(1)
+  expect table.next_job()?.input == :failure(:error("no"))
+}
+
+test "continuations run once and in order, if attached before, during or after a step" {
+  var table = Numbers.new()
+  future = table.start(:give(1))
+  (second, first) = (table.share(future), table.share(future))
+  table.detach(table.then(first, :add(1)))
+  job = table.next_job() else panic("a step is ready")
+  table.detach(table.then(second, :add(2)))
+  expect table.settle(job.promise, :value(1))
+  table.detach(table.then(future, :add(3)))
+  expect run_steps(edit table) == [:add(1), :add(2), :add(3)]
+  expect table.slots_in_use() == 0
+}
+
+test "abandoning stops at a future that something else waits for" {
+  var table = Numbers.new()
+  trunk = table.start(:give(1))
+  branch = table.then(table.then(table.share(trunk), :add(1)), :add(2))
+  kept = table.then(trunk, :add(3))
+  table.release(branch)
+  expect run_steps(edit table) == [:give(1), :add(3)]
+  expect table.collect(kept) == :value(4)
+}
+
+test "an abandoned step leaves the queue, and a running one is no longer wanted" {
+  var table = Numbers.new()
+  running = table.start(:give(1))
+  job = table.next_job() else panic("a step is ready")
+  table.release(table.then(table.succeeded(1), :add(1)))
+  table.release(running)
+  expect table.next_job() is none and table.slots_in_use() == 0
+  expect not table.settle(job.promise, :value(1))
+}
+
+test "a promise's cleanup runs only if it's abandoned unused" {
+  var table = Numbers.new()
+  (promise, used) = table.promise_with_cleanup(:give(1))
+  (_, unused) = table.promise_with_cleanup(:give(2))
+  expect table.settle(promise, :value(0))
+  table.release(used)
+  table.release(table.then(unused, :add(1)))
+  expect run_steps(edit table) == [:give(2)] and table.slots_in_use() == 0
+}
+
+type Ending = succeed | refuse | abandon
+
+// test/ has the same chains at a million steps.
+test "a long chain needs no stack, however it ends" {
+  length = 100_000
+  var table = Numbers.new()
+  (promise, head) = table.promise()
+  var tail = head
+  for _ in 0..length { tail = table.then(tail, :add(1)) }
+  match each(Ending.all) {
+    :succeed => {
+      expect table.settle(promise, :value(0)) and run_steps(edit table).size == length
+      expect table.collect(tail) == :value(length)
+    }
+    :refuse => {
+      expect table.settle(promise, :error("no"))
+      expect table.collect(tail) == :failure(:error("no"))
+    }
+    :abandon => table.release(tail)
+  }
+
+  expect table.slots_in_use() == 0 and not table.is_wanted(promise)
 }

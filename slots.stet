@@ -3,21 +3,40 @@
 
 part of futures
 
-type Slot<V: Copy + Owned, E: Copy + Owned> {
-  state: State<V, E>,
+type Slot<V: Copy + Owned, E: Copy + Owned, S: Owned> {
+  state: State<V, E, S>,
   // The links that haven't been told of the outcome yet.
   listeners: Ring,
   // The number of links to this slot, whether or not they've been told.
   holds: u32,
 }
 
-type State<V: Copy + Owned, E: Copy + Owned> =
-  | vacant(u32)    // It has the next vacant slot.
-  | promised(Int)  // It has the promise's serial number.
+type State<V: Copy + Owned, E: Copy + Owned, S: Owned> =
+  // The next vacant slot.
+  | vacant(u32)
+  // The promise's serial number and its cleanup. A step that's running has a promise too.
+  | promised(Int, S?)
+  // A continuation, and the link to its input.
+  | chained(S, Trigger, u32)
+  // A step that's ready, the link to its input or no_node, and its entry in the queue.
+  | queued(S, u32, u32)
   | settled(Outcome<V, E>)
-  | emptied  // Its last link has taken the outcome, and is about to be dropped.
+  // The slot is between two other states. No public method returns with one left like this.
+  | empty
 
-type Link { source: u32 }
+// Which outcomes a continuation runs for.
+type Trigger = success | failure | either
+
+// `source` is the slot that's waited for.
+type Link { source: u32, role: Role }
+
+type Role =
+  | handle
+  | detached
+  // The slot that's waiting.
+  | input(u32)
+  // It only holds its slot's place in the queue, and isn't one of that slot's `holds`.
+  | queue_entry
 
 fn Table.link_of(self, future: Future) -> u32 {
   if future.table != @key { panic("the future belongs to another table") }
@@ -30,9 +49,11 @@ fn Table.has_settled(self, link: u32) -> Bool {
   @slots[@links.at(link).source].state is :settled(_)
 }
 
-fn Table.add_future(edit self, take state: State<V, E>) -> Future { @add_handle(@add_slot(state)) }
+fn Table.add_future(edit self, take state: State<V, E, S>) -> Future {
+  @add_handle(@add_slot(state))
+}
 
-fn Table.add_slot(edit self, take state: State<V, E>) -> u32 {
+fn Table.add_slot(edit self, take state: State<V, E, S>) -> u32 {
   @used_slots += 1
   slot = @first_vacant
   if slot == no_node {
@@ -47,16 +68,23 @@ fn Table.add_slot(edit self, take state: State<V, E>) -> u32 {
 }
 
 fn Table.add_handle(edit self, slot: u32) -> Future {
-  link = @links.add(Link { source: slot })
+  link = @links.add(Link { source: slot, role: :handle })
   edit source = @slots[slot]
   source.holds += 1
   if source.state is not :settled(_) { @links.push_back(edit source.listeners, link) }
   Future { table: @key, link }
 }
 
-fn Table.settle_slot(edit self, slot: u32, take outcome: Outcome<V, E>) {
-  @slots[slot].state = :settled(outcome)
-  while @links.pop_front(edit @slots[slot].listeners) is not none {}
+fn Table.add_promise(edit self, take cleanup: S?) -> (Promise, Future) {
+  future = @add_future(:empty)
+  promise = @issue_promise(@slot_of(future))
+  @slots[promise.slot].state = :promised(promise.serial, cleanup)
+  (promise, future)
+}
+
+fn Table.issue_promise(edit self, slot: u32) -> Promise {
+  @last_serial += 1
+  Promise { table: @key, slot, serial: @last_serial }
 }
 
 // Returns the outcome that a link leads to. The last link moves it out, and so has to be dropped
@@ -64,20 +92,14 @@ fn Table.settle_slot(edit self, slot: u32, take outcome: Outcome<V, E>) {
 fn Table.extract_outcome(edit self, link: u32) -> Outcome<V, E> {
   edit source = @slots[@links.at(link).source]
   if source.holds > 1 and source.state is :settled(outcome) { return outcome }
-  :settled(last) = replace(edit source.state, :emptied) else panic("the source has settled")
+  :settled(last) = replace(edit source.state, :empty) else panic("the source has settled")
   last
 }
 
-fn Table.drop_link(edit self, link: u32) {
-  slot = @links.at(link).source
-  if @links.is_in_a_ring(link) { @links.remove(edit @slots[slot].listeners, link) }
-  @links.free(link)
-  @slots[slot].holds -= 1
-  if @slots[slot].holds == 0 { @vacate(slot) }
-}
-
-fn Table.vacate(edit self, slot: u32) {
-  @slots[slot].state = :vacant(@first_vacant)
+// Recycles a slot, and returns what it held.
+fn Table.vacate(edit self, slot: u32) -> State<V, E, S> {
+  state = replace(edit @slots[slot].state, :vacant(@first_vacant))
   @first_vacant = slot
   @used_slots -= 1
+  state
 }

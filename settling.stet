@@ -1,0 +1,103 @@
+// How an outcome reaches whatever waits for it. Nothing here recurses: a slot that settles is put
+// on a list, which `announce` works through.
+
+part of futures
+
+fn Table.chain(edit self, take future: Future, trigger: Trigger, take step: S) -> Future {
+  link = @link_of(future)
+  chained = @add_future(:chained(step, trigger, link))
+  slot = @slot_of(chained)
+  @listen(slot, link)
+  if @has_settled(link) { @hear(slot, link) }
+  @announce()
+  chained
+}
+
+// Turns a handle's link into an input of `slot`.
+fn Table.listen(edit self, slot: u32, link: u32) {
+  @links.at(link).role = :input(slot)
+
+  // It goes to the back, so that continuations are queued in the order that they were attached.
+  if @links.is_in_a_ring(link) {
+    edit listeners = @slots[@links.at(link).source].listeners
+    @links.remove(edit listeners, link)
+    @links.push_back(edit listeners, link)
+  }
+}
+
+// Stores a pending slot's outcome. Its listeners are told by the next `announce`.
+fn Table.settle_slot(edit self, slot: u32, take outcome: Outcome<V, E>) {
+  @slots[slot].state = :settled(outcome)
+
+  // The list has a hold of its own, since telling one listener may abandon all the others.
+  @slots[slot].holds += 1
+  @announcing.push(slot)
+}
+
+fn Table.announce(edit self) {
+  while @announcing.last() is some(slot) {
+    listener = @links.pop_front(edit @slots[slot].listeners)
+
+    // Letting go first keeps the list short along a chain, and lets the outcome be moved.
+    if @slots[slot].listeners.is_empty() {
+      _ = @announcing.pop()
+      @slots[slot].holds -= 1
+      if @slots[slot].holds == 0 { _ = @vacate(slot) }
+    }
+
+    if listener is some(link) { @tell(link) }
+  }
+}
+
+fn Table.tell(edit self, link: u32) {
+  match @links.at(link).role {
+    :handle => {}
+    :detached => @drop_link(link)
+    :input(slot) => @hear(slot, link)
+    :queue_entry => panic("a queue entry isn't a listener")
+  }
+}
+
+// Tells `slot` that the input at `link` has settled.
+fn Table.hear(edit self, slot: u32, link: u32) {
+  has_succeeded = @slots[@links.at(link).source].state is :settled(:value(_))
+  match replace(edit @slots[slot].state, :empty) {
+    :chained(step, trigger, _) => if runs_for(trigger, has_succeeded) {
+      @enqueue(slot, step, link)
+    } else {
+      @pass_on(slot, link, link)
+    }
+    else => panic("only a slot that's waiting has inputs to hear from")
+  }
+}
+
+table runs_for(trigger: Trigger, has_succeeded: Bool) -> Bool {
+  :either  | _     => true
+  :success | true  => true
+  :failure | false => true
+  _        | _     => false
+}
+
+// Settles `slot` with the outcome at `link`, and lets go of its inputs.
+fn Table.pass_on(edit self, slot: u32, link: u32, inputs: u32) {
+  @settle_slot(slot, @extract_outcome(link))
+  @drop_link(inputs)
+}
+
+// The input stays in its own slot until the step is taken, so a result that many steps are waiting
+// to run on is stored once.
+fn Table.enqueue(edit self, slot: u32, take step: S, input: u32) {
+  entry = @links.add(Link { source: slot, role: :queue_entry })
+  @links.push_back(edit @queue, entry)
+  @slots[slot].state = :queued(step, input, entry)
+}
+
+fn Table.take_input(edit self, link: u32) -> Input<V, E> {
+  if link == no_node { return :nothing }
+  outcome = @extract_outcome(link)
+  @drop_link(link)
+  match take outcome {
+    :value(value) => :value(value)
+    :failure(failure) => :failure(failure)
+  }
+}
