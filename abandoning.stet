@@ -10,7 +10,8 @@ fn Table.drop_link(edit self, first: u32) {
     if @links.is_in_a_ring(link) { @links.remove(edit @slots[slot].listeners, link) }
     @links.free(link)
     @slots[slot].holds -= 1
-    link = if @slots[slot].holds == 0 { @abandon(slot) } else { no_node }
+    if @slots[slot].holds > 0 { return @bypass_follower(slot) }
+    link = @abandon(slot)
   }
 }
 
@@ -24,7 +25,7 @@ fn Table.abandon(edit self, slot: u32) -> u32 {
       @links.at(future.link).role = :detached
       no_node
     }
-    :chained(_, _, input) => input
+    :chained(_, _, input) | :following(input) => input
     :queued(_, input, entry) => {
       @links.remove(edit @queue, entry)
       @links.free(entry)

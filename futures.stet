@@ -21,8 +21,9 @@ pub type Failure<E> = error(E)
 
 pub type Outcome<V, E> = value(V) | failure(Failure<E>)
 
-// What a future is settled with.
-pub type Reply<V, E> = value(V) | error(E)
+// What a future is settled with. After `:follow`, it has the outcome of the other future, whenever
+// that arrives. A step that follows another step is a tail call, and that's how to write a loop.
+pub type Reply<V, E> = value(V) | error(E) | follow(Future)
 
 // What a step is given. One that `start` queued gets nothing, and a continuation gets the outcome
 // of the future that it was attached to.
@@ -105,12 +106,17 @@ pub fn Table.next_job(edit self) -> Job<V, E, S>? {
 }
 
 // Settles a promise's future. Returns false, and leaves that future alone, if the promise has been
-// used already or its future was abandoned.
+// used already or its future was abandoned. A future in the reply is then released.
 pub fn Table.settle(edit self, promise: Promise, take reply: Reply<V, E>) -> Bool {
-  if not @is_wanted(promise) { return false }
+  if not @is_wanted(promise) {
+    if take reply is :follow(future) { @release(future) }
+    return false
+  }
+
   match take reply {
     :value(value) => @settle_slot(promise.slot, :value(value))
     :error(error) => @settle_slot(promise.slot, :failure(:error(error)))
+    :follow(future) => @follow(promise.slot, @link_of(future))
   }
 
   @announce()

@@ -1,4 +1,4 @@
-type Step = give(Int) | add(Int) | refuse(Text)
+type Step = give(Int) | add(Int) | refuse(Text) | count_down(Int)
 type Numbers = Table<Int, Text, Step>
 
 // Runs steps until none is ready, and returns them in the order that they ran.
@@ -10,6 +10,8 @@ fn run_steps(edit table: Numbers) -> List<Step> {
       (:add(n), :value(value)) => :value(value + n)
       (:add(_), _) => :error("no value")
       (:refuse(why), _) => :error(why)
+      (:count_down(0), _) => :value(0)
+      (:count_down(n), _) => :follow(table.then(table.start(:give(n)), :count_down(n - 1)))
     }
 
     expect table.settle(job.promise, reply)
@@ -152,4 +154,57 @@ test "a long chain needs no stack, however it ends" {
   }
 
   expect table.slots_in_use() == 0 and not table.is_wanted(promise)
+}
+
+test "a loop needs only a few slots, however many wait for it" {
+  var table = Numbers.new()
+  future = table.start(:count_down(10_000))
+  others = List.filled_by(each(0, 3), _ => table.share(future))
+  expect run_steps(edit table).size == 20_001
+  expect table.capacity() <= 4
+  for other in take others { expect table.collect(other) == :value(0) }
+  expect table.collect(future) == :value(0) and table.slots_in_use() == 0
+}
+
+test "a loop recycles the rounds that were watched for a while" {
+  var table = Numbers.new()
+  (first, future) = table.promise()
+  var promise = first, watched = table.share(future)
+  for _ in 0..100 {
+    (next, round) = table.promise()
+    shared = table.share(round)
+    expect table.settle(promise, :follow(round))
+    table.release(replace(edit watched, shared))
+    promise = next
+  }
+
+  expect table.capacity() == 2
+  expect table.settle(promise, :value(1)) and table.collect(future) == :value(1)
+}
+
+test "following uses up the promise, and abandoning reaches the future that's followed" {
+  var table = Numbers.new()
+  (outer, future) = table.promise_with_cleanup(:give(1))
+  (inner, followed) = table.promise_with_cleanup(:give(2))
+  expect table.settle(outer, :follow(followed)) and not table.settle(outer, :value(1))
+  expect table.is_wanted(inner)
+  table.release(future)
+  expect run_steps(edit table) == [:give(2)]
+}
+
+test "a reply that comes too late has its future released" {
+  var table = Numbers.new()
+  (promise, future) = table.promise()
+  table.release(future)
+  expect not table.settle(promise, :follow(table.start(:give(1))))
+  expect table.slots_in_use() == 0
+}
+
+test "a future that follows itself never settles, and harms no other" {
+  var table = Numbers.new()
+  (promise, future) = table.promise()
+  expect table.settle(promise, :follow(table.share(future)))
+  expect table.collect(future) is none
+  other = table.start(:give(1))
+  expect run_steps(edit table) == [:give(1)] and table.collect(other) == :value(1)
 }

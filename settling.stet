@@ -13,6 +13,31 @@ fn Table.chain(edit self, take future: Future, trigger: Trigger, take step: S) -
   chained
 }
 
+fn Table.follow(edit self, slot: u32, link: u32) {
+  @slots[slot].state = :following(link)
+  @listen(slot, link)
+  if @has_settled(link) { @hear(slot, link) } else { @bypass_follower(slot) }
+}
+
+// If `slot` follows another future for just one listener, points that listener at the other future
+// and recycles the slot. Without this, a loop would keep a slot for every round.
+fn Table.bypass_follower(edit self, slot: u32) {
+  if @slots[slot].holds != 1 { return }
+  :following(input) = @slots[slot].state else return
+
+  // A future that follows itself has nowhere to send its listener.
+  listener = @slots[slot].listeners.first
+  if listener == input { return }
+
+  source = @links.at(input).source
+  @links.remove(edit @slots[slot].listeners, listener)
+  @links.substitute(edit @slots[source].listeners, input, listener)
+  @links.at(listener).source = source
+  @links.free(input)
+  @slots[slot].holds = 0
+  _ = @vacate(slot)
+}
+
 // Turns a handle's link into an input of `slot`.
 fn Table.listen(edit self, slot: u32, link: u32) {
   @links.at(link).role = :input(slot)
@@ -67,6 +92,7 @@ fn Table.hear(edit self, slot: u32, link: u32) {
     } else {
       @pass_on(slot, link, link)
     }
+    :following(_) => @pass_on(slot, link, link)
     else => panic("only a slot that's waiting has inputs to hear from")
   }
 }

@@ -18,6 +18,8 @@ type State<V: Copy + Owned, E: Copy + Owned, S: Owned> =
   | promised(Int, S?)
   // A continuation, and the link to its input.
   | chained(S, Trigger, u32)
+  // The link to the future whose outcome this one will have.
+  | following(u32)
   // A step that's ready, the link to its input or no_node, and its entry in the queue.
   | queued(S, u32, u32)
   | settled(Outcome<V, E>)
