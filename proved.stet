@@ -1,0 +1,38 @@
+// This file is only here for its proofs. The package's users can't import it.
+
+import ./core/tally { Tally, Verdict }
+
+// Counts inputs as a combinator does, in the order that they settle, until there's a verdict.
+// `outcomes` says whether each one succeeds. Returns the verdict, and how many inputs it took.
+pub fn decide(wanted: u32, outcomes: [Bool]) -> (Verdict, Int) {
+  require outcomes.size <= u32.max_value()
+  claim never panics
+
+  // It decides as soon as the inputs that have settled allow, and no sooner.
+  claim 0 <= result.1 <= outcomes.size and is_decided(wanted, outcomes, result.1)
+  claim every seen in 0..result.1 { not is_decided(wanted, outcomes, seen) }
+
+  // It's never left hanging, and waiting for every input would have given the same answer.
+  claim result.0 == if successes(outcomes) >= wanted { Verdict.satisfied } else { :impossible }
+
+  var tally = Tally.new(wanted, u32(outcomes.size)), seen = 0
+  while tally.verdict() == :undecided {
+    invariant 0 <= seen <= outcomes.size and tally.pending == outcomes.size - seen
+    invariant tally.missing == wanted - successes(outcomes[..seen])
+    invariant every earlier in 0..seen { not is_decided(wanted, outcomes, earlier) }
+
+    tally.record(outcomes[seen])
+    seen += 1
+  }
+
+  (tally.verdict(), seen)
+}
+
+spec fn successes(outcomes: [Bool]) -> Int { outcomes.count(has_succeeded => has_succeeded) }
+
+// Whether the first `seen` inputs have enough successes, or leave too few inputs to make them up.
+spec fn is_decided(wanted: Int, outcomes: [Bool], seen: Int) -> Bool {
+  0 <= seen <= outcomes.size
+    and (successes(outcomes[..seen]) >= wanted
+      or successes(outcomes[..seen]) + outcomes.size - seen < wanted)
+}
