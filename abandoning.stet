@@ -3,33 +3,46 @@
 
 part of futures
 
-fn Table.drop_link(edit self, first: u32) {
+fn Table.drop_link(edit self, link: u32) {
+  @links.at(link).sibling = no_node
+  @drop_links(link)
+}
+
+// Drops a link and the siblings after it.
+fn Table.drop_links(edit self, first: u32) {
   var link = first
-  while link != no_node {
-    slot = @links.at(link).source
-    if @links.is_in_a_ring(link) { @links.remove(edit @slots[slot].listeners, link) }
+  loop {
+    if link == no_node { link = @dropping.pop() else return }
+    Link { source, sibling, .. } = @links.at(link)
+    if @links.is_in_a_ring(link) { @links.remove(edit @slots[source].listeners, link) }
     @links.free(link)
-    @slots[slot].holds -= 1
-    if @slots[slot].holds > 0 { return @bypass_follower(slot) }
-    link = @abandon(slot)
+    link = sibling
+
+    @slots[source].holds -= 1
+    if @slots[source].holds > 0 {
+      @bypass_follower(source)
+    } else {
+      inputs = @abandon(source)
+      if inputs != no_node { @dropping.push(inputs) }
+    }
   }
 }
 
-// Recycles a slot that nothing waits for. Returns the link to its input, or no_node.
+// Recycles a slot that nothing waits for. Returns the link to its first input, or no_node.
 fn Table.abandon(edit self, slot: u32) -> u32 {
   match @vacate(slot) {
     :settled(_) | :empty | :promised(_, none) => no_node
     :promised(_, some(cleanup)) => {
-      // This is `detach`, without the call back to `drop_link` that it doesn't need here.
+      // This is `detach`, without the call back to `drop_links` that it doesn't need here.
       future = @start(cleanup)
       @links.at(future.link).role = :detached
       no_node
     }
-    :chained(_, _, input) | :following(input) => input
-    :queued(_, input, entry) => {
+    :chained(_, _, input) | :following(input) | :combining(_, _, input) => input
+    :queued(_, inputs, entry) => {
       @links.remove(edit @queue, entry)
       @links.free(entry)
-      input
+      if inputs is :one(first) | :list(first) { first } else { no_node }
     }
     :vacant(_) => panic("no link leads to a vacant slot")
   }

@@ -5,10 +5,11 @@
 
 pub module
 
-part slots, settling, abandoning
+part slots, settling, combining, abandoning
 
 import tasks
 import ./core/rings { Ring, Rings, no_node }
+import ./core/tally { Tally }
 
 // A handle to a result that will arrive later. It can't be copied, so each one is given up only
 // once. Call `share` for a second one. One that's just dropped keeps its slot and its work alive.
@@ -17,7 +18,11 @@ pub unique type Future { table: tasks.Notify, link: u32 }
 // The right to settle a future. Any number of copies may race, and the first one wins.
 pub type Promise { table: tasks.Notify, slot: u32, serial: Int }
 
-pub type Failure<E> = error(E)
+pub type Failure<E> =
+  // What a step or a promise replied.
+  | error(E)
+  // A combinator was asked for more results than it had inputs.
+  | too_few_inputs
 
 pub type Outcome<V, E> = value(V) | failure(Failure<E>)
 
@@ -26,8 +31,8 @@ pub type Outcome<V, E> = value(V) | failure(Failure<E>)
 pub type Reply<V, E> = value(V) | error(E) | follow(Future)
 
 // What a step is given. One that `start` queued gets nothing, and a continuation gets the outcome
-// of the future that it was attached to.
-pub type Input<V, E> = nothing | value(V) | failure(Failure<E>)
+// of the future that it was attached to. The step of `all` or `quorum` gets `:values`.
+pub type Input<V, E> = nothing | value(V) | values(List<V>) | failure(Failure<E>)
 
 // A step that's ready to run. Whoever takes it from the table settles `promise` with its reply.
 pub data Job<V, E, S> { step: S, input: Input<V, E>, promise: Promise }
@@ -44,6 +49,8 @@ pub port type Table<V: Copy + Owned, E: Copy + Owned, S: Owned> {
   queue: Ring,
   // The settled slots that still have listeners to tell. It stands in for the call stack.
   announcing: List<u32> = [],
+  // The first input of each abandoned slot whose inputs haven't been dropped yet.
+  dropping: List<u32> = [],
   // Each promise has a number of its own, so an old one can't settle its slot's next future.
   last_serial: Int = 0,
 }
@@ -72,7 +79,7 @@ pub fn Table.promise_with_cleanup(edit self, take cleanup: S) -> (Promise, Futur
 // Queues a step, and returns the future of its reply.
 pub fn Table.start(edit self, take step: S) -> Future {
   future = @add_future(:empty)
-  @enqueue(@slot_of(future), step, no_node)
+  @enqueue(@slot_of(future), step, :nothing)
   future
 }
 
@@ -93,16 +100,35 @@ pub fn Table.after(edit self, take future: Future, take step: S) -> Future {
   @chain(future, :either, step)
 }
 
+// Runs `step` with the values of all the futures, in their order. If one fails, the future that's
+// returned fails in the same way at once, and the others are released.
+pub fn Table.all(edit self, take futures: List<Future>, take step: S) -> Future {
+  @combine(futures.size, futures, step)
+}
+
+// Returns the future of the first value that any of the futures has, and then releases the others.
+// If they all fail, it fails as the last one did.
+pub fn Table.first_success(edit self, take futures: List<Future>) -> Future {
+  @combine(1, futures, none)
+}
+
+// Runs `step` with the first `wanted` values to arrive, in the order of their futures. As soon as a
+// failure leaves too few futures for that, the one that's returned fails in the same way. Either
+// way, the others are then released.
+pub fn Table.quorum(edit self, wanted: Size, take futures: List<Future>, take step: S) -> Future {
+  @combine(wanted, futures, step)
+}
+
 // Takes the step that has been ready for longest. Use it to run steps from a loop of your own.
 pub fn Table.next_job(edit self) -> Job<V, E, S>? {
   entry = try @links.pop_front(edit @queue)
   slot = @links.at(entry).source
   @links.free(entry)
   promise = @issue_promise(slot)
-  :queued(step, link, _) = replace(edit @slots[slot].state, :promised(promise.serial, none))
+  :queued(step, inputs, _) = replace(edit @slots[slot].state, :promised(promise.serial, none))
     else panic("only queued slots are in the queue")
 
-  Job { step, input: @take_input(link), promise }
+  Job { step, input: @take_input(inputs), promise }
 }
 
 // Settles a promise's future. Returns false, and leaves that future alone, if the promise has been
@@ -150,9 +176,9 @@ pub fn Table.peek(self, future: Future) -> Outcome<V, E>? {
 // Releases a handle, and returns the future's outcome if it had settled.
 pub fn Table.collect(edit self, take future: Future) -> Outcome<V, E>? {
   link = @link_of(future)
-  outcome = if @has_settled(link) { some(@extract_outcome(link)) } else { none }
+  if @has_settled(link) { return @take_outcome(link) }
   @drop_link(link)
-  outcome
+  none
 }
 
 // The number of futures that the table holds now.

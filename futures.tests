@@ -1,5 +1,11 @@
-type Step = give(Int) | add(Int) | refuse(Text) | count_down(Int)
+type Step = give(Int) | add(Int) | refuse(Text) | count_down(Int) | digits
 type Numbers = Table<Int, Text, Step>
+
+fn as_number(digits: [Int]) -> Int {
+  var number = 0
+  for digit in digits { number = number * 10 + digit }
+  number
+}
 
 // Runs steps until none is ready, and returns them in the order that they ran.
 fn run_steps(edit table: Numbers) -> List<Step> {
@@ -10,6 +16,8 @@ fn run_steps(edit table: Numbers) -> List<Step> {
       (:add(n), :value(value)) => :value(value + n)
       (:add(_), _) => :error("no value")
       (:refuse(why), _) => :error(why)
+      (:digits, :values(digits)) => :value(as_number(digits))
+      (:digits, _) => :error("no values")
       (:count_down(0), _) => :value(0)
       (:count_down(n), _) => :follow(table.then(table.start(:give(n)), :count_down(n - 1)))
     }
@@ -207,4 +215,102 @@ test "a future that follows itself never settles, and harms no other" {
   expect table.collect(future) is none
   other = table.start(:give(1))
   expect run_steps(edit table) == [:give(1)] and table.collect(other) == :value(1)
+}
+
+fn promises(edit table: Numbers, count: Size) -> (List<Promise>, List<Future>) {
+  var made = List<Promise>(), futures = List<Future>()
+  for _ in 0..count {
+    (promise, future) = table.promise()
+    made.push(promise)
+    futures.push(future)
+  }
+
+  (made, futures)
+}
+
+test "all gives the values in the order of its inputs" {
+  var table = Numbers.new()
+  (inputs, futures) = promises(edit table, 3)
+  future = table.all(futures, :digits)
+  for at in [2, 0, 1] {
+    expect run_steps(edit table).is_empty() and table.settle(inputs[at], :value(at + 1))
+  }
+
+  expect run_steps(edit table) == [:digits] and table.collect(future) == :value(123)
+  expect table.slots_in_use() == 0
+}
+
+test "all fails at the first failure, and abandons the inputs that nothing else wants" {
+  var table = Numbers.new()
+  (inputs, futures) = promises(edit table, 3)
+  table.detach(table.share(futures[2]))
+  future = table.all(futures, :digits)
+  expect table.settle(inputs[1], :error("no"))
+  expect table.collect(future) == :failure(:error("no"))
+  expect not table.is_wanted(inputs[0]) and table.is_wanted(inputs[2])
+}
+
+test "first_success passes over failures, until there's nothing else" {
+  var table = Numbers.new()
+  (inputs, futures) = promises(edit table, 2)
+  future = table.first_success(futures)
+  expect table.settle(inputs[1], :error("early")) and table.peek(future) is none
+  if each(true, false) {
+    expect table.settle(inputs[0], :value(5)) and table.collect(future) == :value(5)
+  } else {
+    expect table.settle(inputs[0], :error("late"))
+    expect table.collect(future) == :failure(:error("late"))
+  }
+
+  expect table.slots_in_use() == 0
+}
+
+test "a quorum takes the first values to arrive, and abandons the rest" {
+  var table = Numbers.new()
+  (inputs, futures) = promises(edit table, 4)
+  future = table.quorum(2, futures, :digits)
+  expect table.settle(inputs[3], :value(4)) and table.settle(inputs[2], :error("no"))
+  expect table.settle(inputs[1], :value(2)) and not table.is_wanted(inputs[0])
+  expect run_steps(edit table) == [:digits] and table.collect(future) == :value(24)
+}
+
+test "a quorum fails as soon as too few inputs remain" {
+  var table = Numbers.new()
+  (inputs, futures) = promises(edit table, 5)
+  future = table.quorum(4, futures, :digits)
+  expect table.settle(inputs[0], :error("one")) and table.peek(future) is none
+  expect table.settle(inputs[4], :error("two"))
+  expect table.collect(future) == :failure(:error("two")) and table.slots_in_use() == 0
+}
+
+test "inputs that have already settled count in their order" {
+  var table = Numbers.new()
+  futures: List<Future> = [
+    table.failed("no"),
+    table.succeeded(1),
+    table.succeeded(2),
+    table.succeeded(3),
+  ]
+  future = table.quorum(2, futures, :digits)
+  expect run_steps(edit table) == [:digits] and table.collect(future) == :value(12)
+}
+
+test "wanting no results succeeds at once, and wanting too many fails at once" {
+  var table = Numbers.new()
+  expect table.collect(table.first_success([])) == :failure(:too_few_inputs)
+  too_many = table.quorum(each(2, 1 << 40), [table.start(:give(1))], :digits)
+  expect table.collect(too_many) == :failure(:too_few_inputs)
+
+  table.detach(table.all([], :digits))
+  table.detach(table.quorum(0, [table.start(:give(1))], :digits))
+  for _ in 0..2 { expect table.next_job()?.input == :values([]) }
+  expect table.next_job() is none
+}
+
+test "one future can be several inputs" {
+  var table = Numbers.new()
+  input = table.start(:give(7))
+  future = table.quorum(2, [table.share(input), table.share(input), input], :digits)
+  expect run_steps(edit table) == [:give(7), :digits] and table.collect(future) == :value(77)
+  expect table.slots_in_use() == 0
 }

@@ -79,7 +79,7 @@ fn Table.tell(edit self, link: u32) {
     :handle => {}
     :detached => @drop_link(link)
     :input(slot) => @hear(slot, link)
-    :queue_entry => panic("a queue entry isn't a listener")
+    :counted | :queue_entry => panic("only a link that's waiting is a listener")
   }
 }
 
@@ -88,11 +88,24 @@ fn Table.hear(edit self, slot: u32, link: u32) {
   has_succeeded = @slots[@links.at(link).source].state is :settled(:value(_))
   match replace(edit @slots[slot].state, :empty) {
     :chained(step, trigger, _) => if runs_for(trigger, has_succeeded) {
-      @enqueue(slot, step, link)
+      @enqueue(slot, step, :one(link))
     } else {
       @pass_on(slot, link, link)
     }
     :following(_) => @pass_on(slot, link, link)
+    :combining(step, before, inputs) => {
+      var tally = before
+      tally.record(has_succeeded)
+      if has_succeeded { @links.at(link).role = :counted }
+      match tally.verdict() {
+        :undecided => @slots[slot].state = :combining(step, tally, inputs)
+        :impossible => @pass_on(slot, link, inputs)
+        :satisfied => match take step {
+          some(next) => @enqueue_counted(slot, next, inputs)
+          none => @pass_on(slot, link, inputs)
+        }
+      }
+    }
     else => panic("only a slot that's waiting has inputs to hear from")
   }
 }
@@ -107,23 +120,30 @@ table runs_for(trigger: Trigger, has_succeeded: Bool) -> Bool {
 // Settles `slot` with the outcome at `link`, and lets go of its inputs.
 fn Table.pass_on(edit self, slot: u32, link: u32, inputs: u32) {
   @settle_slot(slot, @extract_outcome(link))
-  @drop_link(inputs)
+  @drop_links(inputs)
 }
 
 // The input stays in its own slot until the step is taken, so a result that many steps are waiting
 // to run on is stored once.
-fn Table.enqueue(edit self, slot: u32, take step: S, input: u32) {
+fn Table.enqueue(edit self, slot: u32, take step: S, inputs: Inputs) {
   entry = @links.add(Link { source: slot, role: :queue_entry })
   @links.push_back(edit @queue, entry)
-  @slots[slot].state = :queued(step, input, entry)
+  @slots[slot].state = :queued(step, inputs, entry)
 }
 
-fn Table.take_input(edit self, link: u32) -> Input<V, E> {
-  if link == no_node { return :nothing }
+fn Table.take_input(edit self, inputs: Inputs) -> Input<V, E> {
+  match inputs {
+    :nothing => :nothing
+    :list(first) => :values(@take_values(first))
+    :one(link) => match @take_outcome(link) {
+      :value(value) => :value(value)
+      :failure(failure) => :failure(failure)
+    }
+  }
+}
+
+fn Table.take_outcome(edit self, link: u32) -> Outcome<V, E> {
   outcome = @extract_outcome(link)
   @drop_link(link)
-  match take outcome {
-    :value(value) => :value(value)
-    :failure(failure) => :failure(failure)
-  }
+  outcome
 }

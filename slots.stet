@@ -20,8 +20,10 @@ type State<V: Copy + Owned, E: Copy + Owned, S: Owned> =
   | chained(S, Trigger, u32)
   // The link to the future whose outcome this one will have.
   | following(u32)
-  // A step that's ready, the link to its input or no_node, and its entry in the queue.
-  | queued(S, u32, u32)
+  // A combinator, with its step unless it's a `first_success`, and the link to its first input.
+  | combining(S?, Tally, u32)
+  // A step that's ready, and its entry in the queue.
+  | queued(S, Inputs, u32)
   | settled(Outcome<V, E>)
   // The slot is between two other states. No public method returns with one left like this.
   | empty
@@ -29,14 +31,19 @@ type State<V: Copy + Owned, E: Copy + Owned, S: Owned> =
 // Which outcomes a continuation runs for.
 type Trigger = success | failure | either
 
-// `source` is the slot that's waited for.
-type Link { source: u32, role: Role }
+// Where a queued step's input is. `list` has the first of its links, or no_node.
+type Inputs = nothing | one(u32) | list(u32)
+
+// `source` is the slot that's waited for. A combinator's inputs are joined by `sibling`, in order.
+type Link { source: u32, role: Role, sibling: u32 = no_node }
 
 type Role =
   | handle
   | detached
   // The slot that's waiting.
   | input(u32)
+  // An input whose value a combinator has counted.
+  | counted
   // It only holds its slot's place in the queue, and isn't one of that slot's `holds`.
   | queue_entry
 
