@@ -1,0 +1,217 @@
+// Makes the same calls on a table and on the model, and compares all that a user can see.
+
+import futures { Future, Input, Promise, Reply, Table }
+import random
+import ./model { Combinator, Kind, Model }
+
+// A u8 picks one of the handles or promises.
+type Action =
+  | promise(Bool)
+  | start
+  | succeeded
+  | failed
+  | share(u8)
+  | release(u8)
+  | collect(u8)
+  | detach(u8)
+  | chain(Kind, u8)
+  | all(List<u8>)
+  | first_success(List<u8>)
+  | quorum(u8, List<u8>)
+  | take_jobs
+  | succeed(u8)
+  | refuse(u8)
+  | follow(u8, u8)
+
+// A step is named after the future that it was made for.
+type Step = step(Int) | cleanup(Int)
+
+// `handles` lines up with the model's `held`.
+type Pair {
+  table: Table<Int, Int, Step>,
+  model: Model = Model {},
+  handles: List<Future> = [],
+  promises: List<(Promise, Int)> = [],
+  followers: List<Int> = [],
+}
+
+fn Pair.give_up(edit self, pick: u8) -> (Future, Int)? {
+  if @handles.is_empty() { return none }
+  at = Int(pick) % @handles.size
+  (@handles.remove(at), @model.held.remove(at))
+}
+
+fn Pair.give_up_inputs(edit self, picks: [u8]) -> (List<Future>, List<Int>) {
+  var handles = List<Future>(), ids = List<Int>()
+  for pick in picks {
+    (handle, id) = @give_up(pick) else break
+    handles.push(handle)
+    ids.push(id)
+  }
+
+  (handles, ids)
+}
+
+fn Pair.act(edit self, action: Action) {
+  new = @model.nodes.size
+  now = @model.now
+  match action {
+    :promise(has_cleanup) => {
+      (promise, future) = if has_cleanup {
+        @table.promise_with_cleanup(:cleanup(new))
+      } else {
+        @table.promise()
+      }
+
+      @promises.push((promise, new))
+      @add(future, :open(has_cleanup))
+    }
+    :start => @add(@table.start(:step(new)), :ready(:nothing, []))
+    :succeeded => @add(@table.succeeded(now), :done(:value(now), now))
+    :failed => @add(@table.failed(now), :done(:failure(:error(now)), now))
+    :share(pick) => if not @handles.is_empty() {
+      at = Int(pick) % @handles.size
+      @handles.push(@table.share(@handles[at]))
+      @model.held.push(@model.held[at])
+    }
+    :release(pick) => if @give_up(pick) is some((handle, _)) { @table.release(handle) }
+    :collect(pick) => if @give_up(pick) is some((handle, id)) {
+      expect @table.collect(handle) == @model.outcome(id)
+    }
+    :detach(pick) => if @give_up(pick) is some((handle, id)) {
+      @table.detach(handle)
+      @model.detached.push(id)
+    }
+    :chain(kind, pick) => if @give_up(pick) is some((handle, id)) {
+      future = match kind {
+        :then => @table.then(handle, :step(new))
+        :recover => @table.recover(handle, :step(new))
+        :after => @table.after(handle, :step(new))
+      }
+
+      @add(future, :chained(kind, id))
+    }
+    :all(picks) => {
+      (handles, inputs) = @give_up_inputs(picks)
+      @add_combinator(@table.all(handles, :step(new)), inputs.size, inputs, has_step: true)
+    }
+    :first_success(picks) => {
+      (handles, inputs) = @give_up_inputs(picks)
+      @add_combinator(@table.first_success(handles), 1, inputs, has_step: false)
+    }
+    :quorum(pick, picks) => {
+      (handles, inputs) = @give_up_inputs(picks)
+      wanted = Int(pick) % (inputs.size + 2)
+      @add_combinator(@table.quorum(wanted, handles, :step(new)), wanted, inputs, has_step: true)
+    }
+    :take_jobs => @take_jobs()
+    :succeed(pick) => @settle(pick, :value(now), :done(:value(now), now))
+    :refuse(pick) => @settle(pick, :error(now), :done(:failure(:error(now)), now))
+    :follow(pick, other) => if not @promises.is_empty() and @give_up(other) is some((handle, id)) {
+      @settle(pick, :follow(handle), :following(id))
+    }
+  }
+
+  @model.update()
+  @compare()
+}
+
+fn Pair.add(edit self, take future: Future, take node: model.Node) {
+  @handles.push(future)
+  @model.add(node)
+}
+
+fn Pair.add_combinator(edit self, take future: Future, wanted: Int, inputs: [Int], has_step: Bool) {
+  @add(future, :combining(Combinator { wanted, inputs, has_step, made_at: @model.now }))
+}
+
+// Picks from the newest promises, so that most are still open and some aren't.
+fn Pair.settle(edit self, pick: u8, take reply: Reply<Int, Int>, take node: model.Node) {
+  if @promises.is_empty() { return }
+  recent = @promises.last_items(8)
+  (promise, id) = recent[Int(pick) % recent.size]
+  is_open = @model.nodes[id] is :open(_)
+  expect @table.settle(promise, reply) == is_open
+  if not is_open { return }
+  if node is :following(_) { @followers.push(id) }
+  @model.nodes[id] = node
+}
+
+// Every step that's ready is handed out once, with the right input, and no other is.
+fn Pair.take_jobs(edit self) {
+  var expected = Map<Step, (Int, Input<Int, Int>)>()
+  for id, node in @model.nodes {
+    if node is :ready(input, _) {
+      step: Step = if @model.cleanups.get(id) is some(of) { :cleanup(of) } else { :step(id) }
+      expected[step] = (id, input)
+    }
+  }
+
+  while @table.next_job() is some(job) {
+    (id, input) = expected.swap_remove(job.step) else panic("this step isn't ready")
+    expect unordered(job.input) == unordered(input)
+    @model.nodes[id] = :open(false)
+    @promises.push((job.promise, id))
+  }
+
+  expect expected.is_empty()
+}
+
+// If one call settles two inputs of a quorum, they have the same value, and either may be counted.
+// That can change the order of the values, which futures.tests checks where there's no tie.
+fn unordered(input: Input<Int, Int>) -> Input<Int, Int> {
+  if input is :values(values) { :values(values.sorted()) } else { input }
+}
+
+fn Pair.compare(self) {
+  for at, handle in @handles {
+    expect @table.peek(handle) == @model.outcome(@model.held[at])
+  }
+
+  for (promise, id) in @promises {
+    expect @table.is_wanted(promise) == (@model.nodes[id] is :open(_))
+  }
+
+  // A future that follows another may share its slot, even once both have settled. After a tie, a
+  // step that's queued may hold other slots than in the model, but never more than one for each
+  // input.
+  alive = @model.nodes.count(node => node != :gone)
+  ties = @model.nodes.sum(node => if node is :ready(:values(values), _) { values.size } else { 0 })
+  followers = @followers.count(id => @model.nodes[id] != :gone)
+  expect alive - followers - ties <= @table.slots_in_use() <= alive + ties
+}
+
+test "the table agrees with the model" (actions: List<Action>) {
+  var pair = Pair { table: Table.new() }
+  for action in actions { pair.act(action) }
+  pair.act(:take_jobs)
+}
+
+fn random_action(edit rng: random.Rng) -> Action {
+  pick = u8(rng.below(256))
+  picks = List.filled_by(rng.below(5), _ => u8(rng.below(256)))
+  match rng.below(28) {
+    0..=3 => :promise(rng.below(2) == 0)
+    4 => :start
+    5 => if rng.below(2) == 0 { :succeeded } else { :failed }
+    6..=11 => :share(pick)
+    12 => :release(pick)
+    13 => if rng.below(2) == 0 { :collect(pick) } else { :detach(pick) }
+    14..=16 => :chain(Kind.all[rng.below(3)], pick)
+    17 => :all(picks)
+    18 => :first_success(picks)
+    19 => :quorum(pick, picks)
+    20 => :take_jobs
+    21..=22 => :succeed(pick)
+    23 => :refuse(pick)
+    else => :follow(pick, u8(rng.below(256)))
+  }
+}
+
+// Generated lists are short, and seldom build a deep graph with shared branches.
+test "the table agrees with the model over a long run" (seed: u32) {
+  var pair = Pair { table: Table.new() }, rng = random.new(seed)
+  for _ in 0..200 { pair.act(random_action(edit rng)) }
+  while not pair.handles.is_empty() { pair.act(:release(0)) }
+  pair.act(:take_jobs)
+}
