@@ -31,11 +31,10 @@ fn Table.drop_links(edit self, first: u32) {
 // Recycles a slot that nothing waits for. Returns the link to its first input, or no_node.
 fn Table.abandon(edit self, slot: u32) -> u32 {
   match @vacate(slot) {
-    :settled(_) | :empty | :promised(_, none) => no_node
-    :promised(_, some(cleanup)) => {
-      // This is `detach`, without the call back to `drop_links` that it doesn't need here.
-      future = @start(cleanup)
-      @links.at(future.link).role = :detached
+    :settled(_) | :empty => no_node
+    :promised(_, if_abandoned) => {
+      @tell_owner(if_abandoned)
+      @end_promise()
       no_node
     }
     :chained(_, _, input) | :following(input) | :combining(_, _, input) => input
@@ -45,5 +44,20 @@ fn Table.abandon(edit self, slot: u32) -> u32 {
       if inputs is :one(first) | :list(first) { first } else { no_node }
     }
     :vacant(_) => panic("no link leads to a vacant slot")
+  }
+}
+
+fn Table.tell_owner(edit self, take if_abandoned: IfAbandoned<S>) {
+  match take if_abandoned {
+    :nothing => {}
+    :start(cleanup) => {
+      // This is `detach`, without the call back to `drop_links` that it doesn't need here.
+      future = @start(cleanup)
+      @links.at(future.link).role = :detached
+    }
+    :interrupt(alarm) => {
+      @abandoned_workers.add(alarm)
+      alarm.wake_all()
+    }
   }
 }

@@ -5,7 +5,7 @@
 
 pub module
 
-part slots, settling, combining, abandoning
+part slots, settling, combining, abandoning, workers
 
 import tasks
 import ./core/rings { Ring, Rings, no_node }
@@ -23,6 +23,8 @@ pub type Failure<E> =
   | error(E)
   // A combinator was asked for more results than it had inputs.
   | too_few_inputs
+  // The worker that was running the step was canceled, so the step may have been cut short.
+  | interrupted
 
 pub type Outcome<V, E> = value(V) | failure(Failure<E>)
 
@@ -53,10 +55,23 @@ pub port type Table<V: Copy + Owned, E: Copy + Owned, S: Owned> {
   dropping: List<u32> = [],
   // Each promise has a number of its own, so an old one can't settle its slot's next future.
   last_serial: Int = 0,
+  // The promises that are still wanted, including those of running steps.
+  open_promises: Size = 0,
+  // Idle workers wait on this. While a wake is pending, some worker is sure to look at the queue.
+  has_work: tasks.Notify,
+  is_wake_pending: Bool = false,
+  is_closed: Bool = false,
+  // The alarm of each worker whose step has been abandoned and hasn't returned yet.
+  abandoned_workers: Set<tasks.Notify> = Set(),
 }
 
 pub fn Table.new() -> Table<V, E, S> uses tasks {
-  Table { key: tasks.Notify.new(), links: Rings.new(), queue: Ring.new() }
+  Table {
+    key: tasks.Notify.new(),
+    has_work: tasks.Notify.new(),
+    links: Rings.new(),
+    queue: Ring.new(),
+  }
 }
 
 // Returns a future that has already succeeded.
@@ -68,16 +83,16 @@ pub fn Table.failed(edit self, take error: E) -> Future {
 }
 
 // Returns a future for something outside the table to settle, and the promise to do that with.
-pub fn Table.promise(edit self) -> (Promise, Future) { @add_promise(none) }
+pub fn Table.promise(edit self) -> (Promise, Future) { @add_promise(:nothing) }
 
 // Like `promise`, but if the future is abandoned before the promise is used, `cleanup` is queued as
 // a detached step. That's the place to call off the operation.
 pub fn Table.promise_with_cleanup(edit self, take cleanup: S) -> (Promise, Future) {
-  @add_promise(cleanup)
+  @add_promise(:start(cleanup))
 }
 
 // Queues a step, and returns the future of its reply.
-pub fn Table.start(edit self, take step: S) -> Future {
+pub fn Table.start(edit self, take step: S) -> Future uses tasks {
   future = @add_future(:empty)
   @enqueue(@slot_of(future), step, :nothing)
   future
@@ -85,56 +100,48 @@ pub fn Table.start(edit self, take step: S) -> Future {
 
 // Runs `step` with the future's value. If the future fails, the step is skipped, and the future
 // that's returned fails in the same way.
-pub fn Table.then(edit self, take future: Future, take step: S) -> Future {
+pub fn Table.then(edit self, take future: Future, take step: S) -> Future uses tasks {
   @chain(future, :success, step)
 }
 
 // Runs `step` with the future's failure. If the future succeeds, the step is skipped, and the
 // future that's returned has the same value.
-pub fn Table.recover(edit self, take future: Future, take step: S) -> Future {
+pub fn Table.recover(edit self, take future: Future, take step: S) -> Future uses tasks {
   @chain(future, :failure, step)
 }
 
 // Runs `step` with the future's value or its failure.
-pub fn Table.after(edit self, take future: Future, take step: S) -> Future {
+pub fn Table.after(edit self, take future: Future, take step: S) -> Future uses tasks {
   @chain(future, :either, step)
 }
 
 // Runs `step` with the values of all the futures, in their order. If one fails, the future that's
 // returned fails in the same way at once, and the others are released.
-pub fn Table.all(edit self, take futures: List<Future>, take step: S) -> Future {
+pub fn Table.all(edit self, take futures: List<Future>, take step: S) -> Future uses tasks {
   @combine(futures.size, futures, step)
 }
 
 // Returns the future of the first value that any of the futures has, and then releases the others.
 // If they all fail, it fails as the last one did.
-pub fn Table.first_success(edit self, take futures: List<Future>) -> Future {
+pub fn Table.first_success(edit self, take futures: List<Future>) -> Future uses tasks {
   @combine(1, futures, none)
 }
 
 // Runs `step` with the first `wanted` values to arrive, in the order of their futures. As soon as a
 // failure leaves too few futures for that, the one that's returned fails in the same way. Either
 // way, the others are then released.
-pub fn Table.quorum(edit self, wanted: Size, take futures: List<Future>, take step: S) -> Future {
+pub fn Table.quorum(edit self, wanted: Size, take futures: List<Future>, take step: S) -> Future
+    uses tasks {
   @combine(wanted, futures, step)
 }
 
 // Takes the step that has been ready for longest. Use it to run steps from a loop of your own.
-pub fn Table.next_job(edit self) -> Job<V, E, S>? {
-  entry = try @links.pop_front(edit @queue)
-  slot = @links.at(entry).source
-  @links.free(entry)
-  promise = @issue_promise(slot)
-  :queued(step, inputs, _) = replace(edit @slots[slot].state, :promised(promise.serial, none))
-    else panic("only queued slots are in the queue")
-
-  Job { step, input: @take_input(inputs), promise }
-}
+pub fn Table.next_job(edit self) -> Job<V, E, S>? uses tasks { @dequeue(:nothing) }
 
 // Settles a promise's future. Returns false, and leaves that future alone, if the promise has been
 // used already or its future was abandoned. A future in the reply is then released.
-pub fn Table.settle(edit self, promise: Promise, take reply: Reply<V, E>) -> Bool {
-  if not @is_wanted(promise) {
+pub fn Table.settle(edit self, promise: Promise, take reply: Reply<V, E>) -> Bool uses tasks {
+  if not @use_promise(promise) {
     if take reply is :follow(future) { @release(future) }
     return false
   }
@@ -159,11 +166,11 @@ pub fn Table.is_wanted(self, promise: Promise) -> Bool {
 pub fn Table.share(edit self, future: Future) -> Future { @add_handle(@slot_of(future)) }
 
 // Gives up a handle. If nothing else is waiting for the future, its work is abandoned.
-pub fn Table.release(edit self, take future: Future) { @drop_link(@link_of(future)) }
+pub fn Table.release(edit self, take future: Future) uses tasks { @drop_link(@link_of(future)) }
 
 // Gives up a handle, but lets the future's work run to its end. The outcome is dropped, even if
 // it's a failure.
-pub fn Table.detach(edit self, take future: Future) {
+pub fn Table.detach(edit self, take future: Future) uses tasks {
   link = @link_of(future)
   if @has_settled(link) { @drop_link(link) } else { @links.at(link).role = :detached }
 }
@@ -174,11 +181,18 @@ pub fn Table.peek(self, future: Future) -> Outcome<V, E>? {
 }
 
 // Releases a handle, and returns the future's outcome if it had settled.
-pub fn Table.collect(edit self, take future: Future) -> Outcome<V, E>? {
+pub fn Table.collect(edit self, take future: Future) -> Outcome<V, E>? uses tasks {
   link = @link_of(future)
   if @has_settled(link) { return @take_outcome(link) }
   @drop_link(link)
   none
+}
+
+// Lets each call of `work` return once no step is queued or running, and no promise is wanted.
+// Until then the table works as before, so steps can still add more.
+pub fn Table.close(edit self) uses tasks {
+  @is_closed = true
+  @wake_a_worker()
 }
 
 // The number of futures that the table holds now.

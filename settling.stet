@@ -129,6 +129,19 @@ fn Table.enqueue(edit self, slot: u32, take step: S, inputs: Inputs) {
   entry = @links.add(Link { source: slot, role: :queue_entry })
   @links.push_back(edit @queue, entry)
   @slots[slot].state = :queued(step, inputs, entry)
+  @wake_a_worker()
+}
+
+fn Table.dequeue(edit self, take if_abandoned: IfAbandoned<S>) -> Job<V, E, S>? {
+  entry = try @links.pop_front(edit @queue)
+  slot = @links.at(entry).source
+  @links.free(entry)
+  promise = @issue_promise(slot)
+  running: State<V, E, S> = :promised(promise.serial, if_abandoned)
+  :queued(step, inputs, _) =
+    replace(edit @slots[slot].state, running) else panic("only queued slots are in the queue")
+
+  Job { step, input: @take_input(inputs), promise }
 }
 
 fn Table.take_input(edit self, inputs: Inputs) -> Input<V, E> {

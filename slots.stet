@@ -14,8 +14,8 @@ type Slot<V: Copy + Owned, E: Copy + Owned, S: Owned> {
 type State<V: Copy + Owned, E: Copy + Owned, S: Owned> =
   // The next vacant slot.
   | vacant(u32)
-  // The promise's serial number and its cleanup. A step that's running has a promise too.
-  | promised(Int, S?)
+  // The promise's serial number. A step that's running has a promise too.
+  | promised(Int, IfAbandoned<S>)
   // A continuation, and the link to its input.
   | chained(S, Trigger, u32)
   // The link to the future whose outcome this one will have.
@@ -27,6 +27,9 @@ type State<V: Copy + Owned, E: Copy + Owned, S: Owned> =
   | settled(Outcome<V, E>)
   // The slot is between two other states. No public method returns with one left like this.
   | empty
+
+// How a promise's owner is told: by a cleanup step, or by the alarm of the worker that has it.
+type IfAbandoned<S: Owned> = nothing | start(S) | interrupt(tasks.Notify)
 
 // Which outcomes a continuation runs for.
 type Trigger = success | failure | either
@@ -84,16 +87,29 @@ fn Table.add_handle(edit self, slot: u32) -> Future {
   Future { table: @key, link }
 }
 
-fn Table.add_promise(edit self, take cleanup: S?) -> (Promise, Future) {
+fn Table.add_promise(edit self, take if_abandoned: IfAbandoned<S>) -> (Promise, Future) {
   future = @add_future(:empty)
   promise = @issue_promise(@slot_of(future))
-  @slots[promise.slot].state = :promised(promise.serial, cleanup)
+  @slots[promise.slot].state = :promised(promise.serial, if_abandoned)
   (promise, future)
 }
 
 fn Table.issue_promise(edit self, slot: u32) -> Promise {
   @last_serial += 1
+  @open_promises += 1
   Promise { table: @key, slot, serial: @last_serial }
+}
+
+// Returns false if the promise isn't wanted. Otherwise the caller has to change its slot's state.
+fn Table.use_promise(edit self, promise: Promise) -> Bool {
+  if not @is_wanted(promise) { return false }
+  @end_promise()
+  true
+}
+
+fn Table.end_promise(edit self) {
+  @open_promises -= 1
+  if @is_finished() { @wake_a_worker() }
 }
 
 // Returns the outcome that a link leads to. The last link moves it out, and so has to be dropped

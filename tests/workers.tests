@@ -1,0 +1,135 @@
+import cores
+import futures { Future, Input, Reply, Table }
+import sim
+import tasks
+
+type Step = give(Int) | add(Int) | slow(Duration, Int) | spin
+
+locked port Futures = Table<Int, Text, Step>
+
+// What the steps did. A slow one is only listed as `canceled` if its sleep was.
+type Event = ran(Step) | canceled(Step)
+type History { events: List<Event> = [] }
+
+fn History.add(edit self, event: Event) { @events.push(event) }
+fn History.count(self, event: Event) -> Int { @events.count(other => other == event) }
+
+locked port Events = History { add, count }
+
+with Futures = Table<Int, Text, Step>.new(), Events = History {}
+
+fn perform(step: Step, input: Input<Int, Text>) -> Reply<Int, Text> {
+  if step != :spin { Events.add(:ran(step)) }
+  match step {
+    :give(n) => :value(n)
+    :add(n) => if input is :value(value) { :value(value + n) } else { :error("no value") }
+    :slow(time, n) => {
+      if tasks.sleep(time) != :woke { Events.add(:canceled(step)) }
+      :value(n)
+    }
+    :spin => :follow(Futures.start(:spin))
+  }
+}
+
+// Runs `program` on one thread and workers on two more, in many orders.
+fn race_with_workers(program: concurrent fn()) {
+  simulate(only: [], () => cores.each(3, core => if core == 0 {
+    program()
+    Futures.close()
+  } else {
+    futures.work(Futures, perform, max_steps: 2)
+  }))
+
+  expect Futures.slots_in_use() == 0
+}
+
+test "a continuation runs once, even if it's attached as a worker settles its future" {
+  race_with_workers(() => {
+    future = Futures.start(:give(1))
+    for n in 0..4 { Futures.detach(Futures.then(Futures.share(future), :add(n))) }
+    Futures.release(future)
+  })
+
+  expect Events.count(:ran(:give(1))) == 1
+  for n in 0..4 { expect Events.count(:ran(:add(n))) == 1 }
+}
+
+test "of the threads that race to settle a promise, one wins" {
+  (promise, future) = Futures.promise()
+  wins = simulate(only: [], () => cores.map([0, 1, 2], n => Futures.settle(promise, :value(n))))
+  expect wins.count(has_won => has_won) == 1
+  expect Futures.collect(future) == :value(wins.find(true) else panic("one has won"))
+}
+
+test "a race cancels its loser, but not a loser that something else waits for" {
+  race_with_workers(() => {
+    shared = Futures.start(:slow(1h, 1))
+    Futures.detach(Futures.then(Futures.share(shared), :add(1)))
+    loser = Futures.then(Futures.start(:slow(1h, 2)), :add(2))
+    Futures.detach(Futures.first_success([shared, loser, Futures.start(:slow(10m, 3))]))
+  })
+
+  expect Events.count(:canceled(:slow(1h, 1))) == 0 and Events.count(:ran(:add(1))) == 1
+  expect Events.count(:canceled(:slow(1h, 2))) == 1 and Events.count(:ran(:add(2))) == 0
+}
+
+test "abandoning a step as it ends never cancels the worker's next one" {
+  race_with_workers(() => {
+    unwanted = List.filled_by(4, n => Futures.start(:slow(0s, n)))
+    for n in 0..4 {
+      Futures.detach(Futures.then(Futures.start(:slow(1s, n)), :add(n)))
+    }
+
+    for future in take unwanted { Futures.release(future) }
+  })
+
+  for n in 0..4 {
+    expect Events.count(:canceled(:slow(1s, n))) == 0 and Events.count(:ran(:add(n))) == 1
+  }
+}
+
+test "workers of a closed table stay for a promise, and for its cleanup" {
+  is_settled = each(true, false)
+  race_with_workers(() => {
+    (promise, future) = Futures.promise_with_cleanup(:give(0))
+    chained = Futures.then(future, :add(1))
+    Futures.close()
+    _ = tasks.sleep(1h)
+    if is_settled {
+      Futures.detach(chained)
+      expect Futures.settle(promise, :value(1))
+    } else {
+      Futures.release(chained)
+    }
+  })
+
+  expect Events.count(:ran(:add(1))) == Int(is_settled)
+  expect Events.count(:ran(:give(0))) == Int(not is_settled)
+}
+
+test "one thread waits for many slow steps at once" {
+  sim.set_max_delay(0ms)
+  for n in 0..200 { Futures.detach(Futures.start(:slow(1s, n))) }
+  Futures.close()
+  start = Clock.monotonic()
+  futures.work(Futures, perform)
+  expect Clock.monotonic() - start == 1s and Futures.slots_in_use() == 0
+}
+
+test "an endless loop of steps doesn't starve the others, and can be abandoned" {
+  Futures.detach(Futures.first_success([Futures.start(:spin), Futures.start(:slow(0s, 1))]))
+  Futures.close()
+  futures.work(Futures, perform, max_steps: 2)
+  expect Futures.slots_in_use() == 0
+}
+
+test "a canceled worker fails its running step, and leaves the queued ones to the next" {
+  running = Futures.start(:slow(1h, 1))
+  queued = Futures.start(:give(2))
+  _ = tasks.within(1s, () => futures.work(Futures, perform, max_steps: 1))
+  expect Futures.collect(running) == :failure(:interrupted) and Futures.peek(queued) is none
+
+  Futures.close()
+  futures.work(Futures, perform)
+  expect Futures.collect(queued) == :value(2)
+}

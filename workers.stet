@@ -1,0 +1,139 @@
+// The loop that runs steps. Each call of `work` has a fixed number of workers, which are tasks on
+// the calling thread, so a step that waits holds up a task and not a thread.
+
+part of futures
+
+// A busy worker lets its thread's other tasks run this often. The count is for a user's tests,
+// where the clock stands still until something waits.
+const time_slice = 1ms
+const steps_per_slice = 4096
+
+// Runs the table's steps on this thread, until the table is closed and has nothing left to do, or
+// this task is canceled. Call it on each thread that should take part.
+//
+// `perform` is called with no lock held, and may wait and use the table. Up to `max_steps` calls
+// are under way at once. If a step is abandoned, its waits are canceled and its reply is dropped.
+// If this task is canceled, the steps that are running fail with `:interrupted`, and those that are
+// queued stay queued.
+pub fn work<V: Copy + Owned, E: Copy + Owned, S: Owned>(
+  table: port Table<V, E, S>,
+  perform: concurrent fn(take S, take Input<V, E>) -> Reply<V, E>,
+  max_steps: Size = 256,
+) uses tasks, Clock.monotonic {
+  require max_steps >= 1
+
+  tasks.each_index(max_steps, _ => {
+    alarm = tasks.Notify.new()
+
+    // `tasks.cancel_on_wake` would be cheaper, but a stray wake would cancel a step that's wanted.
+    while tasks.cancel_when(
+      () => run_jobs(table, alarm, perform),
+      () => { _ = alarm.wait_until(() => table.is_abandoned(alarm)) },
+    ) == :abandoned {}
+  })
+
+  // A canceled worker may have been given a wake that it never acted on.
+  table.work_signal().wake_all()
+}
+
+type Pause = abandoned | stopped
+
+// It returns after a step that was abandoned, so that the cancel can't reach the next one.
+fn run_jobs<V: Copy + Owned, E: Copy + Owned, S: Owned>(
+  table: port Table<V, E, S>,
+  alarm: tasks.Notify,
+  perform: concurrent fn(take S, take Input<V, E>) -> Reply<V, E>,
+) -> Pause {
+  has_work = table.work_signal()
+  var turn = Turn<V, E, S>.idle, slice_start = Clock.monotonic(), steps = 0
+  loop {
+    match take turn {
+      :finished => return :stopped
+      :abandoned => return :abandoned
+      :idle => {
+        :ok(next) = has_work.wait_for_item(() => table.poll(alarm)) else return :stopped
+        turn = next
+      }
+      :run(Job { step, input, promise }) => {
+        reply = perform(step, input)
+        if tasks.is_canceled() { return table.interrupt(alarm, promise, reply) }
+
+        // It never yields with a job in hand, which another thread could be running.
+        steps += 1
+        is_due = steps == steps_per_slice or Clock.monotonic() - slice_start >= time_slice
+        turn = table.finish(alarm, promise, reply, not is_due)
+        if is_due {
+          _ = tasks.sleep(0s)
+          (slice_start, steps) = (Clock.monotonic(), 0)
+        }
+      }
+    }
+  }
+}
+
+// What a worker does next.
+internal type Turn<V, E, S> = run(Job<V, E, S>) | idle | abandoned | finished
+
+internal fn Table.work_signal(self) -> tasks.Notify { @has_work }
+
+internal fn Table.is_abandoned(self, alarm: tasks.Notify) -> Bool { @abandoned_workers.has(alarm) }
+
+// Returns none if the worker should wait for a wake.
+internal fn Table.poll(edit self, alarm: tasks.Notify) -> Turn<V, E, S>? uses tasks {
+  job = @dequeue(:interrupt(alarm))
+  @is_wake_pending = false
+  if take job is some(next) {
+    // Each worker that's woken wakes the next, so a burst of steps doesn't need a wake for each.
+    if not @queue.is_empty() { @wake_a_worker() }
+    return :run(next)
+  }
+
+  if not @is_finished() { return none }
+  @has_work.wake_all()
+  :finished
+}
+
+// Settles a step's future. If the worker `wants_more`, it gets its next step under the same lock
+// and nobody is woken for that one, so a chain stays on one thread.
+internal fn Table.finish(
+  edit self,
+  alarm: tasks.Notify,
+  promise: Promise,
+  take reply: Reply<V, E>,
+  wants_more: Bool,
+) -> Turn<V, E, S> uses tasks {
+  if not @is_wanted(promise) {
+    _ = @interrupt(alarm, promise, reply)
+    return :abandoned
+  }
+
+  if wants_more { @is_wake_pending = true }
+  _ = @settle(promise, reply)
+  if wants_more { @poll(alarm) else :idle } else { :idle }
+}
+
+// Drops the reply of a step that was canceled, since it may have done only part of its work.
+internal fn Table.interrupt(
+  edit self,
+  alarm: tasks.Notify,
+  promise: Promise,
+  take reply: Reply<V, E>,
+) -> Pause uses tasks {
+  is_wanted = @use_promise(promise)
+  if is_wanted {
+    @settle_slot(promise.slot, :failure(:interrupted))
+    @announce()
+  }
+
+  if take reply is :follow(future) { @release(future) }
+  _ = @abandoned_workers.swap_remove(alarm)
+  if is_wanted { :stopped } else { :abandoned }
+}
+
+fn Table.wake_a_worker(edit self) {
+  if @is_wake_pending { return }
+  @is_wake_pending = true
+  @has_work.wake_one()
+}
+
+fn Table.is_finished(self) -> Bool { @is_closed and @open_promises == 0 and @queue.is_empty() }
