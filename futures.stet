@@ -5,7 +5,7 @@
 
 pub module
 
-part slots, settling, combining, abandoning, workers
+part slots, settling, combining, abandoning, workers, waiting
 
 import tasks
 import ./core/rings { Ring, Rings, no_node }
@@ -23,8 +23,10 @@ pub type Failure<E> =
   | error(E)
   // A combinator was asked for more results than it had inputs.
   | too_few_inputs
-  // The worker that was running the step was canceled, so the step may have been cut short.
+  // The task that was running the step was canceled, or the one that called `wait` was.
   | interrupted
+  // The timeout of a `wait` ran out.
+  | timed_out
 
 pub type Outcome<V, E> = value(V) | failure(Failure<E>)
 
@@ -63,6 +65,8 @@ pub port type Table<V: Copy + Owned, E: Copy + Owned, S: Owned> {
   is_closed: Bool = false,
   // The alarm of each worker whose step has been abandoned and hasn't returned yet.
   abandoned_workers: Set<tasks.Notify> = Set(),
+  // The alarm of each task that's in `wait`, by its handle's link.
+  watchers: Map<u32, tasks.Notify> = Map(),
 }
 
 pub fn Table.new() -> Table<V, E, S> uses tasks {

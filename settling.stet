@@ -77,6 +77,7 @@ fn Table.announce(edit self) {
 fn Table.tell(edit self, link: u32) {
   match @links.at(link).role {
     :handle => {}
+    :watched => (@watchers.get(link) else panic("a watched link has an alarm")).wake_all()
     :detached => @drop_link(link)
     :input(slot) => @hear(slot, link)
     :counted | :queue_entry => panic("only a link that's waiting is a listener")

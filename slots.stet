@@ -42,6 +42,8 @@ type Link { source: u32, role: Role, sibling: u32 = no_node }
 
 type Role =
   | handle
+  // A handle that a task is waiting on.
+  | watched
   | detached
   // The slot that's waiting.
   | input(u32)

@@ -3,7 +3,7 @@ import futures { Future, Input, Reply, Table }
 import sim
 import tasks
 
-type Step = give(Int) | add(Int) | slow(Duration, Int) | spin
+type Step = give(Int) | add(Int) | slow(Duration, Int) | spin | wait_for_slow(Int)
 
 locked port Futures = Table<Int, Text, Step>
 
@@ -26,6 +26,10 @@ fn perform(step: Step, input: Input<Int, Text>) -> Reply<Int, Text> {
     :slow(time, n) => {
       if tasks.sleep(time) != :woke { Events.add(:canceled(step)) }
       :value(n)
+    }
+    :wait_for_slow(n) => {
+      value = futures.wait(Futures, Futures.start(:slow(1h, n))) catch _ { return :error("no") }
+      :value(value)
     }
     :spin => :follow(Futures.start(:spin))
   }
@@ -132,4 +136,38 @@ test "a canceled worker fails its running step, and leaves the queued ones to th
   Futures.close()
   futures.work(Futures, perform)
   expect Futures.collect(queued) == :value(2)
+}
+
+test "tasks that wait for one future each get its value" {
+  race_with_workers(() => {
+    future = Futures.then(Futures.start(:give(1)), :add(2))
+    values = tasks.map_index(3, _ => futures.wait(Futures, Futures.share(future)) catch _ { 0 })
+    expect values == [3, 3, 3]
+    Futures.release(future)
+  })
+}
+
+test "wait fails as its future does" {
+  expect futures.wait(Futures, Futures.failed("no")) fails :error("no")
+  expect futures.wait(Futures, Futures.first_success([])) fails :too_few_inputs
+}
+
+test "a wait that gives up abandons only the work that nothing else wants" {
+  (promise, future) = Futures.promise()
+  expect futures.wait(Futures, Futures.share(future), timeout: 1s) fails :timed_out
+  expect tasks.limit_waits(
+    1s,
+    () => futures.wait(Futures, Futures.share(future)),
+  ) fails :interrupted
+  expect Futures.is_wanted(promise)
+  expect futures.wait(Futures, future, timeout: 1s) fails :timed_out
+  expect not Futures.is_wanted(promise) and Futures.slots_in_use() == 0
+}
+
+test "abandoning a step abandons what it's waiting for" {
+  race_with_workers(() => {
+    expect futures.wait(Futures, Futures.start(:wait_for_slow(1)), timeout: 10m) fails :timed_out
+  })
+
+  expect Events.count(:canceled(:slow(1h, 1))) == 1
 }

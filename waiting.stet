@@ -1,0 +1,35 @@
+// Waiting in a task, for the places where a program needs a result before it can go on.
+
+part of futures
+
+// Waits for a future, and returns its value or fails with its failure. It fails with `:timed_out`
+// after `timeout`, and with `:interrupted` if this task is canceled or passes its deadline.
+//
+// However it ends, the handle is released. To keep the work going after a timeout, pass a `share`.
+pub fn wait<V: Copy + Owned, E: Copy + Owned, S: Owned>(
+  table: port Table<V, E, S>,
+  take future: Future,
+  timeout: Duration = forever,
+) -> V fails Failure<E> uses tasks {
+  alarm = tasks.Notify.new()
+  _ = alarm.wait_until(timeout, () => table.watch(future, alarm))
+  match table.end_watch(future) {
+    some(:value(value)) => value
+    some(:failure(failure)) => fail failure
+    none => fail if tasks.is_canceled() { Failure<E>.interrupted } else { Failure<E>.timed_out }
+  }
+}
+
+// Returns true if the future has settled, and otherwise has `alarm` woken when it does.
+internal fn Table.watch(edit self, future: Future, alarm: tasks.Notify) -> Bool {
+  link = @link_of(future)
+  if @has_settled(link) { return true }
+  @links.at(link).role = :watched
+  @watchers[link] = alarm
+  false
+}
+
+internal fn Table.end_watch(edit self, take future: Future) -> Outcome<V, E>? uses tasks {
+  _ = @watchers.swap_remove(future.link)
+  @collect(future)
+}
