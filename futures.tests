@@ -1,3 +1,6 @@
+import sim
+import tasks
+
 type Step = give(Int) | add(Int) | refuse(Text) | count_down(Int) | digits
 type Numbers = Table<Int, Text, Step>
 
@@ -313,4 +316,16 @@ test "one future can be several inputs" {
   future = table.quorum(2, [table.share(input), table.share(input), input], :digits)
   expect run_steps(edit table) == [:give(7), :digits] and table.collect(future) == :value(77)
   expect table.slots_in_use() == 0
+}
+
+test "a handle or a promise from another table panics, and doesn't reach a stranger's future" {
+  sim.allow_panics(1)
+  is_promise = each(true, false)
+  expect tasks.isolated(() => {
+    var ours = Numbers.new(), theirs = Numbers.new()
+    (_, own_future) = ours.promise()
+    (promise, future) = theirs.promise()
+    if is_promise { _ = ours.settle(promise, :value(1)) } else { ours.release(future) }
+    ours.release(own_future)
+  }) fails tasks.StopReport { reason: :panic, .. }
 }

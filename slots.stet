@@ -3,7 +3,7 @@
 
 part of futures
 
-type Slot<V: Copy + Owned, E: Copy + Owned, S: Owned> {
+type Slot<V: Copy + Owned, E: Copy + Owned, S: Copy + Owned> {
   state: State<V, E, S>,
   // The links that haven't been told of the outcome yet.
   listeners: Ring,
@@ -11,7 +11,7 @@ type Slot<V: Copy + Owned, E: Copy + Owned, S: Owned> {
   holds: u32,
 }
 
-type State<V: Copy + Owned, E: Copy + Owned, S: Owned> =
+type State<V: Copy + Owned, E: Copy + Owned, S: Copy + Owned> =
   // The next vacant slot.
   | vacant(u32)
   // The promise's serial number. A step that's running has a promise too.
@@ -29,7 +29,7 @@ type State<V: Copy + Owned, E: Copy + Owned, S: Owned> =
   | empty
 
 // How a promise's owner is told: by a cleanup step, or by the alarm of the worker that has it.
-type IfAbandoned<S: Owned> = nothing | start(S) | interrupt(tasks.Notify)
+type IfAbandoned<S: Copy + Owned> = nothing | start(S) | interrupt(tasks.Notify)
 
 // Which outcomes a continuation runs for.
 type Trigger = success | failure | either

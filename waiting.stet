@@ -6,7 +6,7 @@ part of futures
 // after `timeout`, and with `:interrupted` if this task is canceled or passes its deadline.
 //
 // However it ends, the handle is released. To keep the work going after a timeout, pass a `share`.
-pub fn wait<V: Copy + Owned, E: Copy + Owned, S: Owned>(
+pub fn wait<V: Copy + Owned, E: Copy + Owned, S: Copy + Owned>(
   table: port Table<V, E, S>,
   take future: Future,
   timeout: Duration = forever,

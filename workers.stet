@@ -15,7 +15,7 @@ const steps_per_slice = 4096
 // are under way at once. If a step is abandoned, its waits are canceled and its reply is dropped.
 // If this task is canceled, the steps that are running fail with `:interrupted`, and those that are
 // queued stay queued.
-pub fn work<V: Copy + Owned, E: Copy + Owned, S: Owned>(
+pub fn work<V: Copy + Owned, E: Copy + Owned, S: Copy + Owned>(
   table: port Table<V, E, S>,
   perform: concurrent fn(take S, take Input<V, E>) -> Reply<V, E>,
   max_steps: Size = 256,
@@ -39,7 +39,7 @@ pub fn work<V: Copy + Owned, E: Copy + Owned, S: Owned>(
 type Pause = abandoned | stopped
 
 // It returns after a step that was abandoned, so that the cancel can't reach the next one.
-fn run_jobs<V: Copy + Owned, E: Copy + Owned, S: Owned>(
+fn run_jobs<V: Copy + Owned, E: Copy + Owned, S: Copy + Owned>(
   table: port Table<V, E, S>,
   alarm: tasks.Notify,
   perform: concurrent fn(take S, take Input<V, E>) -> Reply<V, E>,
