@@ -11,3 +11,14 @@
 4. Work that anything is still waiting for is never abandoned, and work that nothing waits for is.
 5. A chain of a million steps never overflows the stack, whether it succeeds, fails or is abandoned.
 6. Slots are recycled: a loop of any length needs only a few, and none is in use once everything has been given up.
+
+## Other rules
+- Steps are handed out in the order that they became ready, and one future's continuations become ready in the order that they were attached.
+- A combinator that fails has the failure of the input that left too few.
+- A combinator that wants more results than it has inputs, such as `first_success([])`, fails at once with `:too_few_inputs`. One that wants none, such as `all([])`, runs its step at once with no values.
+- Inputs that had settled before a combinator was made are counted in the order of its list. If one call settles several, any of them may be counted first.
+- A combinator releases its other inputs as soon as it's decided, without waiting for its step to run.
+- A promise's cleanup runs only if the promise is abandoned unused. Replying `:follow` uses it.
+- If a call of `work` is canceled, its running steps fail with `:interrupted` whatever they reply, since they may be half done. Queued steps stay for another worker.
+- A closed table still accepts work. What's added after the workers have returned waits for the next call of `work`.
+- The table never shrinks. It keeps its slots for reuse.

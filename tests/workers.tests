@@ -171,3 +171,19 @@ test "abandoning a step abandons what it's waiting for" {
 
   expect Events.count(:canceled(:slow(1h, 1))) == 1
 }
+
+test "a step that's isolated can panic, and only its own future fails" {
+  sim.allow_panics(1)
+  (broken, sound) = (Futures.start(:give(0)), Futures.start(:give(1)))
+  Futures.close()
+  futures.work(Futures, (step, _) => {
+    value = tasks.isolated(() => if step == :give(0) { panic("a bug") } else { 1 }) catch _ {
+      return :error("panicked")
+    }
+
+    :value(value)
+  })
+
+  expect Futures.collect(broken) == :failure(:error("panicked"))
+  expect Futures.collect(sound) == :value(1)
+}
