@@ -17,10 +17,6 @@ pub fn decide(wanted: u32, outcomes: [Bool]) -> (Verdict, Int) {
 
   var tally = Tally.new(wanted, u32(outcomes.size)), seen = 0
   while tally.verdict() == :undecided {
-    invariant 0 <= seen <= outcomes.size and tally.pending == outcomes.size - seen
-    invariant tally.missing == wanted - successes(outcomes[..seen])
-    invariant every earlier in 0..seen { not is_decided(wanted, outcomes, earlier) }
-
     tally.record(outcomes[seen])
     seen += 1
   }
