@@ -28,6 +28,17 @@ pub type Failure<E> =
   // The timeout of a `wait` ran out.
   | timed_out
 
+Failure<E: Shown> is Shown {
+  fn text(self) -> Text {
+    match self {
+      :error(error) => "{error}"
+      :too_few_inputs => "a combinator wanted more results than it had inputs"
+      :interrupted => "a step or a wait was canceled"
+      :timed_out => "the wait for a future timed out"
+    }
+  }
+}
+
 pub type Outcome<V, E> = value(V) | failure(Failure<E>)
 
 // What a future is settled with. After `:follow`, it has the outcome of the other future, whenever

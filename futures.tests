@@ -329,3 +329,8 @@ test "a handle or a promise from another table panics, and doesn't reach a stran
     ours.release(own_future)
   }) fails tasks.StopReport { reason: :panic, .. }
 }
+
+test "a failure prints its error, or says what happened" {
+  expect "{Failure<Text>.error("sold out")}" == "sold out"
+  expect "{Failure<Text>.timed_out}" == "the wait for a future timed out"
+}
