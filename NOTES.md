@@ -21,4 +21,5 @@
 - A promise's cleanup runs only if the promise is abandoned unused. Replying `:follow` uses it.
 - If a call of `work` is canceled, its running steps fail with `:interrupted` whatever they reply, since they may be half done. Queued steps stay for another worker.
 - A closed table still accepts work. What's added after the workers have returned waits for the next call of `work`.
+- A table can't be copied, and a handle or a promise works only with the table that made it.
 - The table never shrinks. It keeps its slots for reuse.

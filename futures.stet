@@ -54,8 +54,9 @@ pub data Job<V, E, S> { step: S, input: Input<V, E>, promise: Promise }
 
 // Use a Table directly, or make a port from it for tasks or threads to share.
 //
-// Steps are Copy so that none can hold a Future, which would leak if the step were skipped.
-pub port type Table<V: Copy + Owned, E: Copy + Owned, S: Copy + Owned> {
+// Steps are Copy so that none can hold a Future, which would leak if the step were skipped. A table
+// is unique since a copy would have the same key, and would take the original's handles as its own.
+pub unique port type Table<V: Copy + Owned, E: Copy + Owned, S: Copy + Owned> {
   // No two tables have the same key, so it shows which one a handle belongs to.
   key: tasks.Notify,
   slots: List<Slot<V, E, S>> = [],
