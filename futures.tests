@@ -10,6 +10,17 @@ fn as_number(digits: [Int]) -> Int {
   number
 }
 
+// Whether everything that the table keeps for a future has been recycled, and not only its slot.
+fn Table.is_empty(self) -> Bool {
+  @slots_in_use() == 0
+    and @links.size == 0
+    and @open_promises == 0
+    and @watchers.is_empty()
+    and @abandoned_workers.is_empty()
+    and @announcing.is_empty()
+    and @dropping.is_empty()
+}
+
 // Runs steps until none is ready, and returns them in the order that they ran.
 fn run_steps(edit table: Numbers) -> List<Step> {
   var ran = List<Step>()
@@ -39,7 +50,7 @@ test "a future settles once" {
   expect table.settle(promise, :value(1))
   expect not table.settle(promise, :value(2)) and not table.settle(promise, :error("late"))
   expect table.collect(future) == :value(1)
-  expect table.slots_in_use() == 0
+  expect table.is_empty()
 }
 
 test "a future can begin settled" {
@@ -81,7 +92,7 @@ test "each step of a chain gets the value of the one before" {
   var table = Numbers.new()
   future = table.then(table.then(table.start(:give(1)), :add(10)), :add(100))
   expect run_steps(edit table) == [:give(1), :add(10), :add(100)]
-  expect table.collect(future) == :value(111) and table.slots_in_use() == 0
+  expect table.collect(future) == :value(111) and table.is_empty()
 }
 
 test "a failure skips to the next recover, and a value skips that" {
@@ -110,7 +121,7 @@ test "continuations run once and in order, if attached before, during or after a
   expect table.settle(job.promise, :value(1))
   table.detach(table.then(future, :add(3)))
   expect run_steps(edit table) == [:add(1), :add(2), :add(3)]
-  expect table.slots_in_use() == 0
+  expect table.is_empty()
 }
 
 test "abandoning stops at a future that something else waits for" {
@@ -129,7 +140,7 @@ test "an abandoned step leaves the queue, and a running one is no longer wanted"
   job = table.next_job() else panic("a step is ready")
   table.release(table.then(table.succeeded(1), :add(1)))
   table.release(running)
-  expect table.next_job() is none and table.slots_in_use() == 0
+  expect table.next_job() is none and table.is_empty()
   expect not table.settle(job.promise, :value(1))
 }
 
@@ -140,7 +151,7 @@ test "a promise's cleanup runs only if it's abandoned unused" {
   expect table.settle(promise, :value(0))
   table.release(used)
   table.release(table.then(unused, :add(1)))
-  expect run_steps(edit table) == [:give(2)] and table.slots_in_use() == 0
+  expect run_steps(edit table) == [:give(2)] and table.is_empty()
 }
 
 type Ending = succeed | refuse | abandon
@@ -164,7 +175,7 @@ test "a long chain needs no stack, however it ends" {
     :abandon => table.release(tail)
   }
 
-  expect table.slots_in_use() == 0 and not table.is_wanted(promise)
+  expect table.is_empty() and not table.is_wanted(promise)
 }
 
 test "a loop needs only a few slots, however many wait for it" {
@@ -172,9 +183,9 @@ test "a loop needs only a few slots, however many wait for it" {
   future = table.start(:count_down(10_000))
   others = List.filled_by(each(0, 3), _ => table.share(future))
   expect run_steps(edit table).size == 20_001
-  expect table.capacity() <= 4
+  expect table.capacity() <= 4 and table.links.size == others.size + 1
   for other in take others { expect table.collect(other) == :value(0) }
-  expect table.collect(future) == :value(0) and table.slots_in_use() == 0
+  expect table.collect(future) == :value(0) and table.is_empty()
 }
 
 test "a loop recycles the rounds that were watched for a while" {
@@ -189,7 +200,7 @@ test "a loop recycles the rounds that were watched for a while" {
     promise = next
   }
 
-  expect table.capacity() == 2
+  expect table.capacity() == 2 and table.links.size == 2
   expect table.settle(promise, :value(1)) and table.collect(future) == :value(1)
 }
 
@@ -208,7 +219,7 @@ test "a reply that comes too late has its future released" {
   (promise, future) = table.promise()
   table.release(future)
   expect not table.settle(promise, :follow(table.start(:give(1))))
-  expect table.slots_in_use() == 0
+  expect table.is_empty()
 }
 
 test "a future that follows itself never settles, and harms no other" {
@@ -240,7 +251,7 @@ test "all gives the values in the order of its inputs" {
   }
 
   expect run_steps(edit table) == [:digits] and table.collect(future) == :value(123)
-  expect table.slots_in_use() == 0
+  expect table.is_empty()
 }
 
 test "all fails at the first failure, and abandons the inputs that nothing else wants" {
@@ -265,7 +276,7 @@ test "first_success passes over failures, until there's nothing else" {
     expect table.collect(future) == :failure(:error("late"))
   }
 
-  expect table.slots_in_use() == 0
+  expect table.is_empty()
 }
 
 test "a quorum takes the first values to arrive, and abandons the rest" {
@@ -283,7 +294,7 @@ test "a quorum fails as soon as too few inputs remain" {
   future = table.quorum(4, futures, :digits)
   expect table.settle(inputs[0], :error("one")) and table.peek(future) is none
   expect table.settle(inputs[4], :error("two"))
-  expect table.collect(future) == :failure(:error("two")) and table.slots_in_use() == 0
+  expect table.collect(future) == :failure(:error("two")) and table.is_empty()
 }
 
 test "inputs that have already settled count in their order" {
@@ -315,7 +326,33 @@ test "one future can be several inputs" {
   input = table.start(:give(7))
   future = table.quorum(2, [table.share(input), table.share(input), input], :digits)
   expect run_steps(edit table) == [:give(7), :digits] and table.collect(future) == :value(77)
-  expect table.slots_in_use() == 0
+  expect table.is_empty()
+}
+
+test "a wait leaves nothing behind, whether or not its future settles" {
+  var table = Numbers.new()
+  (promise, future) = table.promise()
+  expect not table.watch(future, tasks.Notify.new())
+  is_settled = each(true, false)
+  if is_settled { expect table.settle(promise, :value(1)) }
+  expect (table.end_watch(future) is not none) == is_settled and table.is_empty()
+}
+
+test "a worker leaves nothing behind, whether its step is abandoned or interrupted" {
+  var table = Numbers.new()
+  alarm = tasks.Notify.new()
+  future = table.start(:give(1))
+  some(:run(job)) = table.poll(alarm) else panic("a step is ready")
+  reply: Reply<Int, Text> = :follow(table.start(:give(2)))
+  if each(true, false) {
+    table.release(future)
+    expect table.is_abandoned(alarm) and table.finish(alarm, job.promise, reply, true) is :abandoned
+  } else {
+    expect table.interrupt(alarm, job.promise, reply) == :stopped
+    expect table.collect(future) == :failure(:interrupted)
+  }
+
+  expect table.is_empty()
 }
 
 test "a handle or a promise from another table panics, and doesn't reach a stranger's future" {
