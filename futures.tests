@@ -355,6 +355,19 @@ test "a worker leaves nothing behind, whether its step is abandoned or interrupt
   expect table.is_empty()
 }
 
+locked port Futures = Numbers
+
+// tests/workers.tests has the harm that this prevents, and passes either way. That's because
+// `wait_for_item` wakes one other task when it's canceled, though it doesn't promise to.
+test "a call of work that's canceled wakes all the other workers" with Futures = Numbers.new() {
+  (endings, _) = tasks.all(
+    () => tasks.map_index(3, _ => Futures.work_signal().wait(1h)),
+    () => tasks.within(1s, () => work(Futures, (_, _) => :value(0), max_steps: 1)),
+  )
+
+  expect endings == [:woke, :woke, :woke]
+}
+
 test "a handle or a promise from another table panics, and doesn't reach a stranger's future" {
   sim.allow_panics(1)
   is_promise = each(true, false)

@@ -187,3 +187,105 @@ test "a step that's isolated can panic, and only its own future fails" {
   expect Futures.collect(broken) == :failure(:error("panicked"))
   expect Futures.collect(sound) == :value(1)
 }
+
+test "a step that's interrupted has its recover run, and the future that it follows released" {
+  recovered = Futures.recover(Futures.start(:give(1)), :give(2))
+  _ = tasks.within(1s, () => futures.work(Futures, (_, _) => {
+    _ = tasks.sleep(1h)
+    :follow(Futures.start(:give(3)))
+  }))
+
+  Futures.close()
+  futures.work(Futures, perform)
+  expect Futures.collect(recovered) == :value(2)
+  expect Events.count(:ran(:give(3))) == 0 and Futures.slots_in_use() == 0
+}
+
+test "a step that's abandoned has the future that it follows released" {
+  Futures.detach(Futures.first_success([Futures.start(:give(1)), Futures.start(:slow(1s, 2))]))
+  Futures.close()
+  futures.work(Futures, (step, input) => {
+    if step != :give(1) { return perform(step, input) }
+    _ = tasks.sleep(1h)
+    :follow(Futures.start(:give(3)))
+  })
+
+  expect Events.count(:ran(:give(3))) == 0 and Futures.slots_in_use() == 0
+}
+
+// Two calls of `work` share a thread, so the step's wake goes to only one of them. The thread is
+// then busy until the deadline of one has passed.
+test "a worker that's canceled as it's woken passes the wake on" {
+  sim.set_max_delay(0ms)
+  other_delay = each(1s, 3s)
+  _ = tasks.all(
+    () => {
+      _ = tasks.sleep(4s)
+      future = Futures.start(:give(1))
+      sim.block_core(1m)
+      expect futures.wait(Futures, future, timeout: 1h) == 1
+      Futures.close()
+    },
+    () => {
+      _ = tasks.sleep(2s)
+      _ = tasks.within(10s, () => futures.work(Futures, perform, max_steps: 1))
+    },
+    () => {
+      _ = tasks.sleep(other_delay)
+      futures.work(Futures, perform, max_steps: 1)
+    },
+  )
+}
+
+test "a burst of steps wakes as many idle workers as it needs" {
+  sim.set_max_delay(0ms)
+  start = Clock.monotonic()
+  _ = tasks.all(
+    () => {
+      _ = tasks.sleep(1s)
+      for n in 0..10 { Futures.detach(Futures.start(:slow(1s, n))) }
+      Futures.close()
+    },
+    () => futures.work(Futures, perform),
+  )
+
+  expect Clock.monotonic() - start == 2s
+}
+
+test "idle workers of a closed table return when its last promise ends" {
+  is_settled = each(true, false)
+  ending = tasks.within(
+    1h,
+    () => tasks.all(
+      () => {
+        (promise, future) = Futures.promise()
+        Futures.close()
+        _ = tasks.sleep(1s)
+        if is_settled { expect Futures.settle(promise, :value(1)) }
+        Futures.release(future)
+      },
+      () => futures.work(Futures, perform),
+    ),
+  )
+
+  expect ending is :whole(_)
+}
+
+test "a worker whose steps never wait lets a timer fire within its time slice" {
+  sim.set_max_delay(0ms)
+  start = Clock.monotonic()
+  endless = Futures.start(:spin)
+  _ = tasks.race(
+    () => {
+      _ = tasks.sleep(10ms)
+      expect Clock.monotonic() - start <= 12ms
+    },
+    () => futures.work(Futures, (step, input) => {
+      sim.block_core(1ms)
+      perform(step, input)
+    }, max_steps: 1),
+  )
+
+  // It was canceled between two steps, so it had none in hand to interrupt.
+  expect Futures.collect(endless) is none
+}
