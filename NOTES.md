@@ -13,7 +13,7 @@
 6. Slots are recycled: a loop of any length needs only a few, and none is in use once everything has been given up.
 
 ## Other rules
-- Steps are handed out in the order that they became ready, and one future's continuations become ready in the order that they were attached.
+- Steps are handed out in the order that they became ready, and one future's continuations become ready in the order that they were attached. A future that follows it joins that line at the `:follow`, along with the continuations that it has by then.
 - A combinator that fails has the failure of the input that left too few.
 - A combinator that wants more results than it has inputs, such as `first_success([])`, fails at once with `:too_few_inputs`. One that wants none, such as `all([])`, runs its step at once with no values.
 - Inputs that had settled before a combinator was made are counted in the order of its list. If one call settles several, any of them may be counted first.

@@ -124,6 +124,19 @@ test "continuations run once and in order, if attached before, during or after a
   expect table.is_empty()
 }
 
+test "a continuation keeps its turn when the follower that it waits through is recycled" {
+  var table = Numbers.new()
+  (inner, followed) = table.promise()
+  (outer, follower) = table.promise()
+  table.detach(table.then(table.share(followed), :add(1)))
+  table.detach(table.then(table.share(follower), :add(2)))
+  expect table.settle(outer, :follow(table.share(followed)))
+  table.detach(table.then(followed, :add(3)))
+  table.release(follower)
+  expect table.settle(inner, :value(0))
+  expect run_steps(edit table) == [:add(1), :add(2), :add(3)] and table.is_empty()
+}
+
 test "abandoning stops at a future that something else waits for" {
   var table = Numbers.new()
   trunk = table.start(:give(1))

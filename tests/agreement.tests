@@ -2,7 +2,7 @@
 
 import futures { Future, Input, Promise, Reply, Table }
 import random
-import ./model { Combinator, Kind, Model }
+import ./model { Candidate, Combinator, Kind, Model }
 
 // A u8 picks one of the handles or promises.
 type Action =
@@ -137,7 +137,8 @@ fn Pair.settle(edit self, pick: u8, take reply: Reply<Int, Int>, take node: mode
   @model.nodes[id] = node
 }
 
-// Every step that's ready is handed out once, with the right input, and no other is.
+// Every step that's ready is handed out once, in its turn and with the right input, and no other
+// is.
 fn Pair.take_jobs(edit self) {
   var expected = Map<Step, (Int, Input<Int, Int>)>()
   for id, node in @model.nodes {
@@ -149,7 +150,13 @@ fn Pair.take_jobs(edit self) {
 
   while @table.next_job() is some(job) {
     (id, input) = expected.swap_remove(job.step) else panic("this step isn't ready")
-    expect unordered(job.input) == unordered(input)
+    expect not expected.any((_, (other, _)) => @model.goes_first(other, id))
+    if @model.ties.get(id) is some(candidates) and input is :values(wanted) {
+      expect job.input is :values(got) and got.size == wanted.size and can_choose(got, candidates)
+    } else {
+      expect job.input == input
+    }
+
     @model.nodes[id] = :open(false)
     @promises.push((job.promise, id))
   }
@@ -157,10 +164,11 @@ fn Pair.take_jobs(edit self) {
   expect expected.is_empty()
 }
 
-// If one call settles two inputs of a quorum, they have the same value, and either may be counted.
-// That can change the order of the values, which futures.tests checks where there's no tie.
-fn unordered(input: Input<Int, Int>) -> Input<Int, Int> {
-  if input is :values(values) { :values(values.sorted()) } else { input }
+// Whether the values are the candidates, in order, but for some of those that tied.
+fn can_choose(values: [Int], candidates: [Candidate]) -> Bool {
+  first = candidates.first() else return values.is_empty()
+  (values.first() == first.value and can_choose(values[1..], candidates[1..]))
+    or (first.is_tied and can_choose(values, candidates[1..]))
 }
 
 fn Pair.compare(self) {
@@ -174,9 +182,12 @@ fn Pair.compare(self) {
 
   // A future that follows another may share its slot, even once both have settled. After a tie, a
   // step that's queued may hold other slots than in the model, but never more than one for each
-  // input.
+  // input that tied.
   alive = @model.nodes.count(node => node != :gone)
-  ties = @model.nodes.sum(node => if node is :ready(:values(values), _) { values.size } else { 0 })
+  ties = @model.ties
+    .filter((id, _) => @model.nodes[id] is :ready(_, _))
+    .values()
+    .sum(candidates => candidates.count(candidate => candidate.is_tied))
   followers = @followers.count(id => @model.nodes[id] != :gone)
   expect alive - followers - ties <= @table.slots_in_use() <= alive + ties
 }
@@ -213,5 +224,31 @@ test "the table agrees with the model over a long run" (seed: u32) {
   var pair = Pair { table: Table.new() }, rng = random.new(seed)
   for _ in 0..200 { pair.act(random_action(edit rng)) }
   while not pair.handles.is_empty() { pair.act(:release(0)) }
+  pair.act(:take_jobs)
+}
+
+// Those runs seldom have several continuations and followers in line for one future.
+test "the table agrees with the model on a few crowded futures" (seed: u32) {
+  var pair = Pair { table: Table.new() }, rng = random.new(seed)
+  for _ in 0..4 { pair.act(:promise(false)) }
+  for _ in 0..16 {
+    if pair.handles.is_empty() { break }
+    pick = u8(rng.below(256))
+    newest = u8(pair.handles.size)
+    if rng.below(4) == 0 {
+      pair.act(:release(pick))
+      continue
+    }
+
+    pair.act(:share(pick))
+    if rng.below(2) == 0 {
+      pair.act(:follow(u8(rng.below(4)), newest))
+    } else {
+      pair.act(:chain(:after, newest))
+      pair.act(:detach(newest))
+    }
+  }
+
+  for promise in 0..4 { pair.act(:succeed(u8(promise))) }
   pair.act(:take_jobs)
 }

@@ -19,6 +19,10 @@ pub type Node =
 
 pub data Combinator { wanted: Int, inputs: List<Int>, has_step: Bool, made_at: Int }
 
+pub data Wait { input: Int, since: Int, is_following: Bool }
+
+pub data Candidate { value: Int, is_tied: Bool }
+
 // A future is its position in `nodes`. `held` has one for each handle.
 pub data Model {
   nodes: List<Node> = [],
@@ -26,6 +30,12 @@ pub data Model {
   detached: List<Int> = [],
   // The cleanup of each abandoned promise, by the future that it runs as.
   cleanups: Map<Int, Int> = Map(),
+  // What each future began to wait for, and when. A combinator isn't listed.
+  waits: Map<Int, Wait> = Map(),
+  // When each step became ready.
+  ready_at: Map<Int, Int> = Map(),
+  // The inputs that each quorum had to choose from, if one call settled more than it wanted.
+  ties: Map<Int, List<Candidate>> = Map(),
   now: Int = 0,
 }
 
@@ -40,11 +50,24 @@ pub fn Model.outcome(self, id: Int) -> Outcome<Int, Int>? {
 
 // Applies the rules after a call.
 pub fn Model.update(edit self) {
+  for id, node in @nodes {
+    if node is :chained(_, input) | :following(input) and not @waits.has(id) {
+      @waits[id] = Wait { input, since: @now, is_following: node is :following(_) }
+    }
+  }
+
+  combining = @nodes
   var before = List<Node>()
   while before != @nodes {
     before = @nodes
     for id in 0..@nodes.size {
       if @advanced(@nodes[id]) is some(node) { @nodes[id] = node }
+    }
+  }
+
+  for id, node in combining {
+    if node is :combining(combinator) and @nodes[id] is :ready(_, _) {
+      if @find_tie(combinator) is some(candidates) { @ties[id] = candidates }
     }
   }
 
@@ -58,7 +81,38 @@ pub fn Model.update(edit self) {
     @nodes[id] = :gone
   }
 
+  for id, node in @nodes {
+    if node is :ready(_, _) and not @ready_at.has(id) { @ready_at[id] = @now }
+  }
+
   @now += 1
+}
+
+// Whether one step has to be handed out before another.
+pub fn Model.goes_first(self, one: Int, other: Int) -> Bool {
+  if @ready_at[one] != @ready_at[other] { return @ready_at[one] < @ready_at[other] }
+
+  // One call made both ready, so what counts is which began to wait first for the same future.
+  if @waits.get(other) is some(wait) and @waits_through(one, wait.input) is some(waits) {
+    if waits.all(earlier => earlier.since < wait.since) { return true }
+  }
+
+  if @waits.get(one) is some(wait) and @waits_through(other, wait.input) is some([.., last]) {
+    return wait.since < last.since
+  }
+
+  false
+}
+
+// Returns the waits that lead from a continuation to `target`, if only followers are in between.
+fn Model.waits_through(self, continuation: Int, target: Int) -> List<Wait>? {
+  var wait = try @waits.get(continuation), path = List<Wait>()
+  loop {
+    path.push(wait)
+    if wait.input == target { return path }
+    wait = try @waits.get(wait.input)
+    if not wait.is_following { return none }
+  }
 }
 
 fn Model.find_unwanted(self) -> Int? {
@@ -95,18 +149,33 @@ fn Model.advanced(self, node: Node) -> Node? {
 
 data Arrival { time: Int, position: Int, outcome: Outcome<Int, Int> }
 
-fn Model.combined(self, combinator: Combinator) -> Node? {
-  Combinator { wanted, inputs, has_step, made_at } = combinator
-  if wanted > inputs.size { return :done(:failure(:too_few_inputs), @now) }
-
+// Returns the inputs that have settled, in the order that the combinator counts them.
+fn Model.arrivals(self, combinator: Combinator) -> List<Arrival> {
   var arrivals = List<Arrival>()
-  for position, input in inputs {
+  for position, input in combinator.inputs {
     if @nodes[input] is :done(outcome, time) {
-      arrivals.push(Arrival { time: max(time, made_at), position, outcome })
+      arrivals.push(Arrival { time: max(time, combinator.made_at), position, outcome })
     }
   }
 
-  arrivals.sort_by(arrival => arrival.time)
+  arrivals.sorted_by(arrival => arrival.time)
+}
+
+// If this call gave a quorum more values than it wanted, returns them all, in the inputs' order.
+fn Model.find_tie(self, combinator: Combinator) -> List<Candidate>? {
+  candidates = @arrivals(combinator).sorted_by(arrival => arrival.position).filter_map(arrival => {
+    :value(value) = arrival.outcome else return none
+    some(Candidate { value, is_tied: arrival.time == @now })
+  })
+
+  if combinator.made_at < @now and candidates.size > combinator.wanted { candidates } else { none }
+}
+
+fn Model.combined(self, combinator: Combinator) -> Node? {
+  Combinator { wanted, inputs, has_step, .. } = combinator
+  if wanted > inputs.size { return :done(:failure(:too_few_inputs), @now) }
+
+  arrivals = @arrivals(combinator)
   successes = arrivals.filter(arrival => arrival.outcome is :value(_))
   failures = arrivals.filter(arrival => arrival.outcome is :failure(_))
   if inputs.size - failures.size < wanted {
