@@ -3,13 +3,13 @@
 
 part of futures
 
-fn Table.drop_link(edit self, link: u32) {
+fn Graph.drop_link(edit self, link: u32) {
   @links.at(link).sibling = no_node
   @drop_links(link)
 }
 
 // Drops a link and the siblings after it.
-fn Table.drop_links(edit self, first: u32) {
+fn Graph.drop_links(edit self, first: u32) {
   var link = first
   loop {
     if link == no_node { link = @dropping.pop() else return }
@@ -29,7 +29,7 @@ fn Table.drop_links(edit self, first: u32) {
 }
 
 // Recycles a slot that nothing waits for. Returns the link to its first input, or no_node.
-fn Table.abandon(edit self, slot: u32) -> u32 {
+fn Graph.abandon(edit self, slot: u32) -> u32 {
   match @vacate(slot) {
     :settled(_) | :empty => no_node
     :promised(_, if_abandoned) => {
@@ -47,7 +47,7 @@ fn Table.abandon(edit self, slot: u32) -> u32 {
   }
 }
 
-fn Table.tell_owner(edit self, take if_abandoned: IfAbandoned<S>) {
+fn Graph.tell_owner(edit self, take if_abandoned: IfAbandoned<S>) {
   match take if_abandoned {
     :nothing => {}
     :start(cleanup) => {

@@ -3,7 +3,7 @@
 part of futures
 
 // Without a step, the future has the outcome of the input that decides it.
-fn Table.combine(edit self, wanted: Size, take futures: List<Future>, take step: S?) -> Future {
+fn Graph.combine(edit self, wanted: Size, take futures: List<Future>, take step: S?) -> Future {
   combined = @add_future(:empty)
   slot = @slot_of(combined)
   inputs = @listen_to_all(slot, futures)
@@ -22,7 +22,7 @@ fn Table.combine(edit self, wanted: Size, take futures: List<Future>, take step:
 }
 
 // Makes the handles' links into inputs of `slot`, and returns the first, or no_node.
-fn Table.listen_to_all(edit self, slot: u32, futures: [Future]) -> u32 {
+fn Graph.listen_to_all(edit self, slot: u32, futures: [Future]) -> u32 {
   var inputs = Siblings {}
   for future in futures {
     link = @link_of(future)
@@ -34,7 +34,7 @@ fn Table.listen_to_all(edit self, slot: u32, futures: [Future]) -> u32 {
 }
 
 // Counts the inputs that had settled before the combinator was made, until they decide it.
-fn Table.hear_settled(edit self, slot: u32, first: u32) {
+fn Graph.hear_settled(edit self, slot: u32, first: u32) {
   var link = first
   while link != no_node and @slots[slot].state is :combining(_, _, _) {
     next = @links.at(link).sibling
@@ -44,7 +44,7 @@ fn Table.hear_settled(edit self, slot: u32, first: u32) {
 }
 
 // Queues a satisfied combinator's step with the inputs that it counted, and drops the others.
-fn Table.enqueue_counted(edit self, slot: u32, take step: S, first: u32) {
+fn Graph.enqueue_counted(edit self, slot: u32, take step: S, first: u32) {
   var counted = Siblings {}, others = Siblings {}, link = first
   while link != no_node {
     Link { role, sibling, .. } = @links.at(link)
@@ -56,7 +56,7 @@ fn Table.enqueue_counted(edit self, slot: u32, take step: S, first: u32) {
   @drop_links(others.first)
 }
 
-fn Table.take_values(edit self, first: u32) -> List<V> {
+fn Graph.take_values(edit self, first: u32) -> List<V> {
   var values = List<V>(), link = first
   while link != no_node {
     next = @links.at(link).sibling

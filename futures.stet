@@ -57,92 +57,60 @@ pub data Job<V, E, S> { step: S, input: Input<V, E>, promise: Promise }
 // Steps are Copy so that none can hold a Future, which would leak if the step were skipped. A table
 // is unique since a copy would have the same key, and would take the original's handles as its own.
 pub unique port type Table<V: Copy + Owned, E: Copy + Owned, S: Copy + Owned> {
-  // No two tables have the same key, so it shows which one a handle belongs to.
-  key: tasks.Notify,
-  slots: List<Slot<V, E, S>> = [],
-  first_vacant: u32 = no_node,
-  used_slots: Size = 0,
-  links: Rings<Link>,
-  // Has a link for each step that's ready to run, oldest first.
-  queue: Ring,
-  // The settled slots that still have listeners to tell. It stands in for the call stack.
-  announcing: List<u32> = [],
-  // The first input of each abandoned slot whose inputs haven't been dropped yet.
-  dropping: List<u32> = [],
-  // Each promise has a number of its own, so an old one can't settle its slot's next future.
-  last_serial: Int = 0,
-  // The promises that are still wanted, including those of running steps.
-  open_promises: Size = 0,
-  // Idle workers wait on this. While a wake is pending, some worker is sure to look at the queue.
-  has_work: tasks.Notify,
-  is_wake_pending: Bool = false,
-  is_closed: Bool = false,
-  // The alarm of each worker whose step has been abandoned and hasn't returned yet.
-  abandoned_workers: Set<tasks.Notify> = Set(),
-  // The alarm of each task that's in `wait`, by its handle's link.
-  watchers: Map<u32, tasks.Notify> = Map(),
+  graph: Graph<V, E, S>,
 }
 
-pub fn Table.new() -> Table<V, E, S> uses tasks {
-  Table {
-    key: tasks.Notify.new(),
-    has_work: tasks.Notify.new(),
-    links: Rings.new(),
-    queue: Ring.new(),
-  }
-}
+pub fn Table.new() -> Table<V, E, S> uses tasks { Table { graph: Graph.new() } }
 
 // Returns a future that has already succeeded.
-pub fn Table.succeeded(edit self, take value: V) -> Future { @add_future(:settled(:value(value))) }
+pub fn Table.succeeded(edit self, take value: V) -> Future {
+  @graph.add_future(:settled(:value(value)))
+}
 
 // Returns a future that has already failed.
 pub fn Table.failed(edit self, take error: E) -> Future {
-  @add_future(:settled(:failure(:error(error))))
+  @graph.add_future(:settled(:failure(:error(error))))
 }
 
 // Returns a future for something outside the table to settle, and the promise to do that with.
-pub fn Table.promise(edit self) -> (Promise, Future) { @add_promise(:nothing) }
+pub fn Table.promise(edit self) -> (Promise, Future) { @graph.add_promise(:nothing) }
 
 // Like `promise`, but if the future is abandoned before the promise is used, `cleanup` is queued as
 // a detached step. That's the place to call off the operation.
 pub fn Table.promise_with_cleanup(edit self, take cleanup: S) -> (Promise, Future) {
-  @add_promise(:start(cleanup))
+  @graph.add_promise(:start(cleanup))
 }
 
 // Queues a step, and returns the future of its reply.
-pub fn Table.start(edit self, take step: S) -> Future uses tasks {
-  future = @add_future(:empty)
-  @enqueue(@slot_of(future), step, :nothing)
-  future
-}
+pub fn Table.start(edit self, take step: S) -> Future uses tasks { @graph.start(step) }
 
 // Runs `step` with the future's value. If the future fails, the step is skipped, and the future
 // that's returned fails in the same way.
 pub fn Table.then(edit self, take future: Future, take step: S) -> Future uses tasks {
-  @chain(future, :success, step)
+  @graph.chain(future, :success, step)
 }
 
 // Runs `step` with the future's failure. If the future succeeds, the step is skipped, and the
 // future that's returned has the same value.
 pub fn Table.recover(edit self, take future: Future, take step: S) -> Future uses tasks {
-  @chain(future, :failure, step)
+  @graph.chain(future, :failure, step)
 }
 
 // Runs `step` with the future's value or its failure.
 pub fn Table.after(edit self, take future: Future, take step: S) -> Future uses tasks {
-  @chain(future, :either, step)
+  @graph.chain(future, :either, step)
 }
 
 // Runs `step` with the values of all the futures, in their order. If one fails, the future that's
 // returned fails in the same way at once, and the others are released.
 pub fn Table.all(edit self, take futures: List<Future>, take step: S) -> Future uses tasks {
-  @combine(futures.size, futures, step)
+  @graph.combine(futures.size, futures, step)
 }
 
 // Returns the future of the first value that any of the futures has, and then releases the others.
 // If they all fail, it fails as the last one did.
 pub fn Table.first_success(edit self, take futures: List<Future>) -> Future uses tasks {
-  @combine(1, futures, none)
+  @graph.combine(1, futures, none)
 }
 
 // Runs `step` with the first `wanted` values to arrive, in the order of their futures. As soon as a
@@ -150,71 +118,76 @@ pub fn Table.first_success(edit self, take futures: List<Future>) -> Future uses
 // way, the others are then released.
 pub fn Table.quorum(edit self, wanted: Size, take futures: List<Future>, take step: S) -> Future
     uses tasks {
-  @combine(wanted, futures, step)
+  @graph.combine(wanted, futures, step)
 }
 
 // Takes the step that has been ready for longest. Use it to run steps from a loop of your own.
-pub fn Table.next_job(edit self) -> Job<V, E, S>? uses tasks { @dequeue(:nothing) }
+pub fn Table.next_job(edit self) -> Job<V, E, S>? uses tasks { @graph.dequeue(:nothing) }
 
 // Settles a promise's future. Returns false, and leaves that future alone, if the promise has been
 // used already or its future was abandoned. A future in the reply is then released.
 pub fn Table.settle(edit self, promise: Promise, take reply: Reply<V, E>) -> Bool uses tasks {
-  if not @use_promise(promise) {
+  if not @graph.use_promise(promise) {
     if take reply is :follow(future) { @release(future) }
     return false
   }
 
   match take reply {
-    :value(value) => @settle_slot(promise.slot, :value(value))
-    :error(error) => @settle_slot(promise.slot, :failure(:error(error)))
-    :follow(future) => @follow(promise.slot, @link_of(future))
+    :value(value) => @graph.settle_slot(promise.slot, :value(value))
+    :error(error) => @graph.settle_slot(promise.slot, :failure(:error(error)))
+    :follow(future) => @graph.follow(promise.slot, @graph.link_of(future))
   }
 
-  @announce()
+  @graph.announce()
   true
 }
 
 // Whether the promise is unused, and something is still waiting for its future.
-pub fn Table.is_wanted(self, promise: Promise) -> Bool {
-  if promise.table != @key { panic("the promise belongs to another table") }
-  @slots[promise.slot].state is :promised(serial, _) and serial == promise.serial
-}
+pub fn Table.is_wanted(self, promise: Promise) -> Bool { @graph.is_wanted(promise) }
 
 // Returns a second handle to the same result.
-pub fn Table.share(edit self, future: Future) -> Future { @add_handle(@slot_of(future)) }
+pub fn Table.share(edit self, future: Future) -> Future {
+  @graph.add_handle(@graph.slot_of(future))
+}
 
 // Gives up a handle. If nothing else is waiting for the future, its work is abandoned.
-pub fn Table.release(edit self, take future: Future) uses tasks { @drop_link(@link_of(future)) }
+pub fn Table.release(edit self, take future: Future) uses tasks {
+  @graph.drop_link(@graph.link_of(future))
+}
 
 // Gives up a handle, but lets the future's work run to its end. The outcome is dropped, even if
 // it's a failure.
 pub fn Table.detach(edit self, take future: Future) uses tasks {
-  link = @link_of(future)
-  if @has_settled(link) { @drop_link(link) } else { @links.at(link).role = :detached }
+  link = @graph.link_of(future)
+  if @graph.has_settled(link) {
+    @graph.drop_link(link)
+  } else {
+    @graph.links.at(link).role = :detached
+  }
 }
 
 // Returns a copy of the future's outcome, or none if it hasn't settled.
 pub fn Table.peek(self, future: Future) -> Outcome<V, E>? {
-  if @slots[@slot_of(future)].state is :settled(outcome) { outcome } else { none }
+  if @graph.slots[@graph.slot_of(future)].state is :settled(outcome) { outcome } else { none }
 }
 
 // Releases a handle, and returns the future's outcome if it had settled.
 pub fn Table.collect(edit self, take future: Future) -> Outcome<V, E>? uses tasks {
-  link = @link_of(future)
-  if @has_settled(link) { return @take_outcome(link) }
-  @drop_link(link)
+  link = @graph.link_of(future)
+  if @graph.has_settled(link) { return @graph.take_outcome(link) }
+  @graph.drop_link(link)
   none
 }
 
 // Lets each call of `work` return once no step is queued or running, and no promise is wanted.
 // Until then the table works as before, so steps can still add more.
 pub fn Table.close(edit self) uses tasks {
-  @is_closed = true
-  @wake_a_worker()
+  @graph.is_closed = true
+  @graph.wake_a_worker()
 }
 
 // The number of futures that the table holds now.
-pub fn Table.slots_in_use(self) -> Size { @used_slots }
+pub fn Table.slots_in_use(self) -> Size { @graph.used_slots }
 
 // The most futures that the table has held at once. It keeps that many slots for reuse.
-pub fn Table.capacity(self) -> Size { @slots.size }
+pub fn Table.capacity(self) -> Size { @graph.slots.size }

@@ -13,12 +13,12 @@ fn as_number(digits: [Int]) -> Int {
 // Whether everything that the table keeps for a future has been recycled, and not only its slot.
 fn Table.is_empty(self) -> Bool {
   @slots_in_use() == 0
-    and @links.size == 0
-    and @open_promises == 0
-    and @watchers.is_empty()
-    and @abandoned_workers.is_empty()
-    and @announcing.is_empty()
-    and @dropping.is_empty()
+    and @graph.links.size == 0
+    and @graph.open_promises == 0
+    and @graph.watchers.is_empty()
+    and @graph.abandoned_workers.is_empty()
+    and @graph.announcing.is_empty()
+    and @graph.dropping.is_empty()
 }
 
 // Runs steps until none is ready, and returns them in the order that they ran.
@@ -196,7 +196,7 @@ test "a loop needs only a few slots, however many wait for it" {
   future = table.start(:count_down(10_000))
   others = List.filled_by(each(0, 3), _ => table.share(future))
   expect run_steps(edit table).size == 20_001
-  expect table.capacity() <= 4 and table.links.size == others.size + 1
+  expect table.capacity() <= 4 and table.graph.links.size == others.size + 1
   for other in take others { expect table.collect(other) == :value(0) }
   expect table.collect(future) == :value(0) and table.is_empty()
 }
@@ -213,7 +213,7 @@ test "a loop recycles the rounds that were watched for a while" {
     promise = next
   }
 
-  expect table.capacity() == 2 and table.links.size == 2
+  expect table.capacity() == 2 and table.graph.links.size == 2
   expect table.settle(promise, :value(1)) and table.collect(future) == :value(1)
 }
 

@@ -3,7 +3,13 @@
 
 part of futures
 
-fn Table.chain(edit self, take future: Future, trigger: Trigger, take step: S) -> Future {
+fn Graph.start(edit self, take step: S) -> Future {
+  future = @add_future(:empty)
+  @enqueue(@slot_of(future), step, :nothing)
+  future
+}
+
+fn Graph.chain(edit self, take future: Future, trigger: Trigger, take step: S) -> Future {
   link = @link_of(future)
   chained = @add_future(:chained(step, trigger, link))
   slot = @slot_of(chained)
@@ -13,7 +19,7 @@ fn Table.chain(edit self, take future: Future, trigger: Trigger, take step: S) -
   chained
 }
 
-fn Table.follow(edit self, slot: u32, link: u32) {
+fn Graph.follow(edit self, slot: u32, link: u32) {
   @slots[slot].state = :following(link)
   @listen(slot, link)
   if @has_settled(link) { @hear(slot, link) } else { @bypass_follower(slot) }
@@ -21,7 +27,7 @@ fn Table.follow(edit self, slot: u32, link: u32) {
 
 // If `slot` follows another future for just one listener, points that listener at the other future
 // and recycles the slot. Without this, a loop would keep a slot for every round.
-fn Table.bypass_follower(edit self, slot: u32) {
+fn Graph.bypass_follower(edit self, slot: u32) {
   if @slots[slot].holds != 1 { return }
   :following(input) = @slots[slot].state else return
 
@@ -39,7 +45,7 @@ fn Table.bypass_follower(edit self, slot: u32) {
 }
 
 // Turns a handle's link into an input of `slot`.
-fn Table.listen(edit self, slot: u32, link: u32) {
+fn Graph.listen(edit self, slot: u32, link: u32) {
   @links.at(link).role = :input(slot)
 
   // It goes to the back, so that continuations are queued in the order that they were attached.
@@ -51,7 +57,7 @@ fn Table.listen(edit self, slot: u32, link: u32) {
 }
 
 // Stores a pending slot's outcome. Its listeners are told by the next `announce`.
-fn Table.settle_slot(edit self, slot: u32, take outcome: Outcome<V, E>) {
+fn Graph.settle_slot(edit self, slot: u32, take outcome: Outcome<V, E>) {
   @slots[slot].state = :settled(outcome)
 
   // The list has a hold of its own, since telling one listener may abandon all the others.
@@ -59,7 +65,7 @@ fn Table.settle_slot(edit self, slot: u32, take outcome: Outcome<V, E>) {
   @announcing.push(slot)
 }
 
-fn Table.announce(edit self) {
+fn Graph.announce(edit self) {
   while @announcing.last() is some(slot) {
     listener = @links.pop_front(edit @slots[slot].listeners)
 
@@ -74,7 +80,7 @@ fn Table.announce(edit self) {
   }
 }
 
-fn Table.tell(edit self, link: u32) {
+fn Graph.tell(edit self, link: u32) {
   match @links.at(link).role {
     :handle => {}
     :watched => (@watchers.get(link) else panic("a watched link has an alarm")).wake_all()
@@ -85,7 +91,7 @@ fn Table.tell(edit self, link: u32) {
 }
 
 // Tells `slot` that the input at `link` has settled.
-fn Table.hear(edit self, slot: u32, link: u32) {
+fn Graph.hear(edit self, slot: u32, link: u32) {
   has_succeeded = @slots[@links.at(link).source].state is :settled(:value(_))
   match replace(edit @slots[slot].state, :empty) {
     :chained(step, trigger, _) => if runs_for(trigger, has_succeeded) {
@@ -119,21 +125,21 @@ table runs_for(trigger: Trigger, has_succeeded: Bool) -> Bool {
 }
 
 // Settles `slot` with the outcome at `link`, and lets go of its inputs.
-fn Table.pass_on(edit self, slot: u32, link: u32, inputs: u32) {
+fn Graph.pass_on(edit self, slot: u32, link: u32, inputs: u32) {
   @settle_slot(slot, @extract_outcome(link))
   @drop_links(inputs)
 }
 
 // The input stays in its own slot until the step is taken, so a result that many steps are waiting
 // to run on is stored once.
-fn Table.enqueue(edit self, slot: u32, take step: S, inputs: Inputs) {
+fn Graph.enqueue(edit self, slot: u32, take step: S, inputs: Inputs) {
   entry = @links.add(Link { source: slot, role: :queue_entry })
   @links.push_back(edit @queue, entry)
   @slots[slot].state = :queued(step, inputs, entry)
   @wake_a_worker()
 }
 
-fn Table.dequeue(edit self, take if_abandoned: IfAbandoned<S>) -> Job<V, E, S>? {
+fn Graph.dequeue(edit self, take if_abandoned: IfAbandoned<S>) -> Job<V, E, S>? {
   entry = try @links.pop_front(edit @queue)
   slot = @links.at(entry).source
   @links.free(entry)
@@ -145,7 +151,7 @@ fn Table.dequeue(edit self, take if_abandoned: IfAbandoned<S>) -> Job<V, E, S>? 
   Job { step, input: @take_input(inputs), promise }
 }
 
-fn Table.take_input(edit self, inputs: Inputs) -> Input<V, E> {
+fn Graph.take_input(edit self, inputs: Inputs) -> Input<V, E> {
   match inputs {
     :nothing => :nothing
     :list(first) => :values(@take_values(first))
@@ -156,7 +162,7 @@ fn Table.take_input(edit self, inputs: Inputs) -> Input<V, E> {
   }
 }
 
-fn Table.take_outcome(edit self, link: u32) -> Outcome<V, E> {
+fn Graph.take_outcome(edit self, link: u32) -> Outcome<V, E> {
   outcome = @extract_outcome(link)
   @drop_link(link)
   outcome

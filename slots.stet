@@ -3,6 +3,44 @@
 
 part of futures
 
+// All that a Table holds. It's a type of its own so that its methods can call each other partway
+// through a change, which a Table's claims don't allow.
+type Graph<V: Copy + Owned, E: Copy + Owned, S: Copy + Owned> {
+  // No two tables have the same key, so it shows which one a handle belongs to.
+  key: tasks.Notify,
+  slots: List<Slot<V, E, S>> = [],
+  first_vacant: u32 = no_node,
+  used_slots: Size = 0,
+  links: Rings<Link>,
+  // Has a link for each step that's ready to run, oldest first.
+  queue: Ring,
+  // The settled slots that still have listeners to tell. It stands in for the call stack.
+  announcing: List<u32> = [],
+  // The first input of each abandoned slot whose inputs haven't been dropped yet.
+  dropping: List<u32> = [],
+  // Each promise has a number of its own, so an old one can't settle its slot's next future.
+  last_serial: Int = 0,
+  // The promises that are still wanted, including those of running steps.
+  open_promises: Size = 0,
+  // Idle workers wait on this. While a wake is pending, some worker is sure to look at the queue.
+  has_work: tasks.Notify,
+  is_wake_pending: Bool = false,
+  is_closed: Bool = false,
+  // The alarm of each worker whose step has been abandoned and hasn't returned yet.
+  abandoned_workers: Set<tasks.Notify> = Set(),
+  // The alarm of each task that's in `wait`, by its handle's link.
+  watchers: Map<u32, tasks.Notify> = Map(),
+}
+
+fn Graph.new() -> Graph<V, E, S> {
+  Graph {
+    key: tasks.Notify.new(),
+    has_work: tasks.Notify.new(),
+    links: Rings.new(),
+    queue: Ring.new(),
+  }
+}
+
 type Slot<V: Copy + Owned, E: Copy + Owned, S: Copy + Owned> {
   state: State<V, E, S>,
   // The links that haven't been told of the outcome yet.
@@ -52,22 +90,22 @@ type Role =
   // It only holds its slot's place in the queue, and isn't one of that slot's `holds`.
   | queue_entry
 
-fn Table.link_of(self, future: Future) -> u32 {
+fn Graph.link_of(self, future: Future) -> u32 {
   if future.table != @key { panic("the future belongs to another table") }
   future.link
 }
 
-fn Table.slot_of(self, future: Future) -> u32 { @links.at(@link_of(future)).source }
+fn Graph.slot_of(self, future: Future) -> u32 { @links.at(@link_of(future)).source }
 
-fn Table.has_settled(self, link: u32) -> Bool {
+fn Graph.has_settled(self, link: u32) -> Bool {
   @slots[@links.at(link).source].state is :settled(_)
 }
 
-fn Table.add_future(edit self, take state: State<V, E, S>) -> Future {
+fn Graph.add_future(edit self, take state: State<V, E, S>) -> Future {
   @add_handle(@add_slot(state))
 }
 
-fn Table.add_slot(edit self, take state: State<V, E, S>) -> u32 {
+fn Graph.add_slot(edit self, take state: State<V, E, S>) -> u32 {
   @used_slots += 1
   slot = @first_vacant
   if slot == no_node {
@@ -81,7 +119,7 @@ fn Table.add_slot(edit self, take state: State<V, E, S>) -> u32 {
   slot
 }
 
-fn Table.add_handle(edit self, slot: u32) -> Future {
+fn Graph.add_handle(edit self, slot: u32) -> Future {
   link = @links.add(Link { source: slot, role: :handle })
   edit source = @slots[slot]
   source.holds += 1
@@ -89,34 +127,39 @@ fn Table.add_handle(edit self, slot: u32) -> Future {
   Future { table: @key, link }
 }
 
-fn Table.add_promise(edit self, take if_abandoned: IfAbandoned<S>) -> (Promise, Future) {
+fn Graph.add_promise(edit self, take if_abandoned: IfAbandoned<S>) -> (Promise, Future) {
   future = @add_future(:empty)
   promise = @issue_promise(@slot_of(future))
   @slots[promise.slot].state = :promised(promise.serial, if_abandoned)
   (promise, future)
 }
 
-fn Table.issue_promise(edit self, slot: u32) -> Promise {
+fn Graph.issue_promise(edit self, slot: u32) -> Promise {
   @last_serial += 1
   @open_promises += 1
   Promise { table: @key, slot, serial: @last_serial }
 }
 
+fn Graph.is_wanted(self, promise: Promise) -> Bool {
+  if promise.table != @key { panic("the promise belongs to another table") }
+  @slots[promise.slot].state is :promised(serial, _) and serial == promise.serial
+}
+
 // Returns false if the promise isn't wanted. Otherwise the caller has to change its slot's state.
-fn Table.use_promise(edit self, promise: Promise) -> Bool {
+fn Graph.use_promise(edit self, promise: Promise) -> Bool {
   if not @is_wanted(promise) { return false }
   @end_promise()
   true
 }
 
-fn Table.end_promise(edit self) {
+fn Graph.end_promise(edit self) {
   @open_promises -= 1
   if @is_finished() { @wake_a_worker() }
 }
 
 // Returns the outcome that a link leads to. The last link moves it out, and so has to be dropped
 // next.
-fn Table.extract_outcome(edit self, link: u32) -> Outcome<V, E> {
+fn Graph.extract_outcome(edit self, link: u32) -> Outcome<V, E> {
   edit source = @slots[@links.at(link).source]
   if source.holds > 1 and source.state is :settled(outcome) { return outcome }
   :settled(last) = replace(edit source.state, :empty) else panic("the source has settled")
@@ -124,7 +167,7 @@ fn Table.extract_outcome(edit self, link: u32) -> Outcome<V, E> {
 }
 
 // Recycles a slot, and returns what it held.
-fn Table.vacate(edit self, slot: u32) -> State<V, E, S> {
+fn Graph.vacate(edit self, slot: u32) -> State<V, E, S> {
   state = replace(edit @slots[slot].state, :vacant(@first_vacant))
   @first_vacant = slot
   @used_slots -= 1

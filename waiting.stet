@@ -22,14 +22,14 @@ pub fn wait<V: Copy + Owned, E: Copy + Owned, S: Copy + Owned>(
 
 // Returns true if the future has settled, and otherwise has `alarm` woken when it does.
 internal fn Table.watch(edit self, future: Future, alarm: tasks.Notify) -> Bool {
-  link = @link_of(future)
-  if @has_settled(link) { return true }
-  @links.at(link).role = :watched
-  @watchers[link] = alarm
+  link = @graph.link_of(future)
+  if @graph.has_settled(link) { return true }
+  @graph.links.at(link).role = :watched
+  @graph.watchers[link] = alarm
   false
 }
 
 internal fn Table.end_watch(edit self, take future: Future) -> Outcome<V, E>? uses tasks {
-  _ = @watchers.swap_remove(future.link)
+  _ = @graph.watchers.swap_remove(future.link)
   @collect(future)
 }

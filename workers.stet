@@ -74,22 +74,24 @@ fn run_jobs<V: Copy + Owned, E: Copy + Owned, S: Copy + Owned>(
 // What a worker does next.
 internal type Turn<V, E, S> = run(Job<V, E, S>) | idle | abandoned | finished
 
-internal fn Table.work_signal(self) -> tasks.Notify { @has_work }
+internal fn Table.work_signal(self) -> tasks.Notify { @graph.has_work }
 
-internal fn Table.is_abandoned(self, alarm: tasks.Notify) -> Bool { @abandoned_workers.has(alarm) }
+internal fn Table.is_abandoned(self, alarm: tasks.Notify) -> Bool {
+  @graph.abandoned_workers.has(alarm)
+}
 
 // Returns none if the worker should wait for a wake.
 internal fn Table.poll(edit self, alarm: tasks.Notify) -> Turn<V, E, S>? uses tasks {
-  job = @dequeue(:interrupt(alarm))
-  @is_wake_pending = false
+  job = @graph.dequeue(:interrupt(alarm))
+  @graph.is_wake_pending = false
   if take job is some(next) {
     // Each worker that's woken wakes the next, so a burst of steps doesn't need a wake for each.
-    if not @queue.is_empty() { @wake_a_worker() }
+    if not @graph.queue.is_empty() { @graph.wake_a_worker() }
     return :run(next)
   }
 
-  if not @is_finished() { return none }
-  @has_work.wake_all()
+  if not @graph.is_finished() { return none }
+  @graph.has_work.wake_all()
   :finished
 }
 
@@ -107,7 +109,7 @@ internal fn Table.finish(
     return :abandoned
   }
 
-  if wants_more { @is_wake_pending = true }
+  if wants_more { @graph.is_wake_pending = true }
   _ = @settle(promise, reply)
   if wants_more { @poll(alarm) else :idle } else { :idle }
 }
@@ -119,21 +121,21 @@ internal fn Table.interrupt(
   promise: Promise,
   take reply: Reply<V, E>,
 ) -> Pause uses tasks {
-  is_wanted = @use_promise(promise)
+  is_wanted = @graph.use_promise(promise)
   if is_wanted {
-    @settle_slot(promise.slot, :failure(:interrupted))
-    @announce()
+    @graph.settle_slot(promise.slot, :failure(:interrupted))
+    @graph.announce()
   }
 
   if take reply is :follow(future) { @release(future) }
-  _ = @abandoned_workers.swap_remove(alarm)
+  _ = @graph.abandoned_workers.swap_remove(alarm)
   if is_wanted { :stopped } else { :abandoned }
 }
 
-fn Table.wake_a_worker(edit self) {
+fn Graph.wake_a_worker(edit self) {
   if @is_wake_pending { return }
   @is_wake_pending = true
   @has_work.wake_one()
 }
 
-fn Table.is_finished(self) -> Bool { @is_closed and @open_promises == 0 and @queue.is_empty() }
+fn Graph.is_finished(self) -> Bool { @is_closed and @open_promises == 0 and @queue.is_empty() }
