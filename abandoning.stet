@@ -3,22 +3,17 @@
 
 part of futures
 
-fn Graph.drop_link(edit self, link: u32) {
-  @links.at(link).sibling = no_node
-  @drop_links(link)
-}
+// Drops a link that isn't an input.
+fn Graph.drop_link(edit self, link: u32) { @drop_links(link) }
 
 // Drops a link and the siblings after it.
 fn Graph.drop_links(edit self, first: u32) {
   var link = first
   loop {
     if link == no_node { link = @dropping.pop() else return }
-    Link { source, sibling, .. } = @links.at(link)
-    if @links.is_in_a_ring(link) { @links.remove(edit @slots[source].listeners, link) }
-    @links.free(link)
-    link = sibling
-
-    @slots[source].holds -= 1
+    next = @cut(link)
+    source = @unlink(link)
+    link = next
     if @slots[source].holds > 0 {
       @bypass_follower(source)
     } else {
@@ -28,23 +23,26 @@ fn Graph.drop_links(edit self, first: u32) {
   }
 }
 
+// Frees a link, and returns the slot that it led to.
+inline fn Graph.unlink(edit self, link: u32) -> u32 {
+  source = @links.at(link).source
+  if @links.is_in_a_ring(link) { @links.remove(edit @slots[source].listeners, link) }
+  @links.free(link)
+  @slots[source].holds -= 1
+  source
+}
+
 // Recycles a slot that nothing waits for. Returns the link to its first input, or no_node.
-fn Graph.abandon(edit self, slot: u32) -> u32 {
-  match @vacate(slot) {
-    :settled(_) | :empty => no_node
-    :promised(_, if_abandoned) => {
-      @tell_owner(if_abandoned)
-      @end_promise()
-      no_node
-    }
-    :chained(_, _, input) | :following(input) | :combining(_, _, input) => input
-    :queued(_, inputs, entry) => {
-      @links.remove(edit @queue, entry)
-      @links.free(entry)
-      if inputs is :one(first) | :list(first) { first } else { no_node }
-    }
-    :vacant(_) => panic("no link leads to a vacant slot")
+inline fn Graph.abandon(edit self, slot: u32) -> u32 {
+  state = @take_state(slot)
+  @vacate(slot)
+  inputs = first_input(state)
+  if take state is :promised(_, if_abandoned) {
+    @tell_owner(if_abandoned)
+    @end_promise()
   }
+
+  inputs
 }
 
 fn Graph.tell_owner(edit self, take if_abandoned: IfAbandoned<S>) {
@@ -52,8 +50,7 @@ fn Graph.tell_owner(edit self, take if_abandoned: IfAbandoned<S>) {
     :nothing => {}
     :start(cleanup) => {
       // This is `detach`, without the call back to `drop_links` that it doesn't need here.
-      future = @start(cleanup)
-      @links.at(future.link).role = :detached
+      @set_role(@start(cleanup).link, :detached)
     }
     :interrupt(alarm) => {
       @abandoned_workers.add(alarm)

@@ -13,7 +13,7 @@ fn Graph.combine(edit self, wanted: Size, take futures: List<Future>, take step:
   } else if wanted == 0 {
     @enqueue_counted(slot, step else panic("first_success wants one value"), inputs)
   } else {
-    @slots[slot].state = :combining(step, Tally.new(u32(wanted), u32(futures.size)), inputs)
+    @start_waiting(slot, :combining(step, Tally.new(u32(wanted), u32(futures.size)), inputs))
     @hear_settled(slot, inputs)
   }
 
@@ -27,7 +27,7 @@ fn Graph.listen_to_all(edit self, slot: u32, futures: [Future]) -> u32 {
   for future in futures {
     link = @link_of(future)
     @listen(slot, link)
-    inputs.push(edit @links, link)
+    @join(edit inputs, link)
   }
 
   inputs.first
@@ -43,13 +43,22 @@ fn Graph.hear_settled(edit self, slot: u32, first: u32) {
   }
 }
 
+inline fn Graph.mark_counted(edit self, slot: u32, link: u32, has_succeeded: Bool) {
+  @links.at(link).role = if has_succeeded { :succeeded(slot) } else { :failed(slot) }
+}
+
 // Queues a satisfied combinator's step with the inputs that it counted, and drops the others.
 fn Graph.enqueue_counted(edit self, slot: u32, take step: S, first: u32) {
   var counted = Siblings {}, others = Siblings {}, link = first
   while link != no_node {
-    Link { role, sibling, .. } = @links.at(link)
-    if role is :counted { counted.push(edit @links, link) } else { others.push(edit @links, link) }
-    link = sibling
+    next = @cut(link)
+    if @links.at(link).role is :succeeded(_) {
+      @join(edit counted, link)
+    } else {
+      @join(edit others, link)
+    }
+
+    link = next
   }
 
   @enqueue(slot, step, :list(counted.first))
@@ -71,8 +80,8 @@ fn Graph.take_values(edit self, first: u32) -> List<V> {
 // A list of links that's being joined by their `sibling` fields.
 type Siblings { first: u32 = no_node, last: u32 = no_node }
 
-fn Siblings.push(edit self, edit links: Rings<Link>, link: u32) {
-  links.at(link).sibling = no_node
-  if @last == no_node { @first = link } else { links.at(@last).sibling = link }
-  @last = link
+// Adds a link that has no siblings to the end of a list.
+inline fn Graph.join(edit self, edit list: Siblings, link: u32) {
+  if list.last == no_node { list.first = link } else { @links.at(list.last).sibling = link }
+  list.last = link
 }

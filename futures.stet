@@ -159,11 +159,7 @@ pub fn Table.release(edit self, take future: Future) uses tasks {
 // it's a failure.
 pub fn Table.detach(edit self, take future: Future) uses tasks {
   link = @graph.link_of(future)
-  if @graph.has_settled(link) {
-    @graph.drop_link(link)
-  } else {
-    @graph.links.at(link).role = :detached
-  }
+  if @graph.has_settled(link) { @graph.drop_link(link) } else { @graph.set_role(link, :detached) }
 }
 
 // Returns a copy of the future's outcome, or none if it hasn't settled.

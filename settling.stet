@@ -11,18 +11,34 @@ fn Graph.start(edit self, take step: S) -> Future {
 
 fn Graph.chain(edit self, take future: Future, trigger: Trigger, take step: S) -> Future {
   link = @link_of(future)
-  chained = @add_future(:chained(step, trigger, link))
+  chained = @add_future(:empty)
   slot = @slot_of(chained)
   @listen(slot, link)
+  @start_waiting(slot, :chained(step, trigger, link))
   if @has_settled(link) { @hear(slot, link) }
   @announce()
   chained
 }
 
 fn Graph.follow(edit self, slot: u32, link: u32) {
-  @slots[slot].state = :following(link)
   @listen(slot, link)
+  @start_waiting(slot, :following(link))
   if @has_settled(link) { @hear(slot, link) } else { @bypass_follower(slot) }
+}
+
+// Gives a slot a state that has inputs.
+inline fn Graph.start_waiting(edit self, slot: u32, take state: State<V, E, S>) {
+  @slots[slot].state = state
+}
+
+// Takes a slot's state, and its entry out of the queue. The caller has to deal with its inputs.
+inline fn Graph.take_state(edit self, slot: u32) -> State<V, E, S> {
+  if @slots[slot].state is :queued(_, _, entry) {
+    @links.remove(edit @queue, entry)
+    @links.free(entry)
+  }
+
+  replace(edit @slots[slot].state, :empty)
 }
 
 // If `slot` follows another future for just one listener, points that listener at the other future
@@ -41,7 +57,7 @@ fn Graph.bypass_follower(edit self, slot: u32) {
   @links.at(listener).source = source
   @links.free(input)
   @slots[slot].holds = 0
-  _ = @vacate(slot)
+  @vacate(slot)
 }
 
 // Turns a handle's link into an input of `slot`.
@@ -49,10 +65,10 @@ fn Graph.listen(edit self, slot: u32, link: u32) {
   @links.at(link).role = :input(slot)
 
   // It goes to the back, so that continuations are queued in the order that they were attached.
-  if @links.is_in_a_ring(link) {
-    edit listeners = @slots[@links.at(link).source].listeners
-    @links.remove(edit listeners, link)
-    @links.push_back(edit listeners, link)
+  edit source = @slots[@links.at(link).source]
+  if source.holds > 1 and @links.is_in_a_ring(link) {
+    @links.remove(edit source.listeners, link)
+    @links.push_back(edit source.listeners, link)
   }
 }
 
@@ -67,17 +83,22 @@ fn Graph.settle_slot(edit self, slot: u32, take outcome: Outcome<V, E>) {
 
 fn Graph.announce(edit self) {
   while @announcing.last() is some(slot) {
-    listener = @links.pop_front(edit @slots[slot].listeners)
-
-    // Letting go first keeps the list short along a chain, and lets the outcome be moved.
-    if @slots[slot].listeners.is_empty() {
-      _ = @announcing.pop()
-      @slots[slot].holds -= 1
-      if @slots[slot].holds == 0 { _ = @vacate(slot) }
-    }
-
-    if listener is some(link) { @tell(link) }
+    if @next_listener(slot) is some(link) { @tell(link) }
   }
+}
+
+// Takes the first listener of the slot that's last in `announcing`.
+inline fn Graph.next_listener(edit self, slot: u32) -> u32? {
+  listener = @links.pop_front(edit @slots[slot].listeners)
+
+  // Letting go first keeps the list short along a chain, and lets the outcome be moved.
+  if @slots[slot].listeners.is_empty() {
+    _ = @announcing.pop()
+    @slots[slot].holds -= 1
+    if @slots[slot].holds == 0 { @vacate(slot) }
+  }
+
+  listener
 }
 
 fn Graph.tell(edit self, link: u32) {
@@ -86,14 +107,14 @@ fn Graph.tell(edit self, link: u32) {
     :watched => (@watchers.get(link) else panic("a watched link has an alarm")).wake_all()
     :detached => @drop_link(link)
     :input(slot) => @hear(slot, link)
-    :counted | :queue_entry => panic("only a link that's waiting is a listener")
+    else => panic("only a link that's waiting is a listener")
   }
 }
 
 // Tells `slot` that the input at `link` has settled.
 fn Graph.hear(edit self, slot: u32, link: u32) {
   has_succeeded = @slots[@links.at(link).source].state is :settled(:value(_))
-  match replace(edit @slots[slot].state, :empty) {
+  match @take_state(slot) {
     :chained(step, trigger, _) => if runs_for(trigger, has_succeeded) {
       @enqueue(slot, step, :one(link))
     } else {
@@ -103,9 +124,9 @@ fn Graph.hear(edit self, slot: u32, link: u32) {
     :combining(step, before, inputs) => {
       var tally = before
       tally.record(has_succeeded)
-      if has_succeeded { @links.at(link).role = :counted }
+      @mark_counted(slot, link, has_succeeded)
       match tally.verdict() {
-        :undecided => @slots[slot].state = :combining(step, tally, inputs)
+        :undecided => @start_waiting(slot, :combining(step, tally, inputs))
         :impossible => @pass_on(slot, link, inputs)
         :satisfied => match take step {
           some(next) => @enqueue_counted(slot, next, inputs)
@@ -140,14 +161,10 @@ fn Graph.enqueue(edit self, slot: u32, take step: S, inputs: Inputs) {
 }
 
 fn Graph.dequeue(edit self, take if_abandoned: IfAbandoned<S>) -> Job<V, E, S>? {
-  entry = try @links.pop_front(edit @queue)
-  slot = @links.at(entry).source
-  @links.free(entry)
-  promise = @issue_promise(slot)
-  running: State<V, E, S> = :promised(promise.serial, if_abandoned)
-  :queued(step, inputs, _) =
-    replace(edit @slots[slot].state, running) else panic("only queued slots are in the queue")
-
+  if @queue.is_empty() { return none }
+  slot = @links.at(@queue.first).source
+  :queued(step, inputs, _) = @take_state(slot) else panic("only queued slots are in the queue")
+  promise = @issue_promise(slot, if_abandoned)
   Job { step, input: @take_input(inputs), promise }
 }
 
@@ -164,6 +181,8 @@ fn Graph.take_input(edit self, inputs: Inputs) -> Input<V, E> {
 
 fn Graph.take_outcome(edit self, link: u32) -> Outcome<V, E> {
   outcome = @extract_outcome(link)
-  @drop_link(link)
+  _ = @cut(link)
+  source = @unlink(link)
+  if @slots[source].holds == 0 { @vacate(source) }
   outcome
 }

@@ -63,8 +63,10 @@ type State<V: Copy + Owned, E: Copy + Owned, S: Copy + Owned> =
   // A step that's ready, and its entry in the queue.
   | queued(S, Inputs, u32)
   | settled(Outcome<V, E>)
-  // The slot is between two other states. No public method returns with one left like this.
+  // The slot is between two other states. No public method returns with one in this or the next.
   | empty
+  // The outcome has been moved out through the slot's last link, which is about to be dropped.
+  | drained
 
 // How a promise's owner is told: by a cleanup step, or by the alarm of the worker that has it.
 type IfAbandoned<S: Copy + Owned> = nothing | start(S) | interrupt(tasks.Notify)
@@ -85,14 +87,35 @@ type Role =
   | detached
   // The slot that's waiting.
   | input(u32)
-  // An input whose value a combinator has counted.
-  | counted
+  // An input that the combinator in this slot has counted, as a success or as a failure.
+  | succeeded(u32)
+  | failed(u32)
   // It only holds its slot's place in the queue, and isn't one of that slot's `holds`.
   | queue_entry
 
-fn Graph.link_of(self, future: Future) -> u32 {
+// Returns the link to the first of a state's inputs, or no_node.
+inline fn first_input<V: Copy + Owned, E: Copy + Owned, S: Copy + Owned>(
+  state: State<V, E, S>,
+) -> u32 {
+  match state {
+    :chained(_, _, link) | :following(link) | :combining(_, _, link) => link
+    :queued(_, inputs, _) => inputs.first()
+    :vacant(_) | :promised(_, _) | :settled(_) | :empty | :drained => no_node
+  }
+}
+
+fn Inputs.first(self) -> u32 {
+  if self is :one(link) | :list(link) { link } else { no_node }
+}
+
+inline fn Graph.link_of(self, future: Future) -> u32 {
   if future.table != @key { panic("the future belongs to another table") }
+  if not @is_handle(future.link) { panic("a future is given up only once") }
   future.link
+}
+
+inline fn Graph.is_handle(self, link: u32) -> Bool {
+  @links.is_in_use(link) and @links.at(link).role is :handle | :watched
 }
 
 fn Graph.slot_of(self, future: Future) -> u32 { @links.at(@link_of(future)).source }
@@ -109,6 +132,7 @@ fn Graph.add_slot(edit self, take state: State<V, E, S>) -> u32 {
   @used_slots += 1
   slot = @first_vacant
   if slot == no_node {
+    if @slots.size == no_node { panic("every 32-bit slot number is in use") }
     @slots.push(Slot { state, listeners: Ring.new(), holds: 0 })
     return u32(@slots.size - 1)
   }
@@ -127,16 +151,21 @@ fn Graph.add_handle(edit self, slot: u32) -> Future {
   Future { table: @key, link }
 }
 
+// Changes who has a handle's link.
+inline fn Graph.set_role(edit self, link: u32, role: Role) { @links.at(link).role = role }
+
+// Parts a link from the siblings after it, and returns the first of those, or no_node.
+inline fn Graph.cut(edit self, link: u32) -> u32 { replace(edit @links.at(link).sibling, no_node) }
+
 fn Graph.add_promise(edit self, take if_abandoned: IfAbandoned<S>) -> (Promise, Future) {
   future = @add_future(:empty)
-  promise = @issue_promise(@slot_of(future))
-  @slots[promise.slot].state = :promised(promise.serial, if_abandoned)
-  (promise, future)
+  (@issue_promise(@slot_of(future), if_abandoned), future)
 }
 
-fn Graph.issue_promise(edit self, slot: u32) -> Promise {
+inline fn Graph.issue_promise(edit self, slot: u32, take if_abandoned: IfAbandoned<S>) -> Promise {
   @last_serial += 1
   @open_promises += 1
+  @slots[slot].state = :promised(@last_serial, if_abandoned)
   Promise { table: @key, slot, serial: @last_serial }
 }
 
@@ -145,9 +174,10 @@ fn Graph.is_wanted(self, promise: Promise) -> Bool {
   @slots[promise.slot].state is :promised(serial, _) and serial == promise.serial
 }
 
-// Returns false if the promise isn't wanted. Otherwise the caller has to change its slot's state.
-fn Graph.use_promise(edit self, promise: Promise) -> Bool {
+// Returns false if the promise isn't wanted. Otherwise the caller has to fill its slot.
+inline fn Graph.use_promise(edit self, promise: Promise) -> Bool {
   if not @is_wanted(promise) { return false }
+  _ = @take_state(promise.slot)
   @end_promise()
   true
 }
@@ -162,14 +192,13 @@ fn Graph.end_promise(edit self) {
 fn Graph.extract_outcome(edit self, link: u32) -> Outcome<V, E> {
   edit source = @slots[@links.at(link).source]
   if source.holds > 1 and source.state is :settled(outcome) { return outcome }
-  :settled(last) = replace(edit source.state, :empty) else panic("the source has settled")
+  :settled(last) = replace(edit source.state, :drained) else panic("the source has settled")
   last
 }
 
-// Recycles a slot, and returns what it held.
-fn Graph.vacate(edit self, slot: u32) -> State<V, E, S> {
-  state = replace(edit @slots[slot].state, :vacant(@first_vacant))
+// Recycles a slot that has no links or inputs left.
+inline fn Graph.vacate(edit self, slot: u32) {
+  @slots[slot].state = :vacant(@first_vacant)
   @first_vacant = slot
   @used_slots -= 1
-  state
 }

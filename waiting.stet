@@ -24,7 +24,7 @@ pub fn wait<V: Copy + Owned, E: Copy + Owned, S: Copy + Owned>(
 internal fn Table.watch(edit self, future: Future, alarm: tasks.Notify) -> Bool {
   link = @graph.link_of(future)
   if @graph.has_settled(link) { return true }
-  @graph.links.at(link).role = :watched
+  @graph.set_role(link, :watched)
   @graph.watchers[link] = alarm
   false
 }
