@@ -4,12 +4,40 @@
 part of futures
 
 // Drops a link that isn't an input.
-fn Graph.drop_link(edit self, link: u32) { @drop_links(link) }
+fn Graph.drop_link(edit self, link: u32) {
+  proved require @is_calm() and @role(link) is :handle | :watched | :detached
+  claim @is_calm() and @adds_no_waiter(old self)
+
+  @let_go(link)
+  @drop_links(link)
+}
+
+// Notes that whoever had a link has given it up. This is only for the proofs.
+fn Graph.let_go(edit self, link: u32) {
+  proved require @is_sound() and @role(link) is :handle | :watched | :detached
+  claim @is_sound()
+    and @place(link) == :loose
+    and @sibling(link) == no_node
+    and @keeps_places(old self, [link])
+
+  proof unfold @is_well_linked()
+  @notes = proof_only(@notes.with_place(link, :loose))
+  proof is_still_well_linked(self)
+}
 
 // Drops a link and the siblings after it.
 fn Graph.drop_links(edit self, first: u32) {
+  proved require @is_sound() and @has_loose([first]) and @has_told_all() and @dropping.is_empty()
+  claim @is_calm() and @adds_no_waiter(old self)
+
   var link = first
   loop {
+    invariant @is_sound() and @has_told_all() and @adds_no_waiter(old self)
+    invariant every other: u32 {
+      Int(@place(other) == :loose)
+        == @dropping.count_of(other) + Int(other == link and link != no_node)
+    }
+
     if link == no_node { link = @dropping.pop() else return }
     next = @cut(link)
     source = @unlink(link)
@@ -24,16 +52,40 @@ fn Graph.drop_links(edit self, first: u32) {
 }
 
 // Frees a link, and returns the slot that it led to.
-inline fn Graph.unlink(edit self, link: u32) -> u32 {
+fn Graph.unlink(edit self, link: u32) -> u32 {
+  proved require @is_sound() and @place(link) == :loose and @sibling(link) == no_node
+  claim @is_sound_but(result)
+    and result == (old self).source(link)
+    and @state(result) is not :vacant(_)
+  claim @slots[result].holds == (old @slots)[result].holds - 1
+  claim @role(link) == :queue_entry and @place(link) == :held
+  claim @keeps_links(old self, [link])
+    and @keeps_places(old self, [link])
+    and @keeps_states(old self, [])
+
+  proof unfold @is_well_linked()
   source = @links.at(link).source
   if @links.is_in_a_ring(link) { @links.remove(edit @slots[source].listeners, link) }
   @links.free(link)
   @slots[source].holds -= 1
+  @notes = proof_only(@notes.with_place(link, :held))
+  proof recount(old @links, @links, link)
+  proof is_still_well_linked(self)
   source
 }
 
 // Recycles a slot that nothing waits for. Returns the link to its first input, or no_node.
-inline fn Graph.abandon(edit self, slot: u32) -> u32 {
+fn Graph.abandon(edit self, slot: u32) -> u32 {
+  proved require @is_sound_but(slot)
+    and @has_told_all()
+    and @state(slot) is not :vacant(_)
+    and @slots[slot].holds == 0
+  claim @is_sound()
+    and @has_told_all()
+    and @adds_no_waiter(old self)
+    and @keeps_places(old self, [result])
+  claim result == no_node or ((old self).place(result) == :first and @place(result) == :loose)
+
   state = @take_state(slot)
   @vacate(slot)
   inputs = first_input(state)
@@ -46,6 +98,12 @@ inline fn Graph.abandon(edit self, slot: u32) -> u32 {
 }
 
 fn Graph.tell_owner(edit self, take if_abandoned: IfAbandoned<S>) {
+  proved require @is_sound() and @has_told_all()
+  claim @is_sound()
+    and @has_told_all()
+    and @adds_no_waiter(old self)
+    and @keeps_places(old self, [])
+
   match take if_abandoned {
     :nothing => {}
     :start(cleanup) => {

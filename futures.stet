@@ -5,7 +5,7 @@
 
 pub module
 
-part slots, settling, combining, abandoning, workers, waiting
+part slots, settling, combining, abandoning, workers, waiting, soundness
 
 import tasks
 import ./core/rings { Ring, Rings, no_node }
@@ -59,6 +59,7 @@ pub data Job<V, E, S> { step: S, input: Input<V, E>, promise: Promise }
 pub unique port type Table<V: Copy + Owned, E: Copy + Owned, S: Copy + Owned> {
   graph: Graph<V, E, S>,
 }
+  claim @graph.is_at_rest()
 
 pub fn Table.new() -> Table<V, E, S> uses tasks { Table { graph: Graph.new() } }
 
@@ -170,9 +171,13 @@ pub fn Table.peek(self, future: Future) -> Outcome<V, E>? {
 // Releases a handle, and returns the future's outcome if it had settled.
 pub fn Table.collect(edit self, take future: Future) -> Outcome<V, E>? uses tasks {
   link = @graph.link_of(future)
-  if @graph.has_settled(link) { return @graph.take_outcome(link) }
-  @graph.drop_link(link)
-  none
+  if not @graph.has_settled(link) {
+    @graph.drop_link(link)
+    return none
+  }
+
+  @graph.let_go(link)
+  @graph.take_outcome(link)
 }
 
 // Lets each call of `work` return once no step is queued or running, and no promise is wanted.

@@ -4,12 +4,28 @@
 part of futures
 
 fn Graph.start(edit self, take step: S) -> Future {
+  proved require @is_sound()
+  claim @is_sound() and result.table == @key
+  claim (old self).role(result.link) == :queue_entry
+    and @role(result.link) == :handle
+    and @place(result.link) == :held
+  claim (old self).state(@source(result.link)) is :vacant(_)
+    and @state(@source(result.link)) is :queued(queued, :nothing, _)
+    and identical(queued, step)
+  claim @keeps_links(old self, [result.link])
+    and @keeps_places(old self, [])
+    and @keeps_states(old self, [@source(result.link)])
+
   future = @add_future(:empty)
   @enqueue(@slot_of(future), step, :nothing)
   future
 }
 
 fn Graph.chain(edit self, take future: Future, trigger: Trigger, take step: S) -> Future {
+  proved require @is_at_rest()
+  claim @is_at_rest()
+
+  proof inputs_are_needed(self)
   link = @link_of(future)
   chained = @add_future(:empty)
   slot = @slot_of(chained)
@@ -21,29 +37,85 @@ fn Graph.chain(edit self, take future: Future, trigger: Trigger, take step: S) -
 }
 
 fn Graph.follow(edit self, slot: u32, link: u32) {
+  proved require @is_calm()
+    and @announcing.is_empty()
+    and @state(slot) is :empty
+    and @is_handle(link)
+  claim @is_calm() and @adds_no_waiter(old self) and @state(slot) is not :empty
+
+  proof inputs_are_needed(self)
   @listen(slot, link)
   @start_waiting(slot, :following(link))
   if @has_settled(link) { @hear(slot, link) } else { @bypass_follower(slot) }
 }
 
 // Gives a slot a state that has inputs.
-inline fn Graph.start_waiting(edit self, slot: u32, take state: State<V, E, S>) {
+fn Graph.start_waiting(edit self, slot: u32, take state: State<V, E, S>) {
+  spec first = first_input(old state)
+  proved require @is_sound()
+    and @state(slot) is :empty
+    and @has_loose([first])
+    and @waiter(first) == slot
+  proved require match state {
+    :chained(_, _, _) | :following(_) => @role(first) == :input(slot)
+      and @sibling(first) == no_node
+      and @state(@source(first)) is not :drained
+    :combining(_, _, _) => @has_none_drained()
+    else => false
+  }
+
+  claim @is_sound()
+    and @has_loose([])
+    and identical(@state(slot), state)
+    and @place(first) == :first
+  claim @keeps_places(old self, [first]) and @keeps_states(old self, [slot])
+
+  proof unfold @is_well_linked()
+  @notes = proof_only(@notes.with_place(first, :first))
   @slots[slot].state = state
+  proof is_still_well_linked(self)
 }
 
 // Takes a slot's state, and its entry out of the queue. The caller has to deal with its inputs.
-inline fn Graph.take_state(edit self, slot: u32) -> State<V, E, S> {
+fn Graph.take_state(edit self, slot: u32) -> State<V, E, S> {
+  spec first = first_input((old self).state(slot))
+  proved require @is_sound_but(slot) and @state(slot) is not :vacant(_)
+  proved require not @has_outcome(slot) or @slots[slot].holds == 0
+  claim @is_sound_but(slot)
+    and @slots[slot].holds == (old @slots)[slot].holds
+    and @slots.size == old @slots.size
+  claim identical(result, (old self).state(slot)) and @state(slot) is :empty
+  claim first == no_node
+    or ((old self).place(first) == :first and @place(first) == :loose and @waiter(first) == slot)
+  claim @keeps_links(old self, [])
+    and @keeps_siblings(old self, [])
+    and @keeps_places(old self, [first])
+    and @keeps_states(old self, [slot])
+
+  proof unfold @is_well_linked()
+  proof are_counted(@links, slot, no_node)
+
   if @slots[slot].state is :queued(_, _, entry) {
     @links.remove(edit @queue, entry)
     @links.free(entry)
+    proof recount(old @links, @links, entry)
   }
 
-  replace(edit @slots[slot].state, :empty)
+  @notes = proof_only(@notes.with_place(first, :loose))
+  state = replace(edit @slots[slot].state, :empty)
+  proof is_still_well_linked(self)
+  state
 }
 
 // If `slot` follows another future for just one listener, points that listener at the other future
 // and recycles the slot. Without this, a loop would keep a slot for every round.
 fn Graph.bypass_follower(edit self, slot: u32) {
+  proved require @is_sound() and @has_told_all()
+  claim @is_sound() and @has_told_all() and @adds_no_waiter(old self)
+  claim every link: u32 {
+    (@place(link) == :loose) == ((old self).place(link) == :loose)
+  }
+
   if @slots[slot].holds != 1 { return }
   :following(input) = @slots[slot].state else return
 
@@ -51,45 +123,168 @@ fn Graph.bypass_follower(edit self, slot: u32) {
   listener = @slots[slot].listeners.first
   if listener == input { return }
 
-  source = @links.at(input).source
-  @links.remove(edit @slots[slot].listeners, listener)
-  @links.substitute(edit @slots[source].listeners, input, listener)
-  @links.at(listener).source = source
-  @links.free(input)
-  @slots[slot].holds = 0
+  proof has_a_link(@links, slot)
+  proof are_counted(@links, slot, listener)
+  _ = @take_state(slot)
+  @hand_over(slot, input)
   @vacate(slot)
+}
+
+// Puts a slot's only listener in the place of its input, and frees that.
+fn Graph.hand_over(edit self, slot: u32, input: u32) {
+  spec moved = (old @slots)[slot].listeners.first
+  proved require @is_sound() and @state(slot) is :empty and @slots[slot].holds == 1
+  proved require @place(input) == :loose
+    and @sibling(input) == no_node
+    and @is_listening(input)
+    and @source(input) != slot
+    and @state(@source(input)) is not :drained
+  claim @is_sound_but(slot)
+    and @slots[slot].holds == 0
+    and @role(input) == :queue_entry
+    and @place(input) == :held
+  claim @role(moved) == (old self).role(moved)
+    and (old self).source(moved) == slot
+    and @source(moved) == (old self).source(input)
+    and @is_listening(moved)
+  claim @keeps_links(old self, [moved, input])
+    and @keeps_places(old self, [input])
+    and @keeps_states(old self, [])
+
+  proof unfold @is_well_linked()
+  listener = @slots[slot].listeners.first
+  source = @links.at(input).source
+  proof has_a_link(@links, slot)
+  proof are_counted(@links, slot, listener)
+  prove not @announcing.has(slot)
+  prove @source(listener) == slot
+    and @role(listener) != :queue_entry
+    and @links.is_in(@slots[slot].listeners, listener)
+  prove every link: u32 { link == listener or @source(link) != slot }
+  prove @links.is_in(@slots[source].listeners, input) and @role(input) != :queue_entry
+  @links.remove(edit @slots[slot].listeners, listener)
+  prove @slots[slot].listeners.is_empty()
+  prove every link: u32 {
+    link == listener or @links.ring_of(link) == (old @links).ring_of(link)
+  }
+
+  @links.substitute(edit @slots[source].listeners, input, listener)
+  @links.set(listener, Link { ..@links.at(listener), source })
+  proof recount(old @links, @links, listener)
+  spec linked = @links
+  @links.free(input)
+  proof recount(linked, @links, input)
+  @notes = proof_only(@notes.with_place(input, :held))
+  @slots[slot].holds = 0
+  prove @links.is_valid()
+  prove @keeps_states(old self, [])
+  prove every link: u32 {
+    link == listener or link == input or link_in(@links, link) == link_in(old @links, link)
+  }
+
+  prove link_in(@links, listener) == Link { ..link_in(old @links, listener), source }
+  prove every link: u32 {
+    @links.ring_of(link)
+      == if link == input {
+        no_node
+      } else if link == listener or (old @links).is_in((old @slots)[source].listeners, link) {
+        @slots[source].listeners.first
+      } else {
+        (old @links).ring_of(link)
+      }
+  }
+
+  proof is_still_well_linked(self)
 }
 
 // Turns a handle's link into an input of `slot`.
 fn Graph.listen(edit self, slot: u32, link: u32) {
-  @links.at(link).role = :input(slot)
+  proved require @is_sound()
+    and @state(slot) is :empty
+    and @is_handle(link)
+    and @place(link) == :held
+  claim @is_sound()
+    and @role(link) == :input(slot)
+    and @place(link) == :loose
+    and @sibling(link) == no_node
+  claim @keeps_source(old self, link) and @state(@source(link)) is not :drained
+  claim @is_listening(link) or @has_settled(link)
+  claim @keeps_links(old self, [link])
+    and @keeps_siblings(old self, [])
+    and @keeps_places(old self, [link])
+    and @keeps_states(old self, [])
+
+  proof unfold @is_well_linked()
+  @links.set(link, Link { ..@links.at(link), role: :input(slot) })
+  @notes = proof_only(@notes.with_place(link, :loose))
+  proof recount(old @links, @links, link)
+  proof is_still_well_linked(self)
 
   // It goes to the back, so that continuations are queued in the order that they were attached.
+  @move_to_back(link)
+}
+
+fn Graph.move_to_back(edit self, link: u32) {
+  proved require @is_sound() and @role(link) != :queue_entry
+  claim @is_sound()
+  claim @keeps_links(old self, []) and @keeps_siblings(old self, []) and @keeps_states(old self, [])
+
+  proof unfold @is_well_linked()
   edit source = @slots[@links.at(link).source]
   if source.holds > 1 and @links.is_in_a_ring(link) {
-    @links.remove(edit source.listeners, link)
-    @links.push_back(edit source.listeners, link)
+    @links.move_to_back(edit source.listeners, link)
   }
+
+  proof recount(old @links, @links, no_node)
+  proof is_still_well_linked(self)
 }
 
 // Stores a pending slot's outcome. Its listeners are told by the next `announce`.
 fn Graph.settle_slot(edit self, slot: u32, take outcome: Outcome<V, E>) {
+  proved require @is_sound() and @state(slot) is :empty
+  claim @is_sound()
+    and identical(@state(slot), :settled(outcome))
+    and @keeps_states(old self, [slot])
+
+  proof unfold @is_well_linked()
   @slots[slot].state = :settled(outcome)
 
   // The list has a hold of its own, since telling one listener may abandon all the others.
   @slots[slot].holds += 1
   @announcing.push(slot)
+  proof is_still_well_linked(self)
 }
 
 fn Graph.announce(edit self) {
+  proved require @is_calm()
+  claim @is_calm() and @announcing.is_empty() and @adds_no_waiter(old self)
+
   while @announcing.last() is some(slot) {
+    invariant @is_calm() and @adds_no_waiter(old self)
+
     if @next_listener(slot) is some(link) { @tell(link) }
   }
 }
 
 // Takes the first listener of the slot that's last in `announcing`.
-inline fn Graph.next_listener(edit self, slot: u32) -> u32? {
+fn Graph.next_listener(edit self, slot: u32) -> u32? {
+  proved require @is_sound() and @announcing.last() == slot
+  claim @is_sound()
+    and @keeps_links(old self, [result else no_node])
+    and @keeps_states(old self, [slot])
+  claim (old self).state(slot) is :settled(_)
+    and (identical(@state(slot), (old self).state(slot)) or @state(slot) is :vacant(_))
+  claim if result is some(link) {
+    @role(link) == (old self).role(link)
+      and @role(link) != :queue_entry
+      and @source(link) == slot
+      and (old self).source(link) == slot
+      and not @is_listening(link)
+  }
+
+  proof unfold @is_well_linked()
   listener = @links.pop_front(edit @slots[slot].listeners)
+  proof recount(old @links, @links, no_node)
 
   // Letting go first keeps the list short along a chain, and lets the outcome be moved.
   if @slots[slot].listeners.is_empty() {
@@ -98,10 +293,16 @@ inline fn Graph.next_listener(edit self, slot: u32) -> u32? {
     if @slots[slot].holds == 0 { @vacate(slot) }
   }
 
+  proof is_still_well_linked(self)
   listener
 }
 
 fn Graph.tell(edit self, link: u32) {
+  proved require @is_sound() and @has_loose([]) and @dropping.is_empty()
+  proved require @role(link) != :queue_entry and not @is_listening(link)
+  proved require every other: u32 { other == link or not @is_due(other) }
+  claim @is_calm() and @adds_no_waiter(old self)
+
   match @links.at(link).role {
     :handle => {}
     :watched => (@watchers.get(link) else panic("a watched link has an alarm")).wake_all()
@@ -113,6 +314,24 @@ fn Graph.tell(edit self, link: u32) {
 
 // Tells `slot` that the input at `link` has settled.
 fn Graph.hear(edit self, slot: u32, link: u32) {
+  proved require @is_sound() and @has_loose([]) and @dropping.is_empty()
+  proved require @role(link) == :input(slot) and not @is_listening(link)
+  proved require every other: u32 { @waiter(other) == slot or not @is_due(other) }
+  claim @is_sound() and @has_loose([]) and @dropping.is_empty() and @adds_no_waiter(old self)
+  claim if @state(slot) is :combining(_, _, _) {
+    not @is_due(link)
+      and @waiter(link) == slot
+      and @announcing == old @announcing
+      and @keeps_links(old self, [link])
+      and @keeps_siblings(old self, [])
+      and @keeps_places(old self, [])
+      and @keeps_states(old self, [slot])
+  } else {
+    @has_told_all()
+  }
+
+  proof inputs_are_needed(self)
+
   has_succeeded = @slots[@links.at(link).source].state is :settled(:value(_))
   match @take_state(slot) {
     :chained(step, trigger, _) => if runs_for(trigger, has_succeeded) {
@@ -147,6 +366,10 @@ table runs_for(trigger: Trigger, has_succeeded: Bool) -> Bool {
 
 // Settles `slot` with the outcome at `link`, and lets go of its inputs.
 fn Graph.pass_on(edit self, slot: u32, link: u32, inputs: u32) {
+  proved require @is_sound() and @has_told_all() and @dropping.is_empty()
+  proved require @state(slot) is :empty and @has_loose([inputs]) and @waiter(link) == slot
+  claim @is_calm() and @adds_no_waiter(old self) and @state(slot) is not :empty
+
   @settle_slot(slot, @extract_outcome(link))
   @drop_links(inputs)
 }
@@ -154,13 +377,39 @@ fn Graph.pass_on(edit self, slot: u32, link: u32, inputs: u32) {
 // The input stays in its own slot until the step is taken, so a result that many steps are waiting
 // to run on is stored once.
 fn Graph.enqueue(edit self, slot: u32, take step: S, inputs: Inputs) {
+  spec first = inputs.first()
+  proved require @is_sound() and @state(slot) is :empty
+  proved require first == no_node or (@place(first) == :loose and @waiter(first) == slot)
+  proved require match inputs {
+    :nothing => true
+    :one(_) => @role(first) == :input(slot) and @sibling(first) == no_node and @has_none_drained()
+    :list(_) => @is_parted(slot, first) and @has_none_drained()
+  }
+
+  claim @is_sound()
+    and @state(slot) is :queued(queued, given, _)
+    and identical(queued, step)
+    and given == inputs
+  claim first == no_node or @place(first) == :first
+  claim @keeps_links(old self, [])
+    and @keeps_siblings(old self, [])
+    and @keeps_places(old self, [first])
+    and @keeps_states(old self, [slot])
+
+  proof unfold @is_well_linked()
   entry = @links.add(Link { source: slot, role: :queue_entry })
   @links.push_back(edit @queue, entry)
   @slots[slot].state = :queued(step, inputs, entry)
+  @notes = proof_only(@notes.with_place(first, :first))
+  proof recount(old @links, @links, entry)
+  proof is_still_well_linked(self)
   @wake_a_worker()
 }
 
 fn Graph.dequeue(edit self, take if_abandoned: IfAbandoned<S>) -> Job<V, E, S>? {
+  proved require @is_at_rest()
+  claim @is_at_rest()
+
   if @queue.is_empty() { return none }
   slot = @links.at(@queue.first).source
   :queued(step, inputs, _) = @take_state(slot) else panic("only queued slots are in the queue")
@@ -169,6 +418,10 @@ fn Graph.dequeue(edit self, take if_abandoned: IfAbandoned<S>) -> Job<V, E, S>? 
 }
 
 fn Graph.take_input(edit self, inputs: Inputs) -> Input<V, E> {
+  proved require @is_sound() and @has_told_all() and @has_loose([inputs.first()])
+  proved require if inputs is :one(link) { link != no_node and @sibling(link) == no_node }
+  claim @is_sound() and @has_told_all() and @has_loose([]) and @adds_no_waiter(old self)
+
   match inputs {
     :nothing => :nothing
     :list(first) => :values(@take_values(first))
@@ -180,6 +433,18 @@ fn Graph.take_input(edit self, inputs: Inputs) -> Input<V, E> {
 }
 
 fn Graph.take_outcome(edit self, link: u32) -> Outcome<V, E> {
+  spec next = (old self).sibling(link)
+  spec slot = (old self).source(link)
+  proved require @is_sound() and @place(link) == :loose
+  claim @is_sound() and identical((old self).state(slot), :settled(result))
+  claim @role(link) == :queue_entry
+    and @place(link) == :held
+    and (next == no_node or @place(next) == :loose)
+  claim identical(@state(slot), (old self).state(slot)) or @state(slot) is :vacant(_)
+  claim @keeps_links(old self, [link])
+    and @keeps_places(old self, [link, next])
+    and @keeps_states(old self, [slot])
+
   outcome = @extract_outcome(link)
   _ = @cut(link)
   source = @unlink(link)

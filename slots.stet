@@ -30,9 +30,12 @@ type Graph<V: Copy + Owned, E: Copy + Owned, S: Copy + Owned> {
   abandoned_workers: Set<tasks.Notify> = Set(),
   // The alarm of each task that's in `wait`, by its handle's link.
   watchers: Map<u32, tasks.Notify> = Map(),
+  notes: ProofOnly<Notes> = proof_only(Notes {}),
 }
 
 fn Graph.new() -> Graph<V, E, S> {
+  claim result.is_at_rest()
+
   Graph {
     key: tasks.Notify.new(),
     has_work: tasks.Notify.new(),
@@ -125,10 +128,26 @@ fn Graph.has_settled(self, link: u32) -> Bool {
 }
 
 fn Graph.add_future(edit self, take state: State<V, E, S>) -> Future {
+  proved require @is_sound() and state is :settled(_) | :empty
+  claim @is_sound() and result.table == @key
+  claim (old self).role(result.link) == :queue_entry
+    and @role(result.link) == :handle
+    and @place(result.link) == :held
+  claim (old self).state(@source(result.link)) is :vacant(_)
+    and identical(@state(@source(result.link)), state)
+  claim @keeps_links(old self, [result.link])
+    and @keeps_siblings(old self, [])
+    and @keeps_places(old self, [])
+    and @keeps_states(old self, [@source(result.link)])
+
   @add_handle(@add_slot(state))
 }
 
 fn Graph.add_slot(edit self, take state: State<V, E, S>) -> u32 {
+  proved require @is_sound() and state is :settled(_) | :empty
+  claim @is_sound_but(result) and @keeps_states(old self, [result])
+  claim (old self).state(result) is :vacant(_) and identical(@state(result), state)
+
   @used_slots += 1
   slot = @first_vacant
   if slot == no_node {
@@ -144,28 +163,76 @@ fn Graph.add_slot(edit self, take state: State<V, E, S>) -> u32 {
 }
 
 fn Graph.add_handle(edit self, slot: u32) -> Future {
+  proved require @is_sound_but(slot) and @state(slot) is not (:vacant(_) | :drained)
+  claim @is_sound() and result.table == @key
+  claim (old self).role(result.link) == :queue_entry
+    and @role(result.link) == :handle
+    and @place(result.link) == :held
+  claim @source(result.link) == slot
+  claim @keeps_links(old self, [result.link])
+    and @keeps_siblings(old self, [])
+    and @keeps_states(old self, [])
+
+  proof unfold @is_well_linked()
   link = @links.add(Link { source: slot, role: :handle })
   edit source = @slots[slot]
   source.holds += 1
   if source.state is not :settled(_) { @links.push_back(edit source.listeners, link) }
+  proof recount(old @links, @links, link)
+  proof is_still_well_linked(self)
   Future { table: @key, link }
 }
 
 // Changes who has a handle's link.
-inline fn Graph.set_role(edit self, link: u32, role: Role) { @links.at(link).role = role }
+fn Graph.set_role(edit self, link: u32, role: Role) {
+  proved require @is_sound() and @is_handle(link) and role is :watched | :detached
+  claim @is_sound() and @role(link) == role and @keeps_source(old self, link)
+  claim @keeps_links(old self, [link]) and @keeps_siblings(old self, [])
+
+  proof unfold @is_well_linked()
+  @links.set(link, Link { ..@links.at(link), role })
+  proof recount(old @links, @links, link)
+  proof is_still_well_linked(self)
+}
 
 // Parts a link from the siblings after it, and returns the first of those, or no_node.
-inline fn Graph.cut(edit self, link: u32) -> u32 { replace(edit @links.at(link).sibling, no_node) }
+fn Graph.cut(edit self, link: u32) -> u32 {
+  proved require @is_sound() and @place(link) == :loose
+  claim @is_sound() and result == (old self).sibling(link) and @sibling(link) == no_node
+  claim result == no_node
+    or ((old self).place(result) == :after(link)
+      and @place(result) == :loose
+      and @waiter(result) == @waiter(link))
+  claim @keeps_links(old self, [])
+    and @keeps_siblings(old self, [link])
+    and @keeps_places(old self, [result])
+
+  proof unfold @is_well_linked()
+  next = @links.at(link).sibling
+  @links.set(link, Link { ..@links.at(link), sibling: no_node })
+  @notes = proof_only(@notes.with_place(next, :loose))
+  proof recount(old @links, @links, link)
+  proof is_still_well_linked(self)
+  next
+}
 
 fn Graph.add_promise(edit self, take if_abandoned: IfAbandoned<S>) -> (Promise, Future) {
+  proved require @is_at_rest()
+  claim @is_at_rest()
+
   future = @add_future(:empty)
   (@issue_promise(@slot_of(future), if_abandoned), future)
 }
 
-inline fn Graph.issue_promise(edit self, slot: u32, take if_abandoned: IfAbandoned<S>) -> Promise {
+fn Graph.issue_promise(edit self, slot: u32, take if_abandoned: IfAbandoned<S>) -> Promise {
+  proved require @is_sound() and @state(slot) is :empty
+  claim @is_sound() and @state(slot) is :promised(_, _) and @keeps_states(old self, [slot])
+
+  proof unfold @is_well_linked()
   @last_serial += 1
   @open_promises += 1
   @slots[slot].state = :promised(@last_serial, if_abandoned)
+  proof is_still_well_linked(self)
   Promise { table: @key, slot, serial: @last_serial }
 }
 
@@ -175,7 +242,17 @@ fn Graph.is_wanted(self, promise: Promise) -> Bool {
 }
 
 // Returns false if the promise isn't wanted. Otherwise the caller has to fill its slot.
-inline fn Graph.use_promise(edit self, promise: Promise) -> Bool {
+fn Graph.use_promise(edit self, promise: Promise) -> Bool {
+  proved require @is_at_rest()
+  claim @is_calm() and @announcing.is_empty() and result == (old self).is_wanted(promise)
+  claim if result {
+    @state(promise.slot) is :empty and @keeps_states(old self, [promise.slot])
+  } else {
+    identical(self, old self)
+  }
+
+  claim @keeps_links(old self, [])
+
   if not @is_wanted(promise) { return false }
   _ = @take_state(promise.slot)
   @end_promise()
@@ -190,6 +267,14 @@ fn Graph.end_promise(edit self) {
 // Returns the outcome that a link leads to. The last link moves it out, and so has to be dropped
 // next.
 fn Graph.extract_outcome(edit self, link: u32) -> Outcome<V, E> {
+  spec slot = (old self).source(link)
+  proved require @is_sound() and @place(link) != :held and not @is_needed(link)
+  claim @is_sound() and identical((old self).state(slot), :settled(result))
+  claim @keeps_states(old self, [])
+    or (@keeps_states(old self, [slot]) and @state(slot) is :drained and @slots[slot].holds == 1)
+
+  proof are_counted(@links, slot, link)
+
   edit source = @slots[@links.at(link).source]
   if source.holds > 1 and source.state is :settled(outcome) { return outcome }
   :settled(last) = replace(edit source.state, :drained) else panic("the source has settled")
@@ -197,8 +282,17 @@ fn Graph.extract_outcome(edit self, link: u32) -> Outcome<V, E> {
 }
 
 // Recycles a slot that has no links or inputs left.
-inline fn Graph.vacate(edit self, slot: u32) {
+fn Graph.vacate(edit self, slot: u32) {
+  proved require @is_sound_but(slot)
+    and @state(slot) is :empty | :settled(_) | :drained
+    and @slots[slot].holds == 0
+  claim @is_sound() and @state(slot) is :vacant(_) and @keeps_states(old self, [slot])
+
+  proof unfold @is_well_linked()
+  proof are_counted(@links, slot, no_node)
+
   @slots[slot].state = :vacant(@first_vacant)
   @first_vacant = slot
   @used_slots -= 1
+  proof is_still_well_linked(self)
 }

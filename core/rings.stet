@@ -31,7 +31,7 @@ pub type Rings<T: Plain> {
 spec data Shape { firsts: List<u32>, ranks: List<Int> }
 
 pub fn Rings.new() -> Rings<T> {
-  claim result.is_valid() and result.capacity() == 0
+  claim result.is_valid() and every id: u32 { not result.is_in_use(id) }
 
   Rings {
     nodes: [],
@@ -48,8 +48,6 @@ pub fn Rings.add(edit self, item: T) -> u32 {
       and not (old self).is_in_use(result)
       and @is_in_use(result)
       and identical(@at(result), item)
-      and @capacity() == max((old self).capacity(), Int(result) + 1)
-      and result <= (old self).capacity()
       and @keeps_items(old self, result)
       and every id: u32 { @ring_of(id) == (old self).ring_of(id) }
   }
@@ -75,7 +73,6 @@ pub fn Rings.free(edit self, id: u32) {
   claim if (old self).is_valid() {
     @is_valid()
       and not @is_in_use(id)
-      and @capacity() == (old self).capacity()
       and @keeps_items(old self, id)
       and every other: u32 { @ring_of(other) == (old self).ring_of(other) }
   }
@@ -86,7 +83,19 @@ pub fn Rings.free(edit self, id: u32) {
   @size -= 1
 }
 
-pub fn Rings.at(self, id: u32) -> edit T { @nodes[id].item }
+pub fn Rings.at(self, id: u32) -> T { @nodes[id].item }
+
+pub fn Rings.set(edit self, id: u32, item: T) {
+  claim if (old self).is_valid() and (old self).is_in_use(id) {
+    @is_valid()
+      and @is_in_use(id)
+      and identical(@at(id), item)
+      and @keeps_items(old self, id)
+      and every other: u32 { @ring_of(other) == (old self).ring_of(other) }
+  }
+
+  @nodes[id].item = item
+}
 
 pub fn Rings.is_in_use(self, id: u32) -> Bool { id < @nodes.size and @nodes[id].previous != freed }
 
@@ -97,7 +106,7 @@ pub fn Rings.is_in_a_ring(self, id: u32) -> Bool {
 pub fn Rings.push_back(edit self, edit ring: Ring, id: u32) {
   claim if (old self).is_valid() and (old self).has_ring(old ring) and (old self).is_spare(id) {
     @is_valid()
-      and @keeps_all_items(old self)
+      and @keeps_items(old self, no_node)
       and ring.first == (if (old ring).is_empty() { id } else { old ring.first })
       and every other: u32 {
         @ring_of(other) == if other == id { ring.first } else { (old self).ring_of(other) }
@@ -125,7 +134,7 @@ pub fn Rings.pop_front(edit self, edit ring: Ring) -> u32? {
 pub fn Rings.remove(edit self, edit ring: Ring, id: u32) {
   claim if (old self).is_valid() and (old self).is_in(old ring, id) {
     @is_valid()
-      and @keeps_all_items(old self)
+      and @keeps_items(old self, no_node)
       and @ring_of(id) == no_node
       and (ring.is_empty()
         or (ring.first != id and (old self).ring_of(ring.first) == old ring.first))
@@ -162,13 +171,28 @@ pub fn Rings.remove(edit self, edit ring: Ring, id: u32) {
   @shape = proof_only(@shape.with_first(was_first, ring.first).with_node(id, no_node, 0))
 }
 
+pub fn Rings.move_to_back(edit self, edit ring: Ring, id: u32) {
+  claim if (old self).is_valid() and (old self).is_in(old ring, id) {
+    @is_valid()
+      and @keeps_items(old self, no_node)
+      and (old self).is_in(old ring, ring.first)
+      and every other: u32 {
+        @ring_of(other)
+          == if (old self).is_in(old ring, other) { ring.first } else { (old self).ring_of(other) }
+      }
+  }
+
+  @remove(edit ring, id)
+  @push_back(edit ring, id)
+}
+
 // Gives the position of `leaving` to `joining`, which mustn't be in a ring.
 pub fn Rings.substitute(edit self, edit ring: Ring, leaving: u32, joining: u32) {
   claim if (old self).is_valid()
       and (old self).is_in(old ring, leaving)
       and (old self).is_spare(joining) {
     @is_valid()
-      and @keeps_all_items(old self)
+      and @keeps_items(old self, no_node)
       and ring.first == (if old ring.first == leaving { joining } else { old ring.first })
       and every other: u32 {
         @ring_of(other)
@@ -217,8 +241,6 @@ pub spec fn Rings.is_in(self, ring: Ring, id: u32) -> Bool {
 
 pub spec fn Rings.is_spare(self, id: u32) -> Bool { @is_in_use(id) and @ring_of(id) == no_node }
 
-pub spec fn Rings.capacity(self) -> Int { @nodes.size }
-
 pub spec fn Rings.keeps_items(self, before: Rings<T>, changed: u32) -> Bool {
   every id: u32 {
     if id != changed {
@@ -228,11 +250,15 @@ pub spec fn Rings.keeps_items(self, before: Rings<T>, changed: u32) -> Bool {
   }
 }
 
-pub spec fn Rings.keeps_all_items(self, before: Rings<T>) -> Bool {
-  @capacity() == before.capacity() and @keeps_items(before, no_node)
-}
-
 pub spec fn Rings.is_valid(self) -> Bool {
+  opaque
+
+  claim if result {
+    not @is_in_use(no_node) and every id: u32 {
+      @is_in_a_ring(id) == (@ring_of(id) != no_node) and @ring_of(@ring_of(id)) == @ring_of(id)
+    }
+  }
+
   @shape.firsts.size == @shape.ranks.size == @nodes.size
     and @nodes.size <= freed
     and (every id: u32 { @is_in_a_ring(id) == (@ring_of(id) != no_node) })
