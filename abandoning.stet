@@ -3,18 +3,57 @@
 
 part of futures
 
+fn Graph.detach(edit self, link: u32) {
+  proved require @is_at_rest() and @is_handle(link)
+  claim @is_at_rest() and @does_only(old self, [link], no_node)
+  claim (old self).has_settled(link) or (@role(link) == :detached and @keeps_source(old self, link))
+
+  if @has_settled(link) { return @drop_link(link) }
+  proof sources_are_in_use(self)
+  @set_role(link, :detached)
+  proof did_only(old self, self, [link], no_node)
+}
+
+fn Graph.collect(edit self, link: u32) -> Outcome<V, E>? {
+  proved require @is_at_rest() and @is_handle(link)
+  claim @is_at_rest() and @does_only(old self, [link], no_node)
+  claim if (old self).state((old self).source(link)) is :settled(outcome) {
+    identical(result, some(outcome))
+  } else {
+    result is none
+  }
+
+  if not @has_settled(link) {
+    @drop_link(link)
+    return none
+  }
+
+  proof sources_are_in_use(self)
+  @let_go(link)
+  spec given_up = self
+  proof did_only(old self, self, [link], no_node)
+  outcome = @take_outcome(link)
+  proof in_turn(old self, given_up, self, [link], no_node)
+  outcome
+}
+
 // Drops a link that isn't an input.
 fn Graph.drop_link(edit self, link: u32) {
-  proved require @is_calm() and @role(link) is :handle | :watched | :detached
+  proved require @is_calm() and @can_let_go(link)
   claim @is_calm() and @adds_no_waiter(old self)
+  claim @does_only(old self, [link], no_node)
 
+  proof sources_are_in_use(self)
   @let_go(link)
+  spec given_up = self
+  proof did_only(old self, self, [link], no_node)
   @drop_links(link)
+  proof in_turn(old self, given_up, self, [link], no_node)
 }
 
 // Notes that whoever had a link has given it up. This is only for the proofs.
 fn Graph.let_go(edit self, link: u32) {
-  proved require @is_sound() and @role(link) is :handle | :watched | :detached
+  proved require @is_sound() and @can_let_go(link)
   claim @is_sound()
     and @place(link) == :loose
     and @sibling(link) == no_node
@@ -29,25 +68,36 @@ fn Graph.let_go(edit self, link: u32) {
 fn Graph.drop_links(edit self, first: u32) {
   proved require @is_sound() and @has_loose([first]) and @has_told_all() and @dropping.is_empty()
   claim @is_calm() and @adds_no_waiter(old self)
+  claim @follows_from(old self)
 
   var link = first
+  proof sources_are_in_use(self)
+  proof did_only(self, self, [], no_node)
   loop {
     invariant @is_sound() and @has_told_all() and @adds_no_waiter(old self)
+    invariant @follows_from(old self)
     invariant every other: u32 {
       Int(@place(other) == :loose)
         == @dropping.count_of(other) + Int(other == link and link != no_node)
     }
 
+    spec start = self
     if link == no_node { link = @dropping.pop() else return }
+    proof sources_are_in_use(self)
     next = @cut(link)
     source = @unlink(link)
     link = next
+    spec unlinked = self
+    proof did_only(start, self, [], no_node)
+    proof in_turn(old self, start, self, [], no_node)
     if @slots[source].holds > 0 {
       @bypass_follower(source)
     } else {
       inputs = @abandon(source)
       if inputs != no_node { @dropping.push(inputs) }
     }
+
+    proof in_turn(old self, unlinked, self, [], no_node)
   }
 }
 
@@ -62,6 +112,7 @@ fn Graph.unlink(edit self, link: u32) -> u32 {
   claim @keeps_links(old self, [link])
     and @keeps_places(old self, [link])
     and @keeps_states(old self, [])
+  claim not (old self).is_needed(link)
 
   proof unfold @is_well_linked()
   source = @links.at(link).source
@@ -85,13 +136,18 @@ fn Graph.abandon(edit self, slot: u32) -> u32 {
     and @adds_no_waiter(old self)
     and @keeps_places(old self, [result])
   claim result == no_node or ((old self).place(result) == :first and @place(result) == :loose)
+  claim @follows_from(old self)
 
+  proof sources_are_in_use(self)
   state = @take_state(slot)
   @vacate(slot)
+  spec vacated = self
+  proof did_only(old self, self, [], no_node)
   inputs = first_input(state)
   if take state is :promised(_, if_abandoned) {
     @tell_owner(if_abandoned)
     @end_promise()
+    proof in_turn(old self, vacated, self, [], no_node)
   }
 
   inputs
@@ -103,7 +159,9 @@ fn Graph.tell_owner(edit self, take if_abandoned: IfAbandoned<S>) {
     and @has_told_all()
     and @adds_no_waiter(old self)
     and @keeps_places(old self, [])
+  claim @follows_from(old self)
 
+  proof sources_are_in_use(self)
   match take if_abandoned {
     :nothing => {}
     :start(cleanup) => {
@@ -115,4 +173,6 @@ fn Graph.tell_owner(edit self, take if_abandoned: IfAbandoned<S>) {
       alarm.wake_all()
     }
   }
+
+  proof did_only(old self, self, [], no_node)
 }

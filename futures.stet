@@ -5,7 +5,7 @@
 
 pub module
 
-part slots, settling, combining, abandoning, workers, waiting, soundness
+part slots, settling, combining, abandoning, workers, waiting, soundness, progress
 
 import tasks
 import ./core/rings { Ring, Rings, no_node }
@@ -60,57 +60,86 @@ pub unique port type Table<V: Copy + Owned, E: Copy + Owned, S: Copy + Owned> {
   graph: Graph<V, E, S>,
 }
   claim @graph.is_at_rest()
+  claim every method { @graph.only_moves_on(old @graph) }
 
 pub fn Table.new() -> Table<V, E, S> uses tasks { Table { graph: Graph.new() } }
 
 // Returns a future that has already succeeded.
 pub fn Table.succeeded(edit self, take value: V) -> Future {
-  @graph.add_future(:settled(:value(value)))
+  claim @graph.has_made(old @graph, result, [])
+    and identical(@graph.state(@graph.source(result.link)), :settled(:value(value)))
+
+  @graph.add_settled(:value(value))
 }
 
 // Returns a future that has already failed.
 pub fn Table.failed(edit self, take error: E) -> Future {
-  @graph.add_future(:settled(:failure(:error(error))))
+  claim @graph.has_made(old @graph, result, [])
+    and identical(@graph.state(@graph.source(result.link)), :settled(:failure(:error(error))))
+
+  @graph.add_settled(:failure(:error(error)))
 }
 
 // Returns a future for something outside the table to settle, and the promise to do that with.
-pub fn Table.promise(edit self) -> (Promise, Future) { @graph.add_promise(:nothing) }
+pub fn Table.promise(edit self) -> (Promise, Future) {
+  claim @graph.has_promised(old @graph, result.0, result.1)
+
+  @graph.add_promise(:nothing)
+}
 
 // Like `promise`, but if the future is abandoned before the promise is used, `cleanup` is queued as
 // a detached step. That's the place to call off the operation.
 pub fn Table.promise_with_cleanup(edit self, take cleanup: S) -> (Promise, Future) {
+  claim @graph.has_promised(old @graph, result.0, result.1)
+
   @graph.add_promise(:start(cleanup))
 }
 
 // Queues a step, and returns the future of its reply.
-pub fn Table.start(edit self, take step: S) -> Future uses tasks { @graph.start(step) }
+pub fn Table.start(edit self, take step: S) -> Future uses tasks {
+  claim @graph.has_made(old @graph, result, [])
+  claim @graph.state(@graph.source(result.link)) is :queued(queued, :nothing, _)
+    and identical(queued, step)
+
+  @graph.start(step)
+}
 
 // Runs `step` with the future's value. If the future fails, the step is skipped, and the future
 // that's returned fails in the same way.
 pub fn Table.then(edit self, take future: Future, take step: S) -> Future uses tasks {
+  claim @graph.has_chained(old @graph, future, :success, step, result)
+
   @graph.chain(future, :success, step)
 }
 
 // Runs `step` with the future's failure. If the future succeeds, the step is skipped, and the
 // future that's returned has the same value.
 pub fn Table.recover(edit self, take future: Future, take step: S) -> Future uses tasks {
+  claim @graph.has_chained(old @graph, future, :failure, step, result)
+
   @graph.chain(future, :failure, step)
 }
 
 // Runs `step` with the future's value or its failure.
 pub fn Table.after(edit self, take future: Future, take step: S) -> Future uses tasks {
+  claim @graph.has_chained(old @graph, future, :either, step, result)
+
   @graph.chain(future, :either, step)
 }
 
 // Runs `step` with the values of all the futures, in their order. If one fails, the future that's
 // returned fails in the same way at once, and the others are released.
 pub fn Table.all(edit self, take futures: List<Future>, take step: S) -> Future uses tasks {
+  claim @graph.has_made(old @graph, result, links_of(futures))
+
   @graph.combine(futures.size, futures, step)
 }
 
 // Returns the future of the first value that any of the futures has, and then releases the others.
 // If they all fail, it fails as the last one did.
 pub fn Table.first_success(edit self, take futures: List<Future>) -> Future uses tasks {
+  claim @graph.has_made(old @graph, result, links_of(futures))
+
   @graph.combine(1, futures, none)
 }
 
@@ -119,48 +148,68 @@ pub fn Table.first_success(edit self, take futures: List<Future>) -> Future uses
 // way, the others are then released.
 pub fn Table.quorum(edit self, wanted: Size, take futures: List<Future>, take step: S) -> Future
     uses tasks {
+  claim @graph.has_made(old @graph, result, links_of(futures))
+
   @graph.combine(wanted, futures, step)
 }
 
 // Takes the step that has been ready for longest. Use it to run steps from a loop of your own.
-pub fn Table.next_job(edit self) -> Job<V, E, S>? uses tasks { @graph.dequeue(:nothing) }
+pub fn Table.next_job(edit self) -> Job<V, E, S>? uses tasks {
+  claim @graph.has_dequeued(old @graph, result)
+
+  @graph.dequeue(:nothing)
+}
 
 // Settles a promise's future. Returns false, and leaves that future alone, if the promise has been
 // used already or its future was abandoned. A future in the reply is then released.
 pub fn Table.settle(edit self, promise: Promise, take reply: Reply<V, E>) -> Bool uses tasks {
-  if not @graph.use_promise(promise) {
-    if take reply is :follow(future) { @release(future) }
-    return false
+  claim result == (old @graph).wants(promise) and not @graph.wants(promise)
+  claim match reply {
+    :follow(future) =>
+      @graph.has_followed(old @graph, future, if result { promise.slot } else { no_node })
+    _ if not result => identical(self, old self)
+    :value(value) => @graph.has_resolved(old @graph, promise.slot, :value(value))
+    :error(error) => @graph.has_resolved(old @graph, promise.slot, :failure(:error(error)))
   }
 
   match take reply {
-    :value(value) => @graph.settle_slot(promise.slot, :value(value))
-    :error(error) => @graph.settle_slot(promise.slot, :failure(:error(error)))
-    :follow(future) => @graph.follow(promise.slot, @graph.link_of(future))
+    :value(value) => @graph.resolve(promise, :value(value))
+    :error(error) => @graph.resolve(promise, :failure(:error(error)))
+    :follow(future) => @graph.follow(promise, future)
   }
-
-  @graph.announce()
-  true
 }
 
 // Whether the promise is unused, and something is still waiting for its future.
-pub fn Table.is_wanted(self, promise: Promise) -> Bool { @graph.is_wanted(promise) }
+pub fn Table.is_wanted(self, promise: Promise) -> Bool {
+  claim result == @graph.wants(promise)
+
+  @graph.is_wanted(promise)
+}
 
 // Returns a second handle to the same result.
 pub fn Table.share(edit self, future: Future) -> Future {
+  claim @graph.follows_from(old @graph)
+    and @graph.is_handle(result.link)
+    and not (old @graph).is_handle(result.link)
+  claim @graph.source(result.link) == @graph.source(future.link)
+
   @graph.add_handle(@graph.slot_of(future))
 }
 
 // Gives up a handle. If nothing else is waiting for the future, its work is abandoned.
 pub fn Table.release(edit self, take future: Future) uses tasks {
+  claim @graph.does_only(old @graph, [future.link], no_node)
+
   @graph.drop_link(@graph.link_of(future))
 }
 
 // Gives up a handle, but lets the future's work run to its end. The outcome is dropped, even if
 // it's a failure.
 pub fn Table.detach(edit self, take future: Future) uses tasks {
-  link = @graph.link_of(future)
-  if @graph.has_settled(link) { @graph.drop_link(link) } else { @graph.set_role(link, :detached) }
+  claim @graph.does_only(old @graph, [future.link], no_node)
+  claim (old self).peek(future) is not none or @graph.role(future.link) == :detached
+
+  @graph.detach(@graph.link_of(future))
 }
 
 // Returns a copy of the future's outcome, or none if it hasn't settled.
@@ -170,19 +219,17 @@ pub fn Table.peek(self, future: Future) -> Outcome<V, E>? {
 
 // Releases a handle, and returns the future's outcome if it had settled.
 pub fn Table.collect(edit self, take future: Future) -> Outcome<V, E>? uses tasks {
-  link = @graph.link_of(future)
-  if not @graph.has_settled(link) {
-    @graph.drop_link(link)
-    return none
-  }
+  claim @graph.does_only(old @graph, [future.link], no_node)
+  claim identical(result, (old self).peek(future))
 
-  @graph.let_go(link)
-  @graph.take_outcome(link)
+  @graph.collect(@graph.link_of(future))
 }
 
 // Lets each call of `work` return once no step is queued or running, and no promise is wanted.
 // Until then the table works as before, so steps can still add more.
 pub fn Table.close(edit self) uses tasks {
+  claim @graph.follows_from(old @graph)
+
   @graph.is_closed = true
   @graph.wake_a_worker()
 }

@@ -15,38 +15,101 @@ fn Graph.start(edit self, take step: S) -> Future {
   claim @keeps_links(old self, [result.link])
     and @keeps_places(old self, [])
     and @keeps_states(old self, [@source(result.link)])
+  claim @has_made(old self, result, [])
 
   future = @add_future(:empty)
   @enqueue(@slot_of(future), step, :nothing)
+  proof sources_are_in_use(old self)
+  proof did_only(old self, self, [], @source(future.link))
   future
 }
 
 fn Graph.chain(edit self, take future: Future, trigger: Trigger, take step: S) -> Future {
   proved require @is_at_rest()
   claim @is_at_rest()
+  claim @has_chained(old self, future, trigger, step, result)
 
   proof inputs_are_needed(self)
+  proof sources_are_in_use(self)
   link = @link_of(future)
   chained = @add_future(:empty)
   slot = @slot_of(chained)
   @listen(slot, link)
+  prove every other: u32 { other == link or @waiter(other) != slot }
   @start_waiting(slot, :chained(step, trigger, link))
+  prove every other: u32 { other == link or not @is_due(other) }
+  prove every other: u32 { @state(other) is not :empty }
+  spec waiting = self
+  proof did_only(old self, self, [link], slot)
+  proof sources_are_in_use(self)
+  proof did_only(self, self, [], no_node)
   if @has_settled(link) { @hear(slot, link) }
+  spec heard = self
   @announce()
+  proof in_turn(waiting, heard, self, [], no_node)
+  proof in_turn(old self, waiting, self, [link], slot)
+  prove @is_still_served(waiting, chained.link, no_node)
+      and @is_still_served(waiting, link, no_node)
+      and @has_moved_on(waiting, slot, no_node) by {
+    unfold @does_only(waiting, [], no_node)
+  }
+
+  proof sources_are_in_use(self)
   chained
 }
 
-fn Graph.follow(edit self, slot: u32, link: u32) {
-  proved require @is_calm()
-    and @announcing.is_empty()
-    and @state(slot) is :empty
-    and @is_handle(link)
-  claim @is_calm() and @adds_no_waiter(old self) and @state(slot) is not :empty
+// Settles a promise's future, and returns false if the promise isn't wanted.
+fn Graph.resolve(edit self, promise: Promise, take outcome: Outcome<V, E>) -> Bool {
+  proved require @is_at_rest()
+  claim @is_at_rest() and result == (old self).wants(promise)
+  claim if result {
+    @has_resolved(old self, promise.slot, outcome)
+  } else {
+    identical(self, old self)
+  }
 
+  proof sources_are_in_use(self)
+  if not @use_promise(promise) { return false }
+  @settle_slot(promise.slot, outcome)
+  spec settled = self
+  proof did_only(old self, self, [], promise.slot)
+  @announce()
+  proof in_turn(old self, settled, self, [], promise.slot)
+  proof unfold @does_only(settled, [], no_node)
+  proof inputs_are_needed(self)
+  true
+}
+
+// Has a promise's future follow another. If the promise isn't wanted, it releases the other and
+// returns false.
+fn Graph.follow(edit self, promise: Promise, take future: Future) -> Bool {
+  proved require @is_at_rest()
+  claim @is_at_rest() and result == (old self).wants(promise)
+  claim @has_followed(old self, future, if result { promise.slot } else { no_node })
+
+  link = @link_of(future)
+  proof sources_are_in_use(self)
+  if not @use_promise(promise) {
+    @drop_link(link)
+    return false
+  }
+
+  slot = promise.slot
   proof inputs_are_needed(self)
   @listen(slot, link)
+  prove every other: u32 { other == link or @waiter(other) != slot }
   @start_waiting(slot, :following(link))
+  prove every other: u32 { other == link or not @is_due(other) }
+  prove every other: u32 { @state(other) is not :empty }
+  spec waiting = self
+  proof did_only(old self, self, [link], slot)
   if @has_settled(link) { @hear(slot, link) } else { @bypass_follower(slot) }
+  spec heard = self
+  @announce()
+  proof in_turn(waiting, heard, self, [], no_node)
+  proof in_turn(old self, waiting, self, [link], slot)
+  prove @has_moved_on(waiting, slot, no_node) by { unfold @does_only(waiting, [], no_node) }
+  true
 }
 
 // Gives a slot a state that has inputs.
@@ -116,6 +179,19 @@ fn Graph.bypass_follower(edit self, slot: u32) {
     (@place(link) == :loose) == ((old self).place(link) == :loose)
   }
 
+  claim @follows_from(old self)
+
+  // A link is only ever moved from a follower to the future that it follows.
+  claim every link: u32 {
+    @role(link) == :queue_entry
+      or @source(link) == (old self).source(link)
+      or ((old self).source(link) == slot
+        and (old self).state(slot) is :following(input)
+        and @source(link) == (old self).source(input))
+  }
+
+  proof sources_are_in_use(self)
+  proof did_only(self, self, [], no_node)
   if @slots[slot].holds != 1 { return }
   :following(input) = @slots[slot].state else return
 
@@ -128,6 +204,7 @@ fn Graph.bypass_follower(edit self, slot: u32) {
   _ = @take_state(slot)
   @hand_over(slot, input)
   @vacate(slot)
+  proof did_only(old self, self, [], no_node)
 }
 
 // Puts a slot's only listener in the place of its input, and frees that.
@@ -258,11 +335,20 @@ fn Graph.settle_slot(edit self, slot: u32, take outcome: Outcome<V, E>) {
 fn Graph.announce(edit self) {
   proved require @is_calm()
   claim @is_calm() and @announcing.is_empty() and @adds_no_waiter(old self)
+  claim @follows_from(old self)
 
+  proof sources_are_in_use(self)
+  proof did_only(self, self, [], no_node)
   while @announcing.last() is some(slot) {
-    invariant @is_calm() and @adds_no_waiter(old self)
+    invariant @is_calm() and @adds_no_waiter(old self) and @follows_from(old self)
 
-    if @next_listener(slot) is some(link) { @tell(link) }
+    spec start = self
+    listener = @next_listener(slot)
+    spec taken = self
+    proof in_turn(old self, start, self, [], no_node)
+    link = listener else continue
+    @tell(link)
+    proof in_turn(old self, taken, self, [], no_node)
   }
 }
 
@@ -282,6 +368,8 @@ fn Graph.next_listener(edit self, slot: u32) -> u32? {
       and not @is_listening(link)
   }
 
+  claim @follows_from(old self)
+
   proof unfold @is_well_linked()
   listener = @links.pop_front(edit @slots[slot].listeners)
   proof recount(old @links, @links, no_node)
@@ -294,19 +382,29 @@ fn Graph.next_listener(edit self, slot: u32) -> u32? {
   }
 
   proof is_still_well_linked(self)
+  proof did_only(old self, self, [], no_node)
   listener
 }
 
 fn Graph.tell(edit self, link: u32) {
   proved require @is_sound() and @has_loose([]) and @dropping.is_empty()
-  proved require @role(link) != :queue_entry and not @is_listening(link)
+  proved require @role(link) != :queue_entry
+    and not @is_listening(link)
+    and @has_outcome(@source(link))
   proved require every other: u32 { other == link or not @is_due(other) }
   claim @is_calm() and @adds_no_waiter(old self)
+  claim @follows_from(old self)
 
+  proof sources_are_in_use(self)
+  proof did_only(self, self, [], no_node)
   match @links.at(link).role {
     :handle => {}
     :watched => (@watchers.get(link) else panic("a watched link has an alarm")).wake_all()
-    :detached => @drop_link(link)
+    :detached => {
+      @drop_link(link)
+      proof unfold @does_only(old self, [link], no_node)
+      proof did_only(old self, self, [], no_node)
+    }
     :input(slot) => @hear(slot, link)
     else => panic("only a link that's waiting is a listener")
   }
@@ -314,47 +412,50 @@ fn Graph.tell(edit self, link: u32) {
 
 // Tells `slot` that the input at `link` has settled.
 fn Graph.hear(edit self, slot: u32, link: u32) {
-  proved require @is_sound() and @has_loose([]) and @dropping.is_empty()
-  proved require @role(link) == :input(slot) and not @is_listening(link)
-  proved require every other: u32 { @waiter(other) == slot or not @is_due(other) }
-  claim @is_sound() and @has_loose([]) and @dropping.is_empty() and @adds_no_waiter(old self)
-  claim if @state(slot) is :combining(_, _, _) {
-    not @is_due(link)
-      and @waiter(link) == slot
-      and @announcing == old @announcing
-      and @keeps_links(old self, [link])
-      and @keeps_siblings(old self, [])
-      and @keeps_places(old self, [])
-      and @keeps_states(old self, [slot])
+  proved require @can_hear(slot, link) and every other: u32 { other == link or not @is_due(other) }
+  claim @is_calm() and @adds_no_waiter(old self) and @follows_from(old self)
+
+  if @slots[slot].state is :combining(_, _, _) {
+    @count_input(slot, link)
   } else {
-    @has_told_all()
+    @resume(slot, link)
   }
+}
+
+// Gives a continuation or a follower the outcome of its only input.
+fn Graph.resume(edit self, slot: u32, link: u32) {
+  proved require @can_hear(slot, link)
+  claim @is_calm() and @adds_no_waiter(old self) and @follows_from(old self)
+
+  // A continuation's step is queued if the outcome is one that it's for. Any other is passed on.
+  claim (old self).state((old self).source(link)) is :settled(outcome)
+    and if (old self).state(slot) is :chained(_, trigger, _) and not skips(trigger, outcome) {
+      @state(slot) is :queued(_, _, _)
+    } else {
+      @ends_with(old self, slot, outcome)
+    }
 
   proof inputs_are_needed(self)
+  proof sources_are_in_use(self)
+  prove @has_settled(link) and @has_its_inputs(slot) and @is_needed(link) by {
+    unfold @is_well_linked()
+  }
 
-  has_succeeded = @slots[@links.at(link).source].state is :settled(:value(_))
-  match @take_state(slot) {
-    :chained(step, trigger, _) => if runs_for(trigger, has_succeeded) {
+  has_succeeded = @has_succeeded(link)
+  state = @take_state(slot)
+  spec emptied = self
+  proof did_only(old self, self, [], slot)
+  match take state {
+    :chained(step, trigger, _) if runs_for(trigger, has_succeeded) => {
       @enqueue(slot, step, :one(link))
-    } else {
-      @pass_on(slot, link, link)
+      proof sources_are_in_use(emptied)
+      proof did_only(emptied, self, [], no_node)
     }
-    :following(_) => @pass_on(slot, link, link)
-    :combining(step, before, inputs) => {
-      var tally = before
-      tally.record(has_succeeded)
-      @mark_counted(slot, link, has_succeeded)
-      match tally.verdict() {
-        :undecided => @start_waiting(slot, :combining(step, tally, inputs))
-        :impossible => @pass_on(slot, link, inputs)
-        :satisfied => match take step {
-          some(next) => @enqueue_counted(slot, next, inputs)
-          none => @pass_on(slot, link, inputs)
-        }
-      }
-    }
+    :chained(_, _, _) | :following(_) => @pass_on(slot, link, link)
     else => panic("only a slot that's waiting has inputs to hear from")
   }
+
+  proof stopped_waiting(old self, emptied, self, slot)
 }
 
 table runs_for(trigger: Trigger, has_succeeded: Bool) -> Bool {
@@ -368,10 +469,21 @@ table runs_for(trigger: Trigger, has_succeeded: Bool) -> Bool {
 fn Graph.pass_on(edit self, slot: u32, link: u32, inputs: u32) {
   proved require @is_sound() and @has_told_all() and @dropping.is_empty()
   proved require @state(slot) is :empty and @has_loose([inputs]) and @waiter(link) == slot
-  claim @is_calm() and @adds_no_waiter(old self) and @state(slot) is not :empty
+  claim @is_calm()
+    and @adds_no_waiter(old self)
+    and @state(slot) is not :empty
+    and not @is_waiting(slot)
+  claim @follows_from(old self)
+  claim (old self).state((old self).source(link)) is :settled(outcome)
+    and @ends_with(old self, slot, outcome)
 
+  proof sources_are_in_use(self)
   @settle_slot(slot, @extract_outcome(link))
+  spec settled = self
+  proof did_only(old self, self, [], no_node)
   @drop_links(inputs)
+  proof in_turn(old self, settled, self, [], no_node)
+  proof unfold @does_only(settled, [], no_node)
 }
 
 // The input stays in its own slot until the step is taken, so a result that many steps are waiting
@@ -409,19 +521,39 @@ fn Graph.enqueue(edit self, slot: u32, take step: S, inputs: Inputs) {
 fn Graph.dequeue(edit self, take if_abandoned: IfAbandoned<S>) -> Job<V, E, S>? {
   proved require @is_at_rest()
   claim @is_at_rest()
+  claim @has_dequeued(old self, result)
+
+  proof sources_are_in_use(self)
+  proof did_only(self, self, [], no_node)
+  prove every slot: u32 {
+    if @queue.is_empty() { @state(slot) is not :queued(_, _, _) }
+  } by {
+    unfold @is_well_linked()
+    prove @has_its_inputs(slot)
+  }
 
   if @queue.is_empty() { return none }
   slot = @links.at(@queue.first).source
+  prove @state(slot) is :queued(_, _, _) and @has_its_inputs(slot) by { unfold @is_well_linked() }
   :queued(step, inputs, _) = @take_state(slot) else panic("only queued slots are in the queue")
   promise = @issue_promise(slot, if_abandoned)
-  Job { step, input: @take_input(inputs), promise }
+  spec running = self
+  proof did_only(old self, self, [], slot)
+  input = @take_input(inputs)
+  proof in_turn(old self, running, self, [], slot)
+  Job { step, input, promise }
 }
 
 fn Graph.take_input(edit self, inputs: Inputs) -> Input<V, E> {
   proved require @is_sound() and @has_told_all() and @has_loose([inputs.first()])
   proved require if inputs is :one(link) { link != no_node and @sibling(link) == no_node }
   claim @is_sound() and @has_told_all() and @has_loose([]) and @adds_no_waiter(old self)
+  claim @follows_from(old self)
+  claim (old self).gives_input(inputs, result)
+  claim @keeps_unsettled(old self)
 
+  proof sources_are_in_use(self)
+  proof did_only(self, self, [], no_node)
   match inputs {
     :nothing => :nothing
     :list(first) => :values(@take_values(first))
@@ -444,10 +576,14 @@ fn Graph.take_outcome(edit self, link: u32) -> Outcome<V, E> {
   claim @keeps_links(old self, [link])
     and @keeps_places(old self, [link, next])
     and @keeps_states(old self, [slot])
+  claim @follows_from(old self)
+  claim @keeps_unsettled(old self)
 
+  proof sources_are_in_use(self)
   outcome = @extract_outcome(link)
   _ = @cut(link)
   source = @unlink(link)
   if @slots[source].holds == 0 { @vacate(source) }
+  proof did_only(old self, self, [], no_node)
   outcome
 }

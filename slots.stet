@@ -31,6 +31,8 @@ type Graph<V: Copy + Owned, E: Copy + Owned, S: Copy + Owned> {
   // The alarm of each task that's in `wait`, by its handle's link.
   watchers: Map<u32, tasks.Notify> = Map(),
   notes: ProofOnly<Notes> = proof_only(Notes {}),
+  // How often each slot has been recycled, so that a proof can tell its futures apart.
+  generations: ProofOnly<Column> = proof_only(Column {}),
 }
 
 fn Graph.new() -> Graph<V, E, S> {
@@ -127,6 +129,10 @@ fn Graph.has_settled(self, link: u32) -> Bool {
   @slots[@links.at(link).source].state is :settled(_)
 }
 
+fn Graph.has_succeeded(self, link: u32) -> Bool {
+  @slots[@links.at(link).source].state is :settled(:value(_))
+}
+
 fn Graph.add_future(edit self, take state: State<V, E, S>) -> Future {
   proved require @is_sound() and state is :settled(_) | :empty
   claim @is_sound() and result.table == @key
@@ -141,6 +147,18 @@ fn Graph.add_future(edit self, take state: State<V, E, S>) -> Future {
     and @keeps_states(old self, [@source(result.link)])
 
   @add_handle(@add_slot(state))
+}
+
+fn Graph.add_settled(edit self, take outcome: Outcome<V, E>) -> Future {
+  proved require @is_at_rest()
+  claim @is_at_rest()
+    and @has_made(old self, result, [])
+    and identical(@state(@source(result.link)), :settled(outcome))
+
+  proof sources_are_in_use(self)
+  future = @add_future(:settled(outcome))
+  proof did_only(old self, self, [], @source(future.link))
+  future
 }
 
 fn Graph.add_slot(edit self, take state: State<V, E, S>) -> u32 {
@@ -202,7 +220,8 @@ fn Graph.cut(edit self, link: u32) -> u32 {
   claim result == no_node
     or ((old self).place(result) == :after(link)
       and @place(result) == :loose
-      and @waiter(result) == @waiter(link))
+      and @waiter(result) == @waiter(link)
+      and not @is_needed(result))
   claim @keeps_links(old self, [])
     and @keeps_siblings(old self, [link])
     and @keeps_places(old self, [result])
@@ -219,14 +238,19 @@ fn Graph.cut(edit self, link: u32) -> u32 {
 fn Graph.add_promise(edit self, take if_abandoned: IfAbandoned<S>) -> (Promise, Future) {
   proved require @is_at_rest()
   claim @is_at_rest()
+  claim @has_promised(old self, result.0, result.1)
 
   future = @add_future(:empty)
-  (@issue_promise(@slot_of(future), if_abandoned), future)
+  promise = @issue_promise(@slot_of(future), if_abandoned)
+  proof sources_are_in_use(old self)
+  proof did_only(old self, self, [], promise.slot)
+  (promise, future)
 }
 
 fn Graph.issue_promise(edit self, slot: u32, take if_abandoned: IfAbandoned<S>) -> Promise {
   proved require @is_sound() and @state(slot) is :empty
-  claim @is_sound() and @state(slot) is :promised(_, _) and @keeps_states(old self, [slot])
+  claim @is_sound() and @keeps_states(old self, [slot])
+  claim @has_issued(old self, result) and result.slot == slot
 
   proof unfold @is_well_linked()
   @last_serial += 1
@@ -237,6 +261,9 @@ fn Graph.issue_promise(edit self, slot: u32, take if_abandoned: IfAbandoned<S>) 
 }
 
 fn Graph.is_wanted(self, promise: Promise) -> Bool {
+  proved require @is_sound()
+  claim result == @wants(promise)
+
   if promise.table != @key { panic("the promise belongs to another table") }
   @slots[promise.slot].state is :promised(serial, _) and serial == promise.serial
 }
@@ -244,7 +271,7 @@ fn Graph.is_wanted(self, promise: Promise) -> Bool {
 // Returns false if the promise isn't wanted. Otherwise the caller has to fill its slot.
 fn Graph.use_promise(edit self, promise: Promise) -> Bool {
   proved require @is_at_rest()
-  claim @is_calm() and @announcing.is_empty() and result == (old self).is_wanted(promise)
+  claim @is_calm() and @announcing.is_empty() and result == (old self).wants(promise)
   claim if result {
     @state(promise.slot) is :empty and @keeps_states(old self, [promise.slot])
   } else {
@@ -252,6 +279,7 @@ fn Graph.use_promise(edit self, promise: Promise) -> Bool {
   }
 
   claim @keeps_links(old self, [])
+  claim @keeps_places(old self, [])
 
   if not @is_wanted(promise) { return false }
   _ = @take_state(promise.slot)
@@ -286,7 +314,7 @@ fn Graph.vacate(edit self, slot: u32) {
   proved require @is_sound_but(slot)
     and @state(slot) is :empty | :settled(_) | :drained
     and @slots[slot].holds == 0
-  claim @is_sound() and @state(slot) is :vacant(_) and @keeps_states(old self, [slot])
+  claim @is_sound() and @has_recycled(old self, slot) and @keeps_states(old self, [slot])
 
   proof unfold @is_well_linked()
   proof are_counted(@links, slot, no_node)
@@ -294,5 +322,6 @@ fn Graph.vacate(edit self, slot: u32) {
   @slots[slot].state = :vacant(@first_vacant)
   @first_vacant = slot
   @used_slots -= 1
+  @generations = proof_only(@generations.with_number(slot, @generations.at(slot) + 1))
   proof is_still_well_linked(self)
 }

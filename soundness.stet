@@ -70,7 +70,7 @@ spec fn Graph.sibling(self, link: u32) -> u32 { link_in(@links, link).sibling }
 spec fn Graph.place(self, link: u32) -> Place { @notes.places.get(link) else :held }
 
 spec fn Graph.state(self, slot: u32) -> State<V, E, S> {
-  if slot < @slots.size { @slots[slot].state } else { :vacant(no_node) }
+  if slot < @slots.size and slot != no_node { @slots[slot].state } else { :vacant(no_node) }
 }
 
 // The slot that a link is an input of, or no_node.
@@ -241,6 +241,16 @@ spec fn Graph.has_told_all(self) -> Bool {
   every link: u32 { not @is_due(link) }
 }
 
+// Whether `link` is an input of `slot` that has settled, and no other slot has news to hear.
+spec fn Graph.can_hear(self, slot: u32, link: u32) -> Bool {
+  @is_sound()
+    and @has_loose([])
+    and @dropping.is_empty()
+    and @role(link) == :input(slot)
+    and not @is_listening(link)
+    and every other: u32 { @waiter(other) == slot or not @is_due(other) }
+}
+
 spec fn Graph.has_none_drained(self) -> Bool {
   every link: u32 { @state(@source(link)) is not :drained }
 }
@@ -314,6 +324,14 @@ spec fn Graph.keeps_states(self, before: Graph<V, E, S>, changed: [u32]) -> Bool
   }
 }
 
+spec fn Graph.keeps_unsettled(self, before: Graph<V, E, S>) -> Bool {
+  every slot: u32 {
+    before.has_outcome(slot)
+      or (identical(@state(slot), before.state(slot))
+        and @generations.at(slot) == before.generations.at(slot))
+  }
+}
+
 spec fn Graph.adds_no_waiter(self, before: Graph<V, E, S>) -> Bool {
   every slot: u32 {
     (@state(slot) is not :empty or before.state(slot) is :empty)
@@ -350,6 +368,22 @@ proof fn reached_the_end<V: Copy + Owned, E: Copy + Owned, S: Copy + Owned>(
     unfold graph.is_well_linked()
     has_a_head(graph, input => graph.waiter(input) == slot and not done.has(input), link)
   }
+}
+
+// Every handle and input leads to a future.
+proof fn sources_are_in_use<V: Copy + Owned, E: Copy + Owned, S: Copy + Owned>(
+  graph: Graph<V, E, S>,
+) {
+  require graph.is_well_linked()
+  claim every link: u32 {
+    graph.role(link) == :queue_entry or graph.state(graph.source(link)) is not :vacant(_)
+  }
+
+  claim every link: u32 {
+    (graph.place(link) == :held) == (graph.waiter(link) == no_node) or graph.place(link) == :loose
+  }
+
+  unfold graph.is_well_linked()
 }
 
 // Unless a link is loose, every input belongs to a slot that needs it.

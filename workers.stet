@@ -82,6 +82,8 @@ internal fn Table.is_abandoned(self, alarm: tasks.Notify) -> Bool {
 
 // Returns none if the worker should wait for a wake.
 internal fn Table.poll(edit self, alarm: tasks.Notify) -> Turn<V, E, S>? uses tasks {
+  claim @graph.has_dequeued(old @graph, if result is some(:run(job)) { some(job) } else { none })
+
   job = @graph.dequeue(:interrupt(alarm))
   @graph.is_wake_pending = false
   if take job is some(next) {
@@ -121,12 +123,7 @@ internal fn Table.interrupt(
   promise: Promise,
   take reply: Reply<V, E>,
 ) -> Pause uses tasks {
-  is_wanted = @graph.use_promise(promise)
-  if is_wanted {
-    @graph.settle_slot(promise.slot, :failure(:interrupted))
-    @graph.announce()
-  }
-
+  is_wanted = @graph.resolve(promise, :failure(:interrupted))
   if take reply is :follow(future) { @release(future) }
   _ = @graph.abandoned_workers.swap_remove(alarm)
   if is_wanted { :stopped } else { :abandoned }

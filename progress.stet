@@ -1,0 +1,312 @@
+// What a call may change, where soundness.stet says what holds between calls. This file is only for
+// the proofs, and none of it is compiled.
+
+part of futures
+
+// Whether a slot held a future before, and hasn't been recycled since.
+spec fn Graph.is_same_future(self, before: Graph<V, E, S>, slot: u32) -> Bool {
+  before.state(slot) is not :vacant(_) and @generations.at(slot) == before.generations.at(slot)
+}
+
+// No future goes back to an earlier stage or changes its outcome, and a promise that has been used
+// or abandoned is never wanted again.
+spec fn Graph.only_moves_on(self, before: Graph<V, E, S>) -> Bool {
+  @key == before.key
+    and @last_serial >= before.last_serial
+    and every slot: u32 { @has_only_moved_on(before, slot) }
+}
+
+spec fn Graph.has_only_moved_on(self, before: Graph<V, E, S>, slot: u32) -> Bool {
+  (earlier, later) = (before.state(slot), @state(slot))
+  is_same = @is_same_future(before, slot)
+  @generations.at(slot) >= before.generations.at(slot)
+    and (not is_same or stage(later) >= stage(earlier))
+    and (not is_same
+      or earlier is not :settled(_)
+      or identical(later, earlier)
+      or later is :drained)
+    and if later is :promised(serial, _) {
+      serial > before.last_serial or identical(later, earlier)
+    }
+}
+
+spec fn stage<V: Copy + Owned, E: Copy + Owned, S: Copy + Owned>(state: State<V, E, S>) -> Int {
+  match state {
+    :vacant(_) | :empty => 0
+    :chained(_, _, _) | :combining(_, _, _) => 1
+    :queued(_, _, _) => 2
+    :promised(_, _) => 3
+    :following(_) => 4
+    :settled(_) => 5
+    :drained => 6
+  }
+}
+
+// Whether a call changed only the future in the slot `touched`, which may be no_node, took only the
+// handles `given_up`, and otherwise just passed outcomes on and dropped what nothing waits for.
+spec fn Graph.does_only(self, before: Graph<V, E, S>, given_up: [u32], touched: u32) -> Bool {
+  opaque
+  (every slot: u32 { @has_moved_on(before, slot, touched) }) and every link: u32 {
+    given_up.has(link) or @is_still_served(before, link, touched)
+  }
+}
+
+spec fn Graph.has_recycled(self, before: Graph<V, E, S>, slot: u32) -> Bool {
+  @state(slot) is :vacant(_)
+    and (every link: u32 { @role(link) == :queue_entry or @source(link) != slot })
+    and every other: u32 {
+      @generations.at(other) == before.generations.at(other) + Int(other == slot)
+    }
+}
+
+spec fn Graph.follows_from(self, before: Graph<V, E, S>) -> Bool { @does_only(before, [], no_node) }
+
+spec fn Graph.has_moved_on(self, before: Graph<V, E, S>, slot: u32, touched: u32) -> Bool {
+  if @generations.at(slot) < before.generations.at(slot) { return false }
+  if slot == touched and slot != no_node {
+    return @state(slot) is not :following(_) or before.state(slot) is :promised(_, _) | :empty
+  }
+
+  if @is_same_future(before, slot) { return can_become(before.state(slot), @state(slot)) }
+
+  // The only future that comes unasked is a cleanup step's.
+  @state(slot) is :vacant(_) | :queued(_, :nothing, _)
+}
+
+// How a future changes as its inputs settle. It keeps its step until that's queued, and loses it
+// only to an outcome that the step isn't for.
+spec fn can_become<V: Copy + Owned, E: Copy + Owned, S: Copy + Owned>(
+  before: State<V, E, S>,
+  after: State<V, E, S>,
+) -> Bool {
+  identical(before, after) or match (before, after) {
+    (:chained(step, _, input), :queued(queued, inputs, _)) =>
+      identical(queued, step) and inputs == :one(input)
+    (:chained(_, trigger, _), :settled(outcome)) => skips(trigger, outcome)
+    (:combining(step, _, _), :combining(kept, _, _)) => identical(kept, step)
+    (:combining(some(step), _, _), :queued(queued, :list(_), _)) => identical(queued, step)
+    (:combining(step, _, _), :settled(outcome)) => step is none or outcome is :failure(_)
+    (:following(_) | :empty, :settled(_)) | (:empty, :queued(_, _, _)) => true
+    (:vacant(_) | :promised(_, _) | :queued(_, _, _), _) => false
+    (_, :drained) => true
+    else => false
+  }
+}
+
+spec fn skips<V: Copy + Owned, E: Copy + Owned>(trigger: Trigger, outcome: Outcome<V, E>) -> Bool {
+  trigger == if outcome is :value(_) { Trigger.failure } else { :success }
+}
+
+// A handle stays a handle, and an input stays an input for as long as its waiter has a use for it.
+// Either keeps its future from being abandoned.
+spec fn Graph.is_still_served(self, before: Graph<V, E, S>, link: u32, touched: u32) -> Bool {
+  if before.place(link) == :held {
+    return not before.is_handle(link)
+      or (@is_handle(link) and @place(link) == :held and @keeps_future(before, link, touched))
+  }
+
+  waiter = before.waiter(link)
+  is_wanted = before.is_needed(link)
+    and waiter != touched
+    and @is_same_future(before, waiter)
+    and (@is_waiting(waiter) or before.state(waiter) is :queued(_, _, _))
+  not is_wanted
+    or (@place(link) != :held
+      and @is_needed(link)
+      and @waiter(link) == waiter
+      and @keeps_future(before, link, touched))
+}
+
+// A link leads to the same future as it did, unless that one followed another, or was just given a
+// reply that may have made it. `bypass_follower` says where the link leads then.
+spec fn Graph.keeps_future(self, before: Graph<V, E, S>, link: u32, touched: u32) -> Bool {
+  source = before.source(link)
+  (@source(link) == source and @is_same_future(before, source))
+    or before.state(source) is :following(_)
+    or (source == touched and before.state(source) is :promised(_, _) | :empty)
+}
+
+spec fn links_of(futures: [Future]) -> [u32] {
+  claim result.size == futures.size and every i in 0..futures.size { result[i] == futures[i].link }
+
+  futures.map(future => future.link)
+}
+
+// Whether `future` is the handle of a new future, and nothing else was touched.
+spec fn Graph.has_made(self, before: Graph<V, E, S>, future: Future, given_up: [u32]) -> Bool {
+  slot = @source(future.link)
+  future.table == @key
+    and @is_handle(future.link)
+    and not before.is_handle(future.link)
+    and before.state(slot) is :vacant(_)
+    and @does_only(before, given_up, slot)
+}
+
+spec fn Graph.wants(self, promise: Promise) -> Bool {
+  promise.table == @key
+    and @state(promise.slot) is :promised(serial, _)
+    and serial == promise.serial
+}
+
+// Whether a promise is wanted, and has a serial number that no other has had.
+spec fn Graph.has_issued(self, before: Graph<V, E, S>, promise: Promise) -> Bool {
+  @wants(promise) and before.last_serial < promise.serial <= @last_serial
+}
+
+spec fn Graph.has_promised(self, before: Graph<V, E, S>, promise: Promise, future: Future) -> Bool {
+  @has_made(before, future, [])
+    and @has_issued(before, promise)
+    and promise.slot == @source(future.link)
+}
+
+spec fn Graph.has_chained(
+  self,
+  before: Graph<V, E, S>,
+  input: Future,
+  trigger: Trigger,
+  step: S,
+  chained: Future,
+) -> Bool {
+  slot = @source(chained.link)
+  @has_made(before, chained, [input.link])
+    and can_become(State<V, E, S>.chained(step, trigger, input.link), @state(slot))
+    and (not @is_waiting(slot) or @keeps_future(before, input.link, no_node))
+}
+
+// Whether a promise's future has settled, and each of its handles has the outcome.
+spec fn Graph.has_resolved(
+  self,
+  before: Graph<V, E, S>,
+  slot: u32,
+  outcome: Outcome<V, E>,
+) -> Bool {
+  @does_only(before, [], slot)
+    and @ends_with(before, slot, outcome)
+    and @state(slot) is not :promised(_, _)
+    and every link: u32 {
+      if before.is_handle(link) and before.source(link) == slot {
+        identical(@state(@source(link)), :settled(outcome))
+      }
+    }
+}
+
+// Whether the future in `slot` took another's handle to follow. With no_node, that was released.
+spec fn Graph.has_followed(self, before: Graph<V, E, S>, followed: Future, slot: u32) -> Bool {
+  @does_only(before, [followed.link], slot)
+    and @state(slot) is not :promised(_, _)
+    and (not @is_same_future(before, slot)
+      or can_become(State<V, E, S>.following(followed.link), @state(slot)))
+}
+
+// Whether `job` has a step that was queued and no longer is, with its input. There's no job only if
+// no step was queued.
+spec fn Graph.has_dequeued(self, before: Graph<V, E, S>, job: Job<V, E, S>?) -> Bool {
+  some(Job { step, input, promise }) = job
+    else return @follows_from(before) and every slot: u32 { @state(slot) is not :queued(_, _, _) }
+
+  :queued(queued, inputs, _) = before.state(promise.slot) else return false
+  identical(step, queued)
+    and before.gives_input(inputs, input)
+    and @has_issued(before, promise)
+    and @does_only(before, [], promise.slot)
+}
+
+spec fn Graph.gives_input(self, inputs: Inputs, input: Input<V, E>) -> Bool {
+  match inputs {
+    :nothing => input is :nothing
+    :list(_) => input is :values(_)
+    :one(link) => match @state(@source(link)) {
+      :settled(:value(value)) => identical(input, :value(value))
+      :settled(:failure(failure)) => identical(input, :failure(failure))
+      else => false
+    }
+  }
+}
+
+// Whether the future in `slot` has settled with `outcome`. If it waited for itself, it may have
+// been abandoned since.
+spec fn Graph.ends_with(self, before: Graph<V, E, S>, slot: u32, outcome: Outcome<V, E>) -> Bool {
+  not @is_same_future(before, slot) or can_become(State<V, E, S>.settled(outcome), @state(slot))
+}
+
+// A detached link is only dropped once its future has settled.
+spec fn Graph.can_let_go(self, link: u32) -> Bool {
+  @is_handle(link) or (@role(link) == :detached and @has_outcome(@source(link)))
+}
+
+proof fn in_turn<V: Copy + Owned, E: Copy + Owned, S: Copy + Owned>(
+  first: Graph<V, E, S>,
+  second: Graph<V, E, S>,
+  third: Graph<V, E, S>,
+  given_up: [u32],
+  touched: u32,
+) {
+  require second.does_only(first, given_up, touched) and third.follows_from(second)
+  claim third.does_only(first, given_up, touched)
+
+  unfold second.does_only(first, given_up, touched)
+  unfold third.does_only(second, [], no_node)
+  prove every slot: u32 {
+    if third.is_same_future(first, slot) and slot != touched {
+      second.is_same_future(first, slot)
+        and third.is_same_future(second, slot)
+        and (second.is_waiting(slot) or not third.is_waiting(slot))
+        and (second.state(slot) is :queued(_, _, _) or first.state(slot) is not :queued(_, _, _))
+    }
+  }
+
+  prove every link: u32 {
+    if second.keeps_future(first, link, touched) and third.keeps_future(second, link, no_node) {
+      third.keeps_future(first, link, touched)
+    }
+  }
+
+  prove every link: u32 {
+    given_up.has(link) or third.is_still_served(first, link, touched)
+  } by {
+    prove given_up.has(link) or second.is_still_served(first, link, touched)
+    prove third.is_still_served(second, link, no_node)
+  }
+
+  did_only(first, third, given_up, touched)
+}
+
+// A step whose claims say exactly what it changed ends with this.
+proof fn did_only<V: Copy + Owned, E: Copy + Owned, S: Copy + Owned>(
+  before: Graph<V, E, S>,
+  after: Graph<V, E, S>,
+  given_up: [u32],
+  touched: u32,
+) {
+  require every slot: u32 { after.has_moved_on(before, slot, touched) }
+  require every link: u32 {
+    given_up.has(link) or after.is_still_served(before, link, touched)
+  }
+
+  claim after.does_only(before, given_up, touched)
+
+  unfold after.does_only(before, given_up, touched)
+}
+
+// A slot is empty on its way from waiting to being queued or settled.
+proof fn stopped_waiting<V: Copy + Owned, E: Copy + Owned, S: Copy + Owned>(
+  before: Graph<V, E, S>,
+  emptied: Graph<V, E, S>,
+  after: Graph<V, E, S>,
+  slot: u32,
+) {
+  require emptied.does_only(before, [], slot) and after.follows_from(emptied)
+  require before.is_waiting(slot) and not after.is_waiting(slot)
+  require emptied.state(slot) is :empty and emptied.is_same_future(before, slot)
+  require not after.is_same_future(before, slot)
+    or can_become(before.state(slot), after.state(slot))
+  claim after.follows_from(before)
+
+  in_turn(before, emptied, after, [], slot)
+  prove after.has_moved_on(emptied, slot, no_node) by {
+    unfold after.does_only(emptied, [], no_node)
+  }
+
+  unfold after.does_only(before, [], slot)
+  did_only(before, after, [], no_node)
+}
