@@ -176,6 +176,8 @@ fn Graph.count_input(edit self, slot: u32, link: u32) {
   if verdict == :satisfied and take step is some(next) {
     @enqueue_counted(slot, next, inputs)
   } else {
+    prove @state(@source(link)) is :settled(outcome)
+      and can_become((old self).state(slot), :settled(outcome))
     @pass_on(slot, link, inputs)
   }
 

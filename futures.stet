@@ -188,9 +188,8 @@ pub fn Table.is_wanted(self, promise: Promise) -> Bool {
 
 // Returns a second handle to the same result.
 pub fn Table.share(edit self, future: Future) -> Future {
-  claim @graph.follows_from(old @graph)
-    and @graph.is_handle(result.link)
-    and not (old @graph).is_handle(result.link)
+  claim @graph.keeps_links(old @graph, [result.link]) and @graph.keeps_states(old @graph, [])
+  claim @graph.is_handle(result.link) and (old @graph).role(result.link) == :queue_entry
   claim @graph.source(result.link) == @graph.source(future.link)
 
   @graph.add_handle(@graph.slot_of(future))
@@ -228,7 +227,7 @@ pub fn Table.collect(edit self, take future: Future) -> Outcome<V, E>? uses task
 // Lets each call of `work` return once no step is queued or running, and no promise is wanted.
 // Until then the table works as before, so steps can still add more.
 pub fn Table.close(edit self) uses tasks {
-  claim @graph.follows_from(old @graph)
+  claim @graph.is_closed and @graph.follows_from(old @graph)
 
   @graph.is_closed = true
   @graph.wake_a_worker()

@@ -46,9 +46,11 @@ spec fn stage<V: Copy + Owned, E: Copy + Owned, S: Copy + Owned>(state: State<V,
 // handles `given_up`, and otherwise just passed outcomes on and dropped what nothing waits for.
 spec fn Graph.does_only(self, before: Graph<V, E, S>, given_up: [u32], touched: u32) -> Bool {
   opaque
-  (every slot: u32 { @has_moved_on(before, slot, touched) }) and every link: u32 {
-    given_up.has(link) or @is_still_served(before, link, touched)
-  }
+  (every slot: u32 { @has_moved_on(before, slot, touched) })
+    and (every link: u32 {
+      given_up.has(link) or @is_still_served(before, link, touched)
+    })
+    and every link: u32 { @is_no_stray_handle(before, link, given_up, touched) }
 }
 
 spec fn Graph.has_recycled(self, before: Graph<V, E, S>, slot: u32) -> Bool {
@@ -115,6 +117,19 @@ spec fn Graph.is_still_served(self, before: Graph<V, E, S>, link: u32, touched: 
       and @is_needed(link)
       and @waiter(link) == waiter
       and @keeps_future(before, link, touched))
+}
+
+// A handle that's given up is gone, and only a new future gets a new one.
+spec fn Graph.is_no_stray_handle(
+  self,
+  before: Graph<V, E, S>,
+  link: u32,
+  given_up: [u32],
+  touched: u32,
+) -> Bool {
+  not (@is_handle(link) and @place(link) == :held)
+    or (before.is_handle(link) and before.place(link) == :held and not given_up.has(link))
+    or (@source(link) == touched and touched != no_node and before.state(touched) is :vacant(_))
 }
 
 // A link leads to the same future as it did, unless that one followed another, or was just given a
@@ -268,6 +283,13 @@ proof fn in_turn<V: Copy + Owned, E: Copy + Owned, S: Copy + Owned>(
     prove third.is_still_served(second, link, no_node)
   }
 
+  prove every link: u32 { third.is_no_stray_handle(first, link, given_up, touched) } by {
+    prove second.is_no_stray_handle(first, link, given_up, touched)
+    prove third.is_no_stray_handle(second, link, [], no_node)
+    prove third.is_still_served(second, link, no_node)
+    prove second.has_moved_on(first, touched, touched)
+  }
+
   did_only(first, third, given_up, touched)
 }
 
@@ -283,6 +305,7 @@ proof fn did_only<V: Copy + Owned, E: Copy + Owned, S: Copy + Owned>(
     given_up.has(link) or after.is_still_served(before, link, touched)
   }
 
+  require every link: u32 { after.is_no_stray_handle(before, link, given_up, touched) }
   claim after.does_only(before, given_up, touched)
 
   unfold after.does_only(before, given_up, touched)

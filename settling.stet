@@ -85,17 +85,26 @@ fn Graph.resolve(edit self, promise: Promise, take outcome: Outcome<V, E>) -> Bo
 fn Graph.follow(edit self, promise: Promise, take future: Future) -> Bool {
   proved require @is_at_rest()
   claim @is_at_rest() and result == (old self).wants(promise)
-  claim @has_followed(old self, future, if result { promise.slot } else { no_node })
+  claim if result {
+    @has_followed(old self, future, promise.slot)
+  } else {
+    @has_followed(old self, future, no_node)
+  }
 
   link = @link_of(future)
   proof sources_are_in_use(self)
   if not @use_promise(promise) {
     @drop_link(link)
+    prove @is_at_rest()
     return false
   }
 
   slot = promise.slot
   proof inputs_are_needed(self)
+  prove every other: u32 {
+    @waiter(other) != slot and (other == slot or @state(other) is not :empty)
+  }
+
   @listen(slot, link)
   prove every other: u32 { other == link or @waiter(other) != slot }
   @start_waiting(slot, :following(link))
@@ -104,8 +113,10 @@ fn Graph.follow(edit self, promise: Promise, take future: Future) -> Bool {
   spec waiting = self
   proof did_only(old self, self, [link], slot)
   if @has_settled(link) { @hear(slot, link) } else { @bypass_follower(slot) }
+  prove @is_calm() and @adds_no_waiter(waiting)
   spec heard = self
   @announce()
+  prove @is_at_rest()
   proof in_turn(waiting, heard, self, [], no_node)
   proof in_turn(old self, waiting, self, [link], slot)
   prove @has_moved_on(waiting, slot, no_node) by { unfold @does_only(waiting, [], no_node) }
