@@ -5,9 +5,10 @@ part of futures
 // Without a step, the future has the outcome of the input that decides it.
 fn Graph.combine(edit self, wanted: Size, take futures: List<Future>, take step: S?) -> Future {
   proved require @is_at_rest()
-  claim @is_at_rest()
-  claim @has_made(old self, result, links_of(futures))
-  claim @state(@source(result.link)) is not :promised(_, _)
+  claim @is_at_rest() and @has_combined(old self, wanted, futures, step, result)
+  claim every slot: u32 {
+    slot == @source(result.link) or @quotas.at(slot) == (old @quotas).at(slot)
+  }
 
   proof inputs_are_needed(self)
 
@@ -20,6 +21,7 @@ fn Graph.combine(edit self, wanted: Size, take futures: List<Future>, take step:
 
   combined = @add_future(:empty)
   slot = @slot_of(combined)
+  @note_quota(slot, wanted)
   inputs = @listen_to_all(slot, futures)
   spec var listening = self
   if wanted > futures.size {
@@ -31,6 +33,11 @@ fn Graph.combine(edit self, wanted: Size, take futures: List<Future>, take step:
   } else {
     @start_waiting(slot, :combining(step, Tally.new(u32(wanted), u32(futures.size)), inputs))
     spec listening = self
+    prove @has_told_all()
+        or any link in links_of(futures) { (old self).has_outcome((old self).source(link)) } by {
+      unfold (old self).is_well_linked()
+    }
+
     @hear_settled(slot, inputs)
   }
 
@@ -44,7 +51,34 @@ fn Graph.combine(edit self, wanted: Size, take futures: List<Future>, take step:
     unfold @does_only(listening, [], no_node)
   }
 
+  prove if @is_waiting(slot) {
+    every link in links_of(futures) {
+      @waiter(link) == slot and @keeps_future(old self, link, no_node)
+    }
+  } by {
+    unfold @does_only(listening, [], no_node)
+    sources_are_in_use(listening)
+  }
+
+  proof inputs_are_needed(self)
+  prove @source(combined.link) == slot
+    and @is_same_future(listening, slot)
+    and @state(slot) is not :drained
+  prove @has_made(old self, combined, links_of(futures))
   combined
+}
+
+// This is only for the proofs.
+fn Graph.note_quota(edit self, slot: u32, wanted: Size) {
+  proved require @is_sound() and @state(slot) is :empty
+  claim @is_sound()
+  claim every other: u32 {
+    @quotas.at(other) == if other == slot { wanted } else { (old @quotas).at(other) }
+  }
+
+  proof unfold @is_well_linked()
+  @quotas = proof_only(@quotas.with_number(slot, wanted))
+  proof is_still_well_linked(self)
 }
 
 // Makes the handles' links into inputs of `slot`, and returns the first, or no_node.
@@ -62,7 +96,11 @@ fn Graph.listen_to_all(edit self, slot: u32, futures: [Future]) -> u32 {
       and @source(link) == (old self).source(link)
   }
 
+  claim @uncounted(slot) == futures.size and @successes(slot) == 0
+  claim every link: u32 { @role(link) == :queue_entry or @keeps_source(old self, link) }
+
   var inputs = Siblings {}
+  proof counts_none(@links, :input(slot))
   for at, future in futures {
     invariant @is_sound()
       and @has_told_all()
@@ -79,19 +117,22 @@ fn Graph.listen_to_all(edit self, slot: u32, futures: [Future]) -> u32 {
         or ((old self).is_handle(link) and @role(link) == :input(slot))
     }
 
-    invariant every link: u32 {
-      @role(link) == :queue_entry or @source(link) == (old self).source(link)
-    }
+    invariant every link: u32 { @role(link) == :queue_entry or @keeps_source(old self, link) }
 
     invariant every i in 0..at {
       (old self).is_handle(futures[i].link) and @role(futures[i].link) == :input(slot)
     }
 
+    invariant @uncounted(slot) == at
+
+    spec start = @links
     link = @link_of(future)
     @listen(slot, link)
     @join(edit inputs, link)
+    proof recount_roles(start, @links, link)
   }
 
+  proof counts_none(@links, :succeeded(slot))
   inputs.first
 }
 
@@ -105,6 +146,7 @@ fn Graph.hear_settled(edit self, slot: u32, first: u32) {
 
   claim @is_calm() and @adds_no_waiter(old self)
   claim @follows_from(old self)
+  claim if (old self).has_told_all() { identical(self, old self) }
 
   var link = first
   spec var done = SpecSet<u32>()
@@ -113,6 +155,7 @@ fn Graph.hear_settled(edit self, slot: u32, first: u32) {
   while link != no_node and @slots[slot].state is :combining(_, _, _) {
     invariant @is_sound() and @has_loose([]) and @dropping.is_empty() and @adds_no_waiter(old self)
     invariant @follows_from(old self)
+    invariant if (old self).has_told_all() { identical(self, old self) }
     invariant if @state(slot) is :combining(_, _, _) {
       @announcing.is_empty() and @has_reached(slot, link, done) and every other: u32 {
         if @waiter(other) == slot and not done.has(other) {
@@ -156,17 +199,33 @@ fn Graph.count_input(edit self, slot: u32, link: u32) {
     @has_told_all()
   }
 
+  claim (old self).state((old self).source(link)) is :settled(outcome)
+    and @has_acted_on(old self, slot, outcome)
+
   proof inputs_are_needed(self)
   proof sources_are_in_use(self)
-  prove @has_settled(link) and @has_its_inputs(slot) by { unfold @is_well_linked() }
+  prove @has_settled(link) and @has_its_inputs(slot) and @has_its_count(slot, @state(slot)) by {
+    unfold @is_well_linked()
+  }
+
   has_succeeded = @has_succeeded(link)
   :combining(step, before, inputs) = @take_state(slot) else panic("only a combinator counts")
   var tally = before
   tally.record(has_succeeded)
   @mark_counted(slot, link, has_succeeded)
+  proof recount_roles(old @links, @links, link)
+  prove tally.missing == @quotas.at(slot) - @successes(slot) and tally.pending == @uncounted(slot)
+  prove @successes(slot) == (old self).successes(slot) + Int(has_succeeded)
+    and @uncounted(slot) == (old self).uncounted(slot) - 1
+  prove @keeps_links(old self, [link]) and @keeps_source(old self, link) and @waiter(link) == slot
+  prove @has_told_all() and @has_none_drained()
   verdict = tally.verdict()
+  prove verdict == :undecided or has_succeeded == (verdict == :satisfied)
   if verdict == :undecided {
     @start_waiting(slot, :combining(step, tally, inputs))
+    prove @keeps_states(old self, [slot])
+      and @keeps_places(old self, [])
+      and can_become((old self).state(slot), @state(slot))
     proof did_only(old self, self, [], no_node)
     return
   }
@@ -206,6 +265,7 @@ fn Graph.mark_counted(edit self, slot: u32, link: u32, has_succeeded: Bool) {
 
 // Queues a satisfied combinator's step with the inputs that it counted, and drops the others.
 fn Graph.enqueue_counted(edit self, slot: u32, take step: S, first: u32) {
+  proved require @successes(slot) == @quotas.at(slot)
   proved require @is_sound() and @has_told_all() and @has_none_drained() and @dropping.is_empty()
   proved require @state(slot) is :empty
     and @has_loose([first])
@@ -252,6 +312,7 @@ fn Graph.enqueue_counted(edit self, slot: u32, take step: S, first: u32) {
   }
 
   proof reached_the_end(self, slot, done)
+  proof recount_roles(old @links, @links, no_node)
   @enqueue(slot, step, :list(counted.first))
   spec queued_all = self
   proof sources_are_in_use(old self)
@@ -261,11 +322,13 @@ fn Graph.enqueue_counted(edit self, slot: u32, take step: S, first: u32) {
   proof unfold @does_only(queued_all, [], no_node)
 }
 
-fn Graph.take_values(edit self, first: u32) -> List<V> {
+fn Graph.take_values(edit self, slot: ProofOnly<u32>, first: u32) -> List<V> {
+  proved require @has_values(slot, first)
   proved require @is_sound() and @has_told_all() and @has_loose([first])
   claim @is_sound() and @has_told_all() and @has_loose([]) and @adds_no_waiter(old self)
   claim @follows_from(old self)
   claim @keeps_unsettled(old self)
+  claim result.size == (old self).successes(slot)
 
   var values = List<V>(), link = first
   proof sources_are_in_use(self)
@@ -273,15 +336,22 @@ fn Graph.take_values(edit self, first: u32) -> List<V> {
   while link != no_node {
     invariant @is_sound() and @has_told_all() and @has_loose([link]) and @adds_no_waiter(old self)
     invariant @follows_from(old self) and @keeps_unsettled(old self)
+    invariant @has_values(slot, link)
+      and values.size + @successes(slot) == (old self).successes(slot)
 
     spec start = self
+    prove @role(link) == :succeeded(slot)
     next = @links.at(link).sibling
     :value(value) = @take_outcome(link) else panic("only an input that succeeded is counted")
     proof in_turn(old self, start, self, [], no_node)
+    proof recount_roles(start.links, @links, link)
     values.push(value)
     link = next
   }
 
+  proof inputs_are_needed(self)
+  proof sources_are_in_use(self)
+  proof counts_none(@links, :succeeded(slot))
   values
 }
 

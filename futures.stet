@@ -130,7 +130,7 @@ pub fn Table.after(edit self, take future: Future, take step: S) -> Future uses 
 // Runs `step` with the values of all the futures, in their order. If one fails, the future that's
 // returned fails in the same way at once, and the others are released.
 pub fn Table.all(edit self, take futures: List<Future>, take step: S) -> Future uses tasks {
-  claim @graph.has_made(old @graph, result, links_of(futures))
+  claim @graph.has_combined(old @graph, futures.size, futures, step, result)
 
   @graph.combine(futures.size, futures, step)
 }
@@ -138,7 +138,7 @@ pub fn Table.all(edit self, take futures: List<Future>, take step: S) -> Future 
 // Returns the future of the first value that any of the futures has, and then releases the others.
 // If they all fail, it fails as the last one did.
 pub fn Table.first_success(edit self, take futures: List<Future>) -> Future uses tasks {
-  claim @graph.has_made(old @graph, result, links_of(futures))
+  claim @graph.has_combined(old @graph, 1, futures, none, result)
 
   @graph.combine(1, futures, none)
 }
@@ -148,7 +148,7 @@ pub fn Table.first_success(edit self, take futures: List<Future>) -> Future uses
 // way, the others are then released.
 pub fn Table.quorum(edit self, wanted: Size, take futures: List<Future>, take step: S) -> Future
     uses tasks {
-  claim @graph.has_made(old @graph, result, links_of(futures))
+  claim @graph.has_combined(old @graph, wanted, futures, step, result)
 
   @graph.combine(wanted, futures, step)
 }

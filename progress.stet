@@ -20,6 +20,7 @@ spec fn Graph.has_only_moved_on(self, before: Graph<V, E, S>, slot: u32) -> Bool
   (earlier, later) = (before.state(slot), @state(slot))
   is_same = @is_same_future(before, slot)
   @generations.at(slot) >= before.generations.at(slot)
+    and (not is_same or @quotas.at(slot) == before.quotas.at(slot))
     and (not is_same or stage(later) >= stage(earlier))
     and (not is_same
       or earlier is not :settled(_)
@@ -185,7 +186,59 @@ spec fn Graph.has_chained(
   slot = @source(chained.link)
   @has_made(before, chained, [input.link])
     and can_become(State<V, E, S>.chained(step, trigger, input.link), @state(slot))
-    and (not @is_waiting(slot) or @keeps_future(before, input.link, no_node))
+    and if @is_waiting(slot) {
+      @keeps_future(before, input.link, no_node)
+    } else {
+      before.has_outcome(before.source(input.link))
+    }
+}
+
+// Whether `combined` is a new combinator that waits for all of `futures`, or that they have
+// decided.
+spec fn Graph.has_combined(
+  self,
+  before: Graph<V, E, S>,
+  wanted: Int,
+  futures: [Future],
+  step: S?,
+  combined: Future,
+) -> Bool {
+  (slot, inputs) = (@source(combined.link), links_of(futures))
+  has_news = any link in inputs { before.has_outcome(before.source(link)) }
+  @has_made(before, combined, inputs) and @quotas.at(slot) == wanted and match @state(slot) {
+    :settled(outcome) if wanted > futures.size => outcome is :failure(:too_few_inputs)
+    :settled(outcome) => wanted > 0 and has_news and (step is none or outcome is :failure(_))
+    :queued(queued, :list(_), _) =>
+      identical(some(queued), step) and wanted <= futures.size and (wanted == 0 or has_news)
+    :combining(kept, _, _) => identical(kept, step)
+      and wanted <= futures.size
+      and every link in inputs {
+        @waiter(link) == slot and @keeps_future(before, link, no_node)
+      }
+    else => false
+  }
+}
+
+// Whether a combinator has done what it should, having counted an input's outcome.
+spec fn Graph.has_acted_on(
+  self,
+  before: Graph<V, E, S>,
+  slot: u32,
+  outcome: Outcome<V, E>,
+) -> Bool {
+  wanted = before.quotas.at(slot)
+  successes = before.successes(slot) + Int(outcome is :value(_))
+  remaining = before.uncounted(slot) - 1
+  if successes + remaining < wanted {
+    return outcome is :failure(_) and @ends_with(before, slot, outcome)
+  }
+
+  if successes < wanted { return @state(slot) is :combining(_, _, _) }
+  if before.state(slot) is :combining(none, _, _) {
+    return outcome is :value(_) and @ends_with(before, slot, outcome)
+  }
+
+  not @is_same_future(before, slot) or @state(slot) is :queued(_, :list(_), _)
 }
 
 // Whether a promise's future has settled, and each of its handles has the outcome.
@@ -221,15 +274,15 @@ spec fn Graph.has_dequeued(self, before: Graph<V, E, S>, job: Job<V, E, S>?) -> 
 
   :queued(queued, inputs, _) = before.state(promise.slot) else return false
   identical(step, queued)
-    and before.gives_input(inputs, input)
+    and before.gives_input(promise.slot, inputs, input)
     and @has_issued(before, promise)
     and @does_only(before, [], promise.slot)
 }
 
-spec fn Graph.gives_input(self, inputs: Inputs, input: Input<V, E>) -> Bool {
+spec fn Graph.gives_input(self, slot: u32, inputs: Inputs, input: Input<V, E>) -> Bool {
   match inputs {
     :nothing => input is :nothing
-    :list(_) => input is :values(_)
+    :list(_) => input is :values(values) and values.size == @successes(slot)
     :one(link) => match @state(@source(link)) {
       :settled(:value(value)) => identical(input, :value(value))
       :settled(:failure(failure)) => identical(input, :failure(failure))

@@ -134,7 +134,7 @@ fn Graph.start_waiting(edit self, slot: u32, take state: State<V, E, S>) {
     :chained(_, _, _) | :following(_) => @role(first) == :input(slot)
       and @sibling(first) == no_node
       and @state(@source(first)) is not :drained
-    :combining(_, _, _) => @has_none_drained()
+    :combining(_, _, _) => @has_none_drained() and @has_its_count(slot, state)
     else => false
   }
 
@@ -347,11 +347,13 @@ fn Graph.announce(edit self) {
   proved require @is_calm()
   claim @is_calm() and @announcing.is_empty() and @adds_no_waiter(old self)
   claim @follows_from(old self)
+  claim if (old @announcing).is_empty() { identical(self, old self) }
 
   proof sources_are_in_use(self)
   proof did_only(self, self, [], no_node)
   while @announcing.last() is some(slot) {
     invariant @is_calm() and @adds_no_waiter(old self) and @follows_from(old self)
+    invariant if (old @announcing).is_empty() { identical(self, old self) }
 
     spec start = self
     listener = @next_listener(slot)
@@ -505,8 +507,12 @@ fn Graph.enqueue(edit self, slot: u32, take step: S, inputs: Inputs) {
   proved require first == no_node or (@place(first) == :loose and @waiter(first) == slot)
   proved require match inputs {
     :nothing => true
-    :one(_) => @role(first) == :input(slot) and @sibling(first) == no_node and @has_none_drained()
-    :list(_) => @is_parted(slot, first) and @has_none_drained()
+    :one(_) => @role(first) == :input(slot)
+      and not @is_listening(first)
+      and @sibling(first) == no_node
+      and @has_none_drained()
+    :list(_) =>
+      @is_parted(slot, first) and @has_none_drained() and @successes(slot) == @quotas.at(slot)
   }
 
   claim @is_sound()
@@ -546,28 +552,34 @@ fn Graph.dequeue(edit self, take if_abandoned: IfAbandoned<S>) -> Job<V, E, S>? 
   if @queue.is_empty() { return none }
   slot = @links.at(@queue.first).source
   prove @state(slot) is :queued(_, _, _) and @has_its_inputs(slot) by { unfold @is_well_linked() }
+  prove if @state(slot) is :queued(_, :list(first), _) { @is_parted(slot, first) } by {
+    unfold @is_well_linked()
+  }
+
   :queued(step, inputs, _) = @take_state(slot) else panic("only queued slots are in the queue")
   promise = @issue_promise(slot, if_abandoned)
   spec running = self
   proof did_only(old self, self, [], slot)
-  input = @take_input(inputs)
+  proof recount_roles(old @links, @links, no_node)
+  input = @take_input(proof_only(slot), inputs)
   proof in_turn(old self, running, self, [], slot)
   Job { step, input, promise }
 }
 
-fn Graph.take_input(edit self, inputs: Inputs) -> Input<V, E> {
+fn Graph.take_input(edit self, slot: ProofOnly<u32>, inputs: Inputs) -> Input<V, E> {
+  proved require if inputs is :list(first) { @has_values(slot, first) }
   proved require @is_sound() and @has_told_all() and @has_loose([inputs.first()])
   proved require if inputs is :one(link) { link != no_node and @sibling(link) == no_node }
   claim @is_sound() and @has_told_all() and @has_loose([]) and @adds_no_waiter(old self)
   claim @follows_from(old self)
-  claim (old self).gives_input(inputs, result)
+  claim (old self).gives_input(slot, inputs, result)
   claim @keeps_unsettled(old self)
 
   proof sources_are_in_use(self)
   proof did_only(self, self, [], no_node)
   match inputs {
     :nothing => :nothing
-    :list(first) => :values(@take_values(first))
+    :list(first) => :values(@take_values(slot, first))
     :one(link) => match @take_outcome(link) {
       :value(value) => :value(value)
       :failure(failure) => :failure(failure)
@@ -582,7 +594,11 @@ fn Graph.take_outcome(edit self, link: u32) -> Outcome<V, E> {
   claim @is_sound() and identical((old self).state(slot), :settled(result))
   claim @role(link) == :queue_entry
     and @place(link) == :held
-    and (next == no_node or @place(next) == :loose)
+    and (next == no_node
+      or ((old self).place(next) == :after(link)
+        and @place(next) == :loose
+        and @waiter(next) == (old self).waiter(link)))
+  claim every other: u32 { other == next or (old self).place(other) != :after(link) }
   claim identical(@state(slot), (old self).state(slot)) or @state(slot) is :vacant(_)
   claim @keeps_links(old self, [link])
     and @keeps_places(old self, [link, next])
@@ -591,6 +607,10 @@ fn Graph.take_outcome(edit self, link: u32) -> Outcome<V, E> {
   claim @keeps_unsettled(old self)
 
   proof sources_are_in_use(self)
+  prove every other: u32 { other == next or @place(other) != :after(link) } by {
+    unfold @is_well_linked()
+  }
+
   outcome = @extract_outcome(link)
   _ = @cut(link)
   source = @unlink(link)

@@ -33,6 +33,8 @@ type Graph<V: Copy + Owned, E: Copy + Owned, S: Copy + Owned> {
   notes: ProofOnly<Notes> = proof_only(Notes {}),
   // How often each slot has been recycled, so that a proof can tell its futures apart.
   generations: ProofOnly<Column> = proof_only(Column {}),
+  // How many results the combinator in each slot was asked for.
+  quotas: ProofOnly<Column> = proof_only(Column {}),
 }
 
 fn Graph.new() -> Graph<V, E, S> {

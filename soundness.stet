@@ -116,6 +116,23 @@ spec fn count_links(links: Rings<Link>, slot: u32) -> Int {
   range_list(0, no_node).count(link => leads_to(links, link, slot))
 }
 
+// The number of links that have a role, such as the inputs of one slot that have succeeded.
+spec fn count_roles(links: Rings<Link>, role: Role) -> Int {
+  opaque
+
+  claim result >= 0
+
+  range_list(0, no_node).count(link => has_role(links, link, role))
+}
+
+spec fn has_role(links: Rings<Link>, link: Int, role: Role) -> Bool {
+  0 <= link < no_node and link_in(links, u32(link)).role == role
+}
+
+spec fn Graph.successes(self, slot: u32) -> Int { count_roles(@links, :succeeded(slot)) }
+
+spec fn Graph.uncounted(self, slot: u32) -> Int { count_roles(@links, :input(slot)) }
+
 // What holds between calls of a Table's methods.
 spec fn Graph.is_at_rest(self) -> Bool {
   @is_calm() and @announcing.is_empty() and every slot: u32 { @state(slot) is not :empty }
@@ -142,6 +159,7 @@ spec fn Graph.is_well_linked(self) -> Bool {
     and (every link: u32 { @is_in_its_place(link) })
     and (every slot: u32 { @has_its_listeners(slot) })
     and (every slot: u32 { @has_its_inputs(slot) })
+    and (every slot: u32 { @has_its_count(slot, @state(slot)) })
 }
 
 // A step that changes the graph ends with this, since the parts are much quicker to prove apart.
@@ -153,6 +171,7 @@ proof fn is_still_well_linked<V: Copy + Owned, E: Copy + Owned, S: Copy + Owned>
   require every link: u32 { graph.is_in_its_place(link) }
   require every slot: u32 { graph.has_its_listeners(slot) }
   require every slot: u32 { graph.has_its_inputs(slot) }
+  require every slot: u32 { graph.has_its_count(slot, graph.state(slot)) }
   claim graph.is_well_linked()
 
   unfold graph.is_well_linked()
@@ -223,9 +242,21 @@ spec fn Graph.has_its_inputs(self, slot: u32) -> Bool {
       and @role(entry) == :queue_entry
       and match inputs {
         :nothing => true
-        :one(_) => has_only_one
+        :one(_) => has_only_one and not @is_listening(first)
         :list(_) => first == no_node or has_first
       }
+    else => true
+  }
+}
+
+// A combinator waits only while it lacks successes and has enough inputs left to make them up, and
+// its step is queued with just as many as it wanted.
+spec fn Graph.has_its_count(self, slot: u32, state: State<V, E, S>) -> Bool {
+  match state {
+    :combining(_, tally, _) => tally.missing == @quotas.at(slot) - @successes(slot)
+      and tally.pending == @uncounted(slot)
+      and 0 < tally.missing <= tally.pending
+    :queued(_, :list(_), _) => @successes(slot) == @quotas.at(slot)
     else => true
   }
 }
@@ -269,6 +300,13 @@ spec fn Graph.is_with_its_kind(self, link: u32, first: u32) -> Bool {
     } else {
       link == first
     }
+}
+
+// Whether a running step's values are listed from `first`.
+spec fn Graph.has_values(self, slot: u32, first: u32) -> Bool {
+  @state(slot) is :promised(_, _)
+    and @is_parted(slot, first)
+    and (first == no_node or @waiter(first) == slot)
 }
 
 // Whether a list that's being joined has inputs of `slot`, or else is empty.
@@ -399,12 +437,55 @@ proof fn inputs_are_needed<V: Copy + Owned, E: Copy + Owned, S: Copy + Owned>(
   claim graph.has_none_drained() by { unfold graph.is_well_linked() }
 }
 
+proof fn recount_roles(before: Rings<Link>, after: Rings<Link>, changed: u32) {
+  require every link: u32 {
+    link == changed or link_in(after, link).role == link_in(before, link).role
+  }
+
+  claim every role: Role {
+    count_roles(after, role) - Int(has_role(after, changed, role))
+      == count_roles(before, role) - Int(has_role(before, changed, role))
+  } by {
+    unfold count_roles(after, role)
+    unfold count_roles(before, role)
+    if changed == no_node {
+      count_same(
+        range_list(0, no_node),
+        link => has_role(after, link, role),
+        link => has_role(before, link, role),
+      )
+    } else {
+      count_differs_at(
+        range_list(0, no_node),
+        changed,
+        link => has_role(after, link, role),
+        link => has_role(before, link, role),
+      )
+    }
+  }
+}
+
+proof fn counts_none(links: Rings<Link>, role: Role) {
+  require every link: u32 { link_in(links, link).role != role }
+  claim count_roles(links, role) == 0
+
+  unfold count_roles(links, role)
+  count_range(range_list(0, no_node), link => has_role(links, link, role))
+}
+
 // A change to one link changes the count for the slots that it led to and leads to.
 proof fn recount(before: Rings<Link>, after: Rings<Link>, changed: u32) {
   require every link: u32 {
     link == changed
       or (link_in(after, link).source == link_in(before, link).source
         and link_in(after, link).role == link_in(before, link).role)
+  }
+
+  claim every role: Role {
+    count_roles(after, role) - Int(has_role(after, changed, role))
+      == count_roles(before, role) - Int(has_role(before, changed, role))
+  } by {
+    recount_roles(before, after, changed)
   }
 
   claim every slot: u32 {

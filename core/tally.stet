@@ -18,6 +18,7 @@ pub fn Tally.verdict(self) -> Verdict {
 // Counts an input that has settled.
 pub fn Tally.record(edit self, has_succeeded: Bool) {
   require @verdict() == :undecided
+  claim @pending == old @pending - 1 and @missing == old @missing - Int(has_succeeded)
 
   @pending -= 1
   if has_succeeded { @missing -= 1 }
