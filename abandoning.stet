@@ -7,6 +7,7 @@ fn Graph.detach(edit self, link: u32) {
   proved require @is_at_rest() and @is_handle(link)
   claim @is_at_rest() and @does_only(old self, [link], no_node)
   claim (old self).has_settled(link) or (@role(link) == :detached and @keeps_source(old self, link))
+  claim @only_abandons(old self)
 
   if @has_settled(link) { return @drop_link(link) }
   proof sources_are_in_use(self)
@@ -17,11 +18,8 @@ fn Graph.detach(edit self, link: u32) {
 fn Graph.collect(edit self, link: u32) -> Outcome<V, E>? {
   proved require @is_at_rest() and @is_handle(link)
   claim @is_at_rest() and @does_only(old self, [link], no_node)
-  claim if (old self).state((old self).source(link)) is :settled(outcome) {
-    identical(result, some(outcome))
-  } else {
-    result is none
-  }
+  claim identical(result, (old self).outcome_at(link))
+  claim @only_abandons(old self)
 
   if not @has_settled(link) {
     @drop_link(link)
@@ -42,6 +40,7 @@ fn Graph.drop_link(edit self, link: u32) {
   proved require @is_calm() and @can_let_go(link)
   claim @is_calm() and @adds_no_waiter(old self)
   claim @does_only(old self, [link], no_node)
+  claim @only_abandons(old self)
 
   proof sources_are_in_use(self)
   @let_go(link)
@@ -69,13 +68,14 @@ fn Graph.drop_links(edit self, first: u32) {
   proved require @is_sound() and @has_loose([first]) and @has_told_all() and @dropping.is_empty()
   claim @is_calm() and @adds_no_waiter(old self)
   claim @follows_from(old self)
+  claim @only_abandons(old self)
 
   var link = first
   proof sources_are_in_use(self)
   proof did_only(self, self, [], no_node)
   loop {
     invariant @is_sound() and @has_told_all() and @adds_no_waiter(old self)
-    invariant @follows_from(old self)
+    invariant @follows_from(old self) and @only_abandons(old self)
     invariant every other: u32 {
       Int(@place(other) == :loose)
         == @dropping.count_of(other) + Int(other == link and link != no_node)
@@ -137,6 +137,7 @@ fn Graph.abandon(edit self, slot: u32) -> u32 {
     and @keeps_places(old self, [result])
   claim result == no_node or ((old self).place(result) == :first and @place(result) == :loose)
   claim @follows_from(old self)
+  claim @only_abandons(old self)
 
   proof sources_are_in_use(self)
   state = @take_state(slot)
@@ -160,6 +161,7 @@ fn Graph.tell_owner(edit self, take if_abandoned: IfAbandoned<S>) {
     and @adds_no_waiter(old self)
     and @keeps_places(old self, [])
   claim @follows_from(old self)
+  claim @only_abandons(old self)
 
   proof sources_are_in_use(self)
   match take if_abandoned {

@@ -23,6 +23,8 @@ fn Graph.combine(edit self, wanted: Size, take futures: List<Future>, take step:
   slot = @slot_of(combined)
   @note_quota(slot, wanted)
   inputs = @listen_to_all(slot, futures)
+  prove not links_of(futures).has(combined.link) and slot != no_node
+  prove @is_handle(combined.link) and @source(combined.link) == slot
   spec var listening = self
   if wanted > futures.size {
     @settle_slot(slot, :failure(:too_few_inputs))
@@ -41,6 +43,10 @@ fn Graph.combine(edit self, wanted: Size, take futures: List<Future>, take step:
     @hear_settled(slot, inputs)
   }
 
+  prove listening.is_handle(combined.link)
+    and listening.source(combined.link) == slot
+    and listening.place(combined.link) == :held
+  prove listening.state(slot) is :empty | :settled(_) | :combining(_, _, _)
   spec heard = self
   @announce()
   proof did_only(old self, listening, links_of(futures), slot)
@@ -61,7 +67,8 @@ fn Graph.combine(edit self, wanted: Size, take futures: List<Future>, take step:
   }
 
   proof inputs_are_needed(self)
-  prove @source(combined.link) == slot
+  prove @is_handle(combined.link)
+    and @source(combined.link) == slot
     and @is_same_future(listening, slot)
     and @state(slot) is not :drained
   prove @has_made(old self, combined, links_of(futures))

@@ -5,7 +5,7 @@
 
 pub module
 
-part slots, settling, combining, abandoning, workers, waiting, soundness, progress
+part slots, settling, combining, abandoning, workers, waiting, soundness, progress, rules
 
 import tasks
 import ./core/rings { Ring, Rings, no_node }
@@ -198,6 +198,7 @@ pub fn Table.share(edit self, future: Future) -> Future {
 // Gives up a handle. If nothing else is waiting for the future, its work is abandoned.
 pub fn Table.release(edit self, take future: Future) uses tasks {
   claim @graph.does_only(old @graph, [future.link], no_node)
+  claim @graph.only_abandons(old @graph)
 
   @graph.drop_link(@graph.link_of(future))
 }
@@ -206,20 +207,24 @@ pub fn Table.release(edit self, take future: Future) uses tasks {
 // it's a failure.
 pub fn Table.detach(edit self, take future: Future) uses tasks {
   claim @graph.does_only(old @graph, [future.link], no_node)
-  claim (old self).peek(future) is not none or @graph.role(future.link) == :detached
+  claim (old @graph).outcome_at(future.link) is not none or @graph.role(future.link) == :detached
+  claim @graph.only_abandons(old @graph)
 
   @graph.detach(@graph.link_of(future))
 }
 
 // Returns a copy of the future's outcome, or none if it hasn't settled.
 pub fn Table.peek(self, future: Future) -> Outcome<V, E>? {
+  claim @graph.has_handle(future) and identical(result, @graph.outcome_at(future.link))
+
   if @graph.slots[@graph.slot_of(future)].state is :settled(outcome) { outcome } else { none }
 }
 
 // Releases a handle, and returns the future's outcome if it had settled.
 pub fn Table.collect(edit self, take future: Future) -> Outcome<V, E>? uses tasks {
   claim @graph.does_only(old @graph, [future.link], no_node)
-  claim identical(result, (old self).peek(future))
+  claim identical(result, (old @graph).outcome_at(future.link))
+  claim @graph.only_abandons(old @graph)
 
   @graph.collect(@graph.link_of(future))
 }

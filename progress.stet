@@ -64,6 +64,14 @@ spec fn Graph.has_recycled(self, before: Graph<V, E, S>, slot: u32) -> Bool {
 
 spec fn Graph.follows_from(self, before: Graph<V, E, S>) -> Bool { @does_only(before, [], no_node) }
 
+// Giving up a handle may abandon futures, but it doesn't settle or queue any that remains.
+spec fn Graph.only_abandons(self, before: Graph<V, E, S>) -> Bool {
+  every slot: u32 {
+    @generations.at(slot) >= before.generations.at(slot)
+      and (not @is_same_future(before, slot) or identical(@state(slot), before.state(slot)))
+  }
+}
+
 spec fn Graph.has_moved_on(self, before: Graph<V, E, S>, slot: u32, touched: u32) -> Bool {
   if @generations.at(slot) < before.generations.at(slot) { return false }
   if slot == touched and slot != no_node {
@@ -158,6 +166,12 @@ spec fn Graph.has_made(self, before: Graph<V, E, S>, future: Future, given_up: [
     and @does_only(before, given_up, slot)
 }
 
+spec fn Graph.has_handle(self, future: Future) -> Bool {
+  @is_handle(future.link)
+    and @place(future.link) == :held
+    and @state(@source(future.link)) is not (:vacant(_) | :drained)
+}
+
 spec fn Graph.wants(self, promise: Promise) -> Bool {
   promise.table == @key
     and @state(promise.slot) is :promised(serial, _)
@@ -187,7 +201,9 @@ spec fn Graph.has_chained(
   @has_made(before, chained, [input.link])
     and can_become(State<V, E, S>.chained(step, trigger, input.link), @state(slot))
     and if @is_waiting(slot) {
-      @keeps_future(before, input.link, no_node)
+      @waiter(input.link) == slot
+        and @place(input.link) != :held
+        and @keeps_future(before, input.link, no_node)
     } else {
       before.has_outcome(before.source(input.link))
     }

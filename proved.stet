@@ -1,5 +1,6 @@
 // This file is only here for its proofs. The package's users can't import it.
 
+import ./futures { Future, Promise, Table }
 import ./core/tally { Tally, Verdict }
 
 // Counts inputs as a combinator does, in the order that they settle, until there's a verdict.
@@ -31,4 +32,48 @@ spec fn is_decided(wanted: Int, outcomes: [Bool], seen: Int) -> Bool {
   0 <= seen <= outcomes.size
     and (successes(outcomes[..seen]) >= wanted
       or successes(outcomes[..seen]) + outcomes.size - seen < wanted)
+}
+
+// The rest make calls as a user would, on a table in any state, and return whether a rule held.
+// They read the table only through its public methods, so they don't share its claims' definitions.
+
+type Numbers = Table<Int, Int, Int>
+
+pub fn first_reply_wins(edit table: Numbers, first: Int, second: Int) -> Bool {
+  claim result
+
+  (promise, future) = table.promise()
+  has_won = table.settle(promise, :value(first))
+  has_lost = not table.settle(promise, :value(second))
+  has_won and has_lost and table.collect(future) == :value(first)
+}
+
+pub fn outcome_outlasts_a_reply(edit table: Numbers, future: Future, other: Promise) -> Bool {
+  claim result
+
+  outcome = table.peek(future) else return true
+  _ = table.settle(other, :error(0))
+  table.peek(future) == outcome
+}
+
+pub fn outcome_outlasts_a_step(edit table: Numbers, future: Future) -> Bool {
+  claim result
+
+  outcome = table.peek(future) else return true
+  _ = table.next_job()
+  table.peek(future) == outcome
+}
+
+pub fn continuation_keeps_work_alive(edit table: Numbers, step: Int) -> Bool {
+  claim result
+
+  (promise, future) = table.promise()
+  spare = table.share(future)
+  chained = table.then(future, step)
+  prove table.is_wanted(promise)
+  prove table.peek(chained) is none
+  table.release(spare)
+  prove table.peek(chained) is none
+  prove table.is_wanted(promise)
+  table.is_wanted(promise) and table.peek(chained) is none
 }

@@ -201,6 +201,8 @@ fn Graph.bypass_follower(edit self, slot: u32) {
         and @source(link) == (old self).source(input))
   }
 
+  claim @only_abandons(old self)
+
   proof sources_are_in_use(self)
   proof did_only(self, self, [], no_node)
   if @slots[slot].holds != 1 { return }
@@ -215,6 +217,9 @@ fn Graph.bypass_follower(edit self, slot: u32) {
   _ = @take_state(slot)
   @hand_over(slot, input)
   @vacate(slot)
+  prove @keeps_states(old self, [slot])
+    and @keeps_links(old self, [listener, input])
+    and @keeps_places(old self, [input])
   proof did_only(old self, self, [], no_node)
 }
 
@@ -605,6 +610,7 @@ fn Graph.take_outcome(edit self, link: u32) -> Outcome<V, E> {
     and @keeps_states(old self, [slot])
   claim @follows_from(old self)
   claim @keeps_unsettled(old self)
+  claim @only_abandons(old self)
 
   proof sources_are_in_use(self)
   prove every other: u32 { other == next or @place(other) != :after(link) } by {

@@ -82,6 +82,10 @@ spec fn Graph.is_listening(self, link: u32) -> Bool { @links.ring_of(link) != no
 
 spec fn Graph.has_outcome(self, slot: u32) -> Bool { @state(slot) is :settled(_) | :drained }
 
+spec fn Graph.outcome_at(self, link: u32) -> Outcome<V, E>? {
+  if @state(@source(link)) is :settled(outcome) { some(outcome) } else { none }
+}
+
 spec fn Graph.is_waiting(self, slot: u32) -> Bool {
   @state(slot) is :chained(_, _, _) | :following(_) | :combining(_, _, _)
 }

@@ -22,7 +22,7 @@ pub fn wait<V: Copy + Owned, E: Copy + Owned, S: Copy + Owned>(
 
 // Returns true if the future has settled, and otherwise has `alarm` woken when it does.
 internal fn Table.watch(edit self, future: Future, alarm: tasks.Notify) -> Bool {
-  claim result == ((old @graph).state((old @graph).source(future.link)) is :settled(_))
+  claim result == ((old @graph).outcome_at(future.link) is not none)
   claim @graph.follows_from(old @graph)
 
   link = @graph.link_of(future)
