@@ -11,8 +11,9 @@ fn Graph.combine(edit self, wanted: Size, take futures: List<Future>, take step:
   }
 
   proof inputs_are_needed(self)
-
   proof sources_are_in_use(self)
+
+  // The handles are checked first, so that a bad one can't pass for the handle that's made next.
   for at, future in futures {
     invariant every i in 0..at { @is_handle(futures[i].link) }
 

@@ -59,7 +59,9 @@ pub data Job<V, E, S> { step: S, input: Input<V, E>, promise: Promise }
 pub unique port type Table<V: Copy + Owned, E: Copy + Owned, S: Copy + Owned> {
   graph: Graph<V, E, S>,
 }
+  // rules.stet spells out what this means.
   claim @graph.is_at_rest()
+  // A future settles once, and a step is handed out once.
   claim every method { @graph.only_moves_on(old @graph) }
 
 pub fn Table.new() -> Table<V, E, S> uses tasks { Table { graph: Graph.new() } }

@@ -393,6 +393,19 @@ test "a handle or a promise from another table panics, and doesn't reach a stran
   }) fails tasks.StopReport { reason: :panic, .. }
 }
 
+// Only a bug in the table could make such a handle, since users can't copy or build one.
+test "a handle that has been given up panics" {
+  sim.allow_panics(1)
+  is_input = each(true, false)
+  expect tasks.isolated(() => {
+    var table = Numbers.new()
+    future = table.start(:give(1))
+    stale = Future { table: future.table, link: future.link }
+    table.release(future)
+    if is_input { table.detach(table.all([stale], :digits)) } else { table.release(stale) }
+  }) fails tasks.StopReport { reason: :panic, .. }
+}
+
 test "a failure prints its error, or says what happened" {
   expect "{Failure<Text>.error("sold out")}" == "sold out"
   expect "{Failure<Text>.timed_out}" == "the wait for a future timed out"

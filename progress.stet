@@ -62,6 +62,8 @@ spec fn Graph.has_recycled(self, before: Graph<V, E, S>, slot: u32) -> Bool {
     }
 }
 
+// Whether all that happened followed from outcomes that had arrived, or links that had been
+// dropped.
 spec fn Graph.follows_from(self, before: Graph<V, E, S>) -> Bool { @does_only(before, [], no_node) }
 
 // Giving up a handle may abandon futures, but it doesn't settle or queue any that remains.
@@ -318,6 +320,7 @@ spec fn Graph.can_let_go(self, link: u32) -> Bool {
   @is_handle(link) or (@role(link) == :detached and @has_outcome(@source(link)))
 }
 
+// Two steps in a row do no more than one.
 proof fn in_turn<V: Copy + Owned, E: Copy + Owned, S: Copy + Owned>(
   first: Graph<V, E, S>,
   second: Graph<V, E, S>,

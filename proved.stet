@@ -1,9 +1,10 @@
-// This file is only here for its proofs. The package's users can't import it.
+// This file is only here for its proofs. The package's users can't import it. The table's own
+// claims are on its methods and in rules.stet.
 
 import ./futures { Future, Promise, Table }
 import ./core/tally { Tally, Verdict }
 
-// Counts inputs as a combinator does, in the order that they settle, until there's a verdict.
+// Runs a Tally alone, on inputs in the order that they settle, until there's a verdict.
 // `outcomes` says whether each one succeeds. Returns the verdict, and how many inputs it took.
 pub fn decide(wanted: u32, outcomes: [Bool]) -> (Verdict, Int) {
   require outcomes.size <= u32.max_value()
@@ -35,7 +36,7 @@ spec fn is_decided(wanted: Int, outcomes: [Bool], seen: Int) -> Bool {
 }
 
 // The rest make calls as a user would, on a table in any state, and return whether a rule held.
-// They read the table only through its public methods, so they don't share its claims' definitions.
+// They use only its public methods, so a slip in the definitions of its claims can't change them.
 
 type Numbers = Table<Int, Int, Int>
 

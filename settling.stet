@@ -571,6 +571,7 @@ fn Graph.dequeue(edit self, take if_abandoned: IfAbandoned<S>) -> Job<V, E, S>? 
   Job { step, input, promise }
 }
 
+// `slot` is the step's own, which only the proofs need.
 fn Graph.take_input(edit self, slot: ProofOnly<u32>, inputs: Inputs) -> Input<V, E> {
   proved require if inputs is :list(first) { @has_values(slot, first) }
   proved require @is_sound() and @has_told_all() and @has_loose([inputs.first()])

@@ -1,5 +1,5 @@
 // The number picks one of the ring's nodes.
-type Change = push | pop | remove(u8) | substitute(u8)
+type Change = push | pop | remove(u8) | substitute(u8) | move_to_back(u8)
 
 fn Rings.ids(self, ring: Ring) -> List<u32> {
   var ids = List<u32>(), id = ring.first
@@ -42,6 +42,12 @@ test "two rings that share their nodes behave like two lists" (changes: List<(Bo
         most_items = max(most_items, rings.size)
         rings.free(id)
         list[at] = item
+      }
+      :move_to_back(pick) => if not list.is_empty() {
+        at = Int(pick) % list.size
+        id = rings.ids(ring)[at]
+        rings.move_to_back(edit ring, id)
+        list.push(list.remove(at))
       }
     }
 
