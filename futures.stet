@@ -166,6 +166,7 @@ pub fn Table.next_job(edit self) -> Job<V, E, S>? uses tasks {
 // used already or its future was abandoned. A future in the reply is then released.
 pub fn Table.settle(edit self, promise: Promise, take reply: Reply<V, E>) -> Bool uses tasks {
   claim result == (old @graph).wants(promise) and not @graph.wants(promise)
+  claim result or @graph.only_abandons(old @graph)
   claim match reply {
     :follow(future) =>
       @graph.has_followed(old @graph, future, if result { promise.slot } else { no_node })

@@ -88,7 +88,7 @@ fn Graph.follow(edit self, promise: Promise, take future: Future) -> Bool {
   claim if result {
     @has_followed(old self, future, promise.slot)
   } else {
-    @has_followed(old self, future, no_node)
+    @has_followed(old self, future, no_node) and @only_abandons(old self)
   }
 
   link = @link_of(future)
