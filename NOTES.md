@@ -10,7 +10,7 @@
 3. A combinator succeeds as soon as it has enough results, and fails as soon as too few inputs remain. It never does either sooner.
 4. Work that anything is still waiting for is never abandoned, and work that nothing waits for is.
 5. A chain of a million steps never overflows the stack, whether it succeeds, fails or is abandoned.
-6. Slots are recycled: a loop of any length needs only a few, and none is in use once everything has been given up.
+6. Slots and links are recycled: a loop of any length needs only a few, and none is in use once everything has been given up.
 
 ## Other rules
 - Steps are handed out in the order that they became ready, and one future's continuations become ready in the order that they were attached. A future that follows it joins that line at the `:follow`, along with the continuations that it has by then.

@@ -73,11 +73,27 @@ test/million.stet prints these times, here from a machine with four cores.
 Those steps do nothing, so more threads only compete for the table's one lock. Steps of about 20 µs ran 2.6 times as fast on three threads as on one.
 
 ## What's checked
-**Proved** (proved.stet): the counting rule that the combinators use reaches a verdict as soon as it has enough successes or too few inputs remain, and never sooner. Its verdict is the one that waiting for every input would give. That the table feeds the rule correctly and acts on its verdict is only tested.
+**Proved,** for any sequence of calls on a table:
+- **A future settles once.** `settle` succeeds only with a promise that's still wanted, and that promise is never wanted again. After a value or an error, each handle to the future has that outcome, and it never changes. A `settle` that's refused changes no future, except that one in its reply is released.
+- **A continuation runs once.** When a call returns, none is still waiting for a future that has settled. Its step has been queued, or skipped because the outcome wasn't one that it's for. A queued step is handed out at most once, with its input's outcome, and `next_job` returns none only if no step is queued.
+- **A combinator acts on its verdict.** One that's still waiting has too few successes, and enough inputs left. As it counts each input, it succeeds if that makes enough, fails with that input's failure if too few remain, and otherwise goes on waiting. Its step gets as many values as it wanted. That they're the right values, in the right order, is only tested.
+- **Work that's waited for is never abandoned.** A handle, or an input that's still needed, keeps leading to the same future, unless that follows another and is replaced by it. A detached handle is dropped only once its future has settled. `release`, `detach` and `collect` never settle or queue a future that remains. That a running step is canceled only if it's abandoned, or its worker is canceled, is only tested.
+- **Slots and links don't leak.** A slot is in use exactly when a handle or an input leads to it. Every link belongs to a handle, to an input that's still needed, or to a queued step. Futures that wait for each other in a cycle still count as in use. That a detached handle does go once it has settled, that a loop needs only a few slots, that freed memory is reused, and that `slots_in_use` counts correctly, are only tested.
 
-**Tested:**
-- Settling once, running each continuation once, the combinators, abandoning and recycling, against a slow model on generated calls (tests/agreement.tests).
-- Races between attaching, settling, abandoning and waiting, in many simulated orders (tests/workers.tests) and on real threads (test/).
+Most of the claims are on the table's methods in futures.stet, and in rules.stet and proved.stet. What's done with an input's outcome is claimed of `resume` and `count_input`, and when a detached handle may go, of `let_go`. soundness.stet and progress.stet define their terms. To read the code without its proofs, run `stet doc FILE --code`. Proving it all from scratch takes about five minutes, which a program that imports the package doesn't pay.
+
+The proofs stop here:
+- They're about calls that return. That no call panics or loops forever is only tested.
+- They're about the table, one call at a time. Of `work` and `wait`, all that's proved is that the calls they make keep the table sound, and take no future back to an earlier stage.
+- They follow an outcome from one future to the next. That it arrives unchanged at the far end of a chain, or through a `:follow`, is only tested.
+- They're made for `Table<Int, Int, Int>`, and for the types in demo/ and test/.
+
+**Only tested:**
+- The order in which steps are handed out, a combinator's values, and cleanup steps. These and the rules above are compared with a slow model on generated calls (tests/agreement.tests). Where one call settles more inputs than a quorum wants, any of them may be chosen.
+- Waking the workers, their time slice, canceling and interrupting steps, closing, and `wait`, with races in many simulated orders (tests/workers.tests) and on real threads (test/races.stet).
+- That nothing is left of a wait, or of a worker's alarm (futures.tests).
 - Chains, loops and combinators of a million steps, for their answers, their stack and their slots (test/million.stet).
 
-**Checked at run time:** a handle or a promise from another table panics, and so does needing more than about four billion links between futures.
+**Refused by the compiler** (test/misuse.sh): using a handle twice, and copying a table.
+
+**Checked at run time:** a handle or a promise from another table panics, and so does needing more than about four billion slots or links. The proofs rely on these checks, and on one that a handle hasn't been given up already.
