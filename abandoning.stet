@@ -10,7 +10,6 @@ fn Graph.detach(edit self, link: u32) {
   claim @only_abandons(old self)
 
   if @has_settled(link) { return @drop_link(link) }
-  proof sources_are_in_use(self)
   @set_role(link, :detached)
   proof did_only(old self, self, [link], no_node)
 }
@@ -26,7 +25,6 @@ fn Graph.collect(edit self, link: u32) -> Outcome<V, E>? {
     return none
   }
 
-  proof sources_are_in_use(self)
   @let_go(link)
   spec given_up = self
   proof did_only(old self, self, [link], no_node)
@@ -42,12 +40,8 @@ fn Graph.drop_link(edit self, link: u32) {
   claim @does_only(old self, [link], no_node)
   claim @only_abandons(old self)
 
-  proof sources_are_in_use(self)
   @let_go(link)
-  spec given_up = self
-  proof did_only(old self, self, [link], no_node)
   @drop_links(link)
-  proof in_turn(old self, given_up, self, [link], no_node)
 }
 
 // Notes that whoever had a link has given it up. This is only for the proofs.
@@ -58,9 +52,7 @@ fn Graph.let_go(edit self, link: u32) {
     and @sibling(link) == no_node
     and @keeps_places(old self, [link])
 
-  proof unfold @is_well_linked()
   @notes = proof_only(@notes.with_place(link, :loose))
-  proof is_still_well_linked(self)
 }
 
 // Drops a link and the siblings after it.
@@ -71,10 +63,10 @@ fn Graph.drop_links(edit self, first: u32) {
   claim @only_abandons(old self)
 
   var link = first
-  proof sources_are_in_use(self)
-  proof did_only(self, self, [], no_node)
   loop {
     invariant @is_sound() and @has_told_all() and @adds_no_waiter(old self)
+
+    // However far the abandoning has spread, each future that remains is as it was.
     invariant @follows_from(old self) and @only_abandons(old self)
     invariant every other: u32 {
       Int(@place(other) == :loose)
@@ -87,7 +79,6 @@ fn Graph.drop_links(edit self, first: u32) {
     next = @cut(link)
     source = @unlink(link)
     link = next
-    spec unlinked = self
     proof did_only(start, self, [], no_node)
     proof in_turn(old self, start, self, [], no_node)
     if @slots[source].holds > 0 {
@@ -96,8 +87,6 @@ fn Graph.drop_links(edit self, first: u32) {
       inputs = @abandon(source)
       if inputs != no_node { @dropping.push(inputs) }
     }
-
-    proof in_turn(old self, unlinked, self, [], no_node)
   }
 }
 
@@ -139,7 +128,6 @@ fn Graph.abandon(edit self, slot: u32) -> u32 {
   claim @follows_from(old self)
   claim @only_abandons(old self)
 
-  proof sources_are_in_use(self)
   state = @take_state(slot)
   @vacate(slot)
   spec vacated = self

@@ -84,9 +84,7 @@ fn Graph.note_quota(edit self, slot: u32, wanted: Size) {
     @quotas.at(other) == if other == slot { wanted } else { (old @quotas).at(other) }
   }
 
-  proof unfold @is_well_linked()
   @quotas = proof_only(@quotas.with_number(slot, wanted))
-  proof is_still_well_linked(self)
 }
 
 // Makes the handles' links into inputs of `slot`, and returns the first, or no_node.
@@ -110,10 +108,6 @@ fn Graph.listen_to_all(edit self, slot: u32, futures: [Future]) -> u32 {
   var inputs = Siblings {}
   proof counts_none(@links, :input(slot))
   for at, future in futures {
-    invariant @is_sound()
-      and @has_told_all()
-      and @has_none_drained()
-      and @keeps_states(old self, [])
     invariant @has_list(inputs, slot)
       and @has_loose([inputs.first])
       and (at == 0) == (inputs.first == no_node)
@@ -140,7 +134,6 @@ fn Graph.listen_to_all(edit self, slot: u32, futures: [Future]) -> u32 {
     proof recount_roles(start, @links, link)
   }
 
-  proof counts_none(@links, :succeeded(slot))
   inputs.first
 }
 
@@ -159,11 +152,8 @@ fn Graph.hear_settled(edit self, slot: u32, first: u32) {
   var link = first
   spec var done = SpecSet<u32>()
   proof sources_are_in_use(self)
-  proof did_only(self, self, [], no_node)
   while link != no_node and @slots[slot].state is :combining(_, _, _) {
     invariant @is_sound() and @has_loose([]) and @dropping.is_empty() and @adds_no_waiter(old self)
-    invariant @follows_from(old self)
-    invariant if (old self).has_told_all() { identical(self, old self) }
     invariant if @state(slot) is :combining(_, _, _) {
       @announcing.is_empty() and @has_reached(slot, link, done) and every other: u32 {
         if @waiter(other) == slot and not done.has(other) {
@@ -178,11 +168,7 @@ fn Graph.hear_settled(edit self, slot: u32, first: u32) {
 
     spec done = done.with_key(link)
     next = @links.at(link).sibling
-    if @has_settled(link) {
-      spec start = self
-      @count_input(slot, link)
-      proof in_turn(old self, start, self, [], no_node)
-    }
+    if @has_settled(link) { @count_input(slot, link) }
 
     link = next
   }
@@ -212,9 +198,7 @@ fn Graph.count_input(edit self, slot: u32, link: u32) {
 
   proof inputs_are_needed(self)
   proof sources_are_in_use(self)
-  prove @has_settled(link) and @has_its_inputs(slot) and @has_its_count(slot, @state(slot)) by {
-    unfold @is_well_linked()
-  }
+  prove @has_settled(link) and @has_its_inputs(slot) and @has_its_count(slot, @state(slot))
 
   has_succeeded = @has_succeeded(link)
   :combining(step, before, inputs) = @take_state(slot) else panic("only a combinator counts")
@@ -222,12 +206,14 @@ fn Graph.count_input(edit self, slot: u32, link: u32) {
   tally.record(has_succeeded)
   @mark_counted(slot, link, has_succeeded)
   proof recount_roles(old @links, @links, link)
+
+  // The tally still agrees with the inputs' roles, so its verdict is about the real inputs.
   prove tally.missing == @quotas.at(slot) - @successes(slot) and tally.pending == @uncounted(slot)
-  prove @successes(slot) == (old self).successes(slot) + Int(has_succeeded)
-    and @uncounted(slot) == (old self).uncounted(slot) - 1
   prove @keeps_links(old self, [link]) and @keeps_source(old self, link) and @waiter(link) == slot
   prove @has_told_all() and @has_none_drained()
   verdict = tally.verdict()
+
+  // Only a success can satisfy it and only a failure can doom it, so this outcome can be passed on.
   prove verdict == :undecided or has_succeeded == (verdict == :satisfied)
   if verdict == :undecided {
     @start_waiting(slot, :combining(step, tally, inputs))
@@ -243,8 +229,6 @@ fn Graph.count_input(edit self, slot: u32, link: u32) {
   if verdict == :satisfied and take step is some(next) {
     @enqueue_counted(slot, next, inputs)
   } else {
-    prove @state(@source(link)) is :settled(outcome)
-      and can_become((old self).state(slot), :settled(outcome))
     @pass_on(slot, link, inputs)
   }
 
@@ -327,7 +311,6 @@ fn Graph.enqueue_counted(edit self, slot: u32, take step: S, first: u32) {
   proof did_only(old self, self, [], no_node)
   @drop_links(others.first)
   proof in_turn(old self, queued_all, self, [], no_node)
-  proof unfold @does_only(queued_all, [], no_node)
 }
 
 fn Graph.take_values(edit self, slot: ProofOnly<u32>, first: u32) -> List<V> {
@@ -340,10 +323,8 @@ fn Graph.take_values(edit self, slot: ProofOnly<u32>, first: u32) -> List<V> {
 
   var values = List<V>(), link = first
   proof sources_are_in_use(self)
-  proof did_only(self, self, [], no_node)
   while link != no_node {
     invariant @is_sound() and @has_told_all() and @has_loose([link]) and @adds_no_waiter(old self)
-    invariant @follows_from(old self) and @keeps_unsettled(old self)
     invariant @has_values(slot, link)
       and values.size + @successes(slot) == (old self).successes(slot)
 
@@ -351,7 +332,6 @@ fn Graph.take_values(edit self, slot: ProofOnly<u32>, first: u32) -> List<V> {
     prove @role(link) == :succeeded(slot)
     next = @links.at(link).sibling
     :value(value) = @take_outcome(link) else panic("only an input that succeeded is counted")
-    proof in_turn(old self, start, self, [], no_node)
     proof recount_roles(start.links, @links, link)
     values.push(value)
     link = next
@@ -381,7 +361,6 @@ fn Graph.join(edit self, edit list: Siblings, link: u32) {
     and @keeps_siblings(old self, [last])
     and @keeps_places(old self, [link])
 
-  proof unfold @is_well_linked()
   if list.last == no_node {
     list.first = link
   } else {

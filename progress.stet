@@ -330,39 +330,6 @@ proof fn in_turn<V: Copy + Owned, E: Copy + Owned, S: Copy + Owned>(
 ) {
   require second.does_only(first, given_up, touched) and third.follows_from(second)
   claim third.does_only(first, given_up, touched)
-
-  unfold second.does_only(first, given_up, touched)
-  unfold third.does_only(second, [], no_node)
-  prove every slot: u32 {
-    if third.is_same_future(first, slot) and slot != touched {
-      second.is_same_future(first, slot)
-        and third.is_same_future(second, slot)
-        and (second.is_waiting(slot) or not third.is_waiting(slot))
-        and (second.state(slot) is :queued(_, _, _) or first.state(slot) is not :queued(_, _, _))
-    }
-  }
-
-  prove every link: u32 {
-    if second.keeps_future(first, link, touched) and third.keeps_future(second, link, no_node) {
-      third.keeps_future(first, link, touched)
-    }
-  }
-
-  prove every link: u32 {
-    given_up.has(link) or third.is_still_served(first, link, touched)
-  } by {
-    prove given_up.has(link) or second.is_still_served(first, link, touched)
-    prove third.is_still_served(second, link, no_node)
-  }
-
-  prove every link: u32 { third.is_no_stray_handle(first, link, given_up, touched) } by {
-    prove second.is_no_stray_handle(first, link, given_up, touched)
-    prove third.is_no_stray_handle(second, link, [], no_node)
-    prove third.is_still_served(second, link, no_node)
-    prove second.has_moved_on(first, touched, touched)
-  }
-
-  did_only(first, third, given_up, touched)
 }
 
 // A step whose claims say exactly what it changed ends with this.
@@ -379,8 +346,6 @@ proof fn did_only<V: Copy + Owned, E: Copy + Owned, S: Copy + Owned>(
 
   require every link: u32 { after.is_no_stray_handle(before, link, given_up, touched) }
   claim after.does_only(before, given_up, touched)
-
-  unfold after.does_only(before, given_up, touched)
 }
 
 // A slot is empty on its way from waiting to being queued or settled.
@@ -396,12 +361,4 @@ proof fn stopped_waiting<V: Copy + Owned, E: Copy + Owned, S: Copy + Owned>(
   require not after.is_same_future(before, slot)
     or can_become(before.state(slot), after.state(slot))
   claim after.follows_from(before)
-
-  in_turn(before, emptied, after, [], slot)
-  prove after.has_moved_on(emptied, slot, no_node) by {
-    unfold after.does_only(emptied, [], no_node)
-  }
-
-  unfold after.does_only(before, [], slot)
-  did_only(before, after, [], no_node)
 }

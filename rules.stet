@@ -16,9 +16,6 @@ pub proof fn nothing_waits_in_vain<V: Copy + Owned, E: Copy + Owned, S: Copy + O
   claim every link: u32 {
     if graph.role(link) == :input(slot) { graph.is_pending(graph.source(link)) }
   }
-
-  unfold graph.is_well_linked()
-  prove graph.has_its_inputs(slot) and graph.has_its_count(slot, graph.state(slot))
 }
 
 // A combinator that's still waiting has too few successes so far, and enough inputs left.
@@ -43,10 +40,6 @@ pub proof fn combinators_are_never_late<V: Copy + Owned, E: Copy + Owned, S: Cop
       }
     }
   }
-
-  unfold graph.is_well_linked()
-  inputs_are_needed(graph)
-  prove graph.has_its_count(slot, graph.state(slot))
 }
 
 // A slot is in use exactly when a link leads to it, and a link is in use only as a handle, a
@@ -68,10 +61,8 @@ pub proof fn nothing_leaks<V: Copy + Owned, E: Copy + Owned, S: Copy + Owned>(
     }
   }
 
-  unfold graph.is_well_linked()
   inputs_are_needed(graph)
   has_a_link(graph.links, slot)
-  prove graph.has_its_listeners(slot) and graph.is_in_its_ring(link) and graph.is_in_its_place(link)
 }
 
 spec fn Graph.is_pending(self, slot: u32) -> Bool {

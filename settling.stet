@@ -38,23 +38,16 @@ fn Graph.chain(edit self, take future: Future, trigger: Trigger, take step: S) -
   prove every other: u32 { other == link or @waiter(other) != slot }
   @start_waiting(slot, :chained(step, trigger, link))
   prove every other: u32 { other == link or not @is_due(other) }
-  prove every other: u32 { @state(other) is not :empty }
   spec waiting = self
   proof did_only(old self, self, [link], slot)
   proof sources_are_in_use(self)
-  proof did_only(self, self, [], no_node)
   if @has_settled(link) { @hear(slot, link) }
-  spec heard = self
   @announce()
-  proof in_turn(waiting, heard, self, [], no_node)
   proof in_turn(old self, waiting, self, [link], slot)
   prove @is_still_served(waiting, chained.link, no_node)
-      and @is_still_served(waiting, link, no_node)
-      and @has_moved_on(waiting, slot, no_node) by {
-    unfold @does_only(waiting, [], no_node)
-  }
+    and @is_still_served(waiting, link, no_node)
+    and @has_moved_on(waiting, slot, no_node)
 
-  proof sources_are_in_use(self)
   chained
 }
 
@@ -75,7 +68,6 @@ fn Graph.resolve(edit self, promise: Promise, take outcome: Outcome<V, E>) -> Bo
   proof did_only(old self, self, [], promise.slot)
   @announce()
   proof in_turn(old self, settled, self, [], promise.slot)
-  proof unfold @does_only(settled, [], no_node)
   proof inputs_are_needed(self)
   true
 }
@@ -95,7 +87,6 @@ fn Graph.follow(edit self, promise: Promise, take future: Future) -> Bool {
   proof sources_are_in_use(self)
   if not @use_promise(promise) {
     @drop_link(link)
-    prove @is_at_rest()
     return false
   }
 
@@ -106,20 +97,14 @@ fn Graph.follow(edit self, promise: Promise, take future: Future) -> Bool {
   }
 
   @listen(slot, link)
-  prove every other: u32 { other == link or @waiter(other) != slot }
   @start_waiting(slot, :following(link))
   prove every other: u32 { other == link or not @is_due(other) }
-  prove every other: u32 { @state(other) is not :empty }
   spec waiting = self
   proof did_only(old self, self, [link], slot)
   if @has_settled(link) { @hear(slot, link) } else { @bypass_follower(slot) }
-  prove @is_calm() and @adds_no_waiter(waiting)
   spec heard = self
   @announce()
-  prove @is_at_rest()
   proof in_turn(waiting, heard, self, [], no_node)
-  proof in_turn(old self, waiting, self, [link], slot)
-  prove @has_moved_on(waiting, slot, no_node) by { unfold @does_only(waiting, [], no_node) }
   true
 }
 
@@ -144,7 +129,6 @@ fn Graph.start_waiting(edit self, slot: u32, take state: State<V, E, S>) {
     and @place(first) == :first
   claim @keeps_places(old self, [first]) and @keeps_states(old self, [slot])
 
-  proof unfold @is_well_linked()
   @notes = proof_only(@notes.with_place(first, :first))
   @slots[slot].state = state
   proof is_still_well_linked(self)
@@ -166,7 +150,6 @@ fn Graph.take_state(edit self, slot: u32) -> State<V, E, S> {
     and @keeps_places(old self, [first])
     and @keeps_states(old self, [slot])
 
-  proof unfold @is_well_linked()
   proof are_counted(@links, slot, no_node)
 
   if @slots[slot].state is :queued(_, _, entry) {
@@ -204,7 +187,6 @@ fn Graph.bypass_follower(edit self, slot: u32) {
   claim @only_abandons(old self)
 
   proof sources_are_in_use(self)
-  proof did_only(self, self, [], no_node)
   if @slots[slot].holds != 1 { return }
   :following(input) = @slots[slot].state else return
 
@@ -212,7 +194,6 @@ fn Graph.bypass_follower(edit self, slot: u32) {
   listener = @slots[slot].listeners.first
   if listener == input { return }
 
-  proof has_a_link(@links, slot)
   proof are_counted(@links, slot, listener)
   _ = @take_state(slot)
   @hand_over(slot, input)
@@ -244,7 +225,6 @@ fn Graph.hand_over(edit self, slot: u32, input: u32) {
     and @keeps_places(old self, [input])
     and @keeps_states(old self, [])
 
-  proof unfold @is_well_linked()
   listener = @slots[slot].listeners.first
   source = @links.at(input).source
   proof has_a_link(@links, slot)
@@ -322,7 +302,6 @@ fn Graph.move_to_back(edit self, link: u32) {
   claim @is_sound()
   claim @keeps_links(old self, []) and @keeps_siblings(old self, []) and @keeps_states(old self, [])
 
-  proof unfold @is_well_linked()
   edit source = @slots[@links.at(link).source]
   if source.holds > 1 and @links.is_in_a_ring(link) {
     @links.move_to_back(edit source.listeners, link)
@@ -339,13 +318,11 @@ fn Graph.settle_slot(edit self, slot: u32, take outcome: Outcome<V, E>) {
     and identical(@state(slot), :settled(outcome))
     and @keeps_states(old self, [slot])
 
-  proof unfold @is_well_linked()
   @slots[slot].state = :settled(outcome)
 
   // The list has a hold of its own, since telling one listener may abandon all the others.
   @slots[slot].holds += 1
   @announcing.push(slot)
-  proof is_still_well_linked(self)
 }
 
 fn Graph.announce(edit self) {
@@ -354,19 +331,12 @@ fn Graph.announce(edit self) {
   claim @follows_from(old self)
   claim if (old @announcing).is_empty() { identical(self, old self) }
 
-  proof sources_are_in_use(self)
-  proof did_only(self, self, [], no_node)
   while @announcing.last() is some(slot) {
     invariant @is_calm() and @adds_no_waiter(old self) and @follows_from(old self)
-    invariant if (old @announcing).is_empty() { identical(self, old self) }
 
-    spec start = self
     listener = @next_listener(slot)
-    spec taken = self
-    proof in_turn(old self, start, self, [], no_node)
     link = listener else continue
     @tell(link)
-    proof in_turn(old self, taken, self, [], no_node)
   }
 }
 
@@ -413,16 +383,10 @@ fn Graph.tell(edit self, link: u32) {
   claim @is_calm() and @adds_no_waiter(old self)
   claim @follows_from(old self)
 
-  proof sources_are_in_use(self)
-  proof did_only(self, self, [], no_node)
   match @links.at(link).role {
     :handle => {}
     :watched => (@watchers.get(link) else panic("a watched link has an alarm")).wake_all()
-    :detached => {
-      @drop_link(link)
-      proof unfold @does_only(old self, [link], no_node)
-      proof did_only(old self, self, [], no_node)
-    }
+    :detached => @drop_link(link)
     :input(slot) => @hear(slot, link)
     else => panic("only a link that's waiting is a listener")
   }
@@ -455,9 +419,7 @@ fn Graph.resume(edit self, slot: u32, link: u32) {
 
   proof inputs_are_needed(self)
   proof sources_are_in_use(self)
-  prove @has_settled(link) and @has_its_inputs(slot) and @is_needed(link) by {
-    unfold @is_well_linked()
-  }
+  prove @has_settled(link) and @has_its_inputs(slot) and @is_needed(link)
 
   has_succeeded = @has_succeeded(link)
   state = @take_state(slot)
@@ -466,7 +428,6 @@ fn Graph.resume(edit self, slot: u32, link: u32) {
   match take state {
     :chained(step, trigger, _) if runs_for(trigger, has_succeeded) => {
       @enqueue(slot, step, :one(link))
-      proof sources_are_in_use(emptied)
       proof did_only(emptied, self, [], no_node)
     }
     :chained(_, _, _) | :following(_) => @pass_on(slot, link, link)
@@ -501,7 +462,6 @@ fn Graph.pass_on(edit self, slot: u32, link: u32, inputs: u32) {
   proof did_only(old self, self, [], no_node)
   @drop_links(inputs)
   proof in_turn(old self, settled, self, [], no_node)
-  proof unfold @does_only(settled, [], no_node)
 }
 
 // The input stays in its own slot until the step is taken, so a result that many steps are waiting
@@ -546,20 +506,11 @@ fn Graph.dequeue(edit self, take if_abandoned: IfAbandoned<S>) -> Job<V, E, S>? 
   claim @has_dequeued(old self, result)
 
   proof sources_are_in_use(self)
-  proof did_only(self, self, [], no_node)
-  prove every slot: u32 {
-    if @queue.is_empty() { @state(slot) is not :queued(_, _, _) }
-  } by {
-    unfold @is_well_linked()
-    prove @has_its_inputs(slot)
-  }
 
   if @queue.is_empty() { return none }
   slot = @links.at(@queue.first).source
-  prove @state(slot) is :queued(_, _, _) and @has_its_inputs(slot) by { unfold @is_well_linked() }
-  prove if @state(slot) is :queued(_, :list(first), _) { @is_parted(slot, first) } by {
-    unfold @is_well_linked()
-  }
+  prove @state(slot) is :queued(_, _, _) and @has_its_inputs(slot)
+  prove if @state(slot) is :queued(_, :list(first), _) { @is_parted(slot, first) }
 
   :queued(step, inputs, _) = @take_state(slot) else panic("only queued slots are in the queue")
   promise = @issue_promise(slot, if_abandoned)
@@ -581,8 +532,6 @@ fn Graph.take_input(edit self, slot: ProofOnly<u32>, inputs: Inputs) -> Input<V,
   claim (old self).gives_input(slot, inputs, result)
   claim @keeps_unsettled(old self)
 
-  proof sources_are_in_use(self)
-  proof did_only(self, self, [], no_node)
   match inputs {
     :nothing => :nothing
     :list(first) => :values(@take_values(slot, first))

@@ -193,7 +193,6 @@ fn Graph.add_handle(edit self, slot: u32) -> Future {
     and @keeps_siblings(old self, [])
     and @keeps_states(old self, [])
 
-  proof unfold @is_well_linked()
   link = @links.add(Link { source: slot, role: :handle })
   edit source = @slots[slot]
   source.holds += 1
@@ -254,11 +253,9 @@ fn Graph.issue_promise(edit self, slot: u32, take if_abandoned: IfAbandoned<S>) 
   claim @is_sound() and @keeps_states(old self, [slot])
   claim @has_issued(old self, result) and result.slot == slot
 
-  proof unfold @is_well_linked()
   @last_serial += 1
   @open_promises += 1
   @slots[slot].state = :promised(@last_serial, if_abandoned)
-  proof is_still_well_linked(self)
   Promise { table: @key, slot, serial: @last_serial }
 }
 
@@ -318,7 +315,6 @@ fn Graph.vacate(edit self, slot: u32) {
     and @slots[slot].holds == 0
   claim @is_sound() and @has_recycled(old self, slot) and @keeps_states(old self, [slot])
 
-  proof unfold @is_well_linked()
   proof are_counted(@links, slot, no_node)
 
   @slots[slot].state = :vacant(@first_vacant)

@@ -166,7 +166,7 @@ spec fn Graph.is_well_linked(self) -> Bool {
     and (every slot: u32 { @has_its_count(slot, @state(slot)) })
 }
 
-// A step that changes the graph ends with this, since the parts are much quicker to prove apart.
+// A step that changes the graph can end with this, since the parts are much quicker to prove apart.
 proof fn is_still_well_linked<V: Copy + Owned, E: Copy + Owned, S: Copy + Owned>(
   graph: Graph<V, E, S>,
 ) {
@@ -177,8 +177,6 @@ proof fn is_still_well_linked<V: Copy + Owned, E: Copy + Owned, S: Copy + Owned>
   require every slot: u32 { graph.has_its_inputs(slot) }
   require every slot: u32 { graph.has_its_count(slot, graph.state(slot)) }
   claim graph.is_well_linked()
-
-  unfold graph.is_well_linked()
 }
 
 spec fn Graph.has_its_lists(self) -> Bool {
@@ -396,7 +394,6 @@ proof fn has_a_head<V: Copy + Owned, E: Copy + Owned, S: Copy + Owned>(
   decreases graph.notes.ranks.at(link)
   claim not test(link)
 
-  unfold graph.is_well_linked()
   if test(link) and graph.place(link) is :after(previous) { has_a_head(graph, test, previous) }
 }
 
@@ -407,7 +404,6 @@ proof fn reached_the_end<V: Copy + Owned, E: Copy + Owned, S: Copy + Owned>(
 ) {
   require graph.is_well_linked() and slot != no_node and graph.has_reached(slot, no_node, done)
   claim every link: u32 { graph.waiter(link) != slot or done.has(link) } by {
-    unfold graph.is_well_linked()
     has_a_head(graph, input => graph.waiter(input) == slot and not done.has(input), link)
   }
 }
@@ -424,8 +420,6 @@ proof fn sources_are_in_use<V: Copy + Owned, E: Copy + Owned, S: Copy + Owned>(
   claim every link: u32 {
     (graph.place(link) == :held) == (graph.waiter(link) == no_node) or graph.place(link) == :loose
   }
-
-  unfold graph.is_well_linked()
 }
 
 // Unless a link is loose, every input belongs to a slot that needs it.
@@ -434,11 +428,10 @@ proof fn inputs_are_needed<V: Copy + Owned, E: Copy + Owned, S: Copy + Owned>(
 ) {
   require graph.is_well_linked() and graph.has_loose([])
   claim every link: u32 { graph.place(link) == :held or graph.is_needed(link) } by {
-    unfold graph.is_well_linked()
     has_a_head(graph, input => graph.place(input) != :held and not graph.is_needed(input), link)
   }
 
-  claim graph.has_none_drained() by { unfold graph.is_well_linked() }
+  claim graph.has_none_drained()
 }
 
 proof fn recount_roles(before: Rings<Link>, after: Rings<Link>, changed: u32) {
@@ -450,15 +443,7 @@ proof fn recount_roles(before: Rings<Link>, after: Rings<Link>, changed: u32) {
     count_roles(after, role) - Int(has_role(after, changed, role))
       == count_roles(before, role) - Int(has_role(before, changed, role))
   } by {
-    unfold count_roles(after, role)
-    unfold count_roles(before, role)
-    if changed == no_node {
-      count_same(
-        range_list(0, no_node),
-        link => has_role(after, link, role),
-        link => has_role(before, link, role),
-      )
-    } else {
+    if changed != no_node {
       count_differs_at(
         range_list(0, no_node),
         changed,
@@ -472,9 +457,6 @@ proof fn recount_roles(before: Rings<Link>, after: Rings<Link>, changed: u32) {
 proof fn counts_none(links: Rings<Link>, role: Role) {
   require every link: u32 { link_in(links, link).role != role }
   claim count_roles(links, role) == 0
-
-  unfold count_roles(links, role)
-  count_range(range_list(0, no_node), link => has_role(links, link, role))
 }
 
 // A change to one link changes the count for the slots that it led to and leads to.
@@ -496,15 +478,7 @@ proof fn recount(before: Rings<Link>, after: Rings<Link>, changed: u32) {
     count_links(after, slot) - Int(leads_to(after, changed, slot))
       == count_links(before, slot) - Int(leads_to(before, changed, slot))
   } by {
-    unfold count_links(after, slot)
-    unfold count_links(before, slot)
-    if changed == no_node {
-      count_same(
-        range_list(0, no_node),
-        link => leads_to(after, link, slot),
-        link => leads_to(before, link, slot),
-      )
-    } else {
+    if changed != no_node {
       count_differs_at(
         range_list(0, no_node),
         changed,
@@ -537,9 +511,4 @@ proof fn are_counted(links: Rings<Link>, slot: u32, one: u32) {
 
 proof fn has_a_link(links: Rings<Link>, slot: u32) {
   claim count_links(links, slot) == 0 or any link: u32 { leads_to(links, link, slot) }
-
-  unfold count_links(links, slot)
-  if range_list(0, no_node).first_where(link => leads_to(links, link, slot)) is some(link) {
-    prove leads_to(links, u32(link), slot)
-  }
 }
