@@ -289,3 +289,23 @@ test "a worker whose steps never wait lets a timer fire within its time slice" {
   // It was canceled between two steps, so it had none in hand to interrupt.
   expect Futures.collect(endless) is none
 }
+
+test "workers of a closed table stay for an abandoned step, and run what it starts as it ends" {
+  sim.set_max_delay(0ms)
+  _ = tasks.all(
+    () => {
+      expect futures.wait(Futures, Futures.start(:give(0)), timeout: 1s) fails :timed_out
+      Futures.close()
+    },
+    () => futures.work(Futures, (step, input) => {
+      if step != :give(0) { return perform(step, input) }
+      _ = tasks.sleep(1h)
+      as_cleanup(() => {
+        _ = tasks.sleep(10ms)
+        :value(futures.wait(Futures, Futures.start(:give(1)), timeout: 1s) catch _ { 0 })
+      })
+    }),
+  )
+
+  expect Events.count(:ran(:give(1))) == 1
+}
