@@ -135,4 +135,7 @@ fn Graph.wake_a_worker(edit self) {
   @has_work.wake_one()
 }
 
-fn Graph.is_finished(self) -> Bool { @is_closed and @open_promises == 0 and @queue.is_empty() }
+// A step that has been abandoned has no promise, but it can add more work until it returns.
+fn Graph.is_finished(self) -> Bool {
+  @is_closed and @open_promises == 0 and @queue.is_empty() and @abandoned_workers.is_empty()
+}
