@@ -309,3 +309,20 @@ test "workers of a closed table stay for an abandoned step, and run what it star
 
   expect Events.count(:ran(:give(1))) == 1
 }
+
+test "a backlog of steps doesn't keep the thread from its other tasks" {
+  sim.set_max_delay(0ms)
+  for _ in 0..300 { Futures.detach(Futures.start(:spin)) }
+  _ = tasks.race(
+    () => {
+      _ = tasks.sleep(1s)
+      start = Clock.monotonic()
+      _ = tasks.sleep(0s)
+      expect Clock.monotonic() - start <= 2ms
+    },
+    () => futures.work(Futures, (step, input) => {
+      sim.block_core(1ms)
+      perform(step, input)
+    }),
+  )
+}
