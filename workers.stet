@@ -3,7 +3,7 @@
 
 part of futures
 
-// A busy worker lets its thread's other tasks run this often. The count is for a user's tests,
+// Busy workers let their thread's other tasks run this often. The count is for a user's tests,
 // where the clock stands still until something waits.
 const time_slice = 1ms
 const steps_per_slice = 4096
@@ -22,15 +22,22 @@ pub fn work<V: Copy + Owned, E: Copy + Owned, S: Copy + Owned>(
 ) uses tasks, Clock.monotonic {
   require max_steps >= 1
 
-  tasks.each_index(max_steps, _ => {
-    alarm = tasks.Notify.new()
+  with Slices = TimeSlice { start: Clock.monotonic() } {
+    tasks.each_index(max_steps, _ => run_worker(table, perform))
+  }
+}
 
-    // `tasks.cancel_on_wake` would be cheaper, but a stray wake would cancel a step that's wanted.
-    while tasks.cancel_when(
-      () => run_jobs(table, alarm, perform),
-      () => { _ = alarm.wait_until(() => table.is_abandoned(alarm)) },
-    ) == :abandoned {}
-  })
+fn run_worker<V: Copy + Owned, E: Copy + Owned, S: Copy + Owned>(
+  table: port Table<V, E, S>,
+  perform: concurrent fn(take S, take Input<V, E>) -> Reply<V, E>,
+) {
+  alarm = tasks.Notify.new()
+
+  // `tasks.cancel_on_wake` would be cheaper, but a stray wake would cancel a step that's wanted.
+  while tasks.cancel_when(
+    () => run_jobs(table, alarm, perform),
+    () => { _ = alarm.wait_until(() => table.is_abandoned(alarm)) },
+  ) == :abandoned {}
 
   // A canceled worker may have been given a wake that it never acted on.
   table.work_signal().wake_all()
@@ -45,34 +52,58 @@ fn run_jobs<V: Copy + Owned, E: Copy + Owned, S: Copy + Owned>(
   perform: concurrent fn(take S, take Input<V, E>) -> Reply<V, E>,
 ) -> Pause {
   has_work = table.work_signal()
-  var turn = Turn<V, E, S>.idle, slice_start = Clock.monotonic(), steps = 0
+  var turn = Turn<V, E, S>.idle
   loop {
     match take turn {
       :finished => return :stopped
       :abandoned => return :abandoned
       :idle => {
-        :ok(next) = has_work.wait_for_item(() => table.poll(alarm)) else return :stopped
+        :ok(next) = has_work.wait_for_item(() => {
+          if Slices.is_over(Clock.monotonic()) { some(:give_way) } else { table.poll(alarm) }
+        }) else return :stopped
+
         turn = next
       }
+      :give_way => {
+        number = Slices.current()
+        _ = tasks.sleep(0s)
+        Slices.start_after(number, Clock.monotonic())
+        turn = :idle
+      }
       :run(Job { step, input, promise }) => {
+        Slices.count_step()
         reply = perform(step, input)
         if tasks.is_canceled() { return table.interrupt(alarm, promise, reply) }
 
         // It never yields with a job in hand, which another thread could be running.
-        steps += 1
-        is_due = steps == steps_per_slice or Clock.monotonic() - slice_start >= time_slice
-        turn = table.finish(alarm, promise, reply, not is_due)
-        if is_due {
-          _ = tasks.sleep(0s)
-          (slice_start, steps) = (Clock.monotonic(), 0)
-        }
+        turn = table.finish(alarm, promise, reply, not Slices.is_over(Clock.monotonic()))
       }
     }
   }
 }
 
 // What a worker does next.
-internal type Turn<V, E, S> = run(Job<V, E, S>) | idle | abandoned | finished
+internal type Turn<V, E, S> = run(Job<V, E, S>) | idle | give_way | abandoned | finished
+
+// The workers of one call of `work` share a time slice. With one each, another task would wait for
+// all of them in turn.
+shared port Slices = TimeSlice { is_over, count_step, current, start_after }
+
+type TimeSlice { number: Int = 0, start: MonotonicTime, steps: Int = 0 }
+
+// Each slice has room for one step, however fast the clock goes.
+fn TimeSlice.is_over(self, now: MonotonicTime) -> Bool {
+  @steps >= steps_per_slice or (@steps > 0 and now - @start >= time_slice)
+}
+
+fn TimeSlice.count_step(edit self) { @steps += 1 }
+
+fn TimeSlice.current(self) -> Int { @number }
+
+// Of the workers that gave way when a slice ended, only the first to come back starts the next.
+fn TimeSlice.start_after(edit self, ended: Int, now: MonotonicTime) {
+  if ended == @number { self = TimeSlice { number: ended + 1, start: now } }
+}
 
 internal fn Table.work_signal(self) -> tasks.Notify { @graph.has_work }
 
