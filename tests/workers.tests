@@ -326,3 +326,31 @@ test "a backlog of steps doesn't keep the thread from its other tasks" {
     }),
   )
 }
+
+test "a wait whose request is stopped by a panic abandons its work" {
+  sim.allow_panics(1)
+  race_with_workers(() => {
+    expect tasks.isolated(
+      () => tasks.all(
+        () => futures.wait(Futures, Futures.start(:slow(1h, 1))) catch _ { 0 },
+        () => if tasks.sleep(10m) == :woke { panic("a bug") },
+      ).0
+    ) fails tasks.StopReport { reason: :panic, .. }
+  })
+
+  expect Events.count(:canceled(:slow(1h, 1))) == 1
+}
+
+test "a call of work that's stopped by a panic has its running steps interrupted" {
+  sim.allow_panics(1)
+  (broken, bystander) = (Futures.start(:give(0)), Futures.start(:slow(1h, 1)))
+  Futures.close()
+  expect tasks.isolated(() => futures.work(Futures, (step, input) => {
+    if step == :give(0) and tasks.sleep(10m) == :woke { panic("a bug") }
+    perform(step, input)
+  })) fails tasks.StopReport { reason: :panic, .. }
+
+  expect tasks.within(1h, () => futures.work(Futures, perform)) is :whole(_)
+  expect Futures.collect(broken) == :failure(:interrupted)
+  expect Futures.collect(bystander) == :failure(:interrupted)
+}
