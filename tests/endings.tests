@@ -2,6 +2,7 @@
 
 import cores
 import futures { Input, Reply, Table }
+import sim
 import tasks
 
 // A step takes `time` unless it's canceled, and then `wind_down` in any case. Its caller waits for
@@ -48,4 +49,65 @@ test "no call of work returns while a step is under way or still to come" (erran
     futures.work(Futures, perform, max_steps: 2)
     expect UnderWay.total() == 0 and Futures.slots_in_use() == 0
   }))
+}
+
+// What cuts a call short, and after how many milliseconds. A panic stops it with no more of its
+// code run, as one in a server's request does.
+type Ending = deadline(u8) | cancel(u8) | panic(u8)
+
+fn run_until(ending: Ending, call: concurrent fn()) {
+  match ending {
+    :deadline(time) => tasks.limit_waits(ms(time), call)
+    :cancel(time) => tasks.cancel_when(call, () => { _ = tasks.sleep(ms(time)) })
+    :panic(time) => tasks.isolated(() => tasks.cancel_when(call, () => {
+      if tasks.sleep(ms(time)) == :woke { panic("a bug") }
+    })) catch tasks.StopReport(_) {}
+  }
+}
+
+test "however a wait ends, its work is abandoned and its slot recycled" (endings: List<Ending>) {
+  sim.allow_panics(endings.size)
+  simulate(only: [], () => cores.each(3, core => if core == 0 {
+    tasks.each_index(endings.size, at => run_until(endings[at], () => {
+      _ = futures.wait(Futures, Futures.promise().1) catch :interrupted { 0 }
+    }))
+
+    Futures.close()
+  } else {
+    expect tasks.within(24h, () => futures.work(Futures, perform, max_steps: 2)) is :whole(_)
+  }))
+
+  expect Futures.slots_in_use() == 0
+}
+
+// One thread's calls of `work` are cut short, one after another. The other's lasts, or begins only
+// after them.
+test "however a call of work ends, no future is left waiting" (
+  errands: List<Errand>,
+  endings: List<Ending>,
+  has_relief: Bool,
+) {
+  sim.allow_panics(endings.size)
+  simulate(only: [], () => cores.each(3, core => if core == 0 {
+    tasks.each_index(errands.size, at => {
+      future = Futures.start(:run(errands[at]))
+      _ = futures.wait(Futures, Futures.share(future), ms(errands[at].patience)) catch _ { 0 }
+      if at % 2 == 0 { return Futures.release(future) }
+      _ = futures.wait(Futures, future, timeout: 24h) catch :interrupted { 0 }
+    })
+
+    Futures.close()
+  } else {
+    if core == 1 {
+      for ending in endings {
+        run_until(ending, () => futures.work(Futures, perform, max_steps: 2))
+      }
+    }
+
+    if has_relief == (core == 2) {
+      expect tasks.within(24h, () => futures.work(Futures, perform, max_steps: 2)) is :whole(_)
+    }
+  }))
+
+  expect Futures.slots_in_use() == 0
 }
