@@ -20,6 +20,8 @@
 - A combinator releases its other inputs as soon as it's decided, without waiting for its step to run.
 - A promise's cleanup runs only if the promise is abandoned unused. Replying `:follow` uses it.
 - If a call of `work` is canceled, its running steps fail with `:interrupted` whatever they reply, since they may be half done. Queued steps stay for another worker.
+- The workers of a closed table stay until every step has returned, even one that has been abandoned.
+- Between steps, a call of `work` lets its thread's other tasks run every millisecond, however many steps are queued.
 - A closed table still accepts work. What's added after the workers have returned waits for the next call of `work`.
 - A table can't be copied, and a handle or a promise works only with the table that made it.
 - The table never shrinks. It keeps its slots for reuse.

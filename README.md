@@ -58,7 +58,8 @@ Add the package with `stet add DIR acme/futures`, and put `may use tasks, Clock`
 - **A step replies** with `:value`, `:error` or `:follow(future)`. Following is a tail call, so a loop or a retry is `:follow(Futures.start(:next_round))`, and it reuses the same few slots.
 - **A step may wait.** Each thread has up to 256 under way, unless you pass `max_steps` to `work`. Have a step `:follow` another step's future and not `wait` for it, or all of those places can fill up with steps that wait for queued ones.
 - **An abandoned step** never starts, or has its waits canceled and its reply dropped. In a long computation, call `tasks.yield_now()` and stop when it returns false.
-- **A panic in a step ends the program.** To fail only its future, run the step in `tasks.isolated`, and reply with an error.
+- **A panic in a step ends the program,** or the request or `tasks.isolated` call that `work` is in. To fail only its future, run the step in `tasks.isolated`, and reply with an error.
+- **If a panic or a limit stops a call of `work` or `wait`,** another call of `work` clears up, as soon as there is one. The steps that were running fail with `:interrupted`, and the handle that was being waited on is released. Any other handle that the stopped code held is just dropped.
 - **A shared result is copied for each reader,** so put a large one in a `Frozen`.
 
 ## Speed
@@ -90,7 +91,8 @@ The proofs stop here:
 
 **Only tested:**
 - The order in which steps are handed out, a combinator's values, and cleanup steps. These and the rules above are compared with a slow model on generated calls (tests/agreement.tests). Where one call settles more inputs than a quorum wants, any of them may be chosen.
-- Waking the workers, their time slice, canceling and interrupting steps, closing, and `wait`, with races in many simulated orders (tests/workers.tests) and on real threads (test/races.stet).
+- Waking the workers, canceling and interrupting steps, closing, and `wait`, with races in many simulated orders (tests/workers.tests) and on real threads (test/races.stet).
+- On generated workloads, when `work` returns and what's left after a deadline, a cancel or a panic (tests/endings.tests), and the workers' time slice (tests/slices.tests).
 - That nothing is left of a wait, or of a worker's alarm (futures.tests).
 - Chains, loops and combinators of a million steps, for their answers, their stack and their slots (test/million.stet).
 

@@ -5,7 +5,7 @@
 
 pub module
 
-part slots, settling, combining, abandoning, workers, waiting, soundness, progress, rules
+part slots, settling, combining, abandoning, workers, waiting, stops, soundness, progress, rules
 
 import tasks
 import ./core/rings { Ring, Rings, no_node }
@@ -23,7 +23,7 @@ pub type Failure<E> =
   | error(E)
   // A combinator was asked for more results than it had inputs.
   | too_few_inputs
-  // The task that was running the step was canceled, or the one that called `wait` was.
+  // The step's worker was canceled or stopped, or the task that called `wait` was canceled.
   | interrupted
   // The timeout of a `wait` ran out.
   | timed_out

@@ -16,6 +16,7 @@ fn Table.is_empty(self) -> Bool {
     and @graph.links.size == 0
     and @graph.open_promises == 0
     and @graph.watchers.is_empty()
+    and @graph.workers.is_empty()
     and @graph.abandoned_workers.is_empty()
     and @graph.announcing.is_empty()
     and @graph.dropping.is_empty()
@@ -353,7 +354,7 @@ test "a wait leaves nothing behind, whether or not its future settles" {
 
 test "a worker leaves nothing behind, whether its step is abandoned or interrupted" {
   var table = Numbers.new()
-  alarm = tasks.Notify.new()
+  alarm = table.enlist()
   future = table.start(:give(1))
   some(:run(job)) = table.poll(alarm) else panic("a step is ready")
   reply: Reply<Int, Text> = :follow(table.start(:give(2)))
@@ -365,6 +366,8 @@ test "a worker leaves nothing behind, whether its step is abandoned or interrupt
     expect table.collect(future) == :failure(:interrupted)
   }
 
+  expect not table.is_abandoned(alarm)
+  table.dismiss(alarm)
   expect table.is_empty()
 }
 

@@ -26,10 +26,14 @@ type Graph<V: Copy + Owned, E: Copy + Owned, S: Copy + Owned> {
   has_work: tasks.Notify,
   is_wake_pending: Bool = false,
   is_closed: Bool = false,
+  // Each worker, by its alarm.
+  workers: Map<tasks.Notify, Caller> = Map(),
   // The alarm of each worker whose step has been abandoned and hasn't returned yet.
   abandoned_workers: Set<tasks.Notify> = Set(),
-  // The alarm of each task that's in `wait`, by its handle's link.
-  watchers: Map<u32, tasks.Notify> = Map(),
+  // Each task that's in `wait`, by its handle's link.
+  watchers: Map<u32, Watcher> = Map(),
+  // This is woken when a worker or a watcher has been stopped.
+  has_stop: tasks.Notify,
   notes: ProofOnly<Notes> = proof_only(Notes {}),
   // How often each slot has been recycled, so that a proof can tell its futures apart.
   generations: ProofOnly<Column> = proof_only(Column {}),
@@ -43,6 +47,7 @@ fn Graph.new() -> Graph<V, E, S> {
   Graph {
     key: tasks.Notify.new(),
     has_work: tasks.Notify.new(),
+    has_stop: tasks.Notify.new(),
     links: Rings.new(),
     queue: Ring.new(),
   }

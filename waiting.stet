@@ -5,7 +5,8 @@ part of futures
 // Waits for a future, and returns its value or fails with its failure. It fails with `:timed_out`
 // after `timeout`, and with `:interrupted` if this task is canceled or passes its deadline.
 //
-// However it ends, the handle is released. To keep the work going after a timeout, pass a `share`.
+// However it ends, the handle is released. If a panic or a limit stops this task, a call of `work`
+// does that for it. To keep the work going after a timeout, pass a `share`.
 pub fn wait<V: Copy + Owned, E: Copy + Owned, S: Copy + Owned>(
   table: port Table<V, E, S>,
   take future: Future,
@@ -20,19 +21,24 @@ pub fn wait<V: Copy + Owned, E: Copy + Owned, S: Copy + Owned>(
   }
 }
 
+type Watcher { alarm: tasks.Notify, caller: Caller }
+
 // Returns true if the future has settled, and otherwise has `alarm` woken when it does.
-internal fn Table.watch(edit self, future: Future, alarm: tasks.Notify) -> Bool {
+internal fn Table.watch(edit self, future: Future, alarm: tasks.Notify) -> Bool uses tasks {
   claim result == ((old @graph).outcome_at(future.link) is not none)
   claim @graph.follows_from(old @graph)
 
   link = @graph.link_of(future)
   if @graph.has_settled(link) { return true }
   @graph.set_role(link, :watched)
-  @graph.watchers[link] = alarm
+  if not @graph.watchers.has(link) {
+    @graph.watchers[link] = Watcher { alarm, caller: @graph.note_caller() }
+  }
+
   false
 }
 
 internal fn Table.end_watch(edit self, take future: Future) -> Outcome<V, E>? uses tasks {
-  _ = @graph.watchers.swap_remove(future.link)
+  if @graph.watchers.swap_remove(future.link) is some(watcher) { watcher.caller.end_wake.cancel() }
   @collect(future)
 }

@@ -14,7 +14,8 @@ const steps_per_slice = 4096
 // `perform` is called with no lock held, and may wait and use the table. Up to `max_steps` calls
 // are under way at once. If a step is abandoned, its waits are canceled and its reply is dropped.
 // If this task is canceled, the steps that are running fail with `:interrupted`, and those that are
-// queued stay queued.
+// queued stay queued. If a panic or a limit stops it, another call of `work` fails them in its
+// place.
 pub fn work<V: Copy + Owned, E: Copy + Owned, S: Copy + Owned>(
   table: port Table<V, E, S>,
   perform: concurrent fn(take S, take Input<V, E>) -> Reply<V, E>,
@@ -23,7 +24,10 @@ pub fn work<V: Copy + Owned, E: Copy + Owned, S: Copy + Owned>(
   require max_steps >= 1
 
   with Slices = TimeSlice { start: Clock.monotonic() } {
-    tasks.each_index(max_steps, _ => run_worker(table, perform))
+    tasks.cancel_when(
+      () => tasks.each_index(max_steps, _ => run_worker(table, perform)),
+      () => watch_for_stops(table),
+    )
   }
 }
 
@@ -31,7 +35,7 @@ fn run_worker<V: Copy + Owned, E: Copy + Owned, S: Copy + Owned>(
   table: port Table<V, E, S>,
   perform: concurrent fn(take S, take Input<V, E>) -> Reply<V, E>,
 ) {
-  alarm = tasks.Notify.new()
+  alarm = table.enlist()
 
   // `tasks.cancel_on_wake` would be cheaper, but a stray wake would cancel a step that's wanted.
   while tasks.cancel_when(
@@ -39,8 +43,7 @@ fn run_worker<V: Copy + Owned, E: Copy + Owned, S: Copy + Owned>(
     () => { _ = alarm.wait_until(() => table.is_abandoned(alarm)) },
   ) == :abandoned {}
 
-  // A canceled worker may have been given a wake that it never acted on.
-  table.work_signal().wake_all()
+  table.dismiss(alarm)
 }
 
 type Pause = abandoned | stopped
@@ -103,6 +106,22 @@ fn TimeSlice.current(self) -> Int { @number }
 // Of the workers that gave way when a slice ended, only the first to come back starts the next.
 fn TimeSlice.start_after(edit self, ended: Int, now: MonotonicTime) {
   if ended == @number { self = TimeSlice { number: ended + 1, start: now } }
+}
+
+// Returns a new worker's alarm.
+internal fn Table.enlist(edit self) -> tasks.Notify uses tasks {
+  alarm = tasks.Notify.new()
+  @graph.workers[alarm] = @graph.note_caller()
+  alarm
+}
+
+internal fn Table.dismiss(edit self, alarm: tasks.Notify) uses tasks {
+  caller = @graph.workers.swap_remove(alarm) else panic("a worker is dismissed once")
+  caller.end_wake.cancel()
+  _ = @graph.abandoned_workers.swap_remove(alarm)
+
+  // It may have been given a wake that it never acted on.
+  @graph.has_work.wake_all()
 }
 
 internal fn Table.work_signal(self) -> tasks.Notify { @graph.has_work }
