@@ -81,7 +81,7 @@ Those steps do nothing, so more threads only compete for the table's one lock. S
 - **Work that's waited for is never abandoned.** A handle, or an input that's still needed, keeps leading to the same future, unless that follows another and is replaced by it. A detached handle is dropped only once its future has settled. `release`, `detach` and `collect` never settle or queue a future that remains. That a running step is canceled only if it's abandoned, or its worker is canceled, is only tested.
 - **Slots and links don't leak.** A slot is in use exactly when a handle or an input leads to it. Every link belongs to a handle, to an input that's still needed, or to a queued step. Futures that wait for each other in a cycle still count as in use. That a detached handle does go once it has settled, that a loop needs only a few slots, that freed memory is reused, and that `slots_in_use` counts correctly, are only tested.
 
-Most of the claims are on the table's methods in futures.stet, and in rules.stet and proved.stet. What's done with an input's outcome is claimed of `resume` and `count_input`, and when a detached handle may go, of `let_go`. soundness.stet and progress.stet define their terms. To read the code without its proofs, run `stet doc FILE --code`. Proving it all from scratch takes about five minutes, which a program that imports the package doesn't pay.
+Most of the claims are on the table's methods in futures.stet, and in rules.stet and proved.stet. What's done with an input's outcome is claimed of `tell` and the functions below it, and when a detached handle may go, of `let_go`. soundness.stet and progress.stet define their terms. To read the code without its proofs, run `stet doc FILE --code`. Proving it all from scratch takes about five minutes, which a program that imports the package doesn't pay.
 
 The proofs stop here:
 - They're about calls that return. That no call panics or loops forever is only tested.

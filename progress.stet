@@ -237,6 +237,25 @@ spec fn Graph.has_combined(
   }
 }
 
+// Whether the future in `slot` has done what it should with the outcome of its input at `link`.
+spec fn Graph.has_heard(self, before: Graph<V, E, S>, slot: u32, link: u32) -> Bool {
+  :settled(outcome) = before.state(before.source(link)) else return false
+  if before.state(slot) is :combining(_, _, _) {
+    @has_acted_on(before, slot, outcome)
+  } else {
+    @has_resumed(before, slot, outcome)
+  }
+}
+
+// A continuation's step is queued if the outcome is one that it's for. Any other is passed on.
+spec fn Graph.has_resumed(self, before: Graph<V, E, S>, slot: u32, outcome: Outcome<V, E>) -> Bool {
+  if before.state(slot) is :chained(_, trigger, _) and not skips(trigger, outcome) {
+    @state(slot) is :queued(_, _, _)
+  } else {
+    @ends_with(before, slot, outcome)
+  }
+}
+
 // Whether a combinator has done what it should, having counted an input's outcome.
 spec fn Graph.has_acted_on(
   self,

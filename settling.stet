@@ -382,6 +382,7 @@ fn Graph.tell(edit self, link: u32) {
   proved require every other: u32 { other == link or not @is_due(other) }
   claim @is_calm() and @adds_no_waiter(old self)
   claim @follows_from(old self)
+  claim if (old self).role(link) is :input(slot) { @has_heard(old self, slot, link) }
 
   match @links.at(link).role {
     :handle => {}
@@ -396,6 +397,7 @@ fn Graph.tell(edit self, link: u32) {
 fn Graph.hear(edit self, slot: u32, link: u32) {
   proved require @can_hear(slot, link) and every other: u32 { other == link or not @is_due(other) }
   claim @is_calm() and @adds_no_waiter(old self) and @follows_from(old self)
+  claim @has_heard(old self, slot, link)
 
   if @slots[slot].state is :combining(_, _, _) {
     @count_input(slot, link)
@@ -408,14 +410,8 @@ fn Graph.hear(edit self, slot: u32, link: u32) {
 fn Graph.resume(edit self, slot: u32, link: u32) {
   proved require @can_hear(slot, link)
   claim @is_calm() and @adds_no_waiter(old self) and @follows_from(old self)
-
-  // A continuation's step is queued if the outcome is one that it's for. Any other is passed on.
   claim (old self).state((old self).source(link)) is :settled(outcome)
-    and if (old self).state(slot) is :chained(_, trigger, _) and not skips(trigger, outcome) {
-      @state(slot) is :queued(_, _, _)
-    } else {
-      @ends_with(old self, slot, outcome)
-    }
+    and @has_resumed(old self, slot, outcome)
 
   proof inputs_are_needed(self)
   proof sources_are_in_use(self)
