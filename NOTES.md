@@ -1,8 +1,10 @@
 # Notes
 
 ## Open questions
-- **What should happen to a future that waits for itself?** The spec doesn't say. It takes a step or a promise that follows one of its own dependents. Such a cycle never settles by itself and keeps its slots, since looking for one would cost a search at every `:follow`. Other futures aren't affected.
-- **Which results does "any chosen number" give?** The first ones to succeed, listed in the order of the inputs, so that `all` is the case where the number is every input.
+- **What should happen to a future that waits for itself?** The spec doesn't say. It takes a step or a promise that follows one of its own dependents. Such a cycle never settles by itself and keeps its slots, since looking for one would cost a search at every `:follow`. It also keeps alive whatever else it waits for, such as a combinator's other inputs, even once every handle has gone. If one of those is a promise that nobody settles, its cleanup never runs, and a closed table's workers never return.
+- **Which results does "any chosen number" give?** The first ones to succeed, listed in the order of the inputs, so that `all` is the case where the number is every input. The table doesn't record when a future settled, so of those that beat the making of the combinator, the first in the list wins.
+- **Should the compiler refuse a handle that's just dropped?** Today it's accepted, and its slot is never recycled. That's easy to do by mistake: start two futures, and have the `wait` for the first one fail. Making a Future `must finish` would catch it, but every caller would have to release its handles on each path that fails.
+- **Should a step that's in `wait` count against `max_steps`?** Today it does, so if 256 steps on each thread wait for steps that are still queued, none of them ever ends. Letting more start would end that, but `max_steps` would no longer be a limit.
 
 ## Rules that always hold
 1. A future settles once. Whoever tries to settle it later is told no, and changes nothing.

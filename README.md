@@ -54,7 +54,7 @@ Add the package with `stet add DIR acme/futures`, and put `may use tasks, Clock`
 | `next_job()` | Takes a step, to run from a loop of your own and then `settle`. That needs no port, lock or thread. |
 | `slots_in_use()`, `capacity()` | The number of slots now, and at the peak. |
 
-- **Each handle is given up once.** Every call above that takes one uses it up, except `share` and `peek`, and the compiler refuses a second use. A handle that you just drop keeps its slot and its work alive, so `release` it.
+- **Each handle is given up once.** Every call above that takes one uses it up, except `share` and `peek`, and the compiler refuses a second use. A handle that you just drop keeps its slot and its work alive, so `release` it, even on a path that fails. To wait for several, combine them with `all` first, since a failed `wait` would drop the others.
 - **A step replies** with `:value`, `:error` or `:follow(future)`. Following is a tail call, so a loop or a retry is `:follow(Futures.start(:next_round))`, and it reuses the same few slots.
 - **A step may wait.** Each thread has up to 256 under way, unless you pass `max_steps` to `work`. Have a step `:follow` another step's future and not `wait` for it, or all of those places can fill up with steps that wait for queued ones.
 - **An abandoned step** never starts, or has its waits canceled and its reply dropped. In a long computation, call `tasks.yield_now()` and stop when it returns false.
@@ -79,7 +79,7 @@ Those steps do nothing, so more threads only compete for the table's one lock. S
 - **A continuation runs once.** When a call returns, none is still waiting for a future that has settled. Its step has been queued, or skipped because the outcome wasn't one that it's for. A queued step is handed out at most once, with its input's outcome, and `next_job` returns none only if no step is queued.
 - **A combinator acts on its verdict.** One that's still waiting has too few successes, and enough inputs left. As it counts each input, it succeeds if that makes enough, fails with that input's failure if too few remain, and otherwise goes on waiting. Its step gets as many values as it wanted. That they're the right values, in the right order, is only tested.
 - **Work that's waited for is never abandoned.** A handle, or an input that's still needed, keeps leading to the same future, unless that follows another and is replaced by it. A detached handle is dropped only once its future has settled. `release`, `detach` and `collect` never settle or queue a future that remains. That a running step is canceled only if it's abandoned, or its worker is canceled, is only tested.
-- **Slots and links don't leak.** A slot is in use exactly when a handle or an input leads to it. Every link belongs to a handle, to an input that's still needed, or to a queued step. Futures that wait for each other in a cycle still count as in use. That a detached handle does go once it has settled, that a loop needs only a few slots, that freed memory is reused, and that `slots_in_use` counts correctly, are only tested.
+- **Slots and links don't leak.** A slot is in use exactly when a handle or an input leads to it. Every link belongs to a handle, to an input that's still needed, or to a queued step. A handle that you just drop still counts as in use, and so do futures that wait for each other in a cycle. That a detached handle does go once it has settled, that a loop needs only a few slots, that freed memory is reused, and that `slots_in_use` counts correctly, are only tested.
 
 Most of the claims are on the table's methods in futures.stet, and in rules.stet and proved.stet. What's done with an input's outcome is claimed of `tell` and the functions below it, and when a detached handle may go, of `let_go`. soundness.stet and progress.stet define their terms. To read the code without its proofs, run `stet doc FILE --code`. Proving it all from scratch takes about five minutes, which a program that imports the package doesn't pay.
 
@@ -87,6 +87,7 @@ The proofs stop here:
 - They're about calls that return. That no call panics or loops forever is only tested.
 - They're about the table, one call at a time. Of `work` and `wait`, all that's proved is that the calls they make keep the table sound, and take no future back to an earlier stage.
 - They follow an outcome from one future to the next. That it arrives unchanged at the far end of a chain, or through a `:follow`, is only tested.
+- Three rules are proved of the functions that carry them out, and not of a whole call: that a combinator is decided only by counting an input, that a follower is replaced only by the future that it follows, and that a detached handle stays with its future. That no other code breaks them is only tested. So is that a combinator made from inputs that have already settled isn't decided too soon.
 - They're made for `Table<Int, Int, Int>`, and for the types in demo/ and test/.
 
 **Only tested:**
