@@ -21,7 +21,9 @@ fn Counter.total(self) -> Int { @count }
 // The steps that have begun and haven't returned.
 locked port UnderWay = Counter { add, total }
 
-with Futures = Table<Int, Text, Step>.new(), UnderWay = Counter {}
+locked port Begun = Counter { add, total }
+
+with Futures = Table<Int, Text, Step>.new(), UnderWay = Counter {}, Begun = Counter {}
 
 fn ms(count: u8) -> Duration { Duration.from_ms(count) }
 
@@ -106,6 +108,37 @@ test "however a call of work ends, no future is left waiting" (
 
     if has_relief == (core == 2) {
       expect tasks.within(24h, () => futures.work(Futures, perform, max_steps: 2)) is :whole(_)
+    }
+  }))
+
+  expect Futures.slots_in_use() == 0
+}
+
+// Each errand's step is under way in the call that lasts before any of the others begins.
+test "however a call of work ends, the steps of the others run on" (
+  errands: List<Errand>,
+  endings: List<Ending>,
+) {
+  sim.allow_panics(endings.size)
+  simulate(only: [], () => cores.each(3, core => if core == 0 {
+    tasks.each_index(errands.size, at => {
+      expect (futures.wait(Futures, Futures.start(:run(errands[at]))) catch _ { 0 }) == 1
+    })
+
+    Futures.close()
+  } else if core == 1 {
+    futures.work(Futures, (step, input) => {
+      if step is :run(_) {
+        Begun.add(1)
+        expect tasks.sleep(1s) == :woke
+      }
+
+      perform(step, input)
+    }, max_steps: errands.size + 1)
+  } else {
+    while Begun.total() < errands.size { _ = tasks.sleep(10ms) }
+    for ending in endings {
+      run_until(ending, () => futures.work(Futures, perform, max_steps: 2))
     }
   }))
 

@@ -354,3 +354,26 @@ test "a call of work that's stopped by a panic has its running steps interrupted
   expect Futures.collect(broken) == :failure(:interrupted)
   expect Futures.collect(bystander) == :failure(:interrupted)
 }
+
+test "a call of work that's stopped by a panic leaves another call's step alone" {
+  sim.set_max_delay(0ms)
+  sim.allow_panics(1)
+  start = Clock.monotonic()
+  cores.each(3, core => if core == 0 {
+    expect futures.wait(Futures, Futures.start(:slow(200ms, 7))) == 7
+    expect Clock.monotonic() - start == 200ms
+    Futures.close()
+  } else if core == 1 {
+    futures.work(Futures, perform)
+  } else {
+    _ = tasks.sleep(20ms)
+    expect tasks.isolated(
+      () => tasks.cancel_when(
+        () => futures.work(Futures, perform),
+        () => if tasks.sleep(20ms) == :woke { panic("a bug") },
+      )
+    ) fails tasks.StopReport { reason: :panic, .. }
+  })
+
+  expect Futures.slots_in_use() == 0
+}
