@@ -1,10 +1,10 @@
 # Notes
 
 ## Open questions
+- **Is it acceptable that a program has to mark this package `trusted`?** `wait` has to know which step it's in, through any tasks and `isolated` calls. That takes std's `serving.Note`, which only a trusted package may import, so `may use tasks, Clock` isn't enough. The one way that was found without trust is to make each worker a `runs.Run`. But then every input and reply is copied, and a step's panic stops only its worker, for all programs. The other choice is a new interface, in which `perform` is given a value to pass to `wait`.
 - **What should happen to a future that waits for itself?** The spec doesn't say. It takes a step or a promise that follows one of its own dependents. Such a cycle never settles by itself and keeps its slots, since looking for one would cost a search at every `:follow`. It also keeps alive whatever else it waits for, such as a combinator's other inputs, even once every handle has gone. If one of those is a promise that nobody settles, its cleanup never runs, and a closed table's workers never return.
 - **Which results does "any chosen number" give?** The first ones to succeed, listed in the order of the inputs, so that `all` is the case where the number is every input. The table doesn't record when a future settled, so of those that beat the making of the combinator, the first in the list wins.
 - **Should the compiler refuse a handle that's just dropped?** Today it's accepted, and its slot is never recycled. That's easy to do by mistake: start two futures, and have the `wait` for the first one fail. Making a Future `must finish` would catch it, but every caller would have to release its handles on each path that fails.
-- **Should a step that's in `wait` count against `max_steps`?** Today it does, so if 256 steps on each thread wait for steps that are still queued, none of them ever ends. Letting more start would end that, but `max_steps` would no longer be a limit.
 
 ## Rules that always hold
 1. A future settles once. Whoever tries to settle it later is told no, and changes nothing.
@@ -13,6 +13,9 @@
 4. Work that anything is still waiting for is never abandoned, and work that nothing waits for is.
 5. A chain of a million steps never overflows the stack, whether it succeeds, fails or is abandoned.
 6. Slots and links are recycled: a loop of any length needs only a few, and none is in use once everything has been given up.
+7. A step that's in `wait` never keeps a queued step from starting.
+8. A call of `work` never starts a step while `max_steps` of its steps are under way outside `wait`.
+9. When one call of `work` is stopped, the steps of the others run on unharmed.
 
 ## Other rules
 - Steps are handed out in the order that they became ready, and one future's continuations become ready in the order that they were attached. A future that follows it joins that line at the `:follow`, along with the continuations that it has by then.
@@ -24,6 +27,9 @@
 - If a call of `work` is canceled, its running steps fail with `:interrupted` whatever they reply, since they may be half done. Queued steps stay for another worker.
 - The workers of a closed table stay until every step has returned, even one that has been abandoned.
 - Between steps, a call of `work` lets its thread's other tasks run every millisecond, however many steps are queued.
+- A step that's in `wait` is still under way. It's canceled if it's abandoned, it fails with `:interrupted` if its call of `work` is canceled or stopped, and a closed table's workers stay for it.
+- A `wait` for a future that has already settled makes no room.
+- If a step calls `work` on its own table, the steps that this runs count as its tasks, so it's in `wait` while any of them is.
 - A closed table still accepts work. What's added after the workers have returned waits for the next call of `work`.
 - A table can't be copied, and a handle or a promise works only with the table that made it.
 - The table never shrinks. It keeps its slots for reuse.

@@ -33,7 +33,7 @@ fn main() {
 }
 ```
 
-Add the package with `stet add DIR acme/futures`, and put `may use tasks, Clock` below its entry in package.stet. demo/main.stet is a longer example: `stet build demo/main.stet -o tmp/demo && tmp/demo`.
+Add the package with `stet add DIR acme/futures`, and write `trusted` at the end of its entry in package.stet. That gives it all of your program's rights. It uses only tasks and the clock, but `wait` finds out which step it's in through std's `serving.Note`, which only a trusted package may import. demo/main.stet is a longer example: `stet build demo/main.stet -o tmp/demo && tmp/demo`.
 
 ## Calls
 | Call | What it does |
@@ -56,7 +56,8 @@ Add the package with `stet add DIR acme/futures`, and put `may use tasks, Clock`
 
 - **Each handle is given up once.** Every call above that takes one uses it up, except `share` and `peek`, and the compiler refuses a second use. A handle that you just drop keeps its slot and its work alive, so `release` it, even on a path that fails. To wait for several, combine them with `all` first, since a failed `wait` would drop the others.
 - **A step replies** with `:value`, `:error` or `:follow(future)`. Following is a tail call, so a loop or a retry is `:follow(Futures.start(:next_round))`, and it reuses the same few slots.
-- **A step may wait.** Each thread has up to 256 under way, unless you pass `max_steps` to `work`. Have a step `:follow` another step's future and not `wait` for it, or all of those places can fill up with steps that wait for queued ones.
+- **A step may wait.** A call of `work` starts a queued step whenever fewer than 256 of its steps count, unless you pass another `max_steps`. A step doesn't count while any of its tasks is in `futures.wait` on its own table, even inside `tasks.isolated`. It gives up one place, however many of them wait. A sleep, any other kind of waiting, and a `wait` outside any step make no room.
+- **When its wait ends, a step goes on at once** and counts again, even if that puts the count over the limit for a while. So `max_steps` limits when steps start, and not how many are under way. Each step that's in `wait` holds a worker, which the call of `work` keeps for reuse, so `:follow` and `then` are cheaper.
 - **An abandoned step** never starts, or has its waits canceled and its reply dropped. In a long computation, call `tasks.yield_now()` and stop when it returns false.
 - **A panic in a step ends the program,** or the request or `tasks.isolated` call that `work` is in. To fail only its future, run the step in `tasks.isolated`, and reply with an error.
 - **If a panic or a limit stops a call of `work` or `wait`,** another call of `work` clears up, as soon as there is one. The steps that were running fail with `:interrupted`, and the handle that was being waited on is released. Any other handle that the stopped code held is just dropped.

@@ -17,6 +17,7 @@ fn Table.is_empty(self) -> Bool {
     and @graph.open_promises == 0
     and @graph.watchers.is_empty()
     and @graph.workers.is_empty()
+    and @graph.crews.all(places => places is none)
     and @graph.abandoned_workers.is_empty()
     and @graph.announcing.is_empty()
     and @graph.dropping.is_empty()
@@ -354,13 +355,15 @@ test "a wait leaves nothing behind, whether or not its future settles" {
 
 test "a worker leaves nothing behind, whether its step is abandoned or interrupted" {
   var table = Numbers.new()
-  alarm = table.enlist()
+  crew = table.form_crew(1)
+  alarm = table.enlist(crew)
   future = table.start(:give(1))
-  some(:run(job)) = table.poll(alarm) else panic("a step is ready")
+  job = table.poll(alarm) else panic("a step is ready")
   reply: Reply<Int, Text> = :follow(table.start(:give(2)))
   if each(true, false) {
     table.release(future)
-    expect table.is_abandoned(alarm) and table.finish(alarm, job.promise, reply, true) is :abandoned
+    expect table.is_abandoned(alarm)
+      and table.finish(crew, alarm, job.promise, reply, true) is :abandoned
   } else {
     expect table.interrupt(alarm, job.promise, reply) == :stopped
     expect table.collect(future) == :failure(:interrupted)
@@ -368,6 +371,7 @@ test "a worker leaves nothing behind, whether its step is abandoned or interrupt
 
   expect not table.is_abandoned(alarm)
   table.dismiss(alarm)
+  table.disband(crew)
   expect table.is_empty()
 }
 

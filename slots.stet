@@ -26,14 +26,18 @@ type Graph<V: Copy + Owned, E: Copy + Owned, S: Copy + Owned> {
   has_work: tasks.Notify,
   is_wake_pending: Bool = false,
   is_closed: Bool = false,
+  // Each call of `work`, at its crew's index. It's a list since it's read before every step.
+  crews: List<Places?> = [],
   // Each worker, by its alarm.
-  workers: Map<tasks.Notify, Caller> = Map(),
+  workers: Map<tasks.Notify, Worker> = Map(),
   // The alarm of each worker whose step has been abandoned and hasn't returned yet.
   abandoned_workers: Set<tasks.Notify> = Set(),
   // Each task that's in `wait`, by its handle's link.
   watchers: Map<u32, Watcher> = Map(),
-  // This is woken when a worker or a watcher has been stopped.
+  // This is woken when a crew or a watcher has been stopped.
   has_stop: tasks.Notify,
+  // What `tasks.end_wake_count` was at the last look for stopped watchers.
+  stops_seen: Int = 0,
   notes: ProofOnly<Notes> = proof_only(Notes {}),
   // How often each slot has been recycled, so that a proof can tell its futures apart.
   generations: ProofOnly<Column> = proof_only(Column {}),

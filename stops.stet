@@ -26,6 +26,12 @@ fn watch_for_stops<V: Copy + Owned, E: Copy + Owned, S: Copy + Owned>(table: por
 
 internal fn Table.stop_signal(self) -> tasks.Notify { @graph.has_stop }
 
+// This is cheap enough to call before each step.
+internal fn Table.end_newly_stopped_waits(edit self) uses tasks {
+  stops = tasks.end_wake_count()
+  if replace(edit @graph.stops_seen, stops) != stops { @end_stopped_waits() }
+}
+
 internal fn Table.end_stopped_waits(edit self) uses tasks {
   for link in @graph.watchers.filter((_, watcher) => watcher.caller.unit.has_ended()).keys() {
     _ = @end_watch(Future { table: @graph.key, link })
@@ -34,9 +40,14 @@ internal fn Table.end_stopped_waits(edit self) uses tasks {
 
 // Their running steps fail, as they would after a cancel.
 internal fn Table.dismiss_stopped_workers(edit self) uses tasks {
-  stopped = @graph.workers.filter((_, caller) => caller.unit.has_ended())
-  if stopped.is_empty() { return }
+  crews = @graph.crews.filter_map(entry => {
+    places = try entry
+    if places.caller.unit.has_ended() { places.crew } else { none }
+  })
 
+  if crews.is_empty() { return }
+
+  stopped = @graph.workers.filter((_, worker) => crews.has(worker.crew))
   for slot in 0..@graph.slots.size {
     if @graph.slots[slot].state is :promised(serial, :interrupt(alarm)) and stopped.has(alarm) {
       promise = Promise { table: @graph.key, slot: u32(slot), serial }
@@ -46,4 +57,5 @@ internal fn Table.dismiss_stopped_workers(edit self) uses tasks {
 
   // This comes last, since failing one worker's step may abandon another's.
   for alarm, _ in stopped { @dismiss(alarm) }
+  for crew in crews { @disband(crew) }
 }

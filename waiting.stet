@@ -7,6 +7,8 @@ part of futures
 //
 // However it ends, the handle is released. If a panic or a limit stops this task, a call of `work`
 // does that for it. To keep the work going after a timeout, pass a `share`.
+//
+// A step that's in here doesn't count against `max_steps`, if it's one of this table's.
 pub fn wait<V: Copy + Owned, E: Copy + Owned, S: Copy + Owned>(
   table: port Table<V, E, S>,
   take future: Future,
@@ -21,7 +23,8 @@ pub fn wait<V: Copy + Owned, E: Copy + Owned, S: Copy + Owned>(
   }
 }
 
-type Watcher { alarm: tasks.Notify, caller: Caller }
+// `workers` has those whose steps are in `wait` because this task is.
+type Watcher { alarm: tasks.Notify, caller: Caller, workers: List<tasks.Notify> }
 
 // Returns true if the future has settled, and otherwise has `alarm` woken when it does.
 internal fn Table.watch(edit self, future: Future, alarm: tasks.Notify) -> Bool uses tasks {
@@ -32,13 +35,19 @@ internal fn Table.watch(edit self, future: Future, alarm: tasks.Notify) -> Bool 
   if @graph.has_settled(link) { return true }
   @graph.set_role(link, :watched)
   if not @graph.watchers.has(link) {
-    @graph.watchers[link] = Watcher { alarm, caller: @graph.note_caller() }
+    workers = @graph.calling_workers()
+    @graph.count_wait(workers, 1)
+    @graph.watchers[link] = Watcher { alarm, caller: @graph.note_caller(), workers }
   }
 
   false
 }
 
 internal fn Table.end_watch(edit self, take future: Future) -> Outcome<V, E>? uses tasks {
-  if @graph.watchers.swap_remove(future.link) is some(watcher) { watcher.caller.end_wake.cancel() }
+  if @graph.watchers.swap_remove(future.link) is some(watcher) {
+    watcher.caller.end_wake.cancel()
+    @graph.count_wait(watcher.workers, -1)
+  }
+
   @collect(future)
 }

@@ -1,5 +1,5 @@
-// The loop that runs steps. Each call of `work` has a fixed number of workers, which are tasks on
-// the calling thread, so a step that waits holds up a task and not a thread.
+// The loop that runs steps. Each call of `work` has a crew of workers, which are tasks on the
+// calling thread, so a step that waits holds up a task and not a thread.
 
 part of futures
 
@@ -11,11 +11,13 @@ const steps_per_slice = 4096
 // Runs the table's steps on this thread, until the table is closed and has nothing left to do, or
 // this task is canceled. Call it on each thread that should take part.
 //
-// `perform` is called with no lock held, and may wait and use the table. Up to `max_steps` calls
-// are under way at once. If a step is abandoned, its waits are canceled and its reply is dropped.
-// If this task is canceled, the steps that are running fail with `:interrupted`, and those that are
-// queued stay queued. If a panic or a limit stops it, another call of `work` fails them in its
-// place.
+// `perform` is called with no lock held, and may wait and use the table. A step starts only while
+// fewer than `max_steps` are under way, not counting those that are in `wait` on this table. One
+// whose wait ends goes on at once, so the count can be over the limit for a while.
+//
+// If a step is abandoned, its waits are canceled and its reply is dropped. If this task is
+// canceled, the steps that are running fail with `:interrupted`, and those that are queued stay
+// queued. If a panic or a limit stops it, another call of `work` fails them in its place.
 pub fn work<V: Copy + Owned, E: Copy + Owned, S: Copy + Owned>(
   table: port Table<V, E, S>,
   perform: concurrent fn(take S, take Input<V, E>) -> Reply<V, E>,
@@ -23,34 +25,60 @@ pub fn work<V: Copy + Owned, E: Copy + Owned, S: Copy + Owned>(
 ) uses tasks, Clock.monotonic {
   require max_steps >= 1
 
+  crew = table.form_crew(max_steps)
   with Slices = TimeSlice { start: Clock.monotonic() } {
     tasks.cancel_when(
-      () => tasks.each_index(max_steps, _ => run_worker(table, perform)),
+      () => run_workers(table, crew, max_steps, perform),
       () => watch_for_stops(table),
     )
   }
+
+  table.disband(crew)
+}
+
+// Runs `count` workers, and twice as many more if the crew runs short. A group of tasks can't grow,
+// so each one is inside the last, and the doubling keeps that shallow. `tasks.workers` can grow,
+// but it would stop a step's panic from reaching the caller, and copy each step's input and reply.
+fn run_workers<V: Copy + Owned, E: Copy + Owned, S: Copy + Owned>(
+  table: port Table<V, E, S>,
+  crew: Crew,
+  count: Size,
+  perform: concurrent fn(take S, take Input<V, E>) -> Reply<V, E>,
+) {
+  _ = tasks.all(
+    () => tasks.each_index(count, _ => run_worker(table, crew, perform)),
+    () => if crew.is_short.wait_for_item(() => table.hire(crew, 2 * count)) is :ok(true) {
+      run_workers(table, crew, 2 * count, perform)
+    },
+  )
 }
 
 fn run_worker<V: Copy + Owned, E: Copy + Owned, S: Copy + Owned>(
   table: port Table<V, E, S>,
+  crew: Crew,
   perform: concurrent fn(take S, take Input<V, E>) -> Reply<V, E>,
 ) {
-  alarm = table.enlist()
-
-  // `tasks.cancel_on_wake` would be cheaper, but a stray wake would cancel a step that's wanted.
-  while tasks.cancel_when(
-    () => run_jobs(table, alarm, perform),
-    () => { _ = alarm.wait_until(() => table.is_abandoned(alarm)) },
-  ) == :abandoned {}
+  alarm = table.enlist(crew)
+  as_worker(table.note(), alarm, () => {
+    while crew.has_room.wait_for_item(() => table.take_place(crew)) is :ok(true) {
+      // `tasks.cancel_on_wake` would be cheaper, but a stray wake would cancel a wanted step.
+      while tasks.cancel_when(
+        () => run_jobs(table, crew, alarm, perform),
+        () => { _ = alarm.wait_until(() => table.is_abandoned(alarm)) },
+      ) == :abandoned {}
+    }
+  })
 
   table.dismiss(alarm)
 }
 
 type Pause = abandoned | stopped
 
-// It returns after a step that was abandoned, so that the cancel can't reach the next one.
+// Runs steps until the worker leaves its place or is canceled. It also returns after a step that
+// was abandoned, so that the cancel can't reach the next one.
 fn run_jobs<V: Copy + Owned, E: Copy + Owned, S: Copy + Owned>(
   table: port Table<V, E, S>,
+  crew: Crew,
   alarm: tasks.Notify,
   perform: concurrent fn(take S, take Input<V, E>) -> Reply<V, E>,
 ) -> Pause {
@@ -58,11 +86,15 @@ fn run_jobs<V: Copy + Owned, E: Copy + Owned, S: Copy + Owned>(
   var turn = Turn<V, E, S>.idle
   loop {
     match take turn {
-      :finished => return :stopped
+      :rest => return :stopped
       :abandoned => return :abandoned
       :idle => {
         :ok(next) = has_work.wait_for_item(() => {
-          if Slices.is_over(Clock.monotonic()) { some(:give_way) } else { table.poll(alarm) }
+          if Slices.is_over(Clock.monotonic()) {
+            some(:give_way)
+          } else {
+            table.next_turn(crew, alarm)
+          }
         }) else return :stopped
 
         turn = next
@@ -79,14 +111,14 @@ fn run_jobs<V: Copy + Owned, E: Copy + Owned, S: Copy + Owned>(
         if tasks.is_canceled() { return table.interrupt(alarm, promise, reply) }
 
         // It never yields with a job in hand, which another thread could be running.
-        turn = table.finish(alarm, promise, reply, not Slices.is_over(Clock.monotonic()))
+        turn = table.finish(crew, alarm, promise, reply, not Slices.is_over(Clock.monotonic()))
       }
     }
   }
 }
 
-// What a worker does next.
-internal type Turn<V, E, S> = run(Job<V, E, S>) | idle | give_way | abandoned | finished
+// What a worker does next. One that's told to rest has left its place.
+internal type Turn<V, E, S> = run(Job<V, E, S>) | idle | give_way | abandoned | rest
 
 // The workers of one call of `work` share a time slice. With one each, another task would wait for
 // all of them in turn.
@@ -108,16 +140,23 @@ fn TimeSlice.start_after(edit self, ended: Int, now: MonotonicTime) {
   if ended == @number { self = TimeSlice { number: ended + 1, start: now } }
 }
 
+type Worker {
+  crew: Crew,
+  // How many of its step's tasks are in `wait`.
+  waits: Size = 0,
+  // The workers whose steps the call of `work` is part of, which is usually none.
+  outer: List<tasks.Notify>,
+}
+
 // Returns a new worker's alarm.
-internal fn Table.enlist(edit self) -> tasks.Notify uses tasks {
+internal fn Table.enlist(edit self, crew: Crew) -> tasks.Notify uses tasks {
   alarm = tasks.Notify.new()
-  @graph.workers[alarm] = @graph.note_caller()
+  @graph.workers[alarm] = Worker { crew, outer: @graph.calling_workers() }
   alarm
 }
 
 internal fn Table.dismiss(edit self, alarm: tasks.Notify) uses tasks {
-  caller = @graph.workers.swap_remove(alarm) else panic("a worker is dismissed once")
-  caller.end_wake.cancel()
+  _ = @graph.workers.swap_remove(alarm) else panic("a worker is dismissed once")
   _ = @graph.abandoned_workers.swap_remove(alarm)
 
   // It may have been given a wake that it never acted on.
@@ -131,26 +170,43 @@ internal fn Table.is_abandoned(self, alarm: tasks.Notify) -> Bool {
 }
 
 // Returns none if the worker should wait for a wake.
-internal fn Table.poll(edit self, alarm: tasks.Notify) -> Turn<V, E, S>? uses tasks {
-  claim @graph.has_dequeued(old @graph, if result is some(:run(job)) { some(job) } else { none })
+internal fn Table.next_turn(edit self, crew: Crew, alarm: tasks.Notify) -> Turn<V, E, S>?
+    uses tasks {
+  // A step that has gone on after its wait was stopped has to count before another starts.
+  if @graph.places(crew).waiting > 0 { @end_newly_stopped_waits() }
+
+  is_finished = @graph.is_finished()
+  edit places = @graph.places(crew)
+  if is_finished or places.taken > places.limit {
+    places.leave()
+
+    // Another worker has to act on the wake that this one had.
+    @graph.is_wake_pending = false
+    if is_finished { @graph.has_work.wake_all() } else { @graph.wake_a_worker() }
+    return :rest
+  }
+
+  // A closed table may have been given more work as its workers were leaving their places.
+  places.offer()
+  :run(try @poll(alarm))
+}
+
+internal fn Table.poll(edit self, alarm: tasks.Notify) -> Job<V, E, S>? uses tasks {
+  claim @graph.has_dequeued(old @graph, result)
 
   job = @graph.dequeue(:interrupt(alarm))
   @graph.is_wake_pending = false
-  if take job is some(next) {
-    // Each worker that's woken wakes the next, so a burst of steps doesn't need a wake for each.
-    if not @graph.queue.is_empty() { @graph.wake_a_worker() }
-    return :run(next)
-  }
 
-  if not @graph.is_finished() { return none }
-  @graph.has_work.wake_all()
-  :finished
+  // Each worker that's woken wakes the next, so a burst of steps doesn't need a wake for each.
+  if not @graph.queue.is_empty() { @graph.wake_a_worker() }
+  job
 }
 
 // Settles a step's future. If the worker `wants_more`, it gets its next step under the same lock
 // and nobody is woken for that one, so a chain stays on one thread.
 internal fn Table.finish(
   edit self,
+  crew: Crew,
   alarm: tasks.Notify,
   promise: Promise,
   take reply: Reply<V, E>,
@@ -163,7 +219,7 @@ internal fn Table.finish(
 
   if wants_more { @graph.is_wake_pending = true }
   _ = @settle(promise, reply)
-  if wants_more { @poll(alarm) else :idle } else { :idle }
+  if wants_more { @next_turn(crew, alarm) else :idle } else { :idle }
 }
 
 // Drops the reply of a step that was canceled, since it may have done only part of its work.

@@ -1,0 +1,129 @@
+// How a call of `work` keeps to `max_steps`. It has that many places, and a worker needs one to
+// look for a step. A worker gives up its place while its step is in `wait`, and a spare takes it.
+// When the wait ends it has a place again at once, even if that's one too many, and the next worker
+// to look for a step becomes a spare instead.
+
+part of futures
+
+// Names the workers of one call of `work`.
+internal type Crew {
+  // Where the table keeps its `Places`.
+  index: Size,
+  // Spares wait on this, and not on `has_work`, where they'd use up wakes that they can't act on.
+  has_room: tasks.Notify,
+  // This is woken when a place is free and there's no spare to take it.
+  is_short: tasks.Notify,
+}
+
+type Places {
+  crew: Crew,
+  caller: Caller,
+  limit: Size,
+  taken: Size = 0,
+  // The workers whose steps are in `wait`.
+  waiting: Size = 0,
+  // The workers that have been hired, and neither have a place nor are waiting.
+  spares: Size,
+  is_done: Bool = false,
+}
+
+fn Places.has_free(self) -> Bool { @taken < @limit }
+
+// If a place is free, this has a spare take it, or more spares hired.
+fn Places.offer(self) {
+  if not @has_free() { return }
+  if @spares > 0 { @crew.has_room.wake_one() } else { @crew.is_short.wake_all() }
+}
+
+fn Places.leave(edit self) {
+  @taken -= 1
+  @spares += 1
+}
+
+fn Graph.places(self, crew: Crew) -> edit Places {
+  @crews[crew.index] else panic("a crew outlasts its workers")
+}
+
+// Returns a new crew, which has hired a worker for each place.
+internal fn Table.form_crew(edit self, limit: Size) -> Crew uses tasks {
+  index = @graph.crews.find_where(places => places is none) else @graph.crews.size
+  if index == @graph.crews.size { @graph.crews.push(none) }
+  crew = Crew { index, has_room: tasks.Notify.new(), is_short: tasks.Notify.new() }
+  @graph.crews[index] = Places { crew, caller: @graph.note_caller(), limit, spares: limit }
+  crew
+}
+
+internal fn Table.disband(edit self, crew: Crew) uses tasks {
+  @graph.places(crew).caller.end_wake.cancel()
+  @graph.crews[crew.index] = none
+}
+
+// Returns true if the caller should start `count` more workers, false if the crew is done, and none
+// if it should wait for `is_short`.
+internal fn Table.hire(edit self, crew: Crew, count: Size) -> Bool? {
+  edit places = @graph.places(crew)
+  if places.is_done { return false }
+  if places.spares > 0 or not places.has_free() { return none }
+  places.spares += count
+  true
+}
+
+// Returns true if a spare now has a place, false if the crew is done, and none if it should wait
+// for `has_room`. A crew leaves all at once, so that a step never waits with no one to relieve it.
+internal fn Table.take_place(edit self, crew: Crew) -> Bool? uses tasks {
+  is_finished = @graph.is_finished()
+  edit places = @graph.places(crew)
+  if is_finished and places.taken == 0 and not places.is_done {
+    places.is_done = true
+    crew.has_room.wake_all()
+    crew.is_short.wake_all()
+  }
+
+  if places.is_done { return false }
+  if is_finished or not places.has_free() { return none }
+  places.spares -= 1
+  places.taken += 1
+  places.offer()
+  true
+}
+
+// Says which worker's step a task is part of. The tasks and `isolated` calls that it starts inherit
+// it. A port wouldn't do, since `perform` sees only the providers around its own source.
+const step_note = serving.Note.new(:task)
+
+// Each table has its own, so a wait on one table makes no room in another.
+fn Graph.note(self) -> serving.Note { step_note.derive(@key.to_int()) }
+
+internal fn Table.note(self) -> serving.Note { @graph.note() }
+
+// Runs `f` as the worker with this alarm. A note that isn't set is 0, so this adds 1.
+fn as_worker(note: serving.Note, alarm: tasks.Notify, f: fn()) {
+  note.during(alarm.to_int() + 1, f)
+}
+
+// Returns the alarm of the worker of each step that the calling task is part of. There's more than
+// one only if a step calls `work` on its own table.
+fn Graph.calling_workers(self) -> List<tasks.Notify> {
+  number = @note().get()
+  if number == 0 { return [] }
+  alarm = tasks.Notify.from_int(number - 1)
+  worker = @workers.get(alarm) else return []
+  worker.outer + [alarm]
+}
+
+// Counts a wait that begins (1) or ends (-1) in these workers' steps. If the wait was stopped, they
+// may have gone.
+fn Graph.count_wait(edit self, alarms: [tasks.Notify], change: Int) {
+  for alarm in alarms {
+    edit worker = @workers.get(alarm) else continue
+    was_waiting = worker.waits > 0
+    worker.waits += change
+    freed = Int(worker.waits > 0) - Int(was_waiting)
+    crew = worker.crew
+
+    edit places = @places(crew)
+    places.waiting += freed
+    places.taken -= freed
+    if freed > 0 { places.offer() }
+  }
+}
