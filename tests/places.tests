@@ -1,21 +1,85 @@
 // Which steps count against `max_steps`, and which give up their places.
 
 import cores
-import futures { Future, Input, Reply, Table }
+import futures { Future, Input, Promise, Reply, Table }
 import sim
 import tasks
 
-type Step = nest(Int) | sum
+type Step =
+  | nest(Int)
+  | sum
+  // These reply with the time at which they end, in milliseconds.
+  | nap(Duration)
+  | wait_then_nap(Duration, Duration)
+  | wait_twice(Duration)
+  | wait_elsewhere(Duration)
+  | wait_forever
 
 locked port Futures = Table<Int, Text, Step>
 
-with Futures = Table<Int, Text, Step>.new()
+locked port Others = Table<Int, Text, Step>
+
+type Record { start: MonotonicTime? = none, promises: List<Promise> = [] }
+
+// The first call starts the clock.
+fn Record.ms_at(edit self, now: MonotonicTime) -> Int {
+  start = @start else now
+  @start = start
+  (now - start).ms()
+}
+
+fn Record.add(edit self, promise: Promise) { @promises.push(promise) }
+fn Record.made(self) -> List<Promise> { @promises }
+
+locked port Records = Record { ms_at, add, made }
+
+with Futures = Table<Int, Text, Step>.new(),
+  Others = Table<Int, Text, Step>.new(),
+  Records = Record {}
+
+fn now() -> Int { Records.ms_at(Clock.monotonic()) }
+
+fn nap(time: Duration) -> Reply<Int, Text> {
+  _ = tasks.sleep(time)
+  :value(now())
+}
+
+fn wait_for_promise(settled_after: Duration) {
+  (promise, future) = Futures.promise()
+  _ = tasks.all(
+    () => value_of(Futures.share(future)),
+    () => {
+      _ = tasks.sleep(settled_after)
+      expect Futures.settle(promise, :value(0))
+    },
+  )
+
+  Futures.release(future)
+}
 
 fn perform(step: Step, input: Input<Int, Text>) -> Reply<Int, Text> {
   match step {
     :nest(0) => :value(0)
     :nest(depth) => :value(value_of(Futures.start(:nest(depth - 1))) + 1)
     :sum => if input is :values(values) { :value(values.sum()) } else { :error("no values") }
+    :nap(time) => nap(time)
+    :wait_then_nap(wait, time) => {
+      wait_for_promise(wait)
+      nap(time)
+    }
+    :wait_twice(time) => {
+      tasks.each_index(2, _ => wait_for_promise(time))
+      :value(now())
+    }
+    :wait_elsewhere(time) => {
+      _ = futures.wait(Others, Others.promise().1, time) catch _ { 0 }
+      :value(now())
+    }
+    :wait_forever => {
+      (promise, future) = Futures.promise()
+      Records.add(promise)
+      :value(futures.wait(Futures, future) catch _ { -1 })
+    }
   }
 }
 
@@ -27,6 +91,7 @@ fn value_of(take future: Future) -> Int {
 // Runs `program` on a thread of its own, and then has the workers return and leave nothing behind.
 fn with_workers(threads: Int, max_steps: Size, program: concurrent fn()) {
   sim.set_max_delay(0ms)
+  _ = now()
   cores.each(threads + 1, core => if core == 0 {
     program()
     Futures.close()
@@ -46,4 +111,107 @@ test "more steps than there are places can each wait for another" {
 
 test "waits can nest far deeper than the limit" {
   with_workers(1, 1, () => { expect value_of(Futures.start(:nest(1000))) == 1000 })
+}
+
+// Queues the steps in order, and has a task outside any step wait for each.
+fn expect_ends(max_steps: Size, steps: [Step], times: [Int]) {
+  with_workers(1, max_steps, () => {
+    started = steps.map(step => Futures.start(step))
+    expect tasks.map_index(steps.size, at => value_of(Futures.share(started[at]))) == times
+    for future in take started { Futures.release(future) }
+  })
+}
+
+test "neither a sleep nor a wait outside any step makes room" {
+  expect_ends(2, [:nap(100ms); 6], [100, 100, 200, 200, 300, 300])
+}
+
+test "a step whose wait ends goes on at once, and counts again" {
+  expect_ends(1, [:wait_then_nap(30ms, 100ms), :nap(100ms), :nap(100ms)], [130, 100, 230])
+}
+
+test "a step gives up one place, however many of its tasks wait" {
+  expect_ends(1, [:wait_twice(500ms), :nap(100ms), :nap(100ms)], [500, 100, 200])
+}
+
+test "a wait on another table makes no room" {
+  expect_ends(1, [:wait_elsewhere(500ms), :nap(100ms)], [500, 600])
+}
+
+test "a wait makes room only in its own step's call of work" {
+  sim.set_max_delay(0ms)
+  _ = now()
+  steps: List<Step> = [:nap(1s), :wait_twice(500ms), :nap(100ms), :nap(100ms)]
+  started = steps.map(step => Futures.start(step))
+  Futures.close()
+  tasks.each_index(2, _ => futures.work(Futures, perform, max_steps: 1))
+  expect started.map(future => Futures.peek(future))
+    == [:value(1000), :value(500), :value(100), :value(200)]
+}
+
+test "steps in wait are interrupted if their call of work is canceled or stopped" {
+  sim.set_max_delay(0ms)
+  sim.allow_panics(1)
+  is_stopped = each(false, true)
+  started = List.filled_by(300, _ => Futures.start(:wait_forever))
+  tasks.isolated(
+    () => tasks.cancel_when(
+      () => futures.work(Futures, perform),
+      () => {
+        _ = tasks.sleep(10ms)
+        if is_stopped { panic("a bug") }
+      },
+    )
+  ) catch tasks.StopReport(_) {}
+
+  // Only a stop leaves anything for the next call to clear up.
+  expect Records.made().size == 300
+  expect Records.made().all(promise => Futures.is_wanted(promise) == is_stopped)
+  Futures.close()
+  futures.work(Futures, perform)
+  expect not Records.made().any(promise => Futures.is_wanted(promise))
+  for future in take started { expect Futures.collect(future) == :failure(:interrupted) }
+  expect Futures.slots_in_use() == 0
+}
+
+test "a step that's abandoned in wait is canceled, and leaves the limit as it was" {
+  with_workers(1, 1, () => {
+    expect futures.wait(Futures, Futures.start(:wait_forever), 10ms) fails :timed_out
+    (first, second) = (Futures.start(:nap(100ms)), Futures.start(:nap(100ms)))
+    expect value_of(first) == 110 and value_of(second) == 210
+    expect Records.made().map(promise => Futures.is_wanted(promise)) == [false]
+  })
+}
+
+// The first step runs the second from a call of `work` of its own, which is then full.
+test "a step is in wait while a step that it runs is" {
+  sim.set_max_delay(0ms)
+  _ = now()
+  steps: List<Step> = [:sum, :wait_twice(500ms), :nap(100ms), :nap(100ms)]
+  started = steps.map(step => Futures.start(step))
+  Futures.close()
+  futures.work(Futures, (step, input) => {
+    if step == :sum {
+      tasks.limit_waits(1s, () => futures.work(Futures, perform, max_steps: 1))
+    }
+
+    perform(step, input)
+  }, max_steps: 1)
+
+  expect Futures.peek(started[2]) == :value(100) and Futures.peek(started[3]) == :value(100)
+}
+
+test "steps that wait still end if they're added as a closed table's workers leave" {
+  start = Clock.monotonic()
+  simulate(only: [], () => cores.each(3, core => if core == 0 {
+    Futures.close()
+    for _ in 0..2 { Futures.detach(Futures.start(:nest(2))) }
+  } else {
+    futures.work(Futures, perform, max_steps: 2)
+  }))
+
+  futures.work(Futures, perform)
+
+  // No wait has timed out.
+  expect Clock.monotonic() - start < 3s and Futures.slots_in_use() == 0
 }
