@@ -2,26 +2,26 @@
 
 ## Open questions
 - **Is it acceptable that a program has to mark this package `trusted`?** `wait` has to know which step it's in, through any tasks and `isolated` calls. That takes std's `serving.Note`, which only a trusted package may import, so `may use tasks, Clock` isn't enough. The one way that was found without trust is to make each worker a `runs.Run`. But then every input and reply is copied, and a step's panic stops only its worker, for all programs. The other choice is a new interface, in which `perform` is given a value to pass to `wait`.
-- **What should happen to a future that waits for itself?** The spec doesn't say. It takes a step or a promise that follows one of its own dependents. Such a cycle never settles by itself and keeps its slots, since looking for one would cost a search at every `:follow`. It also keeps alive whatever else it waits for, such as a combinator's other inputs, even once every handle has gone. If one of those is a promise that nobody settles, its cleanup never runs, and a closed table's workers never return.
-- **Which results does "any chosen number" give?** The first ones to succeed, listed in the order of the inputs, so that `all` is the case where the number is every input. The table doesn't record when a future settled, so of those that beat the making of the combinator, the first in the list wins.
-- **Should the compiler refuse a handle that's just dropped?** Today it's accepted, and its slot is never recycled. That's easy to do by mistake: start two futures, and have the `wait` for the first one fail. Making a Future `must finish` would catch it, but every caller would have to release its handles on each path that fails.
 
 ## Rules that always hold
 1. A future settles once. Whoever tries to settle it later is told no, and changes nothing.
 2. My continuation runs once, whether I attach it before, during or after the settling.
 3. A combinator succeeds as soon as it has enough results, and fails as soon as too few inputs remain. It never does either sooner.
-4. Work that anything is still waiting for is never abandoned, and work that nothing waits for is.
+4. Work that anything is still waiting for is never abandoned, and work that nothing waits for is. The only exceptions are a cycle and a dropped handle, which keep their work alive.
 5. A chain of a million steps never overflows the stack, whether it succeeds, fails or is abandoned.
-6. Slots and links are recycled: a loop of any length needs only a few, and none is in use once everything has been given up.
+6. Slots and links are recycled: a loop of any length needs only a few, and none is in use once everything has been given up. The only exceptions are a cycle and a dropped handle, which keep their slots.
 7. A step that's in `wait` never keeps a queued step from starting.
 8. A call of `work` never starts a step while `max_steps` of its steps are under way outside `wait`.
 9. When one call of `work` is stopped, the steps of the others run on unharmed.
 
 ## Other rules
+- A cycle is the caller's mistake, and the table doesn't look for one. It keeps its slots and whatever else it waits for, and can keep a closed table's workers from returning.
+- A handle that's just dropped is accepted, and keeps its slot and its work. Refusing it would also refuse a list of futures made by `map`, and a port that holds a cache of them.
+- A quorum gives the first values to arrive, in the order of its list. Among inputs that had already settled, the first in the list wins.
 - Steps are handed out in the order that they became ready, and one future's continuations become ready in the order that they were attached. A future that follows it joins that line at the `:follow`, along with the continuations that it has by then.
 - A combinator that fails has the failure of the input that left too few.
 - A combinator that wants more results than it has inputs, such as `first_success([])`, fails at once with `:too_few_inputs`. One that wants none, such as `all([])`, runs its step at once with no values.
-- Inputs that had settled before a combinator was made are counted in the order of its list. If one call settles several, any of them may be counted first.
+- Inputs that had settled before a combinator was made are counted in the order of its list, failures too. If one call settles several, any of them may be counted first.
 - A combinator releases its other inputs as soon as it's decided, without waiting for its step to run.
 - A promise's cleanup runs only if the promise is abandoned unused. Replying `:follow` uses it.
 - If a call of `work` is canceled, its running steps fail with `:interrupted` whatever they reply, since they may be half done. Queued steps stay for another worker.
