@@ -76,6 +76,8 @@ test/million.stet prints these times, here from a machine with four cores.
 
 Those steps do nothing, so more threads only compete for the table's one lock. Steps of about 20 µs ran 2.6 times as fast on three threads as on one.
 
+A step that's in `wait` costs far more. In test/waits.stet, 100,000 at once take about a second and 750 MB.
+
 ## What's checked
 **Proved,** for any sequence of calls on a table:
 - **A future settles once.** `settle` succeeds only with a promise that's still wanted, and that promise is never wanted again. After a value or an error, each handle to the future has that outcome, and it never changes. A `settle` that's refused changes no future, except that one in its reply is released.
@@ -97,7 +99,9 @@ The proofs stop here:
 - The order in which steps are handed out, a combinator's values, and cleanup steps. These and the rules above are compared with a slow model on generated calls (tests/agreement.tests). Where one call settles more inputs than a quorum wants, any of them may be chosen.
 - Waking the workers, canceling and interrupting steps, closing, and `wait`, with races in many simulated orders (tests/workers.tests) and on real threads (test/races.stet).
 - On generated workloads, when `work` returns and what's left after a deadline, a cancel or a panic (tests/endings.tests), and the workers' time slice (tests/slices.tests).
-- That nothing is left of a wait, or of a worker's alarm (futures.tests).
+- That a step in `wait` never keeps a queued one from starting, and that none starts while `max_steps` count, by examples (tests/places.tests), on generated loads (tests/loads.tests) and on real threads (test/waits.stet).
+- That stopping one call of `work` leaves the steps of the others alone (tests/workers.tests and tests/endings.tests).
+- That nothing is left of a wait, a crew of workers or a worker's alarm (futures.tests).
 - Chains, loops and combinators of a million steps, for their answers, their stack and their slots (test/million.stet).
 
 **Refused by the compiler** (test/misuse.sh): using a handle twice, and copying a table.
