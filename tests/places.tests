@@ -215,3 +215,25 @@ test "steps that wait still end if they're added as a closed table's workers lea
   // No wait has timed out.
   expect Clock.monotonic() - start < 3s and Futures.slots_in_use() == 0
 }
+
+// Some of the workers have left their places by the time that the steps are added.
+test "a closed table that's given more steps has all of its places again" {
+  sim.set_max_delay(0ms)
+  start = Clock.monotonic()
+  first = Futures.start(:nap(10ms))
+  Futures.close()
+  turns = each(0..4)
+  _ = tasks.all(
+    () => {
+      _ = value_of(Futures.share(first))
+      for _ in 0..turns { _ = tasks.sleep(0s) }
+      for _ in 0..4 { Futures.detach(Futures.start(:nap(100ms))) }
+    },
+    () => futures.work(Futures, perform, max_steps: 4),
+  )
+
+  // This runs them if the first call had returned by then.
+  Futures.release(first)
+  futures.work(Futures, perform)
+  expect Clock.monotonic() - start == 110ms and Futures.slots_in_use() == 0
+}
