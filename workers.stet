@@ -48,6 +48,7 @@ fn run_workers<V: Copy + Owned, E: Copy + Owned, S: Copy + Owned>(
   _ = tasks.all(
     () => tasks.each_index(count, _ => run_worker(table, crew, perform)),
     () => if crew.is_short.wait_for_item(() => table.hire(crew, 2 * count)) is :ok(true) {
+      // allow(may-not-terminate): each level needs twice as many workers to be in use at once.
       run_workers(table, crew, 2 * count, perform)
     },
   )
