@@ -1,7 +1,7 @@
 # Notes
 
 ## Open questions
-- **Is it acceptable that a program has to mark this package `trusted`?** `wait` has to know which step it's in, through any tasks and `isolated` calls. That takes std's `serving.Note`, which only a trusted package may import, so `may use tasks, Clock` isn't enough. The one way that was found without trust is to make each worker a `runs.Run`. But then every input and reply is copied, and a step's panic stops only its worker, for all programs. The other choice is a new interface, in which `perform` is given a value to pass to `wait`.
+None.
 
 ## Rules that always hold
 1. A future settles once. Whoever tries to settle it later is told no, and changes nothing.
@@ -13,6 +13,9 @@
 7. A step that's in `wait` never keeps a queued step from starting.
 8. A call of `work` never starts a step while `max_steps` of its steps are under way outside `wait`.
 9. When one call of `work` is stopped, the steps of the others run on unharmed.
+10. A timer never fires early or twice, and one that's no longer needed never fires and keeps nothing alive.
+11. However many steps are queued, sleeping or waiting, they never hold up a timer.
+12. The package needs no rights but tasks and the clock.
 
 ## Other rules
 - A cycle is the caller's mistake, and the table doesn't look for one. It keeps its slots and whatever else it waits for, and can keep a closed table's workers from returning.
@@ -30,6 +33,13 @@
 - A step that's in `wait` is still under way. It's canceled if it's abandoned, it fails with `:interrupted` if its call of `work` is canceled or stopped, and a closed table's workers stay for it.
 - A `wait` for a future that has already settled makes no room.
 - If a step calls `work` on its own table, the steps that this runs count as its tasks, so it's in `wait` while any of them is.
+- Timers fire in the order that they're due, and ties in the order that they were set. A pause's step joins the back of the queue.
+- With a time of zero or less, a pause queues its step at once, and a limit is decided at once. A time of `forever` or more never fires.
+- A limit has any outcome that arrives before its timer fires, even if the timer is late.
+- A closed table's workers stay for a timer that's still wanted, even by a detached handle, and even one of `forever`.
+- Timers belong to the table, so canceling or stopping workers interrupts none of them. With no workers they wait for the next to begin, and a `wait` doesn't fire them.
+- A step may reply with any failure, and its future has that failure unchanged.
+- A program that calls `work` or `wait` provides the per-task note, and doesn't compile without it.
 - A closed table still accepts work. What's added after the workers have returned waits for the next call of `work`.
 - A table can't be copied, and a handle or a promise works only with the table that made it.
 - The table never shrinks. It keeps its slots for reuse.
