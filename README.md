@@ -4,12 +4,22 @@ Start several slow operations, and say what happens next, without a thread for e
 ```stet
 import acme/futures { Input, Reply, Table }
 import cores
+import serving
 import tasks
 
 type Step = fetch(Duration, Int) | double
 
 // The types of a result, an error and a step.
 locked port Futures = Table<Int, Text, Step>
+
+// The package keeps a number for each task in this, so that `wait` can tell which step it's in.
+type Notes {}
+const note = serving.Note.new(:task)
+
+Notes is futures.TaskNote {
+  fn get(self, table: tasks.Notify) -> Int { note.derive(table.to_int()).get() }
+  fn set(self, table: tasks.Notify, number: Int) { note.derive(table.to_int()).set(number) }
+}
 
 fn perform(step: Step, input: Input<Int, Text>) -> Reply<Int, Text> {
   match step {
@@ -19,7 +29,7 @@ fn perform(step: Step, input: Input<Int, Text>) -> Reply<Int, Text> {
 }
 
 fn main() {
-  with Futures = Table<Int, Text, Step>.new() {
+  with Futures = Table<Int, Text, Step>.new(), futures.TaskNote = Notes {} {
     cores.each(4, core => if core == 0 {
       slow = Futures.start(:fetch(1h, 1))
       quick = Futures.start(:fetch(10ms, 21))
@@ -33,7 +43,7 @@ fn main() {
 }
 ```
 
-Add the package with `stet add DIR acme/futures`, and write `trusted` at the end of its entry in package.stet. That gives it all of your program's rights. It uses only tasks and the clock, but `wait` finds out which step it's in through std's `serving.Note`, which only a trusted package may import. demo/main.stet is a longer example: `stet build demo/main.stet -o tmp/demo && tmp/demo`.
+Add the package with `stet add DIR acme/futures`, and write `may use tasks, Clock` below its entry in package.stet. It needs no other rights. A program that calls `work` or `wait` has to provide `futures.TaskNote`, and doesn't compile otherwise. Copy `Notes` as it is, since only the program may use std's `serving.Note`. demo/main.stet is a longer example: `stet build demo/main.stet -o tmp/demo && tmp/demo`.
 
 ## Calls
 | Call | What it does |
@@ -104,6 +114,6 @@ The proofs stop here:
 - That nothing is left of a wait, a crew of workers or a worker's alarm (futures.tests).
 - Chains, loops and combinators of a million steps, for their answers, their stack and their slots (test/million.stet).
 
-**Refused by the compiler** (test/misuse.sh): using a handle twice, and copying a table.
+**Refused by the compiler:** using a handle twice and copying a table (test/misuse.sh), and leaving out the note. test/grant.sh checks that, and runs the examples here in a fresh project that grants only tasks and the clock.
 
 **Checked at run time:** a handle or a promise from another table panics, and so does needing more than about four billion slots or links. The proofs rely on these checks, and on one that a handle hasn't been given up already.

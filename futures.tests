@@ -1,5 +1,6 @@
 import sim
 import tasks
+import ./tests/notes
 
 type Step = give(Int) | add(Int) | refuse(Text) | count_down(Int) | digits
 type Numbers = Table<Int, Text, Step>
@@ -347,7 +348,7 @@ test "one future can be several inputs" {
 test "a wait leaves nothing behind, whether or not its future settles" {
   var table = Numbers.new()
   (promise, future) = table.promise()
-  expect not table.watch(future, tasks.Notify.new())
+  expect not table.watch(future, tasks.Notify.new(), 0)
   is_settled = each(true, false)
   if is_settled { expect table.settle(promise, :value(1)) }
   expect (table.end_watch(future) is not none) == is_settled and table.is_empty()
@@ -355,8 +356,9 @@ test "a wait leaves nothing behind, whether or not its future settles" {
 
 test "a worker leaves nothing behind, whether its step is abandoned or interrupted" {
   var table = Numbers.new()
-  crew = table.form_crew(1)
-  alarm = table.enlist(crew)
+  crew = table.form_crew(1, 0)
+  alarm = tasks.Notify.new()
+  number = table.enlist(crew, alarm)
   future = table.start(:give(1))
   job = table.poll(alarm) else panic("a step is ready")
   reply: Reply<Int, Text> = :follow(table.start(:give(2)))
@@ -370,7 +372,7 @@ test "a worker leaves nothing behind, whether its step is abandoned or interrupt
   }
 
   expect not table.is_abandoned(alarm)
-  table.dismiss(alarm)
+  table.dismiss(number)
   table.disband(crew)
   expect table.is_empty()
 }
@@ -379,7 +381,8 @@ locked port Futures = Numbers
 
 // tests/workers.tests has the harm that this prevents, and passes either way. That's because
 // `wait_for_item` wakes one other task when it's canceled, though it doesn't promise to.
-test "a call of work that's canceled wakes all the other workers" with Futures = Numbers.new() {
+test "a call of work that's canceled wakes all the other workers"
+    with Futures = Numbers.new(), TaskNote = notes.Notes {} {
   (endings, _) = tasks.all(
     () => tasks.map_index(3, _ => Futures.work_signal().wait(1h)),
     () => tasks.within(1s, () => work(Futures, (_, _) => :value(0), max_steps: 1)),

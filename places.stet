@@ -7,6 +7,7 @@ part of futures
 
 // Names the workers of one call of `work`.
 internal type Crew {
+  table: tasks.Notify,
   // Where the table keeps its `Places`.
   index: Size,
   // Spares wait on this, and not on `has_work`, where they'd use up wakes that they can't act on.
@@ -18,6 +19,8 @@ internal type Crew {
 type Places {
   crew: Crew,
   caller: Caller,
+  // The workers whose steps the call of `work` is part of, which is usually none.
+  outer: List<Int>,
   limit: Size,
   taken: Size = 0,
   // The workers whose steps are in `wait`.
@@ -44,12 +47,19 @@ fn Graph.places(self, crew: Crew) -> edit Places {
   @crews[crew.index] else panic("a crew outlasts its workers")
 }
 
-// Returns a new crew, which has hired a worker for each place.
-internal fn Table.form_crew(edit self, limit: Size) -> Crew uses tasks {
+// Returns a new crew, which has hired a worker for each place. `note` is the caller's.
+internal fn Table.form_crew(edit self, limit: Size, note: Int) -> Crew uses tasks {
   index = @graph.crews.find_where(places => places is none) else @graph.crews.size
   if index == @graph.crews.size { @graph.crews.push(none) }
-  crew = Crew { index, has_room: tasks.Notify.new(), is_short: tasks.Notify.new() }
-  @graph.crews[index] = Places { crew, caller: @graph.note_caller(), limit, spares: limit }
+  crew = Crew {
+    table: @graph.key,
+    index,
+    has_room: tasks.Notify.new(),
+    is_short: tasks.Notify.new(),
+  }
+
+  outer = @graph.calling_workers(note)
+  @graph.crews[index] = Places { crew, caller: @graph.note_caller(), outer, limit, spares: limit }
   crew
 }
 
@@ -87,35 +97,31 @@ internal fn Table.take_place(edit self, crew: Crew) -> Bool? uses tasks {
   true
 }
 
-// Says which worker's step a task is part of. The tasks and `isolated` calls that it starts inherit
-// it. A port wouldn't do, since `perform` sees only the providers around its own source.
-const step_note = serving.Note.new(:task)
-
-// Each table has its own, so a wait on one table makes no room in another.
-fn Graph.note(self) -> serving.Note { step_note.derive(@key.to_int()) }
-
-internal fn Table.note(self) -> serving.Note { @graph.note() }
-
-// Runs `f` as the worker with this alarm. A note that isn't set is 0, so this adds 1.
-fn as_worker(note: serving.Note, alarm: tasks.Notify, f: fn()) {
-  note.during(alarm.to_int() + 1, f)
+// A number that each task has for each table. It's 0 until it's set, and the tasks and `isolated`
+// calls that a task starts begin with a copy. It tells `wait` which worker's step it's part of.
+//
+// The program provides it, as README.md shows, since only a trusted package may use std's
+// `serving.Note`. A `with` in `work` wouldn't do, since `perform` sees only the providers around
+// its own source.
+pub port TaskNote {
+  get(table: tasks.Notify) -> Int
+  set(table: tasks.Notify, number: Int)
 }
 
-// Returns the alarm of the worker of each step that the calling task is part of. There's more than
-// one only if a step calls `work` on its own table.
-fn Graph.calling_workers(self) -> List<tasks.Notify> {
-  number = @note().get()
-  if number == 0 { return [] }
-  alarm = tasks.Notify.from_int(number - 1)
-  worker = @workers.get(alarm) else return []
-  worker.outer + [alarm]
+internal fn Table.key(self) -> tasks.Notify { @graph.key }
+
+// Returns the number of the worker of each step that a task with this note is part of. There's more
+// than one only if a step calls `work` on its own table.
+fn Graph.calling_workers(self, note: Int) -> List<Int> {
+  worker = @workers.get(note) else return []
+  @places(worker.crew).outer + [note]
 }
 
 // Counts a wait that begins (1) or ends (-1) in these workers' steps. If the wait was stopped, they
 // may have gone.
-fn Graph.count_wait(edit self, alarms: [tasks.Notify], change: Int) {
-  for alarm in alarms {
-    edit worker = @workers.get(alarm) else continue
+fn Graph.count_wait(edit self, numbers: [Int], change: Int) {
+  for number in numbers {
+    edit worker = @workers.get(number) else continue
     was_waiting = worker.waits > 0
     worker.waits += change
     freed = Int(worker.waits > 0) - Int(was_waiting)

@@ -28,8 +28,9 @@ type Graph<V: Copy + Owned, E: Copy + Owned, S: Copy + Owned> {
   is_closed: Bool = false,
   // Each call of `work`, at its crew's index. It's a list since it's read before every step.
   crews: List<Places?> = [],
-  // Each worker, by its alarm.
-  workers: Map<tasks.Notify, Worker> = Map(),
+  // Each worker, by a number that no other has had. None has 0, which is a note that isn't set.
+  workers: Map<Int, Worker> = Map(),
+  last_worker: Int = 0,
   // The alarm of each worker whose step has been abandoned and hasn't returned yet.
   abandoned_workers: Set<tasks.Notify> = Set(),
   // Each task that's in `wait`, by its handle's link.

@@ -47,7 +47,8 @@ internal fn Table.dismiss_stopped_workers(edit self) uses tasks {
 
   if crews.is_empty() { return }
 
-  stopped = @graph.workers.filter((_, worker) => crews.has(worker.crew))
+  workers = @graph.workers.filter((_, worker) => crews.has(worker.crew))
+  stopped = Set.of(workers.map((_, worker) => worker.alarm))
   for slot in 0..@graph.slots.size {
     if @graph.slots[slot].state is :promised(serial, :interrupt(alarm)) and stopped.has(alarm) {
       promise = Promise { table: @graph.key, slot: u32(slot), serial }
@@ -56,6 +57,6 @@ internal fn Table.dismiss_stopped_workers(edit self) uses tasks {
   }
 
   // This comes last, since failing one worker's step may abandon another's.
-  for alarm, _ in stopped { @dismiss(alarm) }
+  for number, _ in workers { @dismiss(number) }
   for crew in crews { @disband(crew) }
 }

@@ -13,9 +13,10 @@ pub fn wait<V: Copy + Owned, E: Copy + Owned, S: Copy + Owned>(
   table: port Table<V, E, S>,
   take future: Future,
   timeout: Duration = forever,
-) -> V fails Failure<E> uses tasks {
+) -> V fails Failure<E> uses tasks, TaskNote {
   alarm = tasks.Notify.new()
-  _ = alarm.wait_until(timeout, () => table.watch(future, alarm))
+  note = TaskNote.get(table.key())
+  _ = alarm.wait_until(timeout, () => table.watch(future, alarm, note))
   match table.end_watch(future) {
     some(:value(value)) => value
     some(:failure(failure)) => fail failure
@@ -24,10 +25,11 @@ pub fn wait<V: Copy + Owned, E: Copy + Owned, S: Copy + Owned>(
 }
 
 // `workers` has those whose steps are in `wait` because this task is.
-type Watcher { alarm: tasks.Notify, caller: Caller, workers: List<tasks.Notify> }
+type Watcher { alarm: tasks.Notify, caller: Caller, workers: List<Int> }
 
 // Returns true if the future has settled, and otherwise has `alarm` woken when it does.
-internal fn Table.watch(edit self, future: Future, alarm: tasks.Notify) -> Bool uses tasks {
+internal fn Table.watch(edit self, future: Future, alarm: tasks.Notify, note: Int) -> Bool
+    uses tasks {
   claim result == ((old @graph).outcome_at(future.link) is not none)
   claim @graph.follows_from(old @graph)
 
@@ -35,7 +37,7 @@ internal fn Table.watch(edit self, future: Future, alarm: tasks.Notify) -> Bool 
   if @graph.has_settled(link) { return true }
   @graph.set_role(link, :watched)
   if not @graph.watchers.has(link) {
-    workers = @graph.calling_workers()
+    workers = @graph.calling_workers(note)
     @graph.count_wait(workers, 1)
     @graph.watchers[link] = Watcher { alarm, caller: @graph.note_caller(), workers }
   }

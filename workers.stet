@@ -22,10 +22,10 @@ pub fn work<V: Copy + Owned, E: Copy + Owned, S: Copy + Owned>(
   table: port Table<V, E, S>,
   perform: concurrent fn(take S, take Input<V, E>) -> Reply<V, E>,
   max_steps: Size = 256,
-) uses tasks, Clock.monotonic {
+) uses tasks, Clock.monotonic, TaskNote {
   require max_steps >= 1
 
-  crew = table.form_crew(max_steps)
+  crew = table.form_crew(max_steps, TaskNote.get(table.key()))
   with Slices = TimeSlice { start: Clock.monotonic() } {
     tasks.cancel_when(
       () => run_workers(table, crew, max_steps, perform),
@@ -59,18 +59,20 @@ fn run_worker<V: Copy + Owned, E: Copy + Owned, S: Copy + Owned>(
   crew: Crew,
   perform: concurrent fn(take S, take Input<V, E>) -> Reply<V, E>,
 ) {
-  alarm = table.enlist(crew)
-  as_worker(table.note(), alarm, () => {
-    while crew.has_room.wait_for_item(() => table.take_place(crew)) is :ok(true) {
-      // `tasks.cancel_on_wake` would be cheaper, but a stray wake would cancel a wanted step.
-      while tasks.cancel_when(
-        () => run_jobs(table, crew, alarm, perform),
-        () => { _ = alarm.wait_until(() => table.is_abandoned(alarm)) },
-      ) == :abandoned {}
-    }
-  })
+  alarm = tasks.Notify.new()
+  number = table.enlist(crew, alarm)
 
-  table.dismiss(alarm)
+  // This task ends with the worker, so the note needn't be put back.
+  TaskNote.set(crew.table, number)
+  while crew.has_room.wait_for_item(() => table.take_place(crew)) is :ok(true) {
+    // `tasks.cancel_on_wake` would be cheaper, but a stray wake would cancel a wanted step.
+    while tasks.cancel_when(
+      () => run_jobs(table, crew, alarm, perform),
+      () => { _ = alarm.wait_until(() => table.is_abandoned(alarm)) },
+    ) == :abandoned {}
+  }
+
+  table.dismiss(number)
 }
 
 type Pause = abandoned | stopped
@@ -143,22 +145,21 @@ fn TimeSlice.start_after(edit self, ended: Int, now: MonotonicTime) {
 
 type Worker {
   crew: Crew,
+  alarm: tasks.Notify,
   // How many of its step's tasks are in `wait`.
   waits: Size = 0,
-  // The workers whose steps the call of `work` is part of, which is usually none.
-  outer: List<tasks.Notify>,
 }
 
-// Returns a new worker's alarm.
-internal fn Table.enlist(edit self, crew: Crew) -> tasks.Notify uses tasks {
-  alarm = tasks.Notify.new()
-  @graph.workers[alarm] = Worker { crew, outer: @graph.calling_workers() }
-  alarm
+// Returns a new worker's number.
+internal fn Table.enlist(edit self, crew: Crew, alarm: tasks.Notify) -> Int {
+  @graph.last_worker += 1
+  @graph.workers[@graph.last_worker] = Worker { crew, alarm }
+  @graph.last_worker
 }
 
-internal fn Table.dismiss(edit self, alarm: tasks.Notify) uses tasks {
-  _ = @graph.workers.swap_remove(alarm) else panic("a worker is dismissed once")
-  _ = @graph.abandoned_workers.swap_remove(alarm)
+internal fn Table.dismiss(edit self, number: Int) uses tasks {
+  worker = @graph.workers.swap_remove(number) else panic("a worker is dismissed once")
+  _ = @graph.abandoned_workers.swap_remove(worker.alarm)
 
   // It may have been given a wake that it never acted on.
   @graph.has_work.wake_all()

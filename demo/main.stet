@@ -3,6 +3,7 @@
 
 import cores
 import futures { Future, Input, Reply, Table }
+import serving
 import tasks
 
 data Shop { name: Text, delay: Duration, price: Int? }
@@ -12,6 +13,15 @@ type Step = ask(Shop) | cheapest | total
 
 // Results are Ints, and errors are Texts.
 locked port Futures = Table<Int, Text, Step>
+
+// The package keeps a number for each task in this, so that `wait` can tell which step it's in.
+type Notes {}
+const note = serving.Note.new(:task)
+
+Notes is futures.TaskNote {
+  fn get(self, table: tasks.Notify) -> Int { note.derive(table.to_int()).get() }
+  fn set(self, table: tasks.Notify, number: Int) { note.derive(table.to_int()).set(number) }
+}
 
 fn perform(step: Step, input: Input<Int, Text>) -> Reply<Int, Text> {
   match (step, input) {
@@ -53,7 +63,7 @@ fn price_trip() -> Int {
 }
 
 fn main() {
-  with Futures = Table<Int, Text, Step>.new() {
+  with Futures = Table<Int, Text, Step>.new(), futures.TaskNote = Notes {} {
     cores.each(3, core => if core == 0 {
       Console.print("The trip costs {price_trip()}")
       Futures.close()

@@ -3,6 +3,7 @@
 
 import cores
 import futures { Future, Input, Reply, Table }
+import /tests/notes { Notes }
 
 const million = 1_000_000
 
@@ -114,7 +115,7 @@ fn build(shape: Shape) -> Future {
 fn on_threads(shape: Shape, threads: Int) {
   name = "{shape}, on {threads.with_noun("worker thread", "worker threads")}"
   start = Clock.monotonic()
-  with Futures = Numbers.new() {
+  with Futures = Numbers.new(), futures.TaskNote = Notes {} {
     cores.each(threads + 1, core => if core == 0 {
       value = futures.wait(Futures, build(shape))
       check(value == if shape == :tail_calls { 0 } else { million }, name)

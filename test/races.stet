@@ -4,6 +4,7 @@
 import cores
 import futures { Input, Reply, Table }
 import tasks
+import /tests/notes { Notes }
 
 const callers = 20
 const rounds = 1000
@@ -35,7 +36,7 @@ fn race(round: Int) {
 }
 
 fn main() {
-  with Futures = Table<Int, Text, Step>.new() {
+  with Futures = Table<Int, Text, Step>.new(), futures.TaskNote = Notes {} {
     // The workers can't return while a loser is still asleep.
     ending = tasks.within(5m, () => cores.each(4, core => if core == 0 {
       tasks.each_index(callers, _ => {

@@ -4,6 +4,7 @@
 import cores
 import futures { Future, Input, Reply, Table }
 import tasks
+import /tests/notes { Notes }
 
 const many = 100_000
 
@@ -39,7 +40,7 @@ fn perform(step: Step, input: Input<Int, Text>) -> Reply<Int, Text> {
 fn run(step: Step, count: Size, expected: Int, threads: Int, max_steps: Size) {
   name = "{count} of {step}, on {threads.with_noun("worker thread", "worker threads")}"
   start = Clock.monotonic()
-  with Futures = Table<Int, Text, Step>.new() {
+  with Futures = Table<Int, Text, Step>.new(), futures.TaskNote = Notes {} {
     started: List<Future> = List.filled_by(count, _ => Futures.start(step))
     total = Futures.all(started, :sum)
     cores.each(threads + 1, core => if core == 0 {

@@ -4,6 +4,7 @@ import cores
 import futures { Input, Reply, Table }
 import sim
 import tasks
+import ./notes { Notes }
 
 // A step takes `time` unless it's canceled, and then `wind_down` in any case. Its caller waits for
 // as long as `patience`. All are in milliseconds.
@@ -23,6 +24,7 @@ locked port UnderWay = Counter { add, total }
 
 locked port Begun = Counter { add, total }
 
+with futures.TaskNote = Notes {}
 with Futures = Table<Int, Text, Step>.new(), UnderWay = Counter {}, Begun = Counter {}
 
 fn ms(count: u8) -> Duration { Duration.from_ms(count) }

@@ -4,6 +4,7 @@
 import futures { Future, Reply, Table }
 import sim
 import tasks
+import ./notes { Notes }
 
 type Ticks = Int where 0 <= it <= 5
 type Limit = Int where 1 <= it <= 3
@@ -44,6 +45,7 @@ fn Tally.has_queued(self) -> Bool { @queued > 0 }
 
 locked port Census = Tally { queue, begin, add_waits, end, counted, has_queued }
 
+with futures.TaskNote = Notes {}
 with Futures = Table<Int, Text, Step>.new(), Census = Tally {}
 
 // Steps act at even milliseconds, so all is still at the odd ones.

@@ -4,6 +4,7 @@ import cores
 import futures { Future, Input, Promise, Reply, Table }
 import sim
 import tasks
+import ./notes { Notes }
 
 type Step =
   | nest(Int)
@@ -32,6 +33,8 @@ fn Record.add(edit self, promise: Promise) { @promises.push(promise) }
 fn Record.made(self) -> List<Promise> { @promises }
 
 locked port Records = Record { ms_at, add, made }
+
+with futures.TaskNote = Notes {}
 
 with Futures = Table<Int, Text, Step>.new(),
   Others = Table<Int, Text, Step>.new(),
@@ -236,4 +239,32 @@ test "a closed table that's given more steps has all of its places again" {
   Futures.release(first)
   futures.work(Futures, perform)
   expect Clock.monotonic() - start == 110ms and Futures.slots_in_use() == 0
+}
+
+// The workers of both tables have the same numbers, so each table needs a note of its own.
+test "a step is in wait while a step that it runs for another table waits on its own" {
+  sim.set_max_delay(0ms)
+  _ = now()
+  Futures.detach(Futures.start(:sum))
+  queued = Futures.start(:nap(100ms))
+  Futures.close()
+  futures.work(Futures, (step, input) => {
+    if step == :sum {
+      Others.detach(Others.start(:nap(50ms)))
+      Others.detach(Others.start(:wait_twice(500ms)))
+      Others.close()
+      futures.work(Others, perform, max_steps: 1)
+    }
+
+    perform(step, input)
+  }, max_steps: 1)
+
+  expect Futures.collect(queued) == :value(150)
+}
+
+test "a task that has called work is outside any step again" {
+  Futures.close()
+  futures.work(Futures, perform, max_steps: 1)
+  expect futures.TaskNote.set.calls.size == 1
+  expect futures.TaskNote.get(futures.TaskNote.set.calls[0].args.table) == 0
 }

@@ -3,12 +3,14 @@
 import futures { Reply, Table }
 import sim
 import tasks
+import ./notes { Notes }
 
 // An endless loop, whose every round computes for this long and never waits.
 type Micros = Int where 100 <= it <= 1000
 
 locked port Futures = Table<Int, Text, Micros>
 
+with futures.TaskNote = Notes {}
 with Futures = Table<Int, Text, Micros>.new()
 
 fn spin(cost: Micros) -> Reply<Int, Text> {

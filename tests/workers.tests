@@ -2,6 +2,7 @@ import cores
 import futures { Future, Input, Reply, Table }
 import sim
 import tasks
+import ./notes { Notes }
 
 type Step = give(Int) | add(Int) | slow(Duration, Int) | spin | wait_for_slow(Int)
 
@@ -16,6 +17,7 @@ fn History.count(self, event: Event) -> Int { @events.count(other => other == ev
 
 locked port Events = History { add, count }
 
+with futures.TaskNote = Notes {}
 with Futures = Table<Int, Text, Step>.new(), Events = History {}
 
 fn perform(step: Step, input: Input<Int, Text>) -> Reply<Int, Text> {
