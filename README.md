@@ -67,7 +67,7 @@ Add the package with `stet add DIR acme/futures`, and write `may use tasks, Cloc
 - **Each handle is given up once.** Every call above that takes one uses it up, except `share` and `peek`, and the compiler refuses a second use. The compiler doesn't stop you from just dropping one, but it then keeps its slot and its work alive for good, so `release` it, even on a path that fails. To wait for several, combine them with `all` first, since a failed `wait` would drop the others.
 - **Don't make a future wait for itself,** as by following one of its own dependents. The table doesn't look for such a cycle. It keeps its slots and whatever else it waits for, even once every handle has gone, and can keep a closed table's workers from returning.
 - **A quorum gives the first values to arrive,** in the order of its list. Among inputs that had already settled when you called `quorum` or `first_success`, the first in the list wins, whichever settled first.
-- **A step replies** with `:value`, `:error` or `:follow(future)`. Following is a tail call, so a loop or a retry is `:follow(Futures.start(:next_round))`, and it reuses the same few slots.
+- **A step replies** with `:value`, `:error`, `:failure(failure)` or `:follow(future)`. `:failure` passes on any failure unchanged, including `:timed_out` and `:interrupted`. Following is a tail call, so a loop or a retry is `:follow(Futures.start(:next_round))`, and it reuses the same few slots.
 - **A step may wait.** A call of `work` starts a queued step whenever fewer than 256 of its steps count, unless you pass another `max_steps`. A step doesn't count while any of its tasks is in `futures.wait` on its own table, even inside `tasks.isolated`. It gives up one place, however many of them wait. A sleep, any other kind of waiting, and a `wait` outside any step make no room.
 - **When its wait ends, a step goes on at once** and counts again, even if that puts the count over the limit for a while. So `max_steps` limits when steps start, and not how many are under way. Each step that's in `wait` holds a worker, which the call of `work` keeps for reuse, so `:follow` and `then` are cheaper.
 - **An abandoned step** never starts, or has its waits canceled and its reply dropped. In a long computation, call `tasks.yield_now()` and stop when it returns false.

@@ -44,7 +44,8 @@ pub type Outcome<V, E> = value(V) | failure(Failure<E>)
 
 // What a future is settled with. After `:follow`, it has the outcome of the other future, whenever
 // that arrives. A step that follows another step is a tail call, and that's how to write a loop.
-pub type Reply<V, E> = value(V) | error(E) | follow(Future)
+// `:failure` passes any failure on unchanged, such as the one that the step was given.
+pub type Reply<V, E> = value(V) | error(E) | failure(Failure<E>) | follow(Future)
 
 // What a step is given. One that `start` queued gets nothing, and a continuation gets the outcome
 // of the future that it was attached to. The step of `all` or `quorum` gets `:values`.
@@ -174,11 +175,13 @@ pub fn Table.settle(edit self, promise: Promise, take reply: Reply<V, E>) -> Boo
     _ if not result => identical(self, old self)
     :value(value) => @graph.has_resolved(old @graph, promise.slot, :value(value))
     :error(error) => @graph.has_resolved(old @graph, promise.slot, :failure(:error(error)))
+    :failure(failure) => @graph.has_resolved(old @graph, promise.slot, :failure(failure))
   }
 
   match take reply {
     :value(value) => @graph.resolve(promise, :value(value))
     :error(error) => @graph.resolve(promise, :failure(:error(error)))
+    :failure(failure) => @graph.resolve(promise, :failure(failure))
     :follow(future) => @graph.follow(promise, future)
   }
 }

@@ -114,6 +114,16 @@ test "after is given either outcome" {
   expect table.next_job()?.input == :failure(:error("no"))
 }
 
+test "a step can pass on any failure unchanged" (failure: Failure<Text>) {
+  var table = Numbers.new()
+  (promise, first) = table.promise()
+  future = table.recover(first, :give(0))
+  expect table.settle(promise, :failure(failure))
+  job = table.next_job() else panic("a step is ready")
+  expect job.input is :failure(given) and table.settle(job.promise, :failure(given))
+  expect table.collect(future) == :failure(failure) and table.is_empty()
+}
+
 test "continuations run once and in order, if attached before, during or after a step" {
   var table = Numbers.new()
   future = table.start(:give(1))

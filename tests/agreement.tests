@@ -1,6 +1,6 @@
 // Makes the same calls on a table and on the model, and compares all that a user can see.
 
-import futures { Future, Input, Promise, Reply, Table }
+import futures { Failure, Future, Input, Promise, Reply, Table }
 import random
 import ./model { Candidate, Combinator, Kind, Model }
 
@@ -21,6 +21,7 @@ type Action =
   | take_jobs
   | succeed(u8)
   | refuse(u8)
+  | pass_on(u8, Failure<Int>)
   | follow(u8, u8)
 
 // A step is named after the future that it was made for.
@@ -107,6 +108,7 @@ fn Pair.act(edit self, action: Action) {
     :take_jobs => @take_jobs()
     :succeed(pick) => @settle(pick, :value(now), :done(:value(now), now))
     :refuse(pick) => @settle(pick, :error(now), :done(:failure(:error(now)), now))
+    :pass_on(pick, failure) => @settle(pick, :failure(failure), :done(:failure(failure), now))
     :follow(pick, other) => if not @promises.is_empty() and @give_up(other) is some((handle, id)) {
       @settle(pick, :follow(handle), :following(id))
     }
