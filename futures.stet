@@ -5,12 +5,13 @@
 
 pub module
 
-part slots, settling, combining, abandoning, workers, places, waiting, stops
+part slots, settling, combining, abandoning, timing, workers, places, waiting, stops
 part soundness, progress, rules
 
 import tasks
 import ./core/rings { Ring, Rings, no_node }
 import ./core/tally { Tally }
+import ./core/timers { Timer, Timers }
 
 // A handle to a result that will arrive later. It can't be copied, so each one is given up only
 // once. Call `share` for a second one. One that's just dropped keeps its slot and its work alive.
@@ -47,8 +48,8 @@ pub type Outcome<V, E> = value(V) | failure(Failure<E>)
 // `:failure` passes any failure on unchanged, such as the one that the step was given.
 pub type Reply<V, E> = value(V) | error(E) | failure(Failure<E>) | follow(Future)
 
-// What a step is given. One that `start` queued gets nothing, and a continuation gets the outcome
-// of the future that it was attached to. The step of `all` or `quorum` gets `:values`.
+// What a step is given. One from `start` or `pause` gets nothing, and a continuation gets the
+// outcome of the future that it was attached to. The step of `all` or `quorum` gets `:values`.
 pub type Input<V, E> = nothing | value(V) | values(List<V>) | failure(Failure<E>)
 
 // A step that's ready to run. Whoever takes it from the table settles `promise` with its reply.
@@ -108,6 +109,12 @@ pub fn Table.start(edit self, take step: S) -> Future uses tasks {
   @graph.start(step)
 }
 
+// Queues a step once `time` has passed, and returns the future of its reply. Until then it takes no
+// worker's place. With a time of zero or less it's queued at once, and with `forever`, never.
+pub fn Table.pause(edit self, time: Duration, take step: S) -> Future uses tasks, Clock.monotonic {
+  @graph.pause(Clock.monotonic(), time, step)
+}
+
 // Runs `step` with the future's value. If the future fails, the step is skipped, and the future
 // that's returned fails in the same way.
 pub fn Table.then(edit self, take future: Future, take step: S) -> Future uses tasks {
@@ -162,6 +169,13 @@ pub fn Table.next_job(edit self) -> Job<V, E, S>? uses tasks {
   claim @graph.has_dequeued(old @graph, result)
 
   @graph.dequeue(:nothing)
+}
+
+// Fires the timers that are due, and returns the time until the next, or none if no other will ever
+// be due. Workers do this by themselves, so it's for a loop of your own.
+pub fn Table.fire_timers(edit self) -> Duration? uses tasks, Clock.monotonic {
+  if @graph.timers.is_empty() { return none }
+  @graph.fire_due(Clock.monotonic())
 }
 
 // Settles a promise's future. Returns false, and leaves that future alone, if the promise has been

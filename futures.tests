@@ -1,5 +1,6 @@
 import sim
 import tasks
+import ./tests/clocks { ManualClock }
 import ./tests/notes
 
 type Step = give(Int) | add(Int) | refuse(Text) | count_down(Int) | digits
@@ -16,6 +17,7 @@ fn Table.is_empty(self) -> Bool {
   @slots_in_use() == 0
     and @graph.links.size == 0
     and @graph.open_promises == 0
+    and @graph.timers.is_empty()
     and @graph.watchers.is_empty()
     and @graph.workers.is_empty()
     and @graph.crews.all(places => places is none)
@@ -353,6 +355,54 @@ test "one future can be several inputs" {
   future = table.quorum(2, [table.share(input), table.share(input), input], :digits)
   expect run_steps(edit table) == [:give(7), :digits] and table.collect(future) == :value(77)
   expect table.is_empty()
+}
+
+test "pauses end in the order that they're due, and ties in the order that they were set" {
+  sim.set_max_delay(0ms)
+  var table = Numbers.new()
+  for n, time in [30ms, 10ms, 30ms, 0ms, -1s] { table.detach(table.pause(time, :give(n))) }
+  _ = tasks.sleep(1s)
+  table.detach(table.start(:give(5)))
+  expect table.fire_timers() is none
+  expect run_steps(edit table) == [:give(3), :give(4), :give(5), :give(1), :give(0), :give(2)]
+  expect table.is_empty()
+}
+
+test "a loop of your own is told how long it is until the next timer" {
+  sim.set_max_delay(0ms)
+  var table = Numbers.new()
+  future = table.pause(100ms, :give(1))
+  _ = tasks.sleep(40ms)
+  expect table.fire_timers() == 60ms and table.next_job() is none
+  _ = tasks.sleep(60ms)
+  expect table.fire_timers() is none and run_steps(edit table) == [:give(1)]
+  expect table.collect(future) == :value(1) and table.is_empty()
+}
+
+test "a pause that's abandoned leaves nothing behind, and never fires" {
+  var table = Numbers.new()
+  table.release(table.then(table.pause(each(1s, forever), :give(1)), :add(1)))
+  expect table.is_empty()
+  _ = tasks.sleep(1h)
+  expect table.fire_timers() is none and table.next_job() is none
+}
+
+test "a timer fires when it's due and not a microsecond sooner" with Clock = ManualClock {} {
+  var table = Numbers.new()
+  time = each(1us, 1h, forever - 1us)
+  table.detach(table.pause(time, :give(1)))
+  Clock.time += time - 1us
+  expect table.fire_timers() == 1us and table.next_job() is none
+  Clock.time += 1us
+  expect table.fire_timers() is none and run_steps(edit table) == [:give(1)]
+}
+
+test "a pause of forever never ends" with Clock = ManualClock {} {
+  var table = Numbers.new()
+  future = table.pause(each(forever, Duration.from_ms(Int.max_value())), :give(1))
+  Clock.time = MonotonicTime.distant_future()
+  expect table.fire_timers() is none and table.next_job() is none
+  expect table.collect(future) is none and table.is_empty()
 }
 
 test "a wait leaves nothing behind, whether or not its future settles" {

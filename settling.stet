@@ -134,7 +134,8 @@ fn Graph.start_waiting(edit self, slot: u32, take state: State<V, E, S>) {
   proof is_still_well_linked(self)
 }
 
-// Takes a slot's state, and its entry out of the queue. The caller has to deal with its inputs.
+// Takes a slot's state, and its entry out of the queue or the timers. The caller has to deal with
+// its inputs.
 fn Graph.take_state(edit self, slot: u32) -> State<V, E, S> {
   spec first = first_input((old self).state(slot))
   proved require @is_sound_but(slot) and @state(slot) is not :vacant(_)
@@ -156,6 +157,8 @@ fn Graph.take_state(edit self, slot: u32) -> State<V, E, S> {
     @links.remove(edit @queue, entry)
     @links.free(entry)
     proof recount(old @links, @links, entry)
+  } else if @slots[slot].state is :paused(_, timer) {
+    @timers.remove(timer)
   }
 
   @notes = proof_only(@notes.with_place(first, :loose))

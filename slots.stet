@@ -14,6 +14,7 @@ type Graph<V: Copy + Owned, E: Copy + Owned, S: Copy + Owned> {
   links: Rings<Link>,
   // Has a link for each step that's ready to run, oldest first.
   queue: Ring,
+  timers: Timers,
   // The settled slots that still have listeners to tell. It stands in for the call stack.
   announcing: List<u32> = [],
   // The first input of each abandoned slot whose inputs haven't been dropped yet.
@@ -55,6 +56,7 @@ fn Graph.new() -> Graph<V, E, S> {
     has_stop: tasks.Notify.new(),
     links: Rings.new(),
     queue: Ring.new(),
+    timers: Timers.new(),
   }
 }
 
@@ -77,6 +79,8 @@ type State<V: Copy + Owned, E: Copy + Owned, S: Copy + Owned> =
   | following(u32)
   // A combinator, with its step unless it's a `first_success`, and the link to its first input.
   | combining(S?, Tally, u32)
+  // A step that's queued when its timer fires.
+  | paused(S, Timer)
   // A step that's ready, and its entry in the queue.
   | queued(S, Inputs, u32)
   | settled(Outcome<V, E>)
@@ -117,7 +121,7 @@ inline fn first_input<V: Copy + Owned, E: Copy + Owned, S: Copy + Owned>(
   match state {
     :chained(_, _, link) | :following(link) | :combining(_, _, link) => link
     :queued(_, inputs, _) => inputs.first()
-    :vacant(_) | :promised(_, _) | :settled(_) | :empty | :drained => no_node
+    :vacant(_) | :promised(_, _) | :paused(_, _) | :settled(_) | :empty | :drained => no_node
   }
 }
 

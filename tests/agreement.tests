@@ -2,9 +2,15 @@
 
 import futures { Failure, Future, Input, Promise, Reply, Table }
 import random
+import ./clocks { ManualClock }
 import ./model { Candidate, Combinator, Kind, Model }
 
-// A u8 picks one of the handles or promises.
+with Clock = ManualClock {}
+
+// They're close together, so that many timers tie.
+const times: List<Duration> = [-1s, 0s, 1s, 1s, 2s, 2s, 3s, 10s, forever]
+
+// A u8 picks one of the handles, promises or times.
 type Action =
   | promise(Bool)
   | start
@@ -18,6 +24,9 @@ type Action =
   | all(List<u8>)
   | first_success(List<u8>)
   | quorum(u8, List<u8>)
+  | pause(u8)
+  | tick
+  | fire_timers
   | take_jobs
   | succeed(u8)
   | refuse(u8)
@@ -105,6 +114,16 @@ fn Pair.act(edit self, action: Action) {
       wanted = Int(pick) % (inputs.size + 2)
       @add_combinator(@table.quorum(wanted, handles, :step(new)), wanted, inputs, has_step: true)
     }
+    :pause(pick) => {
+      time = times[Int(pick) % times.size]
+      future = @table.pause(time, :step(new))
+      @add(future, if time <= 0s { :ready(:nothing, []) } else { :paused(@model.due_after(time)) })
+    }
+    :tick => {
+      Clock.time += 1s
+      @model.seconds += 1
+    }
+    :fire_timers => expect @table.fire_timers() == @model.fire_timers()
     :take_jobs => @take_jobs()
     :succeed(pick) => @settle(pick, :value(now), :done(:value(now), now))
     :refuse(pick) => @settle(pick, :error(now), :done(:failure(:error(now)), now))
@@ -252,5 +271,24 @@ test "the table agrees with the model on a few crowded futures" (seed: u32) {
   }
 
   for promise in 0..4 { pair.act(:succeed(u8(promise))) }
+  pair.act(:take_jobs)
+}
+
+fn random_timing(edit rng: random.Rng) -> Action {
+  match rng.below(4) {
+    0 => :tick
+    1 => :fire_timers
+    else => :pause(u8(rng.below(256)))
+  }
+}
+
+test "the table agrees with the model over a long run with timers" (seed: u32) {
+  var pair = Pair { table: Table.new() }, rng = random.new(seed)
+  for _ in 0..200 {
+    pair.act(if rng.below(2) == 0 { random_timing(edit rng) } else { random_action(edit rng) })
+  }
+
+  while not pair.handles.is_empty() { pair.act(:release(0)) }
+  pair.act(:fire_timers)
   pair.act(:take_jobs)
 }

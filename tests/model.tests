@@ -11,6 +11,8 @@ pub type Node =
   | chained(Kind, Int)
   | following(Int)
   | combining(Combinator)
+  // A pause, and the second at which it's due, unless it never is.
+  | paused(Int?)
   // A step that's ready, with its input and the futures that this came from.
   | ready(Input<Int, Int>, List<Int>)
   // The outcome, and when it arrived.
@@ -36,7 +38,9 @@ pub data Model {
   ready_at: Map<Int, Int> = Map(),
   // The inputs that each quorum had to choose from, if one call settled more than it wanted.
   ties: Map<Int, List<Candidate>> = Map(),
+  // This counts calls, and `seconds` is the time on the clock.
   now: Int = 0,
+  seconds: Int = 0,
 }
 
 pub fn Model.add(edit self, take node: Node) {
@@ -88,6 +92,26 @@ pub fn Model.update(edit self) {
   @now += 1
 }
 
+// Returns the second at which a timer that's set now is due.
+pub fn Model.due_after(self, time: Duration) -> Int? {
+  if time == forever { none } else { @seconds + time.seconds() }
+}
+
+// Fires the timers that are due, one at a time, and returns the time until the next.
+pub fn Model.fire_timers(edit self) -> Duration? {
+  loop {
+    var timers = List<(Int, Int)>()
+    for id, node in @nodes {
+      if node is :paused(some(due)) { timers.push((due, id)) }
+    }
+
+    (due, id) = try timers.min()
+    if due > @seconds { return Duration.from_seconds(due - @seconds) }
+    @nodes[id] = :ready(:nothing, [])
+    @update()
+  }
+}
+
 // Whether one step has to be handed out before another.
 pub fn Model.goes_first(self, one: Int, other: Int) -> Bool {
   if @ready_at[one] != @ready_at[other] { return @ready_at[one] < @ready_at[other] }
@@ -123,7 +147,7 @@ fn Model.find_unwanted(self) -> Int? {
       :chained(_, input) | :following(input) => wanted.extend([input])
       :combining(combinator) => wanted.extend(combinator.inputs)
       :ready(_, inputs) => wanted.extend(inputs)
-      :open(_) | :done(_, _) | :gone => {}
+      :open(_) | :paused(_) | :done(_, _) | :gone => {}
     }
   }
 

@@ -1,0 +1,36 @@
+// Futures that wait for a time. Each has a timer for just as long as its state names one, since
+// `take_state` removes it.
+
+part of futures
+
+// When a timer of `forever` is due. It's kept with the others, since a closed table's workers stay
+// for it too.
+const never_due = MonotonicTime.distant_future()
+
+fn due_after(now: MonotonicTime, time: Duration) -> MonotonicTime {
+  if time >= forever { never_due } else { now + time }
+}
+
+fn Graph.pause(edit self, now: MonotonicTime, time: Duration, take step: S) -> Future {
+  if time <= 0s { return @start(step) }
+
+  future = @add_future(:empty)
+  slot = @slot_of(future)
+  @slots[slot].state = :paused(step, @timers.add(due_after(now, time), slot))
+  future
+}
+
+// Fires the timers that are due at `now`, and returns the time until the next.
+fn Graph.fire_due(edit self, now: MonotonicTime) -> Duration? {
+  loop {
+    (timer, slot) = try @timers.first()
+    if timer.due == never_due { return none }
+    if timer.due > now { return timer.due - now }
+    @fire(slot)
+  }
+}
+
+fn Graph.fire(edit self, slot: u32) {
+  :paused(step, _) = @take_state(slot) else panic("a timer's slot is waiting for it")
+  @enqueue(slot, step, :nothing)
+}
