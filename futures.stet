@@ -27,7 +27,7 @@ pub type Failure<E> =
   | too_few_inputs
   // The step's worker was canceled or stopped, or the task that called `wait` was canceled.
   | interrupted
-  // The timeout of a `wait` ran out.
+  // A time limit, or the timeout of a `wait`, ran out.
   | timed_out
 
 Failure<E: Shown> is Shown {
@@ -113,6 +113,14 @@ pub fn Table.start(edit self, take step: S) -> Future uses tasks {
 // worker's place. With a time of zero or less it's queued at once, and with `forever`, never.
 pub fn Table.pause(edit self, time: Duration, take step: S) -> Future uses tasks, Clock.monotonic {
   @graph.pause(Clock.monotonic(), time, step)
+}
+
+// Returns a future that has this one's outcome, if that arrives within `time`, or before a timer
+// that's late has fired. Otherwise it fails with `:timed_out`, and this one is released. With a
+// time of zero or less that's decided at once, and with `forever` it never times out.
+pub fn Table.time_limit(edit self, time: Duration, take future: Future) -> Future
+    uses tasks, Clock.monotonic {
+  @graph.limit(Clock.monotonic(), time, future)
 }
 
 // Runs `step` with the future's value. If the future fails, the step is skipped, and the future

@@ -405,6 +405,68 @@ test "a pause of forever never ends" with Clock = ManualClock {} {
   expect table.collect(future) is none and table.is_empty()
 }
 
+test "a limit has its future's outcome unchanged, even if its timer is late" (
+  outcome: Outcome<Int, Text>,
+) {
+  var table = Numbers.new()
+  (promise, future) = table.promise()
+  limited = table.time_limit(each(1s, 1h, forever), future)
+  _ = tasks.sleep(1m)
+  expect table.settle(promise, match outcome {
+    :value(value) => :value(value)
+    :failure(failure) => :failure(failure)
+  })
+
+  expect table.slots_in_use() == 1 and table.graph.timers.is_empty()
+  expect table.fire_timers() is none and table.collect(limited) == outcome and table.is_empty()
+}
+
+test "a limit that runs out abandons only the work that nothing else wants" {
+  var table = Numbers.new()
+  (promise, future) = table.promise()
+  (short, long) = (table.time_limit(1s, table.share(future)), table.time_limit(1h, future))
+  _ = tasks.sleep(1m)
+  expect table.fire_timers() is not none and table.collect(short) == :failure(:timed_out)
+  expect table.is_wanted(promise) and table.peek(long) is none
+  _ = tasks.sleep(1h)
+  expect table.fire_timers() is none and not table.is_wanted(promise)
+  expect table.collect(long) == :failure(:timed_out) and table.is_empty()
+}
+
+test "a limit of zero or less is decided at once" {
+  var table = Numbers.new()
+  time = each(0s, -1s)
+  expect table.collect(table.time_limit(time, table.succeeded(5))) == :value(5)
+  (_, unused) = table.promise_with_cleanup(:give(1))
+  expect table.collect(table.time_limit(time, unused)) == :failure(:timed_out)
+  expect run_steps(edit table) == [:give(1)] and table.is_empty()
+}
+
+test "a limit that's abandoned leaves nothing behind, and never fires" {
+  var table = Numbers.new()
+  table.release(table.recover(table.time_limit(1s, table.pause(1h, :give(1))), :give(2)))
+  expect table.is_empty()
+  _ = tasks.sleep(2h)
+  expect table.fire_timers() is none and table.next_job() is none
+}
+
+test "a loop under a limit still needs only a few slots" {
+  var table = Numbers.new()
+  future = table.time_limit(1h, table.start(:count_down(10_000)))
+  expect run_steps(edit table).size == 20_001 and table.capacity() <= 5
+  expect table.collect(future) == :value(0) and table.is_empty()
+}
+
+test "a limit ends a future that follows that limit" {
+  var table = Numbers.new()
+  (promise, future) = table.promise()
+  limited = table.time_limit(1s, future)
+  expect table.settle(promise, :follow(table.share(limited)))
+  _ = tasks.sleep(1m)
+  expect table.fire_timers() is none and table.collect(limited) == :failure(:timed_out)
+  expect table.is_empty()
+}
+
 test "a wait leaves nothing behind, whether or not its future settles" {
   var table = Numbers.new()
   (promise, future) = table.promise()

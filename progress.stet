@@ -34,7 +34,7 @@ spec fn Graph.has_only_moved_on(self, before: Graph<V, E, S>, slot: u32) -> Bool
 spec fn stage<V: Copy + Owned, E: Copy + Owned, S: Copy + Owned>(state: State<V, E, S>) -> Int {
   match state {
     :vacant(_) | :empty => 0
-    :chained(_, _, _) | :combining(_, _, _) | :paused(_, _) => 1
+    :chained(_, _, _) | :combining(_, _, _) | :paused(_, _) | :limited(_, _) => 1
     :queued(_, _, _) => 2
     :promised(_, _) => 3
     :following(_) => 4

@@ -157,7 +157,7 @@ fn Graph.take_state(edit self, slot: u32) -> State<V, E, S> {
     @links.remove(edit @queue, entry)
     @links.free(entry)
     proof recount(old @links, @links, entry)
-  } else if @slots[slot].state is :paused(_, timer) {
+  } else if @slots[slot].state is :paused(_, timer) | :limited(_, timer) {
     @timers.remove(timer)
   }
 
@@ -409,7 +409,7 @@ fn Graph.hear(edit self, slot: u32, link: u32) {
   }
 }
 
-// Gives a continuation or a follower the outcome of its only input.
+// Gives a continuation, a follower or a time limit the outcome of its only input.
 fn Graph.resume(edit self, slot: u32, link: u32) {
   proved require @can_hear(slot, link)
   claim @is_calm() and @adds_no_waiter(old self) and @follows_from(old self)
@@ -429,7 +429,7 @@ fn Graph.resume(edit self, slot: u32, link: u32) {
       @enqueue(slot, step, :one(link))
       proof did_only(emptied, self, [], no_node)
     }
-    :chained(_, _, _) | :following(_) => @pass_on(slot, link, link)
+    :chained(_, _, _) | :following(_) | :limited(_, _) => @pass_on(slot, link, link)
     else => panic("only a slot that's waiting has inputs to hear from")
   }
 

@@ -81,6 +81,8 @@ type State<V: Copy + Owned, E: Copy + Owned, S: Copy + Owned> =
   | combining(S?, Tally, u32)
   // A step that's queued when its timer fires.
   | paused(S, Timer)
+  // The link to the future whose outcome this one will have, unless its timer fires first.
+  | limited(u32, Timer)
   // A step that's ready, and its entry in the queue.
   | queued(S, Inputs, u32)
   | settled(Outcome<V, E>)
@@ -119,7 +121,7 @@ inline fn first_input<V: Copy + Owned, E: Copy + Owned, S: Copy + Owned>(
   state: State<V, E, S>,
 ) -> u32 {
   match state {
-    :chained(_, _, link) | :following(link) | :combining(_, _, link) => link
+    :chained(_, _, link) | :following(link) | :combining(_, _, link) | :limited(link, _) => link
     :queued(_, inputs, _) => inputs.first()
     :vacant(_) | :promised(_, _) | :paused(_, _) | :settled(_) | :empty | :drained => no_node
   }

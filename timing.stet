@@ -20,6 +20,22 @@ fn Graph.pause(edit self, now: MonotonicTime, time: Duration, take step: S) -> F
   future
 }
 
+fn Graph.limit(edit self, now: MonotonicTime, time: Duration, take future: Future) -> Future {
+  link = @link_of(future)
+  if @has_settled(link) { return future }
+  if time <= 0s {
+    timed_out = @add_settled(:failure(:timed_out))
+    @drop_link(link)
+    return timed_out
+  }
+
+  limited = @add_future(:empty)
+  slot = @slot_of(limited)
+  @listen(slot, link)
+  @start_waiting(slot, :limited(link, @timers.add(due_after(now, time), slot)))
+  limited
+}
+
 // Fires the timers that are due at `now`, and returns the time until the next.
 fn Graph.fire_due(edit self, now: MonotonicTime) -> Duration? {
   loop {
@@ -31,6 +47,13 @@ fn Graph.fire_due(edit self, now: MonotonicTime) -> Duration? {
 }
 
 fn Graph.fire(edit self, slot: u32) {
-  :paused(step, _) = @take_state(slot) else panic("a timer's slot is waiting for it")
-  @enqueue(slot, step, :nothing)
+  match @take_state(slot) {
+    :paused(step, _) => @enqueue(slot, step, :nothing)
+    :limited(input, _) => {
+      @settle_slot(slot, :failure(:timed_out))
+      @drop_links(input)
+      @announce()
+    }
+    else => panic("a timer's slot is waiting for it")
+  }
 }

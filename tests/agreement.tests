@@ -25,6 +25,7 @@ type Action =
   | first_success(List<u8>)
   | quorum(u8, List<u8>)
   | pause(u8)
+  | time_limit(u8, u8)
   | tick
   | fire_timers
   | take_jobs
@@ -118,6 +119,19 @@ fn Pair.act(edit self, action: Action) {
       time = times[Int(pick) % times.size]
       future = @table.pause(time, :step(new))
       @add(future, if time <= 0s { :ready(:nothing, []) } else { :paused(@model.due_after(time)) })
+    }
+    :time_limit(pick, other) => if @give_up(other) is some((handle, id)) {
+      time = times[Int(pick) % times.size]
+      has_settled = @model.outcome(id) is not none
+      node: model.Node = if time <= 0s and not has_settled {
+        :done(:failure(:timed_out), now)
+      } else {
+        :limited(id, @model.due_after(time))
+      }
+
+      // A limit on a future that has settled may share its slot.
+      if has_settled { @followers.push(new) }
+      @add(@table.time_limit(time, handle), node)
     }
     :tick => {
       Clock.time += 1s
@@ -275,10 +289,11 @@ test "the table agrees with the model on a few crowded futures" (seed: u32) {
 }
 
 fn random_timing(edit rng: random.Rng) -> Action {
-  match rng.below(4) {
+  match rng.below(5) {
     0 => :tick
     1 => :fire_timers
-    else => :pause(u8(rng.below(256)))
+    2 => :pause(u8(rng.below(256)))
+    else => :time_limit(u8(rng.below(256)), u8(rng.below(256)))
   }
 }
 

@@ -13,6 +13,8 @@ pub type Node =
   | combining(Combinator)
   // A pause, and the second at which it's due, unless it never is.
   | paused(Int?)
+  // A time limit's input, and when it's due.
+  | limited(Int, Int?)
   // A step that's ready, with its input and the futures that this came from.
   | ready(Input<Int, Int>, List<Int>)
   // The outcome, and when it arrived.
@@ -55,8 +57,8 @@ pub fn Model.outcome(self, id: Int) -> Outcome<Int, Int>? {
 // Applies the rules after a call.
 pub fn Model.update(edit self) {
   for id, node in @nodes {
-    if node is :chained(_, input) | :following(input) and not @waits.has(id) {
-      @waits[id] = Wait { input, since: @now, is_following: node is :following(_) }
+    if node is :chained(_, input) | :following(input) | :limited(input, _) and not @waits.has(id) {
+      @waits[id] = Wait { input, since: @now, is_following: node is not :chained(_, _) }
     }
   }
 
@@ -102,12 +104,13 @@ pub fn Model.fire_timers(edit self) -> Duration? {
   loop {
     var timers = List<(Int, Int)>()
     for id, node in @nodes {
-      if node is :paused(some(due)) { timers.push((due, id)) }
+      if node is :paused(some(due)) | :limited(_, some(due)) { timers.push((due, id)) }
     }
 
     (due, id) = try timers.min()
     if due > @seconds { return Duration.from_seconds(due - @seconds) }
-    @nodes[id] = :ready(:nothing, [])
+    is_pause = @nodes[id] is :paused(_)
+    @nodes[id] = if is_pause { :ready(:nothing, []) } else { :done(:failure(:timed_out), @now) }
     @update()
   }
 }
@@ -144,7 +147,7 @@ fn Model.find_unwanted(self) -> Int? {
   wanted.extend(@detached.filter(id => @outcome(id) is none))
   for node in @nodes {
     match node {
-      :chained(_, input) | :following(input) => wanted.extend([input])
+      :chained(_, input) | :following(input) | :limited(input, _) => wanted.extend([input])
       :combining(combinator) => wanted.extend(combinator.inputs)
       :ready(_, inputs) => wanted.extend(inputs)
       :open(_) | :paused(_) | :done(_, _) | :gone => {}
@@ -160,7 +163,7 @@ fn Model.find_unwanted(self) -> Int? {
 
 fn Model.advanced(self, node: Node) -> Node? {
   match node {
-    :following(input) => :done(try @outcome(input), @now)
+    :following(input) | :limited(input, _) => :done(try @outcome(input), @now)
     :chained(kind, input) => match try @outcome(input) {
       :value(value) if kind != :recover => :ready(:value(value), [input])
       :failure(failure) if kind != :then => :ready(:failure(failure), [input])
