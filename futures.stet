@@ -258,8 +258,8 @@ pub fn Table.collect(edit self, take future: Future) -> Outcome<V, E>? uses task
   @graph.collect(@graph.link_of(future))
 }
 
-// Lets each call of `work` return once no step is queued or running, and no promise is wanted.
-// Until then the table works as before, so steps can still add more.
+// Lets each call of `work` return once no step is queued or running, and no promise or timer is
+// wanted. Until then the table works as before, so steps can still add more.
 pub fn Table.close(edit self) uses tasks {
   claim @graph.is_closed and @graph.follows_from(old @graph)
 

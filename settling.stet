@@ -158,7 +158,7 @@ fn Graph.take_state(edit self, slot: u32) -> State<V, E, S> {
     @links.free(entry)
     proof recount(old @links, @links, entry)
   } else if @slots[slot].state is :paused(_, timer) | :limited(_, timer) {
-    @timers.remove(timer)
+    @remove_timer(timer)
   }
 
   @notes = proof_only(@notes.with_place(first, :loose))

@@ -15,6 +15,8 @@ type Graph<V: Copy + Owned, E: Copy + Owned, S: Copy + Owned> {
   // Has a link for each step that's ready to run, oldest first.
   queue: Ring,
   timers: Timers,
+  // This is woken when a timer is set that's due before all the others.
+  has_sooner_timer: tasks.Notify,
   // The settled slots that still have listeners to tell. It stands in for the call stack.
   announcing: List<u32> = [],
   // The first input of each abandoned slot whose inputs haven't been dropped yet.
@@ -54,6 +56,7 @@ fn Graph.new() -> Graph<V, E, S> {
     key: tasks.Notify.new(),
     has_work: tasks.Notify.new(),
     has_stop: tasks.Notify.new(),
+    has_sooner_timer: tasks.Notify.new(),
     links: Rings.new(),
     queue: Ring.new(),
     timers: Timers.new(),

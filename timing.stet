@@ -16,7 +16,7 @@ fn Graph.pause(edit self, now: MonotonicTime, time: Duration, take step: S) -> F
 
   future = @add_future(:empty)
   slot = @slot_of(future)
-  @slots[slot].state = :paused(step, @timers.add(due_after(now, time), slot))
+  @slots[slot].state = :paused(step, @set_timer(due_after(now, time), slot))
   future
 }
 
@@ -32,9 +32,29 @@ fn Graph.limit(edit self, now: MonotonicTime, time: Duration, take future: Futur
   limited = @add_future(:empty)
   slot = @slot_of(limited)
   @listen(slot, link)
-  @start_waiting(slot, :limited(link, @timers.add(due_after(now, time), slot)))
+  @start_waiting(slot, :limited(link, @set_timer(due_after(now, time), slot)))
   limited
 }
+
+fn Graph.set_timer(edit self, due: MonotonicTime, slot: u32) -> Timer {
+  timer = @timers.add(due, slot)
+  if @timers.first() is some((first, _)) and first == timer { @has_sooner_timer.wake_all() }
+  timer
+}
+
+fn Graph.remove_timer(edit self, timer: Timer) {
+  @timers.remove(timer)
+  if @is_finished() { @wake_a_worker() }
+}
+
+// Each call of `work` runs this until it's canceled, in a task that has no place to give up. They
+// all sleep until the same timer, since any one of them may be held up or stopped.
+fn keep_time<V: Copy + Owned, E: Copy + Owned, S: Copy + Owned>(table: port Table<V, E, S>) {
+  has_sooner_timer = table.timer_signal()
+  while has_sooner_timer.wait(table.fire_timers() else forever) is :woke | :timed_out {}
+}
+
+internal fn Table.timer_signal(self) -> tasks.Notify { @graph.has_sooner_timer }
 
 // Fires the timers that are due at `now`, and returns the time until the next.
 fn Graph.fire_due(edit self, now: MonotonicTime) -> Duration? {

@@ -8,8 +8,8 @@ part of futures
 const time_slice = 1ms
 const steps_per_slice = 4096
 
-// Runs the table's steps on this thread, until the table is closed and has nothing left to do, or
-// this task is canceled. Call it on each thread that should take part.
+// Runs the table's steps and fires its timers on this thread, until the table is closed and has
+// nothing left to do, or this task is canceled. Call it on each thread that should take part.
 //
 // `perform` is called with no lock held, and may wait and use the table. A step starts only while
 // fewer than `max_steps` are under way, not counting those that are in `wait` on this table. One
@@ -29,7 +29,9 @@ pub fn work<V: Copy + Owned, E: Copy + Owned, S: Copy + Owned>(
   with Slices = TimeSlice { start: Clock.monotonic() } {
     tasks.cancel_when(
       () => run_workers(table, crew, max_steps, perform),
-      () => watch_for_stops(table),
+      () => {
+        _ = tasks.all(() => watch_for_stops(table), () => keep_time(table))
+      },
     )
   }
 
@@ -245,5 +247,9 @@ fn Graph.wake_a_worker(edit self) {
 
 // A step that has been abandoned has no promise, but it can add more work until it returns.
 fn Graph.is_finished(self) -> Bool {
-  @is_closed and @open_promises == 0 and @queue.is_empty() and @abandoned_workers.is_empty()
+  @is_closed
+    and @open_promises == 0
+    and @queue.is_empty()
+    and @timers.is_empty()
+    and @abandoned_workers.is_empty()
 }
