@@ -80,7 +80,8 @@ internal fn Table.hire(edit self, crew: Crew, count: Size) -> Bool? {
 
 // Returns true if a spare now has a place, false if the crew is done, and none if it should wait
 // for `has_room`. A crew leaves all at once, so that a step never waits with no one to relieve it.
-internal fn Table.take_place(edit self, crew: Crew) -> Bool? uses tasks {
+internal fn Table.take_place(edit self, crew: Crew) -> Bool? uses tasks, Clock.monotonic {
+  _ = @fire_timers()
   is_finished = @graph.is_finished()
   edit places = @graph.places(crew)
   if is_finished and places.taken == 0 and not places.is_done {

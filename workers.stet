@@ -175,7 +175,9 @@ internal fn Table.is_abandoned(self, alarm: tasks.Notify) -> Bool {
 
 // Returns none if the worker should wait for a wake.
 internal fn Table.next_turn(edit self, crew: Crew, alarm: tasks.Notify) -> Turn<V, E, S>?
-    uses tasks {
+    uses tasks, Clock.monotonic {
+  _ = @fire_timers()
+
   // A step that has gone on after its wait was stopped has to count before another starts.
   if @graph.places(crew).waiting > 0 { @end_newly_stopped_waits() }
 
@@ -215,7 +217,7 @@ internal fn Table.finish(
   promise: Promise,
   take reply: Reply<V, E>,
   wants_more: Bool,
-) -> Turn<V, E, S> uses tasks {
+) -> Turn<V, E, S> uses tasks, Clock.monotonic {
   if not @is_wanted(promise) {
     _ = @interrupt(alarm, promise, reply)
     return :abandoned
@@ -223,7 +225,9 @@ internal fn Table.finish(
 
   if wants_more { @graph.is_wake_pending = true }
   _ = @settle(promise, reply)
-  if wants_more { @next_turn(crew, alarm) else :idle } else { :idle }
+  if wants_more { return @next_turn(crew, alarm) else :idle }
+  _ = @fire_timers()
+  :idle
 }
 
 // Drops the reply of a step that was canceled, since it may have done only part of its work.
@@ -232,11 +236,13 @@ internal fn Table.interrupt(
   alarm: tasks.Notify,
   promise: Promise,
   take reply: Reply<V, E>,
-) -> Pause uses tasks {
+) -> Pause uses tasks, Clock.monotonic {
   is_wanted = @graph.resolve(promise, :failure(:interrupted))
   if take reply is :follow(future) { @release(future) }
   _ = @graph.abandoned_workers.swap_remove(alarm)
-  if is_wanted { :stopped } else { :abandoned }
+  if is_wanted { return :stopped }
+  _ = @fire_timers()
+  :abandoned
 }
 
 fn Graph.wake_a_worker(edit self) {

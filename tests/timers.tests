@@ -215,3 +215,58 @@ test "idle workers notice a sooner timer that another thread sets" {
   // Each has looked a few times, and hasn't polled.
   expect Futures.fire_timers.calls.size <= 20
 }
+
+test "a timer fires on time while the queue never empties" (loops: u8, more_steps: u8, ms: u8) {
+  start_clock()
+  for _ in 0..=Int(loops) { Futures.detach(Futures.start(:give(0))) }
+  limited = Futures.time_limit(Duration.from_ms(ms), Futures.promise().1)
+  Futures.close()
+  futures.work(Futures, (_, _) => {
+    if Futures.peek(limited) is not none { return :value(0) }
+    expect now() < ms
+    sim.block_core(250us)
+    :follow(Futures.start(:give(0)))
+  }, max_steps: 1 + Int(more_steps))
+
+  expect Futures.collect(limited) == :failure(:timed_out) and Futures.slots_in_use() == 0
+}
+
+// They're all ahead of the task that keeps time, in the thread's line.
+test "a crowd of steps that go on at once doesn't hold up a timer" {
+  start_clock()
+  is_waiting = each(false, true)
+  is_abandoned = each(false, true)
+  for _ in 0..100 {
+    step = Futures.start(:give(0))
+    Futures.detach(if is_abandoned { Futures.time_limit(10ms, step) } else { step })
+  }
+
+  time = if is_abandoned { 1h } else { 10ms }
+  limited = Futures.time_limit(15ms, Futures.promise().1)
+  Futures.close()
+  futures.work(Futures, (_, _) => {
+    if is_waiting {
+      _ = futures.wait(Futures, Futures.promise().1, time) catch _ { 0 }
+    } else {
+      _ = tasks.sleep(time)
+    }
+
+    expect (Futures.peek(limited) is none) == (now() < 15)
+    sim.block_core(1ms)
+    :value(0)
+  })
+
+  expect Futures.collect(limited) == :failure(:timed_out) and Futures.slots_in_use() == 0
+}
+
+test "the reply of a step that made a timer late still stands" {
+  start_clock()
+  limited = Futures.time_limit(50ms, Futures.start(:give(7)))
+  Futures.close()
+  futures.work(Futures, (step, input) => {
+    sim.block_core(100ms)
+    perform(step, input)
+  })
+
+  expect Futures.collect(limited) == :value(7)
+}
