@@ -3,6 +3,8 @@
 
 import cores
 import futures { Future, Input, Reply, Table }
+import runtime
+import tasks
 import /tests/notes { Notes }
 
 const million = 1_000_000
@@ -65,6 +67,12 @@ fn nest(edit table: Numbers, take head: Future) -> Future {
   tail
 }
 
+fn limit(edit table: Numbers, take head: Future) -> Future {
+  var tail = head
+  for _ in 0..million { tail = table.time_limit(1h, tail) }
+  tail
+}
+
 fn without_threads() {
   run_alone("a chain", :value(million), (edit table) => chain(edit table, table.start(:give(0))))
   run_alone("a chain that fails", :failure(:error("no")), (edit table) => {
@@ -77,6 +85,20 @@ fn without_threads() {
   run_alone("an abandoned chain", none, (edit table) => chain(edit table, table.promise().1))
   run_alone("nested races", :value(1), (edit table) => nest(edit table, table.start(:give(1))))
   run_alone("abandoned nested races", none, (edit table) => nest(edit table, table.promise().1))
+  run_alone("nested limits", :value(7), (edit table) => {
+    (promise, head) = table.promise()
+    tail = limit(edit table, head)
+    _ = table.settle(promise, :value(7))
+    tail
+  })
+
+  run_alone("nested limits that run out", :failure(:timed_out), (edit table) => {
+    tail = limit(edit table, table.time_limit(1us, table.promise().1))
+    _ = table.fire_timers()
+    tail
+  })
+
+  run_alone("abandoned nested limits", none, (edit table) => limit(edit table, table.promise().1))
   run_alone("all", :value(million), (edit table) => {
     inputs = List.filled_by(million, _ => table.start(:give(1)))
     table.all(inputs, :sum)
@@ -93,7 +115,7 @@ fn without_threads() {
   check(slots <= 2, "a loop recycles its slots")
 }
 
-type Shape = chain | tail_calls | fan_out | attached_late
+type Shape = chain | tail_calls | fan_out | attached_late | pauses
 
 // The workers are already running, so each continuation races with the settling of its future.
 fn build(shape: Shape) -> Future {
@@ -107,6 +129,10 @@ fn build(shape: Shape) -> Future {
     :fan_out => Futures.all(List.filled_by(million, _ => Futures.start(:give(1))), :sum)
     :attached_late => {
       inputs = List.filled_by(million, _ => Futures.then(Futures.start(:give(0)), :add_one))
+      Futures.all(inputs, :sum)
+    }
+    :pauses => {
+      inputs = List.filled_by(million, n => Futures.pause(1us * (n * 7919 % 100_000), :give(1)))
       Futures.all(inputs, :sum)
     }
   }
@@ -130,7 +156,44 @@ fn on_threads(shape: Shape, threads: Int) {
   }
 }
 
+fn resident_bytes() -> Int {
+  runtime.read(:resident) else panic("a native program has a size")
+}
+
+fn take_limited_steps(count: Int) {
+  for _ in 0..count {
+    value = futures.wait(Futures, Futures.time_limit(1h, Futures.start(:give(1))))
+    check(value == 1, "a limit has its step's value")
+  }
+}
+
+fn limits_in_turn() {
+  start = Clock.monotonic()
+  with Futures = Numbers.new(), futures.TaskNote = Notes {} {
+    _ = tasks.all(
+      () => {
+        take_limited_steps(million / 5)
+        before = resident_bytes()
+        take_limited_steps(million - million / 5)
+
+        // That's less than three bytes for each limit.
+        check(resident_bytes() - before < 2 << 20, "a limit that has gone keeps no memory")
+        Futures.close()
+      },
+      () => futures.work(
+        Futures,
+        (step, input) => perform(step, input, next => Futures.start(next)),
+      ),
+    )
+
+    check(Futures.slots_in_use() == 0 and Futures.capacity() <= 10, "limits recycle their slots")
+    report("limits in turn", start, Futures.capacity())
+  }
+}
+
 fn main() {
+  // This comes first, since the memory that the others free would hide a leak.
+  limits_in_turn()
   without_threads()
   for shape in Shape.all {
     for threads in [1, 3] { on_threads(shape, threads) }

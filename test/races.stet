@@ -1,5 +1,6 @@
 // Runs many races on real threads, where a lost wake or a stray cancel would show up. Each race has
-// a loser that must be canceled, and an input that something else needs and so mustn't be.
+// a loser that must be canceled, and an input that something else needs and so mustn't be. Timers
+// take part too, and nothing ends within an hour unless the right one fires.
 
 import cores
 import futures { Input, Reply, Table }
@@ -9,7 +10,7 @@ import /tests/notes { Notes }
 const callers = 20
 const rounds = 1000
 
-type Step = nap(Duration) | add_one
+type Step = nap(Duration) | add_one | compute_until_unwanted(futures.Promise)
 
 locked port Futures = Table<Int, Text, Step>
 
@@ -19,6 +20,14 @@ fn perform(step: Step, input: Input<Int, Text>) -> Reply<Int, Text> {
   match step {
     :nap(time) => if tasks.sleep(time) == :woke { :value(1) } else { :error("canceled") }
     :add_one => if input is :value(n) { :value(n + 1) } else { :error("no value") }
+    :compute_until_unwanted(promise) => {
+      start = Clock.monotonic()
+      while Futures.is_wanted(promise) {
+        if Clock.monotonic() - start > 1m { return :error("no other thread fired the timer") }
+      }
+
+      :value(1)
+    }
   }
 }
 
@@ -35,6 +44,38 @@ fn race(round: Int) {
   if winner != 1 or futures.wait(Futures, kept) != 2 { fail Wrong { what: "a wrong value" } }
 }
 
+// Waits for `future` under a limit that has to run out, and no sooner than it's due.
+fn time_out(time: Duration, take future: futures.Future) {
+  start = Clock.monotonic()
+  _ = futures.wait(Futures, Futures.time_limit(time, future)) catch :timed_out {
+    if Clock.monotonic() - start < time { fail Wrong { what: "a limit ran out early" } }
+    return
+  }
+
+  fail Wrong { what: "a limit didn't run out" }
+}
+
+fn race_timers(round: Int) {
+  start = Clock.monotonic()
+  time = 20us * (round % 7)
+  paused = Futures.pause(time, :nap(0s))
+  rival = Futures.time_limit(20us * (round % 5), Futures.share(paused))
+  _ = futures.wait(Futures, Futures.first_success([rival, paused, Futures.pause(1h, :nap(0s))]))
+  if Clock.monotonic() - start < time { fail Wrong { what: "a pause ended early" } }
+  time_out(time, Futures.start(:nap(1h)))
+}
+
+fn fire_past_obstacles() {
+  // There are more steps than places.
+  time_out(50ms, Futures.all(List.filled_by(1000, _ => Futures.start(:nap(1h))), :add_one))
+
+  // The step holds its thread until the limit has run out.
+  (promise, future) = Futures.promise()
+  computing = Futures.start(:compute_until_unwanted(promise))
+  time_out(50ms, future)
+  _ = futures.wait(Futures, computing)
+}
+
 fn main() {
   with Futures = Table<Int, Text, Step>.new(), futures.TaskNote = Notes {} {
     // The workers can't return while a loser is still asleep.
@@ -43,6 +84,11 @@ fn main() {
         for round in 0..rounds { race(round) }
       })
 
+      tasks.each_index(callers, _ => {
+        for round in 0..rounds { race_timers(round) }
+      })
+
+      fire_past_obstacles()
       Futures.close()
     } else {
       futures.work(Futures, perform)
@@ -50,6 +96,6 @@ fn main() {
 
     if ending is :cut_short(_) { fail Wrong { what: "the workers never finished" } }
     if Futures.slots_in_use() != 0 { fail Wrong { what: "a slot leaked" } }
-    Console.print("{callers * rounds} races in {Futures.capacity()} slots")
+    Console.print("{2 * callers * rounds} races in {Futures.capacity()} slots")
   }
 }
