@@ -136,7 +136,7 @@ fn Graph.start_waiting(edit self, slot: u32, take state: State<V, E, S>) {
 
 // Takes a slot's state, and its entry out of the queue or the timers. The caller has to deal with
 // its inputs.
-fn Graph.take_state(edit self, slot: u32) -> State<V, E, S> {
+inline fn Graph.take_state(edit self, slot: u32) -> State<V, E, S> {
   spec first = first_input((old self).state(slot))
   proved require @is_sound_but(slot) and @state(slot) is not :vacant(_)
   proved require not @has_outcome(slot) or @slots[slot].holds == 0

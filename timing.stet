@@ -43,6 +43,9 @@ fn Graph.set_timer(edit self, due: MonotonicTime, slot: u32) -> Timer {
 }
 
 fn Graph.remove_timer(edit self, timer: Timer) {
+  // This keeps `take_state` small enough to inline, which every step's speed depends on.
+  hint.no_inline()
+
   @timers.remove(timer)
   if @is_finished() { @wake_a_worker() }
 }
@@ -61,6 +64,8 @@ internal fn Table.timer_signal(self) -> tasks.Notify { @graph.has_sooner_timer }
 
 // Fires the timers that are due at `now`, and returns the time until the next.
 fn Graph.fire_due(edit self, now: MonotonicTime) -> Duration? {
+  hint.no_inline()
+
   loop {
     (timer, slot) = try @timers.first()
     if timer.due == never_due { return none }
