@@ -113,6 +113,10 @@ pub fn Table.start(edit self, take step: S) -> Future uses tasks {
 // Queues a step once `time` has passed, and returns the future of its reply. Until then it takes no
 // worker's place. With a time of zero or less it's queued at once, and with `forever`, never.
 pub fn Table.pause(edit self, time: Duration, take step: S) -> Future uses tasks, Clock.monotonic {
+  claim any Clock.monotonic() returned now {
+    @graph.has_paused(old @graph, now, time, step, result)
+  }
+
   @graph.pause(Clock.monotonic(), time, step)
 }
 
@@ -121,6 +125,10 @@ pub fn Table.pause(edit self, time: Duration, take step: S) -> Future uses tasks
 // time of zero or less that's decided at once, and with `forever` it never times out.
 pub fn Table.time_limit(edit self, time: Duration, take future: Future) -> Future
     uses tasks, Clock.monotonic {
+  claim any Clock.monotonic() returned now {
+    @graph.has_limited(old @graph, now, time, future, result)
+  }
+
   @graph.limit(Clock.monotonic(), time, future)
 }
 
@@ -183,6 +191,8 @@ pub fn Table.next_job(edit self) -> Job<V, E, S>? uses tasks {
 // Fires the timers that are due, and returns the time until the next, or none if no other will ever
 // be due. Workers do this by themselves, so it's for a loop of your own.
 pub fn Table.fire_timers(edit self) -> Duration? uses tasks, Clock.monotonic {
+  claim identical(self, old self) or @graph.only_fires(old @graph)
+
   if @graph.timers.is_empty() { return none }
   @graph.fire_due(Clock.monotonic())
 }

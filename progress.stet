@@ -99,8 +99,8 @@ spec fn can_become<V: Copy + Owned, E: Copy + Owned, S: Copy + Owned>(
     (:combining(step, _, _), :combining(kept, _, _)) => identical(kept, step)
     (:combining(some(step), _, _), :queued(queued, :list(_), _)) => identical(queued, step)
     (:combining(step, _, _), :settled(outcome)) => step is none or outcome is :failure(_)
-    (:following(_) | :empty, :settled(_)) | (:empty, :queued(_, _, _)) => true
-    (:vacant(_) | :promised(_, _) | :queued(_, _, _), _) => false
+    (:following(_) | :limited(_, _) | :empty, :settled(_)) | (:empty, :queued(_, _, _)) => true
+    (:vacant(_) | :promised(_, _) | :paused(_, _) | :queued(_, _, _), _) => false
     (_, :drained) => true
     else => false
   }
@@ -189,6 +189,49 @@ spec fn Graph.has_promised(self, before: Graph<V, E, S>, promise: Promise, futur
   @has_made(before, future, [])
     and @has_issued(before, promise)
     and promise.slot == @source(future.link)
+}
+
+// Whether `paused` is a new future, whose step is queued or else has a timer for `time` after
+// `now`.
+spec fn Graph.has_paused(
+  self,
+  before: Graph<V, E, S>,
+  now: MonotonicTime,
+  time: Duration,
+  step: S,
+  paused: Future,
+) -> Bool {
+  @has_made(before, paused, []) and match @state(@source(paused.link)) {
+    :queued(queued, :nothing, _) => time <= 0s and identical(queued, step)
+    :paused(kept, timer) => is_set_for(timer, now, time) and identical(kept, step)
+    else => false
+  }
+}
+
+// A future that has settled needs no limit. For any other, `limited` is a new future that has timed
+// out, or that waits for it with a timer for `time` after `now`.
+spec fn Graph.has_limited(
+  self,
+  before: Graph<V, E, S>,
+  now: MonotonicTime,
+  time: Duration,
+  input: Future,
+  limited: Future,
+) -> Bool {
+  if before.has_outcome(before.source(input.link)) {
+    return identical(self, before) and identical(limited, input)
+  }
+
+  @has_made(before, limited, [input.link]) and match @state(@source(limited.link)) {
+    :settled(:failure(:timed_out)) => time <= 0s
+    :limited(link, timer) =>
+      is_set_for(timer, now, time) and link == input.link and @source(link) == before.source(link)
+    else => false
+  }
+}
+
+spec fn is_set_for(timer: Timer, now: MonotonicTime, time: Duration) -> Bool {
+  time > 0s and timer.due == if time < forever { now + time } else { never_due }
 }
 
 spec fn Graph.has_chained(
@@ -334,6 +377,24 @@ spec fn Graph.ends_with(self, before: Graph<V, E, S>, slot: u32, outcome: Outcom
   not @is_same_future(before, slot) or can_become(State<V, E, S>.settled(outcome), @state(slot))
 }
 
+// Whether all that happened followed from timers that fired. This is `follows_from`, except that a
+// pause's step may have been queued, which no other call does.
+spec fn Graph.only_fires(self, before: Graph<V, E, S>) -> Bool {
+  opaque
+  (every slot: u32 {
+    @has_moved_on(before, slot, no_node) or @has_ended_pause(before, slot)
+  })
+    and (every link: u32 { @is_still_served(before, link, no_node) })
+    and every link: u32 { @is_no_stray_handle(before, link, [], no_node) }
+}
+
+spec fn Graph.has_ended_pause(self, before: Graph<V, E, S>, slot: u32) -> Bool {
+  @is_same_future(before, slot)
+    and before.state(slot) is :paused(step, _)
+    and @state(slot) is :queued(queued, :nothing, _)
+    and identical(queued, step)
+}
+
 // A detached link is only dropped once its future has settled.
 spec fn Graph.can_let_go(self, link: u32) -> Bool {
   @is_handle(link) or (@role(link) == :detached and @has_outcome(@source(link)))
@@ -349,6 +410,15 @@ proof fn in_turn<V: Copy + Owned, E: Copy + Owned, S: Copy + Owned>(
 ) {
   require second.does_only(first, given_up, touched) and third.follows_from(second)
   claim third.does_only(first, given_up, touched)
+}
+
+proof fn fired_in_turn<V: Copy + Owned, E: Copy + Owned, S: Copy + Owned>(
+  first: Graph<V, E, S>,
+  second: Graph<V, E, S>,
+  third: Graph<V, E, S>,
+) {
+  require second.only_fires(first) and third.only_fires(second)
+  claim third.only_fires(first)
 }
 
 // A step whose claims say exactly what it changed ends with this.

@@ -2,8 +2,8 @@
 
 part of futures
 
-// Once a call has returned, no continuation, follower or combinator is still waiting for a future
-// that has settled, or for one that has been abandoned.
+// Once a call has returned, no continuation, follower, combinator or time limit is still waiting
+// for a future that has settled, or for one that has been abandoned.
 pub proof fn nothing_waits_in_vain<V: Copy + Owned, E: Copy + Owned, S: Copy + Owned>(
   table: Table<V, E, S>,
   slot: u32,
@@ -66,5 +66,5 @@ pub proof fn nothing_leaks<V: Copy + Owned, E: Copy + Owned, S: Copy + Owned>(
 }
 
 spec fn Graph.is_pending(self, slot: u32) -> Bool {
-  @is_waiting(slot) or @state(slot) is :queued(_, _, _) | :promised(_, _)
+  @is_waiting(slot) or @state(slot) is :paused(_, _) | :queued(_, _, _) | :promised(_, _)
 }

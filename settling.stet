@@ -116,7 +116,7 @@ fn Graph.start_waiting(edit self, slot: u32, take state: State<V, E, S>) {
     and @has_loose([first])
     and @waiter(first) == slot
   proved require match state {
-    :chained(_, _, _) | :following(_) => @role(first) == :input(slot)
+    :chained(_, _, _) | :following(_) | :limited(_, _) => @role(first) == :input(slot)
       and @sibling(first) == no_node
       and @state(@source(first)) is not :drained
     :combining(_, _, _) => @has_none_drained() and @has_its_count(slot, state)
@@ -503,6 +503,7 @@ fn Graph.dequeue(edit self, take if_abandoned: IfAbandoned<S>) -> Job<V, E, S>? 
   proved require @is_at_rest()
   claim @is_at_rest()
   claim @has_dequeued(old self, result)
+  claim @last_serial >= old @last_serial
 
   proof sources_are_in_use(self)
 

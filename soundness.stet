@@ -87,13 +87,14 @@ spec fn Graph.outcome_at(self, link: u32) -> Outcome<V, E>? {
 }
 
 spec fn Graph.is_waiting(self, slot: u32) -> Bool {
-  @state(slot) is :chained(_, _, _) | :following(_) | :combining(_, _, _)
+  @state(slot) is :chained(_, _, _) | :following(_) | :combining(_, _, _) | :limited(_, _)
 }
 
 // Whether a link is an input that its waiter still has a use for.
 spec fn Graph.is_needed(self, link: u32) -> Bool {
   match @state(@waiter(link)) {
-    :chained(_, _, input) | :following(input) | :queued(_, :one(input), _) => link == input
+    :chained(_, _, input) | :following(input) | :limited(input, _) => link == input
+    :queued(_, :one(input), _) => link == input
     :combining(_, _, _) => true
     :queued(_, :list(_), _) => @role(link) is :succeeded(_)
     else => false
@@ -238,7 +239,7 @@ spec fn Graph.has_its_inputs(self, slot: u32) -> Bool {
   has_first = @place(first) == :first and @waiter(first) == slot and @is_needed(first)
   has_only_one = has_first and @role(first) == :input(slot) and @sibling(first) == no_node
   match @state(slot) {
-    :chained(_, _, _) | :following(_) => has_only_one
+    :chained(_, _, _) | :following(_) | :limited(_, _) => has_only_one
     :combining(_, _, _) => has_first
     :queued(_, inputs, entry) => @source(entry) == slot
       and @role(entry) == :queue_entry

@@ -12,28 +12,53 @@ fn due_after(now: MonotonicTime, time: Duration) -> MonotonicTime {
 }
 
 fn Graph.pause(edit self, now: MonotonicTime, time: Duration, take step: S) -> Future {
+  proved require @is_at_rest()
+  claim @is_at_rest() and @has_paused(old self, now, time, step, result)
+
   if time <= 0s { return @start(step) }
 
   future = @add_future(:empty)
   slot = @slot_of(future)
   @slots[slot].state = :paused(step, @set_timer(due_after(now, time), slot))
+  proof is_still_well_linked(self)
+  proof sources_are_in_use(old self)
+  proof did_only(old self, self, [], slot)
   future
 }
 
 fn Graph.limit(edit self, now: MonotonicTime, time: Duration, take future: Future) -> Future {
+  proved require @is_at_rest()
+  claim @is_at_rest() and @has_limited(old self, now, time, future, result)
+
+  proof inputs_are_needed(self)
+  proof sources_are_in_use(self)
   link = @link_of(future)
   if @has_settled(link) { return future }
-  if time <= 0s {
-    timed_out = @add_settled(:failure(:timed_out))
-    @drop_link(link)
-    return timed_out
-  }
+  if time <= 0s { return @time_out_at_once(link) }
 
   limited = @add_future(:empty)
   slot = @slot_of(limited)
   @listen(slot, link)
   @start_waiting(slot, :limited(link, @set_timer(due_after(now, time), slot)))
+  proof did_only(old self, self, [link], slot)
+  prove @source(limited.link) == slot and @has_made(old self, limited, [link])
   limited
+}
+
+// Gives up a handle, and returns a future that has timed out.
+fn Graph.time_out_at_once(edit self, link: u32) -> Future {
+  proved require @is_at_rest() and @is_handle(link)
+  claim @is_at_rest() and @has_made(old self, result, [link])
+  claim @state(@source(result.link)) is :settled(:failure(:timed_out))
+
+  timed_out = @add_settled(:failure(:timed_out))
+  spec added = self
+  spec slot = @source(timed_out.link)
+  @drop_link(link)
+  prove @is_still_served(added, timed_out.link, no_node) and @has_moved_on(added, slot, no_node)
+  prove @source(timed_out.link) == slot
+  proof did_only(old self, self, [link], slot)
+  timed_out
 }
 
 fn Graph.set_timer(edit self, due: MonotonicTime, slot: u32) -> Timer {
@@ -64,23 +89,45 @@ internal fn Table.timer_signal(self) -> tasks.Notify { @graph.has_sooner_timer }
 
 // Fires the timers that are due at `now`, and returns the time until the next.
 fn Graph.fire_due(edit self, now: MonotonicTime) -> Duration? {
+  proved require @is_at_rest()
+  claim @is_at_rest() and @only_fires(old self)
+
   hint.no_inline()
 
+  proof sources_are_in_use(self)
   loop {
+    invariant @is_at_rest() and @only_fires(old self)
+
+    spec start = self
     (timer, slot) = try @timers.first()
     if timer.due == never_due { return none }
     if timer.due > now { return timer.due - now }
     @fire(slot)
+    proof fired_in_turn(old self, start, self)
   }
 }
 
 fn Graph.fire(edit self, slot: u32) {
+  proved require @is_at_rest()
+  claim @is_at_rest() and @only_fires(old self)
+
+  proof inputs_are_needed(self)
+  proof sources_are_in_use(self)
+  if @slots[slot].state is not (:paused(_, _) | :limited(_, _)) {
+    panic("a timer's slot is waiting for it")
+  }
+
   match @take_state(slot) {
     :paused(step, _) => @enqueue(slot, step, :nothing)
     :limited(input, _) => {
       @settle_slot(slot, :failure(:timed_out))
+      spec settled = self
+      proof did_only(old self, self, [], no_node)
       @drop_links(input)
+      spec dropped = self
       @announce()
+      proof in_turn(settled, dropped, self, [], no_node)
+      proof in_turn(old self, settled, self, [], no_node)
     }
     else => panic("a timer's slot is waiting for it")
   }
