@@ -125,6 +125,7 @@ pub fn Table.pause(edit self, time: Duration, take step: S) -> Future uses tasks
 // time of zero or less that's decided at once, and with `forever` it never times out.
 pub fn Table.time_limit(edit self, time: Duration, take future: Future) -> Future
     uses tasks, Clock.monotonic {
+  claim @graph.spares_held_work(old @graph, future.link)
   claim any Clock.monotonic() returned now {
     @graph.has_limited(old @graph, now, time, future, result)
   }
@@ -191,7 +192,14 @@ pub fn Table.next_job(edit self) -> Job<V, E, S>? uses tasks {
 // Fires the timers that are due, and returns the time until the next, or none if no other will ever
 // be due. Workers do this by themselves, so it's for a loop of your own.
 pub fn Table.fire_timers(edit self) -> Duration? uses tasks, Clock.monotonic {
-  claim identical(self, old self) or @graph.only_fires(old @graph)
+  claim @graph.spares_held_work(old @graph, no_node)
+  claim if (old @graph).timers.is_empty() {
+    result is none and identical(self, old self)
+  } else {
+    any Clock.monotonic() returned now {
+      @graph.only_fires(old @graph, now) and @graph.has_time_left(now, result)
+    }
+  }
 
   if @graph.timers.is_empty() { return none }
   @graph.fire_due(Clock.monotonic())

@@ -377,22 +377,48 @@ spec fn Graph.ends_with(self, before: Graph<V, E, S>, slot: u32, outcome: Outcom
   not @is_same_future(before, slot) or can_become(State<V, E, S>.settled(outcome), @state(slot))
 }
 
-// Whether all that happened followed from timers that fired. This is `follows_from`, except that a
-// pause's step may have been queued, which no other call does.
-spec fn Graph.only_fires(self, before: Graph<V, E, S>) -> Bool {
+// Whether all that happened followed from timers that fired. This is `follows_from`, except that
+// the step of a pause that's due at `now` may have been queued, which no other call does.
+spec fn Graph.only_fires(self, before: Graph<V, E, S>, now: MonotonicTime) -> Bool {
   opaque
   (every slot: u32 {
-    @has_moved_on(before, slot, no_node) or @has_ended_pause(before, slot)
+    @has_moved_on(before, slot, no_node) or @has_ended_pause(before, slot, now)
   })
     and (every link: u32 { @is_still_served(before, link, no_node) })
     and every link: u32 { @is_no_stray_handle(before, link, [], no_node) }
 }
 
-spec fn Graph.has_ended_pause(self, before: Graph<V, E, S>, slot: u32) -> Bool {
+spec fn Graph.has_ended_pause(self, before: Graph<V, E, S>, slot: u32, now: MonotonicTime) -> Bool {
   @is_same_future(before, slot)
-    and before.state(slot) is :paused(step, _)
+    and before.state(slot) is :paused(step, timer)
+    and is_due_at(timer, now)
     and @state(slot) is :queued(queued, :nothing, _)
     and identical(queued, step)
+}
+
+// Whether each promise, and each step that's queued or running, is as it was, if any handle but
+// `given_up` leads to it.
+spec fn Graph.spares_held_work(self, before: Graph<V, E, S>, given_up: u32) -> Bool {
+  every link: u32 {
+    slot = before.source(link)
+    if before.is_handle(link)
+        and link != given_up
+        and before.state(slot) is :promised(_, _) | :queued(_, _, _) {
+      @is_handle(link) and @source(link) == slot and identical(@state(slot), before.state(slot))
+    }
+  }
+}
+
+// Whether no timer is due at `now`, and `left` is the time until the next that ever will be.
+spec fn Graph.has_time_left(self, now: MonotonicTime, left: Duration?) -> Bool {
+  (every slot: u32 {
+    if @timer_of(slot) is some(timer) and timer.due != never_due {
+      left is some(time) and 0s < time <= timer.due - now
+    }
+  })
+    and (left is none or any slot: u32 {
+      @timer_of(slot) is some(timer) and timer.due != never_due and left == timer.due - now
+    })
 }
 
 // A detached link is only dropped once its future has settled.
@@ -416,9 +442,10 @@ proof fn fired_in_turn<V: Copy + Owned, E: Copy + Owned, S: Copy + Owned>(
   first: Graph<V, E, S>,
   second: Graph<V, E, S>,
   third: Graph<V, E, S>,
+  now: MonotonicTime,
 ) {
-  require second.only_fires(first) and third.only_fires(second)
-  claim third.only_fires(first)
+  require second.only_fires(first, now) and third.only_fires(second, now)
+  claim third.only_fires(first, now)
 }
 
 // A step whose claims say exactly what it changed ends with this.

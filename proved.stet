@@ -78,3 +78,26 @@ pub fn continuation_keeps_work_alive(edit table: Numbers, step: Int) -> Bool {
   prove table.is_wanted(promise)
   table.is_wanted(promise) and table.peek(chained) is none
 }
+
+pub fn outcome_outlasts_a_timer(edit table: Numbers, future: Future) -> Bool {
+  claim result
+
+  outcome = table.peek(future) else return true
+  _ = table.fire_timers()
+  table.peek(future) == outcome
+}
+
+pub fn limit_spares_shared_work(edit table: Numbers, time: Duration) -> Bool {
+  claim result
+
+  (promise, future) = table.promise()
+  spare = table.share(future)
+  prove table.is_wanted(promise)
+  _ = table.time_limit(time, spare)
+  prove table.peek(future) is none
+  prove table.is_wanted(promise)
+  _ = table.fire_timers()
+  prove table.peek(future) is none
+  prove table.is_wanted(promise)
+  table.is_wanted(promise) and table.peek(future) is none
+}

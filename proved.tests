@@ -1,3 +1,5 @@
+import tasks
+
 test decide {
   0, []                         => (:satisfied, 0)
   1, []                         => (:impossible, 0)
@@ -15,4 +17,7 @@ test "the rules about a table's calls hold on a real one" {
   expect first_reply_wins(edit table, 3, 4) and continuation_keeps_work_alive(edit table, 5)
   expect outcome_outlasts_a_reply(edit table, future, promise)
   expect outcome_outlasts_a_step(edit table, future)
+  expect limit_spares_shared_work(edit table, each(0s, 1s, forever))
+  _ = tasks.sleep(1m)
+  expect outcome_outlasts_a_timer(edit table, future)
 }

@@ -65,6 +65,19 @@ pub proof fn nothing_leaks<V: Copy + Owned, E: Copy + Owned, S: Copy + Owned>(
   has_a_link(graph.links, slot)
 }
 
+// Each pause or time limit that's still waiting has one timer, and there are no other timers. So
+// one that has fired, or whose future has settled or been abandoned, is gone.
+pub proof fn timers_are_needed<V: Copy + Owned, E: Copy + Owned, S: Copy + Owned>(
+  table: Table<V, E, S>,
+  slot: u32,
+) {
+  spec graph = table.graph
+  claim every timer: Timer {
+    (graph.timers.slot_of(timer) == slot)
+      == (graph.state(slot) is :paused(_, named) | :limited(_, named) and named == timer)
+  }
+}
+
 spec fn Graph.is_pending(self, slot: u32) -> Bool {
   @is_waiting(slot) or @state(slot) is :paused(_, _) | :queued(_, _, _) | :promised(_, _)
 }

@@ -116,7 +116,7 @@ fn Graph.start_waiting(edit self, slot: u32, take state: State<V, E, S>) {
     and @has_loose([first])
     and @waiter(first) == slot
   proved require match state {
-    :chained(_, _, _) | :following(_) | :limited(_, _) => @role(first) == :input(slot)
+    :chained(_, _, _) | :following(_) => @role(first) == :input(slot)
       and @sibling(first) == no_node
       and @state(@source(first)) is not :drained
     :combining(_, _, _) => @has_none_drained() and @has_its_count(slot, state)
@@ -163,6 +163,19 @@ inline fn Graph.take_state(edit self, slot: u32) -> State<V, E, S> {
 
   @notes = proof_only(@notes.with_place(first, :loose))
   state = replace(edit @slots[slot].state, :empty)
+
+  // Only this slot's timer has gone, and no other slot named it.
+  prove every other: u32 {
+    @timer_of(other) == if other == slot { none } else { (old self).timer_of(other) }
+  }
+
+  prove every timer: Timer {
+    @timers.slot_of(timer)
+      == if (old self).timer_of(slot) == timer { none } else { (old @timers).slot_of(timer) }
+  }
+
+  prove (old self).has_its_timers()
+  prove @has_its_timers()
   proof is_still_well_linked(self)
   state
 }

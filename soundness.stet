@@ -86,6 +86,14 @@ spec fn Graph.outcome_at(self, link: u32) -> Outcome<V, E>? {
   if @state(@source(link)) is :settled(outcome) { some(outcome) } else { none }
 }
 
+spec fn Graph.timer_of(self, slot: u32) -> Timer? {
+  if @state(slot) is :paused(_, timer) | :limited(_, timer) { some(timer) } else { none }
+}
+
+spec fn is_due_at(timer: Timer, now: MonotonicTime) -> Bool {
+  timer.due <= now and timer.due != never_due
+}
+
 spec fn Graph.is_waiting(self, slot: u32) -> Bool {
   @state(slot) is :chained(_, _, _) | :following(_) | :combining(_, _, _) | :limited(_, _)
 }
@@ -165,6 +173,7 @@ spec fn Graph.is_well_linked(self) -> Bool {
     and (every slot: u32 { @has_its_listeners(slot) })
     and (every slot: u32 { @has_its_inputs(slot) })
     and (every slot: u32 { @has_its_count(slot, @state(slot)) })
+    and @has_its_timers()
 }
 
 // A step that changes the graph can end with this, since the parts are much quicker to prove apart.
@@ -177,6 +186,7 @@ proof fn is_still_well_linked<V: Copy + Owned, E: Copy + Owned, S: Copy + Owned>
   require every slot: u32 { graph.has_its_listeners(slot) }
   require every slot: u32 { graph.has_its_inputs(slot) }
   require every slot: u32 { graph.has_its_count(slot, graph.state(slot)) }
+  require graph.has_its_timers()
   claim graph.is_well_linked()
 }
 
@@ -262,6 +272,16 @@ spec fn Graph.has_its_count(self, slot: u32, state: State<V, E, S>) -> Bool {
     :queued(_, :list(_), _) => @successes(slot) == @quotas.at(slot)
     else => true
   }
+}
+
+// A timer is set for just as long as its slot is waiting for it.
+spec fn Graph.has_its_timers(self) -> Bool {
+  (every slot: u32 {
+    if @timer_of(slot) is some(timer) { @timers.slot_of(timer) == slot }
+  })
+    and every timer: Timer {
+      if @timers.slot_of(timer) is some(slot) { @timer_of(slot) == timer }
+    }
 }
 
 // Whether these are the loose links, apart from any that's no_node.

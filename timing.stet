@@ -39,7 +39,7 @@ fn Graph.limit(edit self, now: MonotonicTime, time: Duration, take future: Futur
   limited = @add_future(:empty)
   slot = @slot_of(limited)
   @listen(slot, link)
-  @start_waiting(slot, :limited(link, @set_timer(due_after(now, time), slot)))
+  @start_limit(slot, link, due_after(now, time))
   proof did_only(old self, self, [link], slot)
   prove @source(limited.link) == slot and @has_made(old self, limited, [link])
   limited
@@ -59,6 +59,21 @@ fn Graph.time_out_at_once(edit self, link: u32) -> Future {
   prove @source(timed_out.link) == slot
   proof did_only(old self, self, [link], slot)
   timed_out
+}
+
+// This is `start_waiting` for a time limit, whose timer has to be set along with its state.
+fn Graph.start_limit(edit self, slot: u32, input: u32, due: MonotonicTime) {
+  proved require @is_sound() and @state(slot) is :empty and @has_loose([input])
+  proved require @role(input) == :input(slot)
+    and @sibling(input) == no_node
+    and @state(@source(input)) is not :drained
+  claim @is_sound() and @has_loose([]) and @place(input) == :first
+  claim @state(slot) is :limited(link, timer) and link == input and timer.due == due
+  claim @keeps_places(old self, [input]) and @keeps_states(old self, [slot])
+
+  @notes = proof_only(@notes.with_place(input, :first))
+  @slots[slot].state = :limited(input, @set_timer(due, slot))
+  proof is_still_well_linked(self)
 }
 
 fn Graph.set_timer(edit self, due: MonotonicTime, slot: u32) -> Timer {
@@ -90,33 +105,40 @@ internal fn Table.timer_signal(self) -> tasks.Notify { @graph.has_sooner_timer }
 // Fires the timers that are due at `now`, and returns the time until the next.
 fn Graph.fire_due(edit self, now: MonotonicTime) -> Duration? {
   proved require @is_at_rest()
-  claim @is_at_rest() and @only_fires(old self)
+  claim @is_at_rest() and @only_fires(old self, now) and @has_time_left(now, result)
 
   hint.no_inline()
 
   proof sources_are_in_use(self)
   loop {
-    invariant @is_at_rest() and @only_fires(old self)
+    invariant @is_at_rest() and @only_fires(old self, now)
 
     spec start = self
     (timer, slot) = try @timers.first()
+    prove @timer_of(slot) == timer
     if timer.due == never_due { return none }
     if timer.due > now { return timer.due - now }
-    @fire(slot)
-    proof fired_in_turn(old self, start, self)
+    @fire(slot, proof_only(now))
+    proof fired_in_turn(old self, start, self, now)
   }
 }
 
-fn Graph.fire(edit self, slot: u32) {
+fn Graph.fire(edit self, slot: u32, now: ProofOnly<MonotonicTime>) {
   proved require @is_at_rest()
-  claim @is_at_rest() and @only_fires(old self)
+
+  // No timer fires early or out of turn.
+  proved require @timer_of(slot) is some(timer)
+    and is_due_at(timer, now)
+    and @timers.has_none_before(timer)
+  claim @is_at_rest() and @only_fires(old self, now) and @timer_of(slot) is none
+  claim if (old self).state(slot) is :paused(_, _) {
+    @has_ended_pause(old self, slot, now)
+  } else {
+    @ends_with(old self, slot, :failure(:timed_out))
+  }
 
   proof inputs_are_needed(self)
   proof sources_are_in_use(self)
-  if @slots[slot].state is not (:paused(_, _) | :limited(_, _)) {
-    panic("a timer's slot is waiting for it")
-  }
-
   match @take_state(slot) {
     :paused(step, _) => @enqueue(slot, step, :nothing)
     :limited(input, _) => {
