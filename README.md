@@ -56,12 +56,15 @@ Add the package with `stet add DIR acme/futures`, and write `may use tasks, Cloc
 | `all(fs, step)` | Runs a step on every value. It fails at the first failure. |
 | `first_success(fs)` | Has the first value to arrive. It fails once all have failed. |
 | `quorum(n, fs, step)` | Runs a step on the first `n` values. It fails as soon as too few inputs remain. |
+| `pause(time, step)` | Queues a step once `time` has passed, and returns the future of its reply. |
+| `time_limit(time, f)` | Has the outcome of `f`, if that arrives before the timer fires. Otherwise it fails with `:timed_out`, and releases `f`. |
 | `share(f)` | Returns a second handle to the same result. |
 | `release(f)`, `detach(f)` | Gives up a handle. `detach` lets the work run on, and drops its outcome. |
 | `peek(f)`, `collect(f)` | Returns the outcome, if there is one yet. `collect` also releases the handle. |
 | `futures.wait(table, f, timeout)` | Waits for the outcome in a task, and releases the handle. The timeout is optional. |
-| `futures.work(table, perform)`, `close()` | Runs steps on this thread, until the table is closed and has no step or wanted promise left. |
+| `futures.work(table, perform)`, `close()` | Runs steps and fires timers on this thread, until the table is closed and has no step left, and no promise or timer that's wanted. |
 | `next_job()` | Takes a step, to run from a loop of your own and then `settle`. That needs no port, lock or thread. |
+| `fire_timers()` | For such a loop. Fires the timers that are due, and returns the time until the next, or none if no other will ever be due. |
 | `slots_in_use()`, `capacity()` | The number of slots now, and at the peak. |
 
 - **Each handle is given up once.** Every call above that takes one uses it up, except `share` and `peek`, and the compiler refuses a second use. The compiler doesn't stop you from just dropping one, but it then keeps its slot and its work alive for good, so `release` it, even on a path that fails. To wait for several, combine them with `all` first, since a failed `wait` would drop the others.
@@ -74,6 +77,52 @@ Add the package with `stet add DIR acme/futures`, and write `may use tasks, Cloc
 - **A panic in a step ends the program,** or the request or `tasks.isolated` call that `work` is in. To fail only its future, run the step in `tasks.isolated`, and reply with an error.
 - **If a panic or a limit stops a call of `work` or `wait`,** another call of `work` clears up, as soon as there is one. The steps that were running fail with `:interrupted`, and the handle that was being waited on is released. Any other handle that the stopped code held is just dropped.
 - **A shared result is copied for each reader,** so put a large one in a `Frozen`.
+
+## Pauses and time limits
+This makes up to three attempts of 100 ms each, with a longer pause before each retry, and allows a minute for all of that. It needs `Notes` from the first example.
+
+```stet
+import acme/futures { Input, Reply, Table }
+import cores
+import serving
+import tasks
+
+type Step = fetch | attempt(Int) | retry(Int)
+
+locked port Futures = Table<Int, Text, Step>
+
+fn perform(step: Step, input: Input<Int, Text>) -> Reply<Int, Text> {
+  match (step, input) {
+    (:fetch, _) => if tasks.sleep(1h) == :woke { :value(1) } else { :error("canceled") }
+    (:attempt(n), _) => {
+      limited = Futures.time_limit(100ms, Futures.start(:fetch))
+      :follow(Futures.recover(limited, :retry(n)))
+    }
+    (:retry(3), :failure(failure)) => :failure(failure)  // This gives up.
+    (:retry(n), _) => :follow(Futures.pause(50ms * n, :attempt(n + 1)))
+  }
+}
+
+fn main() {
+  with Futures = Table<Int, Text, Step>.new(), futures.TaskNote = Notes {} {
+    cores.each(2, core => if core == 0 {
+      retried = Futures.time_limit(1m, Futures.start(:attempt(1)))
+      answer = "{futures.wait(Futures, retried)}" catch :timed_out { "timed out" }
+      Console.print(answer)  // Prints "timed out", after 450 ms.
+      Futures.close()
+    } else {
+      futures.work(Futures, perform)
+    })
+  }
+}
+```
+
+- **Time counts from the call.** With a time of zero or less, a pause queues its step at once, and a limit is decided at once. A time of `forever` never fires.
+- **A timer takes no place among the running steps.** Workers fire it on time even while every place is taken, or the queue never empties. Only a computation that holds their threads can make it late, and an outcome that arrives before a late timer fires still stands.
+- **Timers fire in the order that they're due,** and ties in the order that they were set. A pause's step then joins the back of the queue, and needs a place like any other.
+- **A limit covers whatever its future follows.** When it runs out, that work goes on only if something else wants it.
+- **A timer goes** as soon as its future is abandoned, or its limit's input settles. A closed table's workers stay for any other, even one that's detached or is for `forever`.
+- **Timers belong to the table.** Canceling or stopping workers interrupts none of them. With no workers they wait for the next to begin, or for `fire_timers`. `futures.wait` doesn't fire them.
 
 ## Speed
 test/million.stet prints these times, here from a machine with four cores.
@@ -88,31 +137,36 @@ Those steps do nothing, so more threads only compete for the table's one lock. S
 
 A step that's in `wait` costs far more. In test/waits.stet, 100,000 at once take about a second and 750 MB.
 
+A million time limits take about 0.2 s to set and remove in a plain loop. A million pauses of up to 100 ms take about 1.5 s on one worker thread.
+
 ## What's checked
 **Proved,** for any sequence of calls on a table:
 - **A future settles once.** `settle` succeeds only with a promise that's still wanted, and that promise is never wanted again. After a value or an error, each handle to the future has that outcome, and it never changes. A `settle` that's refused changes no future, except that one in its reply is released.
 - **A continuation runs once.** When a call returns, none is still waiting for a future that has settled. Its step has been queued, or skipped because the outcome wasn't one that it's for. A queued step is handed out at most once, with its input's outcome, and `next_job` returns none only if no step is queued.
 - **A combinator acts on its verdict.** One that's still waiting has too few successes, and enough inputs left. As it counts each input, it succeeds if that makes enough, fails with that input's failure if too few remain, and otherwise goes on waiting. Its step gets as many values as it wanted. That they're the right values, in the right order, is only tested.
 - **Work that's waited for is never abandoned.** A handle, or an input that's still needed, keeps leading to the same future, unless that follows another and is replaced by it. A detached handle is dropped only once its future has settled. `release`, `detach` and `collect` never settle or queue a future that remains. That a running step is canceled only if it's abandoned, or its worker is canceled, is only tested.
+- **A timer never fires early or twice.** `pause` and `time_limit` set one for their time after the clock's reading, unless they're decided at once. It fires only when it's due and no other is ahead of it, and never if it's for `forever`. A pause's own step is then queued, or a limit fails as timed out. `fire_timers` leaves none that's due, and returns the exact time until the next.
+- **A timer that isn't needed is gone.** There's one for each pause or limit that's still waiting, and no other. A limit stops waiting as soon as its input settles, and takes that outcome. Neither setting a limit nor firing a timer abandons a promise or a step that another handle leads to. That a timer's memory is freed is only tested.
 - **Slots and links don't leak.** A slot is in use exactly when a handle or an input leads to it. Every link belongs to a handle, to an input that's still needed, or to a queued step. A handle that you just drop still counts as in use, and so do futures that wait for each other in a cycle. That a detached handle does go once it has settled, that a loop needs only a few slots, that freed memory is reused, and that `slots_in_use` counts correctly, are only tested.
 
-Most of the claims are on the table's methods in futures.stet, and in rules.stet and proved.stet. What's done with an input's outcome is claimed of `tell` and the functions below it, and when a detached handle may go, of `let_go`. soundness.stet and progress.stet define their terms. To read the code without its proofs, run `stet doc FILE --code`. Proving it all from scratch takes about five minutes, which a program that imports the package doesn't pay.
+Most of the claims are on the table's methods in futures.stet, and in rules.stet and proved.stet. What's done with an input's outcome is claimed of `tell` and the functions below it, when a detached handle may go, of `let_go`, and when a timer may fire, of `fire`. soundness.stet and progress.stet define their terms. To read the code without its proofs, run `stet doc FILE --code`. Proving it all from scratch takes about ten minutes, which a program that imports the package doesn't pay.
 
 The proofs stop here:
 - They're about calls that return. That no call panics or loops forever is only tested.
 - They're about the table, one call at a time. Of `work` and `wait`, all that's proved is that the calls they make keep the table sound, and take no future back to an earlier stage.
 - They follow an outcome from one future to the next. That it arrives unchanged at the far end of a chain, or through a `:follow`, is only tested.
-- Three rules are proved of the functions that carry them out, and not of a whole call: that a combinator is decided only by counting an input, that a follower is replaced only by the future that it follows, and that a detached handle stays with its future. That no other code breaks them is only tested. So is that a combinator made from inputs that have already settled isn't decided too soon.
+- Four rules are proved of the functions that carry them out, and not of a whole call: that a combinator is decided only by counting an input, that a limit is decided only by its input or its timer, that a follower is replaced only by the future that it follows, and that a detached handle stays with its future. That no other code breaks them is only tested. So is that a combinator made from inputs that have already settled isn't decided too soon.
 - They're made for `Table<Int, Int, Int>`, and for the types in demo/ and test/.
 
 **Only tested:**
-- The order in which steps are handed out, a combinator's values, and cleanup steps. These and the rules above are compared with a slow model on generated calls (tests/agreement.tests). Where one call settles more inputs than a quorum wants, any of them may be chosen.
+- The order in which steps are handed out, including those of pauses, a combinator's values, and cleanup steps. These and the rules above are compared with a slow model on generated calls (tests/agreement.tests). Where one call settles more inputs than a quorum wants, any of them may be chosen.
 - Waking the workers, canceling and interrupting steps, closing, and `wait`, with races in many simulated orders (tests/workers.tests) and on real threads (test/races.stet).
 - On generated workloads, when `work` returns and what's left after a deadline, a cancel or a panic (tests/endings.tests), and the workers' time slice (tests/slices.tests).
 - That a step in `wait` never keeps a queued one from starting, and that none starts while `max_steps` count, by examples (tests/places.tests), on generated loads (tests/loads.tests) and on real threads (test/waits.stet).
+- That workers fire timers on time whatever their steps are doing, notice a sooner one, and stay for just those that are wanted, by examples (tests/timers.tests), on generated loads (tests/deadlines.tests) and on real threads (test/races.stet).
 - That stopping one call of `work` leaves the steps of the others alone (tests/workers.tests and tests/endings.tests).
 - That nothing is left of a wait, a crew of workers or a worker's alarm (futures.tests).
-- Chains, loops and combinators of a million steps, for their answers, their stack and their slots (test/million.stet).
+- Chains, loops and combinators of a million steps, and a million timers, for their answers, their stack and their slots (test/million.stet).
 
 **Refused by the compiler:** using a handle twice and copying a table (test/misuse.sh), and leaving out the note. test/grant.sh checks that, and runs the examples here in a fresh project that grants only tasks and the clock.
 

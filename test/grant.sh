@@ -1,6 +1,6 @@
 #!/bin/sh
 # Adds the package to a fresh project that grants it only tasks and the clock, and runs programs
-# there: the first example in README.md, and steps that wait.
+# there: the examples in README.md, and steps that wait.
 set -eu
 package=$PWD
 project=$(mktemp -d)
@@ -35,6 +35,9 @@ example 1 | refuse "package-not-granted"
 echo '  may use tasks, Clock' >> package.stet
 example 1 | expect 42
 example 1 | sed 's/, futures.TaskNote = Notes {}//' | refuse "Nothing provides .TaskNote"
+
+# The retry needs the first example's note.
+{ example 2; example 1 | sed -n '/^type Notes/,/^}/p'; } | expect "timed out"
 
 # This keeps the example's imports, types and note.
 { example 1 | sed '/^fn perform/,$d'; cat <<'END'; } | expect 256
