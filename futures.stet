@@ -8,7 +8,6 @@ pub module
 part slots, settling, combining, abandoning, timing, workers, places, waiting, stops
 part soundness, progress, rules
 
-import hint
 import tasks
 import ./core/rings { Ring, Rings, no_node }
 import ./core/tally { Tally }

@@ -83,9 +83,6 @@ fn Graph.set_timer(edit self, due: MonotonicTime, slot: u32) -> Timer {
 }
 
 fn Graph.remove_timer(edit self, timer: Timer) {
-  // This keeps `take_state` small enough to inline, which every step's speed depends on.
-  hint.no_inline()
-
   @timers.remove(timer)
   if @is_finished() { @wake_a_worker() }
 }
@@ -106,8 +103,6 @@ internal fn Table.timer_signal(self) -> tasks.Notify { @graph.has_sooner_timer }
 fn Graph.fire_due(edit self, now: MonotonicTime) -> Duration? {
   proved require @is_at_rest()
   claim @is_at_rest() and @only_fires(old self, now) and @has_time_left(now, result)
-
-  hint.no_inline()
 
   proof sources_are_in_use(self)
   loop {
