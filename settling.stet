@@ -169,12 +169,6 @@ inline fn Graph.take_state(edit self, slot: u32) -> State<V, E, S> {
     @timer_of(other) == if other == slot { none } else { (old self).timer_of(other) }
   }
 
-  prove every timer: Timer {
-    @timers.slot_of(timer)
-      == if (old self).timer_of(slot) == timer { none } else { (old @timers).slot_of(timer) }
-  }
-
-  prove (old self).has_its_timers()
   prove @has_its_timers()
   proof is_still_well_linked(self)
   state
@@ -576,9 +570,6 @@ fn Graph.take_outcome(edit self, link: u32) -> Outcome<V, E> {
   claim @only_abandons(old self)
 
   proof sources_are_in_use(self)
-  prove every other: u32 { other == next or @place(other) != :after(link) } by {
-    unfold @is_well_linked()
-  }
 
   outcome = @extract_outcome(link)
   _ = @cut(link)
