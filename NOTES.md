@@ -1,7 +1,7 @@
 # Notes
 
 ## Open questions
-None.
+- Should `stop_background` stop work that something else is waiting for? The ticket says "all the work behind" a detached future, but rule 4 and SPEC.md forbid that where a handle, a `wait`, a cleanup or a future that's still wanted needs the same work. Rule 4 is kept: that work goes on, but only for as long as the other thing wants it. A detached future that goes on in this way isn't counted, and is no longer detached, even if the call returns 0.
 
 ## Rules that always hold
 1. A future settles once. Whoever tries to settle it later is told no, and changes nothing.
@@ -16,6 +16,8 @@ None.
 10. A timer never fires early or twice, and one that's no longer needed never fires and keeps nothing alive.
 11. However many steps are queued, sleeping or waiting, they never hold up a timer.
 12. The package needs no rights but tasks and the clock.
+13. Work that `stop_background` stops never starts another step, and keeps no slot or timer.
+14. `stop_background` never loses a cleanup, cuts one short or runs one twice.
 
 ## Other rules
 - A cycle is the caller's mistake, and the table doesn't look for one. It keeps its slots and whatever else it waits for, and can keep a closed table's workers from returning.
@@ -36,7 +38,11 @@ None.
 - Timers fire in the order that they're due, and ties in the order that they were set. A pause's step joins the back of the queue.
 - With a time of zero or less, a pause queues its step at once, and a limit is decided at once. A time of `forever` or more never fires.
 - A limit has any outcome that arrives before its timer fires, even if the timer is late.
-- A closed table's workers stay for a timer that's still wanted, even by a detached handle, and even one of `forever`.
+- A closed table's workers stay for a timer that's still wanted, even one of `forever`, and even by a detached handle until `stop_background` is called.
+- `stop_background` counts a future once, however many of its handles were detached, and even if it's also behind another. One that only follows work that's still wanted may not be counted, since that work can have taken its place.
+- `stop_background` doesn't stop or count a future that's in a cycle.
+- The handles that a stopped step holds are still its own. What it's in `wait` for is released when the cancel reaches that wait, and what it detaches after the call runs as usual.
+- What a cleanup detaches is background work, though the cleanup isn't.
 - Timers belong to the table, so canceling or stopping workers interrupts none of them. With no workers they wait for the next to begin, and a `wait` doesn't fire them.
 - A step may reply with any failure, and its future has that failure unchanged.
 - A program that calls `work` or `wait` provides the per-task note, and doesn't compile without it.
