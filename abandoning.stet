@@ -25,7 +25,7 @@ fn Graph.collect(edit self, link: u32) -> Outcome<V, E>? {
     return none
   }
 
-  @let_go(link)
+  @let_go(link, proof_only(false))
   spec given_up = self
   proof did_only(old self, self, [link], no_node)
   outcome = @take_outcome(link)
@@ -35,18 +35,18 @@ fn Graph.collect(edit self, link: u32) -> Outcome<V, E>? {
 
 // Drops a link that isn't an input.
 fn Graph.drop_link(edit self, link: u32) {
-  proved require @is_calm() and @can_let_go(link)
+  proved require @is_calm() and @can_let_go(link, false)
   claim @is_calm() and @adds_no_waiter(old self)
   claim @does_only(old self, [link], no_node)
   claim @only_abandons(old self)
 
-  @let_go(link)
+  @let_go(link, proof_only(false))
   @drop_links(link)
 }
 
 // Notes that whoever had a link has given it up. This is only for the proofs.
-fn Graph.let_go(edit self, link: u32) {
-  proved require @is_sound() and @can_let_go(link)
+fn Graph.let_go(edit self, link: u32, is_stopping: ProofOnly<Bool>) {
+  proved require @is_sound() and @can_let_go(link, is_stopping)
   claim @is_sound()
     and @place(link) == :loose
     and @sibling(link) == no_node
@@ -154,10 +154,7 @@ fn Graph.tell_owner(edit self, take if_abandoned: IfAbandoned<S>) {
   proof sources_are_in_use(self)
   match take if_abandoned {
     :nothing => {}
-    :start(cleanup) => {
-      // This is `detach`, without the call back to `drop_links` that it doesn't need here.
-      @set_role(@start(cleanup).link, :detached)
-    }
+    :start(cleanup) => @set_role(@start(cleanup).link, :cleanup)
     :interrupt(alarm) => {
       @abandoned_workers.add(alarm)
       alarm.wake_all()

@@ -5,7 +5,7 @@
 
 pub module
 
-part slots, settling, combining, abandoning, timing, workers, places, waiting, stops
+part slots, settling, combining, abandoning, background, timing, workers, places, waiting, stops
 part soundness, progress, rules
 
 import tasks
@@ -92,8 +92,8 @@ pub fn Table.promise(edit self) -> (Promise, Future) {
   @graph.add_promise(:nothing)
 }
 
-// Like `promise`, but if the future is abandoned before the promise is used, `cleanup` is queued as
-// a detached step. That's the place to call off the operation.
+// Like `promise`, but if the future is abandoned before the promise is used, `cleanup` is queued,
+// and runs to its end with no handle. That's the place to call off the operation.
 pub fn Table.promise_with_cleanup(edit self, take cleanup: S) -> (Promise, Future) {
   claim @graph.has_promised(old @graph, result.0, result.1)
 
@@ -250,8 +250,8 @@ pub fn Table.release(edit self, take future: Future) uses tasks {
   @graph.drop_link(@graph.link_of(future))
 }
 
-// Gives up a handle, but lets the future's work run to its end. The outcome is dropped, even if
-// it's a failure.
+// Gives up a handle, but lets the future's work run to its end, or until `stop_background`. The
+// outcome is dropped, even if it's a failure.
 pub fn Table.detach(edit self, take future: Future) uses tasks {
   claim @graph.does_only(old @graph, [future.link], no_node)
   claim (old @graph).outcome_at(future.link) is not none or @graph.role(future.link) == :detached
@@ -259,6 +259,11 @@ pub fn Table.detach(edit self, take future: Future) uses tasks {
 
   @graph.detach(@graph.link_of(future))
 }
+
+// Releases every handle that has been detached, which abandons its future and the work behind it,
+// apart from whatever something else is waiting for. Cleanups run on, and so does work that's
+// detached later. It doesn't wait for the steps that it cancels, or close the table.
+pub fn Table.stop_background(edit self) uses tasks { @graph.drop_detached() }
 
 // Returns a copy of the future's outcome, or none if it hasn't settled.
 pub fn Table.peek(self, future: Future) -> Outcome<V, E>? {

@@ -467,6 +467,54 @@ test "a limit ends a future that follows that limit" {
   expect table.is_empty()
 }
 
+test "stopping the background runs no continuation, and keeps only the cleanup" {
+  var table = Numbers.new()
+  (promise, future) = table.promise_with_cleanup(:give(1))
+  table.detach(table.after(table.time_limit(1h, future), :give(2)))
+  table.stop_background()
+  expect not table.is_wanted(promise) and not table.settle(promise, :value(0))
+  expect table.graph.timers.is_empty() and table.slots_in_use() == 1
+  table.stop_background()
+  expect run_steps(edit table) == [:give(1)] and table.is_empty()
+}
+
+test "stopping the background spares the work behind it that something else waits for" {
+  var table = Numbers.new()
+  trunk = table.start(:give(1))
+  table.detach(table.then(table.share(trunk), :add(1)))
+  kept = table.then(trunk, :add(2))
+  table.stop_background()
+  expect run_steps(edit table) == [:give(1), :add(2)]
+  expect table.collect(kept) == :value(3) and table.is_empty()
+}
+
+test "a detached future that a handle needs outlasts the stop, but not that handle" {
+  var table = Numbers.new()
+  (promise, kept) = table.promise()
+  table.detach(table.share(kept))
+  table.stop_background()
+  expect table.is_wanted(promise)
+  if each(true, false) {
+    expect table.settle(promise, :value(1)) and table.collect(kept) == :value(1)
+  } else {
+    table.release(kept)
+  }
+
+  expect table.is_empty()
+}
+
+test "stopping the background spares what a cleanup follows, even if that's detached too" {
+  var table = Numbers.new()
+  table.release(table.promise_with_cleanup(:give(1)).1)
+  cleanup = table.next_job() else panic("a step is ready")
+  followed = table.start(:give(2))
+  table.detach(table.share(followed))
+  table.detach(table.start(:give(3)))
+  expect table.settle(cleanup.promise, :follow(followed))
+  table.stop_background()
+  expect run_steps(edit table) == [:give(2)] and table.is_empty()
+}
+
 test "a wait leaves nothing behind, whether or not its future settles" {
   var table = Numbers.new()
   (promise, future) = table.promise()

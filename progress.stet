@@ -421,9 +421,12 @@ spec fn Graph.has_time_left(self, now: MonotonicTime, left: Duration?) -> Bool {
     })
 }
 
-// A detached link is only dropped once its future has settled.
-spec fn Graph.can_let_go(self, link: u32) -> Bool {
-  @is_handle(link) or (@role(link) == :detached and @has_outcome(@source(link)))
+// A cleanup's link is only dropped once its future has settled. So is a detached link, unless the
+// background work is being stopped.
+spec fn Graph.can_let_go(self, link: u32, is_stopping: Bool) -> Bool {
+  @is_handle(link)
+    or (@role(link) is :detached | :cleanup and @has_outcome(@source(link)))
+    or (@role(link) == :detached and is_stopping)
 }
 
 // Two steps in a row do no more than one.

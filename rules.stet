@@ -43,7 +43,7 @@ pub proof fn combinators_are_never_late<V: Copy + Owned, E: Copy + Owned, S: Cop
 }
 
 // A slot is in use exactly when a link leads to it, and a link is in use only as a handle, a
-// detached handle, an input that's needed, or a queued step's place in the queue.
+// detached handle, a cleanup's, an input that's needed, or a queued step's place in the queue.
 pub proof fn nothing_leaks<V: Copy + Owned, E: Copy + Owned, S: Copy + Owned>(
   table: Table<V, E, S>,
   slot: u32,
@@ -55,7 +55,7 @@ pub proof fn nothing_leaks<V: Copy + Owned, E: Copy + Owned, S: Copy + Owned>(
   claim graph.state(slot) is not (:empty | :drained)
   claim if graph.links.is_in_use(link) {
     match graph.role(link) {
-      :handle | :watched | :detached => true
+      :handle | :watched | :detached | :cleanup => true
       :input(_) | :succeeded(_) | :failed(_) => graph.is_needed(link)
       :queue_entry => graph.state(graph.source(link)) is :queued(_, _, entry) and entry == link
     }

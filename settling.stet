@@ -397,7 +397,7 @@ fn Graph.tell(edit self, link: u32) {
   match @links.at(link).role {
     :handle => {}
     :watched => (@watchers.get(link) else panic("a watched link has a watcher")).alarm.wake_all()
-    :detached => @drop_link(link)
+    :detached | :cleanup => @drop_link(link)
     :input(slot) => @hear(slot, link)
     else => panic("only a link that's waiting is a listener")
   }

@@ -111,6 +111,8 @@ type Role =
   // A handle that a task is waiting on.
   | watched
   | detached
+  // It keeps a promise's cleanup going. It's like `detached`, but `stop_background` leaves it.
+  | cleanup
   // The slot that's waiting.
   | input(u32)
   // An input that the combinator in this slot has counted, as a success or as a failure.
@@ -223,7 +225,7 @@ fn Graph.add_handle(edit self, slot: u32) -> Future {
 
 // Changes who has a handle's link.
 fn Graph.set_role(edit self, link: u32, role: Role) {
-  proved require @is_sound() and @is_handle(link) and role is :watched | :detached
+  proved require @is_sound() and @is_handle(link) and role is :watched | :detached | :cleanup
   claim @is_sound() and @role(link) == role and @keeps_source(old self, link)
   claim @keeps_links(old self, [link]) and @keeps_siblings(old self, [])
 

@@ -12,7 +12,7 @@ spec data Notes {
 
 // What refers to a link, and so has to drop it in the end.
 type Place =
-  // A Future, or a slot's place in the queue. A detached link is dropped when it's told.
+  // A Future, or a slot's place in the queue. A detached or cleanup link goes when it's told.
   | held
   // The state of the slot that's waiting.
   | first
@@ -216,8 +216,8 @@ spec fn Graph.is_in_its_ring(self, link: u32) -> Bool {
 spec fn Graph.is_in_its_place(self, link: u32) -> Bool {
   if not @links.is_in_use(link) { return @place(link) == :held }
   is_placed = match @place(link) {
-    :held =>
-      @role(link) is :handle | :watched | :detached | :queue_entry and @sibling(link) == no_node
+    :held => @role(link) is :handle | :watched | :detached | :cleanup | :queue_entry
+      and @sibling(link) == no_node
     :first => first_input(@state(@waiter(link))) == link
     :after(previous) => @sibling(previous) == link
       and @waiter(previous) == @waiter(link)

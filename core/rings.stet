@@ -97,6 +97,9 @@ pub fn Rings.set(edit self, id: u32, item: T) {
   @nodes[id].item = item
 }
 
+// Every node's id is less than this.
+pub fn Rings.capacity(self) -> Size { @nodes.size }
+
 pub fn Rings.is_in_use(self, id: u32) -> Bool { id < @nodes.size and @nodes[id].previous != freed }
 
 pub fn Rings.is_in_a_ring(self, id: u32) -> Bool {
