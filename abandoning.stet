@@ -3,13 +3,14 @@
 
 part of futures
 
-fn Graph.detach(edit self, link: u32) {
+fn Graph.detach(edit self, link: u32, number: Int) {
   proved require @is_at_rest() and @is_handle(link)
   claim @is_at_rest() and @does_only(old self, [link], no_node)
   claim (old self).has_settled(link) or (@role(link) == :detached and @keeps_source(old self, link))
   claim @only_abandons(old self)
 
   if @has_settled(link) { return @drop_link(link) }
+  @note_number(link, number)
   @set_role(link, :detached)
   proof did_only(old self, self, [link], no_node)
 }

@@ -15,7 +15,13 @@ import ./core/timers { Timer, Timers }
 
 // A handle to a result that will arrive later. It can't be copied, so each one is given up only
 // once. Call `share` for a second one. One that's just dropped keeps its slot and its work alive.
-pub unique type Future { table: tasks.Notify, link: u32 }
+pub unique type Future {
+  table: tasks.Notify,
+  link: u32,
+  // Only the handles to one future have the same number. Their slot doesn't tell futures apart,
+  // since a follower's handle may be moved to the slot that it follows.
+  number: Int = 0,
+}
 
 // The right to settle a future. Any number of copies may race, and the first one wins.
 pub type Promise { table: tasks.Notify, slot: u32, serial: Int }
@@ -239,7 +245,7 @@ pub fn Table.share(edit self, future: Future) -> Future {
   claim @graph.is_handle(result.link) and (old @graph).role(result.link) == :queue_entry
   claim @graph.source(result.link) == @graph.source(future.link)
 
-  @graph.add_handle(@graph.slot_of(future))
+  @graph.add_handle(@graph.slot_of(future), future.number)
 }
 
 // Gives up a handle. If nothing else is waiting for the future, its work is abandoned.
@@ -257,13 +263,19 @@ pub fn Table.detach(edit self, take future: Future) uses tasks {
   claim (old @graph).outcome_at(future.link) is not none or @graph.role(future.link) == :detached
   claim @graph.only_abandons(old @graph)
 
-  @graph.detach(@graph.link_of(future))
+  @graph.detach(@graph.link_of(future), future.number)
 }
 
 // Releases every handle that has been detached, which abandons its future and the work behind it,
 // apart from whatever something else is waiting for. Cleanups run on, and so does work that's
 // detached later. It doesn't wait for the steps that it cancels, or close the table.
-pub fn Table.stop_background(edit self) uses tasks { @graph.drop_detached() }
+//
+// Returns the number of detached futures that it stopped.
+pub fn Table.stop_background(edit self) -> Size uses tasks {
+  stopped = @graph.count_stoppable()
+  @graph.drop_detached()
+  stopped
+}
 
 // Returns a copy of the future's outcome, or none if it hasn't settled.
 pub fn Table.peek(self, future: Future) -> Outcome<V, E>? {

@@ -471,10 +471,10 @@ test "stopping the background runs no continuation, and keeps only the cleanup" 
   var table = Numbers.new()
   (promise, future) = table.promise_with_cleanup(:give(1))
   table.detach(table.after(table.time_limit(1h, future), :give(2)))
-  table.stop_background()
+  expect table.stop_background() == 1
   expect not table.is_wanted(promise) and not table.settle(promise, :value(0))
   expect table.graph.timers.is_empty() and table.slots_in_use() == 1
-  table.stop_background()
+  expect table.stop_background() == 0
   expect run_steps(edit table) == [:give(1)] and table.is_empty()
 }
 
@@ -483,7 +483,7 @@ test "stopping the background spares the work behind it that something else wait
   trunk = table.start(:give(1))
   table.detach(table.then(table.share(trunk), :add(1)))
   kept = table.then(trunk, :add(2))
-  table.stop_background()
+  expect table.stop_background() == 1
   expect run_steps(edit table) == [:give(1), :add(2)]
   expect table.collect(kept) == :value(3) and table.is_empty()
 }
@@ -492,7 +492,7 @@ test "a detached future that a handle needs outlasts the stop, but not that hand
   var table = Numbers.new()
   (promise, kept) = table.promise()
   table.detach(table.share(kept))
-  table.stop_background()
+  expect table.stop_background() == 0
   expect table.is_wanted(promise)
   if each(true, false) {
     expect table.settle(promise, :value(1)) and table.collect(kept) == :value(1)
@@ -511,8 +511,50 @@ test "stopping the background spares what a cleanup follows, even if that's deta
   table.detach(table.share(followed))
   table.detach(table.start(:give(3)))
   expect table.settle(cleanup.promise, :follow(followed))
-  table.stop_background()
+  expect table.stop_background() == 1
   expect run_steps(edit table) == [:give(2)] and table.is_empty()
+}
+
+test "a stop counts each detached future once, even if it's behind another" {
+  var table = Numbers.new()
+  expect table.stop_background() == 0
+  for _ in 0..3 { table.detach(table.start(:give(0))) }
+  first = table.start(:give(1))
+  for _ in 0..2 { table.detach(table.share(first)) }
+  table.detach(table.all([table.then(first, :add(1)), table.pause(1h, :give(2))], :digits))
+  table.detach(table.succeeded(3))
+  expect table.stop_background() == 5 and table.is_empty()
+}
+
+test "a stop counts the futures that follow the same work apart, whenever they were detached" {
+  var table = Numbers.new()
+  (_, followed) = table.promise()
+  (early, detached) = table.promise()
+  table.detach(detached)
+  expect table.settle(early, :follow(table.share(followed)))
+  (late, held) = table.promise()
+  expect table.settle(late, :follow(followed)) and table.slots_in_use() == 1
+  table.detach(table.share(held))
+  table.detach(held)
+  expect table.stop_background() == 2 and table.is_empty()
+}
+
+test "a stop doesn't count a follower that a handle needs, though its slot is recycled" {
+  var table = Numbers.new()
+  (promise, kept) = table.promise()
+  table.detach(table.share(kept))
+  expect table.settle(promise, :follow(table.start(:give(1))))
+  expect table.stop_background() == 0 and table.slots_in_use() == 1
+  expect run_steps(edit table) == [:give(1)] and table.collect(kept) == :value(1)
+}
+
+test "a stop doesn't count a cycle, and gets past it" {
+  var table = Numbers.new()
+  (promise, future) = table.promise()
+  expect table.settle(promise, :follow(table.share(future)))
+  table.detach(future)
+  table.detach(table.start(:give(1)))
+  expect table.stop_background() == 1 and table.slots_in_use() == 1 and table.next_job() is none
 }
 
 test "a wait leaves nothing behind, whether or not its future settles" {

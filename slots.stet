@@ -23,6 +23,10 @@ type Graph<V: Copy + Owned, E: Copy + Owned, S: Copy + Owned> {
   dropping: List<u32> = [],
   // Each promise has a number of its own, so an old one can't settle its slot's next future.
   last_serial: Int = 0,
+  last_future: Int = 0,
+  // For each detached link, the `number` of its Future. It may be 0 or missing if that future has
+  // no other link. The entries of other links mean nothing.
+  detached_numbers: List<Int> = [],
   // The promises that are still wanted, including those of running steps.
   open_promises: Size = 0,
   // Idle workers wait on this. While a wake is pending, some worker is sure to look at the queue.
@@ -169,7 +173,8 @@ fn Graph.add_future(edit self, take state: State<V, E, S>) -> Future {
     and @keeps_places(old self, [])
     and @keeps_states(old self, [@source(result.link)])
 
-  @add_handle(@add_slot(state))
+  @last_future += 1
+  @add_handle(@add_slot(state), @last_future)
 }
 
 fn Graph.add_settled(edit self, take outcome: Outcome<V, E>) -> Future {
@@ -203,7 +208,7 @@ fn Graph.add_slot(edit self, take state: State<V, E, S>) -> u32 {
   slot
 }
 
-fn Graph.add_handle(edit self, slot: u32) -> Future {
+fn Graph.add_handle(edit self, slot: u32, number: Int) -> Future {
   proved require @is_sound_but(slot) and @state(slot) is not (:vacant(_) | :drained)
   claim @is_sound() and result.table == @key
   claim (old self).role(result.link) == :queue_entry
@@ -220,7 +225,7 @@ fn Graph.add_handle(edit self, slot: u32) -> Future {
   if source.state is not :settled(_) { @links.push_back(edit source.listeners, link) }
   proof recount(old @links, @links, link)
   proof is_still_well_linked(self)
-  Future { table: @key, link }
+  Future { table: @key, link, number }
 }
 
 // Changes who has a handle's link.
