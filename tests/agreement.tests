@@ -20,6 +20,7 @@ type Action =
   | release(u8)
   | collect(u8)
   | detach(u8)
+  | stop_background
   | chain(Kind, u8)
   | all(List<u8>)
   | first_success(List<u8>)
@@ -92,6 +93,10 @@ fn Pair.act(edit self, action: Action) {
     :detach(pick) => if @give_up(pick) is some((handle, id)) {
       @table.detach(handle)
       @model.detached.push(id)
+    }
+    :stop_background => {
+      (fewest, most) = @model.stop_background()
+      expect fewest <= @table.stop_background() <= most
     }
     :chain(kind, pick) => if @give_up(pick) is some((handle, id)) {
       future = match kind {
@@ -305,5 +310,22 @@ test "the table agrees with the model over a long run with timers" (seed: u32) {
 
   while not pair.handles.is_empty() { pair.act(:release(0)) }
   pair.act(:fire_timers)
+  pair.act(:take_jobs)
+}
+
+// Those runs detach few futures, and the generated lists seldom stop any that share their work.
+test "the table agrees with the model over a long run with stops" (seed: u32) {
+  var pair = Pair { table: Table.new() }, rng = random.new(seed)
+  for _ in 0..200 {
+    pair.act(match rng.below(24) {
+      0 => :stop_background
+      1..=5 => :detach(u8(rng.below(256)))
+      6..=8 => random_timing(edit rng)
+      else => random_action(edit rng)
+    })
+  }
+
+  while not pair.handles.is_empty() { pair.act(:detach(0)) }
+  pair.act(:stop_background)
   pair.act(:take_jobs)
 }

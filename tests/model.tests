@@ -115,6 +115,23 @@ pub fn Model.fire_timers(edit self) -> Duration? {
   }
 }
 
+// Gives up the detached futures, but not the cleanups. Returns the fewest and the most that may be
+// counted as stopped.
+pub fn Model.stop_background(edit self) -> (Int, Int) {
+  before = @nodes
+  background = Set.of(@detached.filter(id => not @cleanups.has(id)))
+    .filter(id => before[id] is not (:done(_, _) | :gone))
+  @detached.retain(id => not background.has(id))
+  @update()
+  stopped = background.filter(id => @nodes[id] == :gone)
+  (stopped.count(id => not @only_followed_wanted_work(before, id)), stopped.size)
+}
+
+fn Model.only_followed_wanted_work(self, before: [Node], id: Int) -> Bool {
+  before[id] is :following(input)
+    and (@nodes[input] != :gone or @only_followed_wanted_work(before, input))
+}
+
 // Whether one step has to be handed out before another.
 pub fn Model.goes_first(self, one: Int, other: Int) -> Bool {
   if @ready_at[one] != @ready_at[other] { return @ready_at[one] < @ready_at[other] }
