@@ -41,7 +41,7 @@
 - A closed table's workers stay for a timer that's still wanted, even one of `forever`, and even by a detached handle until `stop_background` is called.
 - `stop_background` counts a future once, however many of its handles were detached, and even if it's also behind another. One that only follows work that's still wanted may not be counted, since that work can have taken its place.
 - `stop_background` doesn't stop or count a future that's in a cycle.
-- The handles that a stopped step holds are still its own. What it's in `wait` for is released when the cancel reaches that wait, and what it detaches after the call runs as usual.
+- The handles that a stopped step holds are still its own, so rule 4 covers their work, and a worker may start it. What the step is in `wait` for is released when the cancel reaches that wait, and what it follows, when it returns. What it detaches after the call runs as usual.
 - What a cleanup detaches is background work, though the cleanup isn't.
 - Timers belong to the table, so canceling or stopping workers interrupts none of them. With no workers they wait for the next to begin, and a `wait` doesn't fire them.
 - A step may reply with any failure, and its future has that failure unchanged.

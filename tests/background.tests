@@ -14,6 +14,8 @@ type Step =
   | tidy
   | stop_and_nap
   | wait_for_nap
+  // It holds a handle for 50 ms, even if it's canceled, and then follows it.
+  | linger
 
 locked port Futures = Table<Int, Text, Step>
 
@@ -64,6 +66,11 @@ fn perform(step: Step, _input: Input<Int, Text>) -> Reply<Int, Text> {
       expect Futures.stop_background() == 1
       sleep_in(step, 1h)
       :follow(Futures.pause(1ms, :give(1)))
+    }
+    :linger => {
+      next = Futures.pause(20ms, :nap(1h, 1))
+      _ = as_cleanup(() => tasks.sleep(50ms))
+      :follow(next)
     }
     :wait_for_nap => :value(futures.wait(Futures, Futures.start(:nap(1h, 1))) catch _ { 0 })
   }
@@ -192,6 +199,19 @@ test "a stop reaches the work that a detached step is in wait for" {
 
   expect end == 10
   expect Events.all() == [(:began(:wait_for_nap), 0), (:began(nap), 0), (:canceled(nap), 10)]
+}
+
+test "a stop doesn't wait for a step, whose own handle keeps its work until it returns" {
+  nap = Step.nap(1h, 1)
+  end = with_worker(256, () => {
+    Futures.detach(Futures.start(:linger))
+    Futures.close()
+    _ = tasks.sleep(10ms)
+    expect Futures.stop_background() == 1 and now() == 10
+  })
+
+  expect end == 50
+  expect Events.all() == [(:began(:linger), 0), (:began(nap), 20), (:canceled(nap), 50)]
 }
 
 test "a stop spares a prefetch that a request is in wait for, but only for that long" {
