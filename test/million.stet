@@ -115,6 +115,34 @@ fn without_threads() {
   check(slots <= 2, "a loop recycles its slots")
 }
 
+// Detaches some futures, and times only the call that stops them.
+fn stop(name: Str, expected: Int, build: fn(edit Numbers)) {
+  var table = Numbers.new()
+  build(edit table)
+  start = Clock.monotonic()
+  check(table.stop_background() == expected, name)
+  report(name, start, table.capacity())
+  check(table.next_job() is none and table.fire_timers() is none, name)
+  check(table.slots_in_use() == 0, name)
+}
+
+fn stops() {
+  stop("stopping a chain and a million pauses", million + 1, (edit table) => {
+    table.detach(chain(edit table, table.promise().1))
+    for _ in 0..million { table.detach(table.pause(1h, :give(1))) }
+  })
+
+  stop("stopping a chain that's detached throughout", million, (edit table) => {
+    var tail = table.promise().1
+    for _ in 0..million {
+      tail = table.then(tail, :add_one)
+      table.detach(table.share(tail))
+    }
+
+    table.detach(tail)
+  })
+}
+
 type Shape = chain | tail_calls | fan_out | attached_late | pauses
 
 // The workers are already running, so each continuation races with the settling of its future.
@@ -195,6 +223,7 @@ fn main() {
   // This comes first, since the memory that the others free would hide a leak.
   limits_in_turn()
   without_threads()
+  stops()
   for shape in Shape.all {
     for threads in [1, 3] { on_threads(shape, threads) }
   }

@@ -10,7 +10,12 @@ import /tests/notes { Notes }
 const callers = 20
 const rounds = 1000
 
-type Step = nap(Duration) | add_one | compute_until_unwanted(futures.Promise)
+type Step =
+  | nap(Duration)
+  | add_one
+  | spin
+  | confirm(futures.Promise)
+  | compute_until_unwanted(futures.Promise)
 
 locked port Futures = Table<Int, Text, Step>
 
@@ -20,6 +25,8 @@ fn perform(step: Step, input: Input<Int, Text>) -> Reply<Int, Text> {
   match step {
     :nap(time) => if tasks.sleep(time) == :woke { :value(1) } else { :error("canceled") }
     :add_one => if input is :value(n) { :value(n + 1) } else { :error("no value") }
+    :confirm(promise) => :value(Int(Futures.settle(promise, :follow(Futures.start(:nap(20us))))))
+    :spin => :follow(Futures.start(:spin))
     :compute_until_unwanted(promise) => {
       start = Clock.monotonic()
       while Futures.is_wanted(promise) {
@@ -76,6 +83,23 @@ fn fire_past_obstacles() {
   _ = futures.wait(Futures, computing)
 }
 
+// None of the detached work would end within an hour, and the cleanup has to outlast two stops.
+fn race_stops(round: Int) {
+  needed = Futures.start(:nap(20us * (round % 7)))
+  Futures.detach(Futures.all([Futures.share(needed), Futures.start(:nap(1h))], :add_one))
+  Futures.detach(Futures.start(:spin))
+  (promise, cleaned) = Futures.promise()
+  Futures.detach(Futures.promise_with_cleanup(:confirm(promise)).1)
+  _ = tasks.sleep(20us * (round % 5))
+  if Futures.stop_background() != 3 or Futures.stop_background() != 0 {
+    fail Wrong { what: "a wrong number of futures was stopped" }
+  }
+
+  if futures.wait(Futures, needed) != 1 or futures.wait(Futures, cleaned) != 1 {
+    fail Wrong { what: "a stop reached work that was wanted" }
+  }
+}
+
 fn main() {
   with Futures = Table<Int, Text, Step>.new(), futures.TaskNote = Notes {} {
     // The workers can't return while a loser is still asleep.
@@ -88,6 +112,7 @@ fn main() {
         for round in 0..rounds { race_timers(round) }
       })
 
+      for round in 0..rounds { race_stops(round) }
       fire_past_obstacles()
       Futures.close()
     } else {
@@ -96,6 +121,6 @@ fn main() {
 
     if ending is :cut_short(_) { fail Wrong { what: "the workers never finished" } }
     if Futures.slots_in_use() != 0 { fail Wrong { what: "a slot leaked" } }
-    Console.print("{2 * callers * rounds} races in {Futures.capacity()} slots")
+    Console.print("{(2 * callers + 1) * rounds} races in {Futures.capacity()} slots")
   }
 }
