@@ -62,6 +62,8 @@ fn Graph.drop_links(edit self, first: u32) {
   claim @is_calm() and @adds_no_waiter(old self)
   claim @follows_from(old self)
   claim @only_abandons(old self)
+  claim @keeps_cleanups(old self) and @detaches_nothing(old self)
+  claim @role(first) != :detached
 
   var link = first
   loop {
@@ -69,6 +71,8 @@ fn Graph.drop_links(edit self, first: u32) {
 
     // However far the abandoning has spread, each future that remains is as it was.
     invariant @follows_from(old self) and @only_abandons(old self)
+    invariant @keeps_cleanups(old self) and @detaches_nothing(old self)
+    invariant @role(first) != :detached or link == first
     invariant every other: u32 {
       Int(@place(other) == :loose)
         == @dropping.count_of(other) + Int(other == link and link != no_node)
@@ -128,6 +132,7 @@ fn Graph.abandon(edit self, slot: u32) -> u32 {
   claim result == no_node or ((old self).place(result) == :first and @place(result) == :loose)
   claim @follows_from(old self)
   claim @only_abandons(old self)
+  claim @keeps_cleanups(old self) and @detaches_nothing(old self)
 
   state = @take_state(slot)
   @vacate(slot)
@@ -151,6 +156,7 @@ fn Graph.tell_owner(edit self, take if_abandoned: IfAbandoned<S>) {
     and @keeps_places(old self, [])
   claim @follows_from(old self)
   claim @only_abandons(old self)
+  claim @keeps_cleanups(old self) and @detaches_nothing(old self)
 
   proof sources_are_in_use(self)
   match take if_abandoned {

@@ -21,8 +21,12 @@ fn Graph.note_number(edit self, link: u32, number: Int) {
 // Returns how many detached futures would go if every detached link were dropped. It's worked out
 // beforehand, since a slot that's recycled may be a follower's, or be used again at once.
 fn Graph.count_stoppable(self) -> Size {
+  claim result == 0 or any link: u32 { @is_detached(link) }
+
   var detached = List<u32>()
   for link in 0..@links.capacity() {
+    invariant every found in detached { @is_detached(found) }
+
     if @is_detached(u32(link)) { detached.push(u32(link)) }
   }
 
@@ -43,12 +47,29 @@ fn Graph.count_stoppable(self) -> Size {
 
 fn Graph.drop_detached(edit self) {
   proved require @is_at_rest()
-  claim @is_at_rest()
+  claim @is_at_rest() and @follows_from(old self) and @only_abandons(old self)
+  claim @keeps_cleanups(old self) and every link: u32 { @role(link) != :detached }
+  claim if every link: u32 { (old self).role(link) != :detached } { identical(self, old self) }
 
+  proof sources_are_in_use(self)
+  proof did_only(self, self, [], no_node)
   for at in 0..@links.capacity() {
+    invariant @is_at_rest() and @follows_from(old self) and @only_abandons(old self)
+    invariant @keeps_cleanups(old self) and @detaches_nothing(old self)
+    invariant every other: u32 { other >= at or @role(other) != :detached }
+    invariant if every other: u32 { (old self).role(other) != :detached } {
+      identical(self, old self)
+    }
+
     link = u32(at)
     if not @is_detached(link) { continue }
+    spec start = self
+    proof sources_are_in_use(self)
     @let_go(link, proof_only(true))
+    spec given_up = self
+    proof did_only(start, self, [], no_node)
     @drop_links(link)
+    proof in_turn(start, given_up, self, [], no_node)
+    proof in_turn(old self, start, self, [], no_node)
   }
 }

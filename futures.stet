@@ -272,6 +272,15 @@ pub fn Table.detach(edit self, take future: Future) uses tasks {
 //
 // Returns the number of detached futures that it stopped.
 pub fn Table.stop_background(edit self) -> Size uses tasks {
+  claim every link: u32 { @graph.role(link) != :detached }
+  claim if every link: u32 { (old @graph).role(link) != :detached } {
+    result == 0 and identical(self, old self)
+  }
+
+  // It gives up nothing else, and no continuation is queued by it.
+  claim @graph.follows_from(old @graph) and @graph.only_abandons(old @graph)
+  claim @graph.spares_held_work(old @graph, no_node) and @graph.keeps_cleanups(old @graph)
+
   stopped = @graph.count_stoppable()
   @graph.drop_detached()
   stopped

@@ -409,6 +409,19 @@ spec fn Graph.spares_held_work(self, before: Graph<V, E, S>, given_up: u32) -> B
   }
 }
 
+// Whether each cleanup that was under way is still held, and leads to the same future.
+spec fn Graph.keeps_cleanups(self, before: Graph<V, E, S>) -> Bool {
+  every link: u32 {
+    if before.role(link) == :cleanup and before.place(link) == :held {
+      @role(link) == :cleanup and @place(link) == :held and @keeps_future(before, link, no_node)
+    }
+  }
+}
+
+spec fn Graph.detaches_nothing(self, before: Graph<V, E, S>) -> Bool {
+  every link: u32 { @role(link) != :detached or before.role(link) == :detached }
+}
+
 // Whether no timer is due at `now`, and `left` is the time until the next that ever will be.
 spec fn Graph.has_time_left(self, now: MonotonicTime, left: Duration?) -> Bool {
   (every slot: u32 {

@@ -195,6 +195,7 @@ fn Graph.bypass_follower(edit self, slot: u32) {
   }
 
   claim @only_abandons(old self)
+  claim @keeps_cleanups(old self) and @detaches_nothing(old self)
 
   proof sources_are_in_use(self)
   if @slots[slot].holds != 1 { return }
