@@ -12,7 +12,6 @@ fn Graph.detach(edit self, link: u32, number: Int) {
   if @has_settled(link) { return @drop_link(link) }
   @note_number(link, number)
   @set_role(link, :detached)
-  proof did_only(old self, self, [link], no_node)
 }
 
 fn Graph.collect(edit self, link: u32) -> Outcome<V, E>? {

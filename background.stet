@@ -52,24 +52,18 @@ fn Graph.drop_detached(edit self) {
   claim if every link: u32 { (old self).role(link) != :detached } { identical(self, old self) }
 
   proof sources_are_in_use(self)
-  proof did_only(self, self, [], no_node)
   for at in 0..@links.capacity() {
     invariant @is_at_rest() and @follows_from(old self) and @only_abandons(old self)
     invariant @keeps_cleanups(old self) and @detaches_nothing(old self)
     invariant every other: u32 { other >= at or @role(other) != :detached }
-    invariant if every other: u32 { (old self).role(other) != :detached } {
-      identical(self, old self)
-    }
 
     link = u32(at)
     if not @is_detached(link) { continue }
     spec start = self
-    proof sources_are_in_use(self)
     @let_go(link, proof_only(true))
     spec given_up = self
     proof did_only(start, self, [], no_node)
     @drop_links(link)
     proof in_turn(start, given_up, self, [], no_node)
-    proof in_turn(old self, start, self, [], no_node)
   }
 }

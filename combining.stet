@@ -151,7 +151,6 @@ fn Graph.hear_settled(edit self, slot: u32, first: u32) {
 
   var link = first
   spec var done = SpecSet<u32>()
-  proof sources_are_in_use(self)
   while link != no_node and @slots[slot].state is :combining(_, _, _) {
     invariant @is_sound() and @has_loose([]) and @dropping.is_empty() and @adds_no_waiter(old self)
     invariant if @state(slot) is :combining(_, _, _) {

@@ -94,7 +94,6 @@ pub fn limit_spares_shared_work(edit table: Numbers, time: Duration) -> Bool {
   spare = table.share(future)
   prove table.is_wanted(promise)
   _ = table.time_limit(time, spare)
-  prove table.is_wanted(promise)
   _ = table.fire_timers()
   prove table.is_wanted(promise)
   table.is_wanted(promise) and table.peek(future) is none
