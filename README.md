@@ -60,6 +60,7 @@ Add the package with `stet add DIR acme/futures`, and write `may use tasks, Cloc
 | `time_limit(time, f)` | Has the outcome of `f`, if that arrives before the timer fires. Otherwise it fails with `:timed_out`, and releases `f`. |
 | `share(f)` | Returns a second handle to the same result. |
 | `release(f)`, `detach(f)` | Gives up a handle. `detach` lets the work run on, and drops its outcome. |
+| `stop_background()` | Abandons the futures that have been detached, and returns how many it stopped. Cleanups, and work that something else waits for, run on. |
 | `peek(f)`, `collect(f)` | Returns the outcome, if there is one yet. `collect` also releases the handle. |
 | `futures.wait(table, f, timeout)` | Waits for the outcome in a task, and releases the handle. The timeout is optional. |
 | `futures.work(table, perform)`, `close()` | Runs steps and fires timers on this thread, until the table is closed and has no step left, and no promise or timer that's wanted. |
@@ -121,8 +122,51 @@ fn main() {
 - **A timer takes no place among the running steps.** Workers fire it on time even while every place is taken, or the queue never empties. Only a computation that holds their threads can make it late, and an outcome that arrives before a late timer fires still stands.
 - **Timers fire in the order that they're due,** and ties in the order that they were set. A pause's step then joins the back of the queue, and needs a place like any other.
 - **A limit covers whatever its future follows.** When it runs out, that work goes on only if something else wants it.
-- **A timer goes** as soon as its future is abandoned, or its limit's input settles. A closed table's workers stay for any other, even one that's detached or is for `forever`.
+- **A timer goes** as soon as its future is abandoned, or its limit's input settles. A closed table's workers stay for any other, even one that's detached or is for `forever`. `stop_background` gives up the detached ones.
 - **Timers belong to the table.** Canceling or stopping workers interrupts none of them. With no workers they wait for the next to begin, or for `fire_timers`. `futures.wait` doesn't fire them.
+
+## Shutting down
+A closed table's workers stay for detached work, which may never end. To shut down, stop taking requests, call `stop_background` and `close` in either order, and let the calls of `work` return. They do so once the requests under way and the cleanups have finished. This needs `Notes` from the first example.
+
+```stet
+import acme/futures { Input, Reply, Table }
+import cores
+import serving
+import tasks
+
+type Step = refresh | answer
+
+locked port Futures = Table<Int, Text, Step>
+
+fn perform(step: Step, _input: Input<Int, Text>) -> Reply<Int, Text> {
+  match step {
+    :refresh => :follow(Futures.pause(1h, :refresh))
+    :answer => if tasks.sleep(200ms) == :woke { :value(7) } else { :error("canceled") }
+  }
+}
+
+fn main() {
+  with Futures = Table<Int, Text, Step>.new(), futures.TaskNote = Notes {} {
+    cores.each(2, core => if core == 0 {
+      Futures.detach(Futures.start(:refresh))
+      request = Futures.start(:answer)
+
+      stopped = Futures.stop_background()
+      Futures.close()
+      Console.print("stopped {stopped}, answered {futures.wait(Futures, request)}")  // 1 and 7.
+    } else {
+      futures.work(Futures, perform)
+    })
+  }
+}
+```
+
+- **It stops each detached future that hasn't settled, and the work behind it.** Queued steps never start, running ones are canceled and their replies dropped, timers go, and promises are no longer wanted. No continuation runs, not even one for a failure.
+- **Work that something else waits for goes on,** such as a prefetch that a request shares. It's no longer detached, so it's abandoned as soon as nothing else wants it. A cycle isn't stopped either.
+- **It returns how many detached futures it stopped,** each counted once, and without the work behind them. One that goes on isn't counted, and one that only follows work that goes on may not be.
+- **A promise's cleanup isn't background work.** It runs to its end with whatever it follows, whether it was queued before the call or because of it.
+- **It doesn't wait or close the table,** so call it from any thread, from a step, or from a loop of your own. A canceled step still has its own handles, so work that it's in `wait` for, or is about to follow, can start before the step lets go of them.
+- **Work that's detached afterward runs as usual.** If your last requests may detach more, call it again once they're answered. Repeat a step with `:follow`, as above, since a canceled step that detaches its next round escapes the stop.
 
 ## Speed
 test/million.stet prints these times, here from a machine with four cores.
@@ -139,15 +183,18 @@ A step that's in `wait` costs far more. In test/waits.stet, 100,000 at once take
 
 A million time limits take about 0.2 s to set and remove in a plain loop. A million pauses of up to 100 ms take about 1.5 s on one worker thread.
 
+`stop_background` searches the whole table, so its time depends on the table's peak size. Stopping two million futures takes about 0.15 s.
+
 ## What's checked
 **Proved,** for any sequence of calls on a table:
 - **A future settles once.** `settle` succeeds only with a promise that's still wanted, and that promise is never wanted again. After a value or an error, each handle to the future has that outcome, and it never changes. A `settle` that's refused changes no future, except that one in its reply is released.
 - **A continuation runs once.** When a call returns, none is still waiting for a future that has settled. Its step has been queued, or skipped because the outcome wasn't one that it's for. A queued step is handed out at most once, with its input's outcome, and `next_job` returns none only if no step is queued.
 - **A combinator acts on its verdict.** One that's still waiting has too few successes, and enough inputs left. As it counts each input, it succeeds if that makes enough, fails with that input's failure if too few remain, and otherwise goes on waiting. Its step gets as many values as it wanted. That they're the right values, in the right order, is only tested.
-- **Work that's waited for is never abandoned.** A handle, or an input that's still needed, keeps leading to the same future, unless that follows another and is replaced by it. A detached handle is dropped only once its future has settled. `release`, `detach` and `collect` never settle or queue a future that remains. That a running step is canceled only if it's abandoned, or its worker is canceled, is only tested.
+- **Work that's waited for is never abandoned.** A handle, or an input that's still needed, keeps leading to the same future, unless that follows another and is replaced by it. A detached handle is dropped only once its future has settled, or by `stop_background`. `release`, `detach` and `collect` never settle or queue a future that remains. That a running step is canceled only if it's abandoned, or its worker is canceled, is only tested.
 - **A timer never fires early or twice.** `pause` and `time_limit` set one for their time after the clock's reading, unless they're decided at once. It fires only when it's due and no other is ahead of it, and never if it's for `forever`. A pause's own step is then queued, or a limit fails as timed out. `fire_timers` leaves none that's due, and returns the exact time until the next.
 - **A timer that isn't needed is gone.** There's one for each pause or limit that's still waiting, and no other. A limit stops waiting as soon as its input settles, and takes that outcome. Neither setting a limit nor firing a timer abandons a promise or a step that another handle leads to. That a timer's memory is freed is only tested.
-- **Slots and links don't leak.** A slot is in use exactly when a handle or an input leads to it. Every link belongs to a handle, to an input that's still needed, or to a queued step. A handle that you just drop still counts as in use, and so do futures that wait for each other in a cycle. That a detached handle does go once it has settled, that a loop needs only a few slots, that freed memory is reused, and that `slots_in_use` counts correctly, are only tested.
+- **A stop gives up every detached handle, and no other.** After `stop_background` none is left, so a slot or a timer remains only if another handle, a cleanup or an input leads to it. It settles or queues no future that remains, and each cleanup that was queued or under way is still held. With nothing detached, it returns 0 and changes nothing. Its count otherwise, and that it queues the cleanup of each promise that it abandons, are only tested.
+- **Slots and links don't leak.** A slot is in use exactly when a handle, a cleanup's own link or an input leads to it. Every link belongs to a handle, to a cleanup, to an input that's still needed, or to a queued step. A handle that you just drop still counts as in use, and so do futures that wait for each other in a cycle. That a detached handle or a cleanup's link does go once it has settled, that a loop needs only a few slots, that freed memory is reused, and that `slots_in_use` counts correctly, are only tested.
 
 Most of the claims are on the table's methods in futures.stet, and in rules.stet and proved.stet. What's done with an input's outcome is claimed of `tell` and the functions below it, when a detached handle may go, of `let_go`, and when a timer may fire, of `fire`. soundness.stet and progress.stet define their terms. To read the code without its proofs, run `stet doc FILE --code`. Proving it all from scratch takes about ten minutes, which a program that imports the package doesn't pay.
 
@@ -164,9 +211,10 @@ The proofs stop here:
 - On generated workloads, when `work` returns and what's left after a deadline, a cancel or a panic (tests/endings.tests), and the workers' time slice (tests/slices.tests).
 - That a step in `wait` never keeps a queued one from starting, and that none starts while `max_steps` count, by examples (tests/places.tests), on generated loads (tests/loads.tests) and on real threads (test/waits.stet).
 - That workers fire timers on time whatever their steps are doing, notice a sooner one, and stay for just those that are wanted, by examples (tests/timers.tests), on generated loads (tests/deadlines.tests) and on real threads (test/races.stet).
+- What `stop_background` does to workers, running steps and cleanups, by examples (tests/background.tests), on generated work that several threads stop at once (tests/shutdowns.tests) and on real threads (test/races.stet). Its count is compared with the slow model.
 - That stopping one call of `work` leaves the steps of the others alone (tests/workers.tests and tests/endings.tests).
 - That nothing is left of a wait, a crew of workers or a worker's alarm (futures.tests).
-- Chains, loops and combinators of a million steps, and a million timers, for their answers, their stack and their slots (test/million.stet).
+- Chains, loops and combinators of a million steps, a million timers, and stopping a million futures, for their answers, their stack and their slots (test/million.stet).
 
 **Refused by the compiler:** using a handle twice and copying a table (test/misuse.sh), and leaving out the note. test/grant.sh checks that, and runs the examples here in a fresh project that grants only tasks and the clock.
 

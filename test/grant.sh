@@ -36,8 +36,9 @@ echo '  may use tasks, Clock' >> package.stet
 example 1 | expect 42
 example 1 | sed 's/, futures.TaskNote = Notes {}//' | refuse "Nothing provides .TaskNote"
 
-# The retry needs the first example's note.
+# The retry and the shutdown need the first example's note.
 { example 2; example 1 | sed -n '/^type Notes/,/^}/p'; } | expect "timed out"
+{ example 3; example 1 | sed -n '/^type Notes/,/^}/p'; } | expect "stopped 1, answered 7"
 
 # This keeps the example's imports, types and note.
 { example 1 | sed '/^fn perform/,$d'; cat <<'END'; } | expect 256
