@@ -186,24 +186,30 @@ A million time limits take about 0.2 s to set and remove in a plain loop. A mill
 `stop_background` searches the whole table, so its time depends on the table's peak size. Stopping two million futures takes about 0.15 s.
 
 ## What's checked
-**Proved,** for any sequence of calls on a table:
-- **A future settles once.** `settle` succeeds only with a promise that's still wanted, and that promise is never wanted again. After a value or an error, each handle to the future has that outcome, and it never changes. A `settle` that's refused changes no future, except that one in its reply is released.
-- **A continuation runs once.** When a call returns, none is still waiting for a future that has settled. Its step has been queued, or skipped because the outcome wasn't one that it's for. A queued step is handed out at most once, with its input's outcome, and `next_job` returns none only if no step is queued.
-- **A combinator acts on its verdict.** One that's still waiting has too few successes, and enough inputs left. As it counts each input, it succeeds if that makes enough, fails with that input's failure if too few remain, and otherwise goes on waiting. Its step gets as many values as it wanted. That they're the right values, in the right order, is only tested.
-- **Work that's waited for is never abandoned.** A handle, or an input that's still needed, keeps leading to the same future, unless that follows another and is replaced by it. A detached handle is dropped only once its future has settled, or by `stop_background`. `release`, `detach` and `collect` never settle or queue a future that remains. That a running step is canceled only if it's abandoned, or its worker is canceled, is only tested.
-- **A timer never fires early or twice.** `pause` and `time_limit` set one for their time after the clock's reading, unless they're decided at once. It fires only when it's due and no other is ahead of it, and never if it's for `forever`. A pause's own step is then queued, or a limit fails as timed out. `fire_timers` leaves none that's due, and returns the exact time until the next.
-- **A timer that isn't needed is gone.** There's one for each pause or limit that's still waiting, and no other. A limit stops waiting as soon as its input settles, and takes that outcome. Neither setting a limit nor firing a timer abandons a promise or a step that another handle leads to. That a timer's memory is freed is only tested.
-- **A stop gives up every detached handle, and no other.** After `stop_background` none is left, so a slot or a timer remains only if another handle, a cleanup or an input leads to it. It settles or queues no future that remains, and each cleanup that was queued or under way is still held. With nothing detached, it returns 0 and changes nothing. Its count otherwise, and that it queues the cleanup of each promise that it abandons, are only tested.
-- **Slots and links don't leak.** A slot is in use exactly when a handle, a cleanup's own link or an input leads to it. Every link belongs to a handle, to a cleanup, to an input that's still needed, or to a queued step. A handle that you just drop still counts as in use, and so do futures that wait for each other in a cycle. That a detached handle or a cleanup's link does go once it has settled, that a loop needs only a few slots, that freed memory is reused, and that `slots_in_use` counts correctly, are only tested.
-
-Most of the claims are on the table's methods in futures.stet, and in rules.stet and proved.stet. What's done with an input's outcome is claimed of `tell` and the functions below it, when a detached handle may go, of `let_go`, and when a timer may fire, of `fire`. soundness.stet and progress.stet define their terms. To read the code without its proofs, run `stet doc FILE --code`. Proving it all from scratch takes about ten minutes, which a program that imports the package doesn't pay.
+**Proved,** for any sequence of calls on a table, within the limits listed below:
+- **A future settles once.** `settle` succeeds exactly when its promise is still wanted, and that promise is never wanted again. After a value or an error, each handle to the future has that outcome, and it never changes. A refused `settle` changes nothing, except that it releases a future in its reply.
+- **A continuation runs once.** When its future settles, its step is queued, or skipped if the outcome isn't one that it's for. A queued step is handed out at most once, with that outcome. `next_job` returns none only if no step is queued.
+- **A combinator is decided as soon as it can be.** It succeeds at the input that makes enough, and fails with the failure of the input that leaves too few. Until then it waits. Its step gets as many values as it wanted. That they're the right values, in the right order, is only tested.
+- **Work that's waited for is never abandoned.** A future is kept while you have a handle to it, or another future needs it. A detached one is kept until it settles, or you call `stop_background`. `release`, `detach` and `collect` change nothing about the futures that they don't abandon.
+- **A timer never fires early, twice or out of order.** Its time counts from the call of `pause` or `time_limit`, and one for `forever` never fires. When it fires, the pause's step is queued, or the limit fails as timed out. `fire_timers` fires all that are due, and returns the exact time until the next.
+- **A timer that isn't needed is gone.** There's one for each pause or limit that's still waiting, and no other. A limit stops waiting as soon as its input settles, and takes that outcome.
+- **A stop gives up every detached handle, and no other.** A future or a timer remains only if a handle, a cleanup or another future needs it, and the futures that remain are unchanged. Each cleanup that was queued or under way is kept. With nothing detached, it returns 0 and changes nothing. Its count otherwise is only tested.
+- **Slots don't leak.** A slot is in use exactly when a handle, a cleanup or another future needs it. A handle that you just drop still counts, and so do futures that wait for each other in a cycle. That a detached future or a cleanup gives up its slot once it has settled is only tested.
 
 The proofs stop here:
-- They're about calls that return. That no call panics or loops forever is only tested.
-- They're about the table, one call at a time. Of `work` and `wait`, all that's proved is that the calls they make keep the table sound, and take no future back to an earlier stage.
-- They follow an outcome from one future to the next. That it arrives unchanged at the far end of a chain, or through a `:follow`, is only tested.
-- Four rules are proved of the functions that carry them out, and not of a whole call: that a combinator is decided only by counting an input, that a limit is decided only by its input or its timer, that a follower is replaced only by the future that it follows, and that a detached handle stays with its future. That no other code breaks them is only tested. So is that a combinator made from inputs that have already settled isn't decided too soon.
-- They're made for `Table<Int, Int, Int>`, and for the types in demo/ and test/.
+- **Abandoned work.** An abandoned future is proved to be gone, whether a release, a combinator, a limit or a stop abandoned it. That this queues a promise's cleanup, once, and never queues any other step, is only tested. So the rule that stopped work never starts another step is only tested.
+- **Workers and `wait`.** The proofs are about the table, one call at a time. Of `work` and `wait`, all that's proved is that they keep the table consistent, and take no future back to an earlier stage. That a running step is canceled when it's abandoned, or its worker is canceled, and never otherwise, is only tested.
+- **Long chains.** The proofs follow an outcome from one future to the next. That it arrives unchanged at the far end of a chain, or through a `:follow`, is only tested.
+- **Memory.** That a loop needs only a few slots, that the memory of slots and timers is freed or reused, and that `slots_in_use` counts correctly, are only tested.
+- **Panics and hangs.** The proofs are about calls that return. That no call panics or loops forever is only tested.
+- **Rules that are proved only of the code that carries them out.** That no other code breaks these is only tested:
+  - A combinator is decided only by counting an input. That it isn't decided too soon, when it's made from inputs that have already settled, is only tested too.
+  - A limit is decided only by its input or its timer.
+  - After a `:follow`, a handle is moved only to the future that's followed.
+  - A detached handle, or a cleanup, stays with its future.
+- **Your own types.** The proofs are made for `Table<Int, Int, Int>`, and for the types in demo/ and test/.
+
+Most of the claims are on the table's methods in futures.stet, and in rules.stet and proved.stet. What's done with an input's outcome is claimed of `tell` and the functions below it. When a detached handle may go is claimed of `let_go`, and when a timer may fire, of `fire`. soundness.stet and progress.stet define their terms. To read the code without its proofs, run `stet doc FILE --code`. Proving it all from scratch takes about ten minutes, which a program that imports the package doesn't pay.
 
 **Only tested:**
 - The order in which steps are handed out, including those of pauses, a combinator's values, and cleanup steps. These and the rules above are compared with a slow model on generated calls (tests/agreement.tests). Where one call settles more inputs than a quorum wants, any of them may be chosen.
