@@ -1,0 +1,97 @@
+// The shutdown that README.md shows, with requests under way.
+
+import cores
+import futures { Reply, Table }
+import sim
+import tasks
+import ./notes { Notes }
+
+type Step = refresh | nap(Duration) | give(Int) | tidy(Duration)
+
+locked port Futures = Table<Int, Text, Step>
+
+// `tidied` has the times at which each cleanup began and ended, unless it was cut short.
+type History { start: MonotonicTime? = none, tidied: List<(Int, Int)> = [] }
+
+// The first call starts the clock.
+fn History.ms_at(edit self, now: MonotonicTime) -> Int {
+  start = @start else now
+  @start = start
+  (now - start).ms()
+}
+
+fn History.add(edit self, began: Int, ended: Int) { @tidied.push((began, ended)) }
+fn History.all(self) -> List<(Int, Int)> { @tidied }
+
+locked port Events = History { ms_at, add, all }
+
+with futures.TaskNote = Notes {}
+with Futures = Table<Int, Text, Step>.new(), Events = History {}
+
+fn now() -> Int { Events.ms_at(Clock.monotonic()) }
+
+fn perform(step: Step) -> Reply<Int, Text> {
+  match step {
+    :refresh => :follow(Futures.pause(1h, :refresh))
+    :nap(time) => if tasks.sleep(time) == :woke { :value(1) } else { :error("canceled") }
+    :give(n) => :value(n)
+    :tidy(time) => {
+      began = now()
+      if tasks.sleep(time) == :woke { Events.add(began, now()) }
+      :value(0)
+    }
+  }
+}
+
+// Returns -1 if the step fails or is never run.
+fn ask(step: Step) -> Int {
+  futures.wait(Futures, Futures.start(step), 1m) catch _ { -1 }
+}
+
+// Begins to shut down at `time`, and returns when the last of the workers did.
+fn shut_down_at(time: Duration, threads: Int, max_steps: Size, requests: concurrent fn()) -> Int {
+  sim.set_max_delay(0ms)
+  _ = now()
+  Futures.detach(Futures.start(:refresh))
+  var end = 0
+  _ = tasks.all(
+    () => {
+      cores.each(threads + 1, core => if core > 0 {
+        expect tasks.within(1h, () => futures.work(Futures, (step, _) => perform(step), max_steps))
+          is :whole(_)
+      })
+
+      end = now()
+    },
+    () => requests(),
+    () => {
+      _ = tasks.sleep(time)
+      _ = Futures.stop_background()
+      Futures.close()
+    },
+  )
+
+  end
+}
+
+test "a request that's between steps at a shutdown still gets its answer" {
+  (threads, max_steps) = each((1, 256), (3, 256), (1, 1))
+  end = shut_down_at(50ms, threads, max_steps, () => {
+    expect ask(:nap(200ms)) == 1
+    _ = tasks.sleep(10ms)
+    expect ask(:give(7)) == 7 and now() == 210
+  })
+
+  expect end == 210 and Futures.slots_in_use() == 0
+}
+
+test "a promise that a request detaches during a shutdown has its cleanup run" {
+  end = shut_down_at(50ms, 1, 256, () => {
+    expect ask(:nap(200ms)) == 1
+    _ = tasks.sleep(10ms)
+    Futures.detach(Futures.promise_with_cleanup(:tidy(30ms)).1)
+  })
+
+  expect Events.all() == [(210, 240)]
+  expect end == 240 and Futures.slots_in_use() == 0
+}
