@@ -95,3 +95,33 @@ test "a promise that a request detaches during a shutdown has its cleanup run" {
   expect Events.all() == [(210, 240)]
   expect end == 240 and Futures.slots_in_use() == 0
 }
+
+// What a request does next. Each u8 is a time in milliseconds.
+type Act = step(u8) | sleep(u8) | detach_promise(u8) | release_promise(u8) | detach_refresh
+
+fn ms(count: u8) -> Duration { Duration.from_ms(count) }
+
+fn carry_out(act: Act) {
+  match act {
+    :step(time) => expect ask(:nap(ms(time))) == 1
+    :sleep(time) => expect tasks.sleep(ms(time)) == :woke
+    :detach_promise(time) => Futures.detach(Futures.promise_with_cleanup(:tidy(ms(time))).1)
+    :release_promise(time) => Futures.release(Futures.promise_with_cleanup(:tidy(ms(time))).1)
+    :detach_refresh => Futures.detach(Futures.start(:refresh))
+  }
+}
+
+test "whenever a shutdown begins, every request is answered and every cleanup runs once" (
+  requests: List<List<Act>>,
+  time: u8,
+) {
+  _ = simulate(only: [], () => shut_down_at(ms(time), 2, 256, () => {
+    tasks.each_index(requests.size, at => {
+      for act in requests[at] { carry_out(act) }
+    })
+  }))
+
+  promises =
+    requests.sum(acts => acts.count(act => act is :detach_promise(_) | :release_promise(_)))
+  expect Events.all().size == promises and Futures.slots_in_use() == 0
+}
