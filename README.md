@@ -126,7 +126,12 @@ fn main() {
 - **Timers belong to the table.** Canceling or stopping workers interrupts none of them. With no workers they wait for the next to begin, or for `fire_timers`. `futures.wait` doesn't fire them.
 
 ## Shutting down
-A closed table's workers stay for detached work, which may never end. To shut down, stop taking requests, call `stop_background` and `close` in either order, and let the calls of `work` return. They do so once the requests under way and the cleanups have finished. This needs `Notes` from the first example.
+Shut down in this order:
+1. Stop taking requests.
+2. Let those under way finish.
+3. Call `stop_background`, since a closed table's workers stay for detached work, and then `close`.
+
+This needs `Notes` from the first example.
 
 ```stet
 import acme/futures { Input, Reply, Table }
@@ -134,39 +139,60 @@ import cores
 import serving
 import tasks
 
-type Step = refresh | answer
+type Step = refresh | look_up | answer
 
 locked port Futures = Table<Int, Text, Step>
 
 fn perform(step: Step, _input: Input<Int, Text>) -> Reply<Int, Text> {
   match step {
     :refresh => :follow(Futures.pause(1h, :refresh))
-    :answer => if tasks.sleep(200ms) == :woke { :value(7) } else { :error("canceled") }
+    :look_up => if tasks.sleep(200ms) == :woke { :value(1) } else { :error("canceled") }
+    :answer => :value(7)
   }
+}
+
+fn request() -> Int {
+  _ = futures.wait(Futures, Futures.start(:look_up), 10s)
+  _ = tasks.sleep(10ms)  // It's between steps, so the table has nothing of it.
+  futures.wait(Futures, Futures.start(:answer), 10s)
+}
+
+// This stands in for a server. It stops taking requests at 50 ms, with one under way.
+fn serve() {
+  (_, answer) = tasks.all(() => tasks.sleep(50ms), () => "{request()}" catch e { "{e}" })
+  Console.print("answered {answer}")  // Prints "answered 7", after 210 ms.
+}
+
+// `take_requests` returns once it has stopped taking them, and all of them have finished.
+fn run_and_shut_down(run_workers: fn(), take_requests: concurrent fn()) {
+  _ = tasks.all(run_workers, () => {
+    take_requests()
+    Console.print("stopped {Futures.stop_background()}")
+    Futures.close()
+  })
 }
 
 fn main() {
   with Futures = Table<Int, Text, Step>.new(), futures.TaskNote = Notes {} {
-    cores.each(2, core => if core == 0 {
-      Futures.detach(Futures.start(:refresh))
-      request = Futures.start(:answer)
-
-      stopped = Futures.stop_background()
-      Futures.close()
-      Console.print("stopped {stopped}, answered {futures.wait(Futures, request)}")  // 1 and 7.
-    } else {
-      futures.work(Futures, perform)
-    })
+    Futures.detach(Futures.start(:refresh))
+    run_and_shut_down(
+      () => cores.each(2, core => if core > 0 { futures.work(Futures, perform) }),
+      () => serve(),
+    )
   }
 }
 ```
 
+- **Closing sooner can hang a request, or lose a cleanup.** The table can't know that a request is between steps, so the workers may return then. The request's next step never starts, and nor does a cleanup that's queued later.
+- **Give each request's waits a timeout,** since the shutdown waits for the request, and other work may be holding every place.
+
+### What `stop_background` does
 - **It stops each detached future that hasn't settled, and the work behind it.** Queued steps never start, running ones are canceled and their replies dropped, timers go, and promises are no longer wanted. No continuation runs, not even one for a failure.
 - **Work that something else waits for goes on,** such as a prefetch that a request shares. It's no longer detached, so it's abandoned as soon as nothing else wants it. A cycle isn't stopped either.
 - **It returns how many detached futures it stopped,** each counted once, and without the work behind them. One that goes on isn't counted, and one that only follows work that goes on may not be.
 - **A promise's cleanup isn't background work.** It runs to its end with whatever it follows, whether it was queued before the call or because of it.
 - **It doesn't wait or close the table,** so call it from any thread, from a step, or from a loop of your own. A canceled step still has its own handles, so work that it's in `wait` for, or is about to follow, can start before the step lets go of them.
-- **Work that's detached afterward runs as usual.** If your last requests may detach more, call it again once they're answered. Repeat a step with `:follow`, as above, since a canceled step that detaches its next round escapes the stop.
+- **Work that's detached afterward runs as usual.** That's why the requests finish first. Repeat a step with `:follow`, as above, since a canceled step that detaches its next round escapes the stop.
 
 ## Speed
 test/million.stet prints these times, here from a machine with four cores.

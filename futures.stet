@@ -303,7 +303,8 @@ pub fn Table.collect(edit self, take future: Future) -> Outcome<V, E>? uses task
 }
 
 // Lets each call of `work` return once no step is queued or running, and no promise or timer is
-// wanted. Until then the table works as before, so steps can still add more.
+// wanted. Until then the table works as before, so steps can still add more. Let requests finish
+// first, since the workers don't stay for one that's between steps.
 pub fn Table.close(edit self) uses tasks {
   claim @graph.is_closed and @graph.follows_from(old @graph)
 

@@ -38,7 +38,14 @@ example 1 | sed 's/, futures.TaskNote = Notes {}//' | refuse "Nothing provides .
 
 # The retry and the shutdown need the first example's note.
 { example 2; example 1 | sed -n '/^type Notes/,/^}/p'; } | expect "timed out"
-{ example 3; example 1 | sed -n '/^type Notes/,/^}/p'; } | expect "stopped 1, answered 7"
+{ example 3; example 1 | sed -n '/^type Notes/,/^}/p'; } | expect "answered 7
+stopped 1"
+
+# The tests of that shutdown have a copy of it.
+shutdown() { sed -n '/^fn run_and_shut_down/,/^}/p'; }
+example 3 | shutdown > shown
+[ -s shown ]
+shutdown < "$package/tests/graceful.tests" | diff shown -
 
 # This keeps the example's imports, types and note.
 { example 1 | sed '/^fn perform/,$d'; cat <<'END'; } | expect 256

@@ -48,34 +48,33 @@ fn ask(step: Step) -> Int {
   futures.wait(Futures, Futures.start(step), 1m) catch _ { -1 }
 }
 
+// test/grant.sh checks that this is the same as in README.md.
+fn run_and_shut_down(run_workers: fn(), take_requests: concurrent fn()) {
+  _ = tasks.all(run_workers, () => {
+    take_requests()
+    Console.print("stopped {Futures.stop_background()}")
+    Futures.close()
+  })
+}
+
 // Begins to shut down at `time`, and returns when the last of the workers did.
 fn shut_down_at(time: Duration, threads: Int, max_steps: Size, requests: concurrent fn()) -> Int {
   sim.set_max_delay(0ms)
   _ = now()
   Futures.detach(Futures.start(:refresh))
-  var end = 0
-  _ = tasks.all(
-    () => {
-      cores.each(threads + 1, core => if core > 0 {
-        expect tasks.within(1h, () => futures.work(Futures, (step, _) => perform(step), max_steps))
-          is :whole(_)
-      })
-
-      end = now()
-    },
-    () => requests(),
-    () => {
-      _ = tasks.sleep(time)
-      _ = Futures.stop_background()
-      Futures.close()
-    },
+  run_and_shut_down(
+    () => cores.each(threads + 1, core => if core > 0 {
+      expect tasks.within(1h, () => futures.work(Futures, (step, _) => perform(step), max_steps))
+        is :whole(_)
+    }),
+    () => { _ = tasks.all(() => tasks.sleep(time), requests) },
   )
 
-  end
+  now()
 }
 
 test "a request that's between steps at a shutdown still gets its answer" {
-  (threads, max_steps) = each((1, 256), (3, 256), (1, 1))
+  (threads, max_steps) = each((1, 256), (3, 64), (1, 1))
   end = shut_down_at(50ms, threads, max_steps, () => {
     expect ask(:nap(200ms)) == 1
     _ = tasks.sleep(10ms)
