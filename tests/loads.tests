@@ -89,7 +89,7 @@ fn carry_out(id: Int, act: Act) {
   }
 }
 
-fn perform(step: Step, limit: Limit) -> Reply<Int, Text> {
+fn perform(step: Step, limit: Size) -> Reply<Int, Text> {
   expect Census.counted() < limit
   Census.begin(step.id)
   for act in step.acts { carry_out(step.id, act) }
@@ -98,7 +98,7 @@ fn perform(step: Step, limit: Limit) -> Reply<Int, Text> {
 }
 
 // Each step also has a task outside any step that waits for it.
-fn run_load(scripts: [List<Act>], limit: Limit) {
+fn run_load(scripts: [List<Act>], limit: Size) {
   sim.allow_panics(scripts.sum(acts => acts.count(act => act is :be_stopped(_))))
   _ = tasks.all(
     () => {
@@ -114,10 +114,7 @@ fn run_load(scripts: [List<Act>], limit: Limit) {
   expect Futures.slots_in_use() == 0
 }
 
-test "a step stays queued only while max_steps are outside wait" (
-  scripts: List<List<Act>>,
-  limit: Limit,
-) {
+fn run_load_with_no_step_held_up(scripts: [List<Act>], limit: Size) {
   sim.set_max_delay(0ms)
   tasks.cancel_when(
     () => run_load(scripts, limit),
@@ -128,6 +125,20 @@ test "a step stays queued only while max_steps are outside wait" (
       }
     },
   )
+}
+
+test "a step stays queued only while max_steps are outside wait" (
+  scripts: List<List<Act>>,
+  limit: Limit,
+) {
+  run_load_with_no_step_held_up(scripts, limit)
+}
+
+test "a step isn't held up under a limit that's seldom or never reached" (
+  scripts: List<List<Act>>,
+  is_unlimited: Bool,
+) {
+  run_load_with_no_step_held_up(scripts, if is_unlimited { tasks.unlimited } else { 8 })
 }
 
 test "in any order of tasks, every step ends and none starts over the limit" (
