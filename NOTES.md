@@ -19,6 +19,7 @@
 13. Work that `stop_background` stops never starts another step, and keeps no slot or timer.
 14. `stop_background` never loses a cleanup, cuts one short or runs one twice.
 15. README.md's shutdown loses no request and no cleanup.
+16. Every `max_steps` of one or more works. A queued step starts as soon as the limit allows, and unused places cost no time or memory.
 
 ## Other rules
 - A cycle is the caller's mistake, and the table doesn't look for one. It keeps its slots and whatever else it waits for, and can keep a closed table's workers from returning.

@@ -579,7 +579,7 @@ test "a worker leaves nothing behind, whether its step is abandoned or interrupt
     expect table.is_abandoned(alarm)
       and table.finish(crew, alarm, job.promise, reply, true) is :abandoned
   } else {
-    expect table.interrupt(alarm, job.promise, reply) == :stopped
+    expect table.interrupt(crew, alarm, job.promise, reply) == :stopped
     expect table.collect(future) == :failure(:interrupted)
   }
 

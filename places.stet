@@ -2,6 +2,8 @@
 // look for a step. A worker gives up its place while its step is in `wait`, and a spare takes it.
 // When the wait ends it has a place again at once, even if that's one too many, and the next worker
 // to look for a step becomes a spare instead.
+//
+// A place is filled only when the crew runs low on idle workers, so an unused one costs nothing.
 
 part of futures
 
@@ -12,7 +14,7 @@ internal type Crew {
   index: Size,
   // Spares wait on this, and not on `has_work`, where they'd use up wakes that they can't act on.
   has_room: tasks.Notify,
-  // This is woken when a place is free and there's no spare to take it.
+  // This is woken when a place should be filled and there's no spare to take it.
   is_short: tasks.Notify,
 }
 
@@ -23,6 +25,8 @@ type Places {
   outer: List<Int>,
   limit: Size,
   taken: Size = 0,
+  // The workers that have a place and no step.
+  idle: Size = 0,
   // The workers whose steps are in `wait`.
   waiting: Size = 0,
   // The workers that have been hired, and neither have a place nor are waiting.
@@ -30,16 +34,18 @@ type Places {
   is_done: Bool = false,
 }
 
-fn Places.has_free(self) -> Bool { @taken < @limit }
+// It wants two idle workers, so that one is left to look for a step when the other starts one.
+fn Places.wants_worker(self) -> Bool { @taken < @limit and @idle < 2 }
 
-// If a place is free, this has a spare take it, or more spares hired.
+// If a place should be filled, this has a spare take it, or more spares hired.
 fn Places.offer(self) {
-  if not @has_free() { return }
+  if not @wants_worker() { return }
   if @spares > 0 { @crew.has_room.wake_one() } else { @crew.is_short.wake_all() }
 }
 
 fn Places.leave(edit self) {
   @taken -= 1
+  @idle -= 1
   @spares += 1
 }
 
@@ -47,7 +53,7 @@ fn Graph.places(self, crew: Crew) -> edit Places {
   @crews[crew.index] else panic("a crew outlasts its workers")
 }
 
-// Returns a new crew, which has hired a worker for each place. `note` is the caller's.
+// Returns a new crew, which has hired one worker. `note` is the caller's.
 internal fn Table.form_crew(edit self, limit: Size, note: Int) -> Crew uses tasks {
   index = @graph.crews.find_where(places => places is none) else @graph.crews.size
   if index == @graph.crews.size { @graph.crews.push(none) }
@@ -59,7 +65,7 @@ internal fn Table.form_crew(edit self, limit: Size, note: Int) -> Crew uses task
   }
 
   outer = @graph.calling_workers(note)
-  @graph.crews[index] = Places { crew, caller: @graph.note_caller(), outer, limit, spares: limit }
+  @graph.crews[index] = Places { crew, caller: @graph.note_caller(), outer, limit, spares: 1 }
   crew
 }
 
@@ -73,7 +79,7 @@ internal fn Table.disband(edit self, crew: Crew) uses tasks {
 internal fn Table.hire(edit self, crew: Crew, count: Size) -> Bool? {
   edit places = @graph.places(crew)
   if places.is_done { return false }
-  if places.spares > 0 or not places.has_free() { return none }
+  if places.spares > 0 or not places.wants_worker() { return none }
   places.spares += count
   true
 }
@@ -91,9 +97,10 @@ internal fn Table.take_place(edit self, crew: Crew) -> Bool? uses tasks, Clock.m
   }
 
   if places.is_done { return false }
-  if is_finished or not places.has_free() { return none }
+  if is_finished or not places.wants_worker() { return none }
   places.spares -= 1
   places.taken += 1
+  places.idle += 1
   places.offer()
   true
 }

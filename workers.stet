@@ -13,7 +13,8 @@ const steps_per_slice = 4096
 //
 // `perform` is called with no lock held, and may wait and use the table. A step starts only while
 // fewer than `max_steps` are under way, not counting those that are in `wait` on this table. One
-// whose wait ends goes on at once, so the count can be over the limit for a while.
+// whose wait ends goes on at once, so the count can be over the limit for a while. A limit costs
+// nothing until it's used, so it can be `tasks.unlimited`.
 //
 // If a step is abandoned, its waits are canceled and its reply is dropped. If this task is
 // canceled, the steps that are running fail with `:interrupted`, and those that are queued stay
@@ -28,7 +29,7 @@ pub fn work<V: Copy + Owned, E: Copy + Owned, S: Copy + Owned>(
   crew = table.form_crew(max_steps, TaskNote.get(table.key()))
   with Slices = TimeSlice { start: Clock.monotonic() } {
     tasks.cancel_when(
-      () => run_workers(table, crew, max_steps, perform),
+      () => run_workers(table, crew, 1, perform),
       () => {
         _ = tasks.all(() => watch_for_stops(table), () => keep_time(table))
       },
@@ -113,7 +114,7 @@ fn run_jobs<V: Copy + Owned, E: Copy + Owned, S: Copy + Owned>(
       :run(Job { step, input, promise }) => {
         Slices.count_step()
         reply = perform(step, input)
-        if tasks.is_canceled() { return table.interrupt(alarm, promise, reply) }
+        if tasks.is_canceled() { return table.interrupt(crew, alarm, promise, reply) }
 
         // It never yields with a job in hand, which another thread could be running.
         turn = table.finish(crew, alarm, promise, reply, not Slices.is_over(Clock.monotonic()))
@@ -192,9 +193,11 @@ internal fn Table.next_turn(edit self, crew: Crew, alarm: tasks.Notify) -> Turn<
     return :rest
   }
 
-  // A closed table may have been given more work as its workers were leaving their places.
+  // If this is the only idle worker, another has to look for the step after this one.
   places.offer()
-  :run(try @poll(alarm))
+  job = try @poll(alarm)
+  @graph.places(crew).idle -= 1
+  :run(job)
 }
 
 internal fn Table.poll(edit self, alarm: tasks.Notify) -> Job<V, E, S>? uses tasks {
@@ -219,10 +222,11 @@ internal fn Table.finish(
   wants_more: Bool,
 ) -> Turn<V, E, S> uses tasks, Clock.monotonic {
   if not @is_wanted(promise) {
-    _ = @interrupt(alarm, promise, reply)
+    _ = @interrupt(crew, alarm, promise, reply)
     return :abandoned
   }
 
+  @graph.places(crew).idle += 1
   if wants_more { @graph.is_wake_pending = true }
   _ = @settle(promise, reply)
   if wants_more { return @next_turn(crew, alarm) else :idle }
@@ -233,10 +237,12 @@ internal fn Table.finish(
 // Drops the reply of a step that was canceled, since it may have done only part of its work.
 internal fn Table.interrupt(
   edit self,
+  crew: Crew,
   alarm: tasks.Notify,
   promise: Promise,
   take reply: Reply<V, E>,
 ) -> Pause uses tasks, Clock.monotonic {
+  @graph.places(crew).idle += 1
   is_wanted = @graph.resolve(promise, :failure(:interrupted))
   if take reply is :follow(future) { @release(future) }
   _ = @graph.abandoned_workers.swap_remove(alarm)

@@ -38,7 +38,8 @@ fn perform(step: Step, input: Input<Int, Text>) -> Reply<Int, Text> {
 }
 
 fn run(step: Step, count: Size, expected: Int, threads: Int, max_steps: Size) {
-  name = "{count} of {step}, on {threads.with_noun("worker thread", "worker threads")}"
+  limit = if max_steps == tasks.unlimited { "no limit" } else { "a limit of {max_steps}" }
+  name = "{count} of {step}, on {threads.with_noun("thread", "threads")} with {limit}"
   start = Clock.monotonic()
   with Futures = Table<Int, Text, Step>.new(), futures.TaskNote = Notes {} {
     started: List<Future> = List.filled_by(count, _ => Futures.start(step))
@@ -54,12 +55,13 @@ fn run(step: Step, count: Size, expected: Int, threads: Int, max_steps: Size) {
     if Futures.slots_in_use() != 0 { fail Wrong { what: "a slot leaked" } }
   }
 
-  Console.print("{name.pad_end(56)}{"{(Clock.monotonic() - start).ms()}".pad_start(6)} ms")
+  Console.print("{name.pad_end(64)}{"{(Clock.monotonic() - start).ms()}".pad_start(6)} ms")
 }
 
 fn main() {
   for threads in [1, 3] {
     run(:nest(1), many, many, threads, 256)
+    run(:nest(1), many, many, threads, tasks.unlimited)
     run(:nest(many), 1, many, threads, 1)
     run(:nest_in_isolation, 1000, 1000, threads, 1)
     run(:be_stopped, 2, 2, threads, 1)

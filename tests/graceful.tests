@@ -74,7 +74,7 @@ fn shut_down_at(time: Duration, threads: Int, max_steps: Size, requests: concurr
 }
 
 test "a request that's between steps at a shutdown still gets its answer" {
-  (threads, max_steps) = each((1, 256), (3, 64), (1, 1))
+  (threads, max_steps) = each((1, 256), (3, 256), (1, 1))
   end = shut_down_at(50ms, threads, max_steps, () => {
     expect ask(:nap(200ms)) == 1
     _ = tasks.sleep(10ms)

@@ -75,6 +75,14 @@ fn run_naps(naps: [Nap], limit: Size) -> List<Int> {
   ends
 }
 
+// The simulator adds a millisecond for every few thousand waits, so this counts whole tenths of a
+// second.
+test "thousands of steps start together, or in batches as large as the limit" {
+  (limit, batches) = each((tasks.unlimited, List.filled(1, 10_000)), (1000, [1000, 1000, 500]))
+  ends = run_naps(List.filled(batches.sum(), Nap { gap: 0, time: 100 }), limit)
+  for at, size in batches { expect ends.count(end => end / 100 == at + 1) == size }
+}
+
 // Each worker sets its note once.
 fn workers_hired() -> Int { futures.TaskNote.set.calls.size }
 
