@@ -1,0 +1,103 @@
+// A step has no siblings but those that it starts itself.
+
+import cores
+import futures { Future, Reply, Table }
+import sim
+import tasks
+import ./notes { Notes }
+
+// What a step does next. Each u8 is a time in milliseconds.
+type Act = sleep(u8) | cancel_siblings
+
+// It replies with its `id`, whatever becomes of its acts.
+data Step { id: Int, acts: List<Act> }
+
+locked port Futures = Table<Int, Text, Step>
+
+// `cancels` has the step and the time of each wait that was cut short.
+type History { start: MonotonicTime? = none, cancels: List<(Int, Int)> = [] }
+
+// The first call starts the clock.
+fn History.ms_at(edit self, now: MonotonicTime) -> Int {
+  start = @start else now
+  @start = start
+  (now - start).ms()
+}
+
+fn History.add(edit self, id: Int, now: MonotonicTime) { @cancels.push((id, @ms_at(now))) }
+fn History.all(self) -> List<(Int, Int)> { @cancels }
+
+locked port Cancels = History { ms_at, add, all }
+
+with futures.TaskNote = Notes {}
+with Futures = Table<Int, Text, Step>.new(), Cancels = History {}
+
+fn now() -> Int { Cancels.ms_at(Clock.monotonic()) }
+
+fn ms(count: Int) -> Duration { Duration.from_ms(count) }
+
+// Returns false if it was cut short.
+fn carry_out(act: Act) -> Bool {
+  match act {
+    :sleep(time) => tasks.sleep(ms(time)) == :woke
+    :cancel_siblings => {
+      tasks.cancel_siblings()
+      true
+    }
+  }
+}
+
+fn perform(step: Step) -> Reply<Int, Text> {
+  if not step.acts.all(act => carry_out(act)) { Cancels.add(step.id, Clock.monotonic()) }
+  :value(step.id)
+}
+
+// Returns -1 if the wait fails.
+fn value_of(take future: Future) -> Int {
+  futures.wait(Futures, future, 1h) catch _ { -1 }
+}
+
+// Runs `program` on a thread of its own, and then has the workers return and leave nothing behind.
+fn with_workers(threads: Int, max_steps: Size, program: concurrent fn()) {
+  sim.set_max_delay(0ms)
+  _ = now()
+  cores.each(threads + 1, core => if core == 0 {
+    program()
+    Futures.close()
+  } else {
+    expect tasks.within(24h, () => futures.work(Futures, (step, _) => perform(step), max_steps))
+      is :whole(_)
+  })
+
+  expect Futures.slots_in_use() == 0
+}
+
+test "a step that cancels its siblings leaves its continuation and the workers alone" {
+  (threads, max_steps) = each((1, 256), (3, 256), (1, 1))
+  with_workers(threads, max_steps, () => {
+    first = Futures.start(Step { id: 1, acts: [:sleep(10), :cancel_siblings] })
+    expect value_of(Futures.then(first, Step { id: 2, acts: [:sleep(50)] })) == 2 and now() == 60
+  })
+
+  expect Cancels.all().is_empty() and now() == 60
+}
+
+const sleeps_on = Step { id: 1, acts: [:sleep(10), :cancel_siblings, :sleep(50)] }
+
+test "a step that cancels its siblings leaves its own later waits and its reply alone" {
+  with_workers(1, 256, () => {
+    expect value_of(Futures.start(sleeps_on)) == 1 and now() == 60
+  })
+
+  expect Cancels.all().is_empty() and now() == 60
+}
+
+test "a step that has canceled its siblings is still canceled when it's abandoned" {
+  with_workers(1, 256, () => {
+    future = Futures.start(sleeps_on)
+    _ = tasks.sleep(30ms)
+    Futures.release(future)
+  })
+
+  expect Cancels.all() == [(1, 30)] and now() == 30
+}
