@@ -20,6 +20,7 @@
 14. `stop_background` never loses a cleanup, cuts one short or runs one twice.
 15. README.md's shutdown loses no request and no cleanup.
 16. Every `max_steps` of one or more works. A queued step starts as soon as the limit allows, and unused places cost no time or memory.
+17. A step is canceled only when it's abandoned, or its workers are canceled from outside. It has no siblings but the tasks that it starts.
 
 ## Other rules
 - A cycle is the caller's mistake, and the table doesn't look for one. It keeps its slots and whatever else it waits for, and can keep a closed table's workers from returning.

@@ -76,6 +76,7 @@ Add the package with `stet add DIR acme/futures`, and write `may use tasks, Cloc
 - **When its wait ends, a step goes on at once** and counts again, even if that puts the count over the limit for a while. So `max_steps` limits when steps start, and not how many are under way. Each step that's in `wait` holds a worker, which the call of `work` keeps for reuse, so `:follow` and `then` are cheaper.
 - **Unused places cost nothing,** so `max_steps` can be any number from 1 to `tasks.unlimited`. A call of `work` hires workers as its steps need them, up to about twice the most that it has had under way, and keeps them until it returns.
 - **An abandoned step** never starts, or has its waits canceled and its reply dropped. In a long computation, call `tasks.yield_now()` and stop when it returns false.
+- **A step has no siblings but the tasks that it starts,** so `tasks.cancel_siblings()` reaches nothing else, and the step can still be abandoned afterward.
 - **A panic in a step ends the program,** or the request or `tasks.isolated` call that `work` is in. To fail only its future, run the step in `tasks.isolated`, and reply with an error.
 - **If a panic or a limit stops a call of `work` or `wait`,** another call of `work` clears up, as soon as there is one. The steps that were running fail with `:interrupted`, and the handle that was being waited on is released. Any other handle that the stopped code held is just dropped.
 - **A shared result is copied for each reader,** so put a large one in a `Frozen`.
@@ -243,6 +244,7 @@ Most of the claims are on the table's methods in futures.stet, and in rules.stet
 - Waking the workers, canceling and interrupting steps, closing, and `wait`, with races in many simulated orders (tests/workers.tests) and on real threads (test/races.stet).
 - On generated workloads, when `work` returns and what's left after a deadline, a cancel or a panic (tests/endings.tests), and the workers' time slice (tests/slices.tests).
 - That a step in `wait` never keeps a queued one from starting, and that none starts while `max_steps` count, by examples (tests/places.tests), on generated loads (tests/loads.tests) and on real threads (test/waits.stet).
+- That a step that cancels its siblings harms nothing, and is canceled just when it's abandoned, by examples and on generated steps (tests/siblings.tests), and on real threads (test/races.stet).
 - That steps start on time under any limit, and that unused places cost nothing, against a plain schedule (tests/limits.tests) and in the built program (test/memory.stet).
 - That workers fire timers on time whatever their steps are doing, notice a sooner one, and stay for just those that are wanted, by examples (tests/timers.tests), on generated loads (tests/deadlines.tests) and on real threads (test/races.stet).
 - What `stop_background` does to workers, running steps and cleanups, by examples (tests/background.tests), on generated work that several threads stop at once (tests/shutdowns.tests) and on real threads (test/races.stet). Its count is compared with the slow model.

@@ -70,12 +70,19 @@ fn run_worker<V: Copy + Owned, E: Copy + Owned, S: Copy + Owned>(
   while crew.has_room.wait_for_item(() => table.take_place(crew)) is :ok(true) {
     // `tasks.cancel_on_wake` would be cheaper, but a stray wake would cancel a wanted step.
     while tasks.cancel_when(
-      () => run_jobs(table, crew, alarm, perform),
+      () => without_siblings(() => run_jobs(table, crew, alarm, perform)),
       () => { _ = alarm.wait_until(() => table.is_abandoned(alarm)) },
     ) == :abandoned {}
   }
 
   table.dismiss(number)
+}
+
+// Runs `f` in this task, in a group whose only other task ends at once. So `tasks.cancel_siblings`
+// in `f` reaches nothing, and a cancel from outside still reaches `f`. A task of its own would do
+// as well, but would cost each step that waits another stack.
+fn without_siblings(f: fn() -> Pause) -> Pause {
+  tasks.all(f, () => {}).0
 }
 
 type Pause = abandoned | stopped

@@ -12,6 +12,7 @@ const rounds = 1000
 
 type Step =
   | nap(Duration)
+  | nap_alone(Duration)
   | add_one
   | spin
   | confirm(futures.Promise)
@@ -24,6 +25,10 @@ data Wrong { what: Text }
 fn perform(step: Step, input: Input<Int, Text>) -> Reply<Int, Text> {
   match step {
     :nap(time) => if tasks.sleep(time) == :woke { :value(1) } else { :error("canceled") }
+    :nap_alone(time) => {
+      tasks.cancel_siblings()
+      if tasks.sleep(time) == :woke { :value(1) } else { :error("canceled") }
+    }
     :add_one => if input is :value(n) { :value(n + 1) } else { :error("no value") }
     :confirm(promise) => :value(Int(Futures.settle(promise, :follow(Futures.start(:nap(20us))))))
     :spin => :follow(Futures.start(:spin))
@@ -49,6 +54,14 @@ fn race(round: Int) {
 
   winner = futures.wait(Futures, Futures.first_success(rivals))
   if winner != 1 or futures.wait(Futures, kept) != 2 { fail Wrong { what: "a wrong value" } }
+}
+
+// Both steps cancel their siblings. One still has to finish, and the other to be canceled.
+fn race_siblings(round: Int) {
+  rivals = [1h, 20us * (round % 7)].map(time => Futures.start(:nap_alone(time)))
+  if futures.wait(Futures, Futures.then(Futures.first_success(rivals), :add_one)) != 2 {
+    fail Wrong { what: "a wrong value" }
+  }
 }
 
 // Waits for `future` under a limit that has to run out, and no sooner than it's due.
@@ -113,6 +126,7 @@ fn main() {
       })
 
       for round in 0..rounds { race_stops(round) }
+      for round in 0..rounds { race_siblings(round) }
       fire_past_obstacles()
       Futures.close()
     } else {
@@ -121,6 +135,6 @@ fn main() {
 
     if ending is :cut_short(_) { fail Wrong { what: "the workers never finished" } }
     if Futures.slots_in_use() != 0 { fail Wrong { what: "a slot leaked" } }
-    Console.print("{(2 * callers + 1) * rounds} races in {Futures.capacity()} slots")
+    Console.print("{(2 * callers + 2) * rounds} races in {Futures.capacity()} slots")
   }
 }
