@@ -6,7 +6,7 @@ import sim
 import tasks
 import ./notes { Notes }
 
-type Step = refresh | nap(Duration) | give(Int) | tidy(Duration)
+type Step = refresh | poll | nap(Duration) | give(Int) | tidy(Duration)
 
 locked port Futures = Table<Int, Text, Step>
 
@@ -33,6 +33,7 @@ fn now() -> Int { Events.ms_at(Clock.monotonic()) }
 fn perform(step: Step) -> Reply<Int, Text> {
   match step {
     :refresh => :follow(Futures.pause(1h, :refresh))
+    :poll => :follow(Futures.pause(10ms, :poll))
     :nap(time) => if tasks.sleep(time) == :woke { :value(1) } else { :error("canceled") }
     :give(n) => :value(n)
     :tidy(time) => {
@@ -64,13 +65,17 @@ fn shut_down_at(time: Duration, threads: Int, max_steps: Size, requests: concurr
   Futures.detach(Futures.start(:refresh))
   run_and_shut_down(
     () => cores.each(threads + 1, core => if core > 0 {
-      expect tasks.within(1h, () => futures.work(Futures, (step, _) => perform(step), max_steps))
+      expect tasks.within(2m, () => futures.work(Futures, (step, _) => perform(step), max_steps))
         is :whole(_)
     }),
     () => { _ = tasks.all(() => tasks.sleep(time), requests) },
   )
 
   now()
+}
+
+fn has_reported_a_cancel() -> Bool {
+  Console.print.calls.any(call => call.args.t.contains("canceled the workers"))
 }
 
 test "a request that's between steps at a shutdown still gets its answer" {
@@ -81,7 +86,7 @@ test "a request that's between steps at a shutdown still gets its answer" {
     expect ask(:give(7)) == 7 and now() == 210
   })
 
-  expect end == 210 and Futures.slots_in_use() == 0
+  expect end == 210 and Futures.slots_in_use() == 0 and not has_reported_a_cancel()
 }
 
 test "a promise that a request detaches during a shutdown has its cleanup run" {
@@ -92,7 +97,22 @@ test "a promise that a request detaches during a shutdown has its cleanup run" {
   })
 
   expect Events.all() == [(210, 240)]
-  expect end == 240 and Futures.slots_in_use() == 0
+  expect end == 240 and Futures.slots_in_use() == 0 and not has_reported_a_cancel()
+}
+
+// A request that panics after `time`, with a handle to this step.
+fn panic_holding(step: Step, time: Duration) {
+  expect tasks.isolated(() => {
+    future = Futures.start(step)
+    if tasks.sleep(time) == :woke { panic("a bug") }
+    Futures.release(future)
+  }) fails tasks.StopReport { reason: :panic, .. }
+}
+
+test "a request that panics with a handle holds up a shutdown only for the grace period" {
+  sim.allow_panics(1)
+  expect shut_down_at(50ms, 1, 256, () => panic_holding(:poll, 20ms)) == 1050
+  expect has_reported_a_cancel()
 }
 
 // What a request does next. Each u8 is a time in milliseconds.
