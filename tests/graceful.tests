@@ -6,7 +6,7 @@ import sim
 import tasks
 import ./notes { Notes }
 
-type Step = refresh | poll | nap(Duration) | give(Int) | tidy(Duration)
+type Step = refresh | poll | relaunch | nap(Duration) | give(Int) | tidy(Duration)
 
 locked port Futures = Table<Int, Text, Step>
 
@@ -34,6 +34,11 @@ fn perform(step: Step) -> Reply<Int, Text> {
   match step {
     :refresh => :follow(Futures.pause(1h, :refresh))
     :poll => :follow(Futures.pause(10ms, :poll))
+    :relaunch => {
+      _ = tasks.sleep(1h)
+      Futures.detach(Futures.start(:relaunch))
+      :value(0)
+    }
     :nap(time) => if tasks.sleep(time) == :woke { :value(1) } else { :error("canceled") }
     :give(n) => :value(n)
     :tidy(time) => {
@@ -65,8 +70,7 @@ fn shut_down_at(time: Duration, threads: Int, max_steps: Size, requests: concurr
   Futures.detach(Futures.start(:refresh))
   run_and_shut_down(
     () => cores.each(threads + 1, core => if core > 0 {
-      expect tasks.within(2m, () => futures.work(Futures, (step, _) => perform(step), max_steps))
-        is :whole(_)
+      tasks.limit_waits(2m, () => futures.work(Futures, (step, _) => perform(step), max_steps))
     }),
     () => { _ = tasks.all(() => tasks.sleep(time), requests) },
   )
@@ -130,11 +134,39 @@ fn carry_out(act: Act) {
   }
 }
 
-test "whenever a shutdown begins, every request is answered and every cleanup runs once" (
+// Work that never ends, and that a stop can't reach.
+type Leftover = dropped_poll | dropped_sleep | dropped_promise | cycle | relaunch
+
+// It takes a millisecond, by when the work has begun.
+fn leave_behind(leftover: Leftover) {
+  match leftover {
+    :dropped_poll => return panic_holding(:poll, 1ms)
+    :dropped_sleep => return panic_holding(:nap(48h), 1ms)
+    :dropped_promise => { _ = Futures.promise() }
+    :cycle => {
+      (promise, future) = Futures.promise()
+      either = Futures.first_success([Futures.share(future), Futures.start(:refresh)])
+      expect Futures.settle(promise, :follow(either))
+      Futures.detach(future)
+    }
+    :relaunch => Futures.detach(Futures.start(:relaunch))
+  }
+
+  _ = tasks.sleep(1ms)
+}
+
+fn time_of(act: Act) -> Int {
+  if act is :step(time) | :sleep(time) { time } else { 0 }
+}
+
+test "a shutdown answers every request, runs every cleanup once, and ends whatever is left" (
   requests: List<List<Act>>,
+  leftover: Leftover?,
   time: u8,
 ) {
-  _ = simulate(only: [], () => shut_down_at(ms(time), 2, 256, () => {
+  sim.allow_panics(1)
+  end = simulate(only: [], () => shut_down_at(ms(time), 2, 256, () => {
+    if leftover is some(work) { leave_behind(work) }
     tasks.each_index(requests.size, at => {
       for act in requests[at] { carry_out(act) }
     })
@@ -142,5 +174,13 @@ test "whenever a shutdown begins, every request is answered and every cleanup ru
 
   promises =
     requests.sum(acts => acts.count(act => act is :detach_promise(_) | :release_promise(_)))
-  expect Events.all().size == promises and Futures.slots_in_use() == 0
+  expect Events.all().size == promises and has_reported_a_cancel() == (leftover is not none)
+
+  longest = requests.map(acts => acts.sum(act => time_of(act))).max() else 0
+  if leftover is none {
+    tidied = Events.all().map(cleanup => cleanup.1).max() else 0
+    expect end == max(Int(time), max(longest, tidied)) and Futures.slots_in_use() == 0
+  } else {
+    expect end == max(Int(time), 1 + longest) + 1000
+  }
 }
