@@ -18,7 +18,7 @@
 12. The package needs no rights but tasks and the clock.
 13. Work that `stop_background` stops never starts another step, and keeps no slot or timer.
 14. `stop_background` never loses a cleanup, cuts one short or runs one twice.
-15. README.md's shutdown loses no request and no cleanup.
+15. README.md's shutdown loses no request, nor any cleanup that fits its grace period, and leftover work can't block it.
 16. Every `max_steps` of one or more works. A queued step starts as soon as the limit allows, and unused places cost no time or memory.
 17. A step is canceled only when it's abandoned, or its workers are canceled from outside. It has no siblings but the tasks that it starts.
 

@@ -132,6 +132,7 @@ Shut down in this order:
 1. Stop taking requests.
 2. Let those under way finish.
 3. Call `stop_background`, since a closed table's workers stay for detached work, and then `close`.
+4. Cancel any workers that remain after a grace period, and report it.
 
 This needs `Notes` from the first example.
 
@@ -140,6 +141,8 @@ import acme/futures { Input, Reply, Table }
 import cores
 import serving
 import tasks
+
+const grace_period = 1s
 
 type Step = refresh | look_up | answer
 
@@ -167,10 +170,13 @@ fn serve() {
 
 // `take_requests` returns once it has stopped taking them, and all of them have finished.
 fn run_and_shut_down(run_workers: fn(), take_requests: concurrent fn()) {
-  _ = tasks.all(run_workers, () => {
+  tasks.cancel_when(run_workers, () => {
     take_requests()
     Console.print("stopped {Futures.stop_background()}")
     Futures.close()
+
+    // If the workers return, this sleep is canceled. If it ends first, they are.
+    if tasks.sleep(grace_period) == :woke { Console.print("canceled the workers that remained") }
   })
 }
 
@@ -187,6 +193,8 @@ fn main() {
 
 - **Closing sooner can hang a request, or lose a cleanup.** The table can't know that a request is between steps, so the workers may return then. The request's next step never starts, and nor does a cleanup that's queued later.
 - **Give each request's waits a timeout,** since the shutdown waits for the request, and other work may be holding every place.
+- **Three things outlast a stop,** and can keep the workers until they're canceled: a handle that was dropped, as by a request that panicked, a detached cycle, and a step that detaches its own next round.
+- **Canceling can cut a cleanup short, or leave one queued,** so allow time for the cleanups to get places and finish. It only ends waits, so a step has to return once it's canceled.
 
 ### What `stop_background` does
 - **It stops each detached future that hasn't settled, and the work behind it.** Queued steps never start, running ones are canceled and their replies dropped, timers go, and promises are no longer wanted. No continuation runs, not even one for a failure.
@@ -250,6 +258,7 @@ Most of the claims are on the table's methods in futures.stet, and in rules.stet
 - What `stop_background` does to workers, running steps and cleanups, by examples (tests/background.tests), on generated work that several threads stop at once (tests/shutdowns.tests) and on real threads (test/races.stet). Its count is compared with the slow model.
 - That stopping one call of `work` leaves the steps of the others alone (tests/workers.tests and tests/endings.tests).
 - That nothing is left of a wait, a crew of workers or a worker's alarm (futures.tests).
+- That the shutdown above answers every request, runs every cleanup that fits, and ends despite leftover work, by examples and on generated requests (tests/graceful.tests), and on real threads (test/grant.sh).
 - Chains, loops and combinators of a million steps, a million timers, and stopping a million futures, for their answers, their stack and their slots (test/million.stet).
 
 **Refused by the compiler:** using a handle twice and copying a table (test/misuse.sh), and leaving out the note. test/grant.sh checks that, and runs the examples here in a fresh project that grants only tasks and the clock.

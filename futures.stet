@@ -99,7 +99,8 @@ pub fn Table.promise(edit self) -> (Promise, Future) {
 }
 
 // Like `promise`, but if the future is abandoned before the promise is used, `cleanup` is queued,
-// and runs to its end with no handle. That's the place to call off the operation.
+// and runs to its end with no handle, unless its workers are canceled or stopped. That's the place
+// to call off the operation.
 pub fn Table.promise_with_cleanup(edit self, take cleanup: S) -> (Promise, Future) {
   claim @graph.has_promised(old @graph, result.0, result.1)
 

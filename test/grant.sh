@@ -41,6 +41,12 @@ example 1 | sed 's/, futures.TaskNote = Notes {}//' | refuse "Nothing provides .
 { example 3; example 1 | sed -n '/^type Notes/,/^}/p'; } | expect "answered 7
 stopped 1"
 
+# A dropped handle to an endless loop keeps the workers, so the grace period has to cancel them.
+{ example 3; example 1 | sed -n '/^type Notes/,/^}/p'; } |
+  sed 's/Futures.detach(\(.*\))$/_ = \1/; s/pause(1h/pause(0s/' | expect "answered 7
+stopped 0
+canceled the workers that remained"
+
 # The tests of that shutdown have a copy of it.
 shutdown() { sed -n '/^fn run_and_shut_down/,/^}/p'; }
 example 3 | shutdown > shown

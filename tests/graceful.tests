@@ -6,6 +6,8 @@ import sim
 import tasks
 import ./notes { Notes }
 
+const grace_period = 1s
+
 type Step = refresh | poll | relaunch | nap(Duration) | give(Int) | tidy(Duration)
 
 locked port Futures = Table<Int, Text, Step>
@@ -56,10 +58,13 @@ fn ask(step: Step) -> Int {
 
 // test/grant.sh checks that this is the same as in README.md.
 fn run_and_shut_down(run_workers: fn(), take_requests: concurrent fn()) {
-  _ = tasks.all(run_workers, () => {
+  tasks.cancel_when(run_workers, () => {
     take_requests()
     Console.print("stopped {Futures.stop_background()}")
     Futures.close()
+
+    // If the workers return, this sleep is canceled. If it ends first, they are.
+    if tasks.sleep(grace_period) == :woke { Console.print("canceled the workers that remained") }
   })
 }
 
@@ -119,6 +124,24 @@ test "a request that panics with a handle holds up a shutdown only for the grace
   expect has_reported_a_cancel()
 }
 
+test "the grace period lets a cleanup that fits finish, and cuts a longer one short" {
+  end = shut_down_at(50ms, 1, 256, () => {
+    for time in [999ms, 1001ms] { Futures.detach(Futures.promise_with_cleanup(:tidy(time)).1) }
+  })
+
+  expect Events.all() == [(50, 1049)] and end == 1050 and has_reported_a_cancel()
+}
+
+test "a cleanup that has no place within the grace period is left queued" {
+  end = shut_down_at(50ms, 1, 1, () => {
+    _ = Futures.start(:nap(48h))
+    Futures.detach(Futures.promise_with_cleanup(:tidy(1ms)).1)
+  })
+
+  expect Events.all().is_empty() and end == 1050 and has_reported_a_cancel()
+  expect Futures.next_job()?.step == :tidy(1ms)
+}
+
 // What a request does next. Each u8 is a time in milliseconds.
 type Act = step(u8) | sleep(u8) | detach_promise(u8) | release_promise(u8) | detach_refresh
 
@@ -155,15 +178,8 @@ fn leave_behind(leftover: Leftover) {
   _ = tasks.sleep(1ms)
 }
 
-fn time_of(act: Act) -> Int {
-  if act is :step(time) | :sleep(time) { time } else { 0 }
-}
-
-test "a shutdown answers every request, runs every cleanup once, and ends whatever is left" (
-  requests: List<List<Act>>,
-  leftover: Leftover?,
-  time: u8,
-) {
+// Expects nothing to be lost, and returns when the last of the workers did.
+fn shut_down_among(requests: [List<Act>], leftover: Leftover?, time: u8) -> Int {
   sim.allow_panics(1)
   end = simulate(only: [], () => shut_down_at(ms(time), 2, 256, () => {
     if leftover is some(work) { leave_behind(work) }
@@ -175,11 +191,33 @@ test "a shutdown answers every request, runs every cleanup once, and ends whatev
   promises =
     requests.sum(acts => acts.count(act => act is :detach_promise(_) | :release_promise(_)))
   expect Events.all().size == promises and has_reported_a_cancel() == (leftover is not none)
+  expect leftover is not none or Futures.slots_in_use() == 0
+  end
+}
 
+test "a shutdown answers every request, runs every cleanup once, and ends whatever is left" (
+  requests: List<List<Act>>,
+  leftover: Leftover?,
+  time: u8,
+) {
+  expect shut_down_among(requests, leftover, time) < 120_000  // That's the helper's own limit.
+}
+
+fn time_of(act: Act) -> Int {
+  if act is :step(time) | :sleep(time) { time } else { 0 }
+}
+
+// There are few requests, since the simulator adds a millisecond for every few thousand waits.
+test "a shutdown ends with its last cleanup, or a grace period after the close" (
+  requests: [[Act; 3]; 3],
+  leftover: Leftover?,
+  time: u8,
+) {
+  end = shut_down_among(requests.map(acts => acts.list()), leftover, time)
   longest = requests.map(acts => acts.sum(act => time_of(act))).max() else 0
   if leftover is none {
     tidied = Events.all().map(cleanup => cleanup.1).max() else 0
-    expect end == max(Int(time), max(longest, tidied)) and Futures.slots_in_use() == 0
+    expect end == max(Int(time), max(longest, tidied))
   } else {
     expect end == max(Int(time), 1 + longest) + 1000
   }
