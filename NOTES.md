@@ -1,7 +1,7 @@
 # Notes
 
 ## Open questions
-- Should `stop_background` stop work that something else is waiting for? The ticket says "all the work behind" a detached future, but rule 4 and SPEC.md forbid that where a handle, a `wait`, a cleanup or a future that's still wanted needs the same work. Rule 4 is kept: that work goes on, but only for as long as the other thing wants it. A detached future that goes on in this way isn't counted, and is no longer detached, even if the call returns 0.
+None.
 
 ## Rules that always hold
 1. A future settles once. Whoever tries to settle it later is told no, and changes nothing.
@@ -16,11 +16,12 @@
 10. A timer never fires early or twice, and one that's no longer needed never fires and keeps nothing alive.
 11. However many steps are queued, sleeping or waiting, they never hold up a timer.
 12. The package needs no rights but tasks and the clock.
-13. Work that `stop_background` stops never starts another step, and keeps no slot or timer.
+13. `stop_background` stops the work behind each detached future. What a running step holds or waits for is still its own, and can run, until the canceled step lets go. It isn't counted as stopped. Once the canceled steps have returned, none of the stopped work starts. All other work stops at once. Work that has stopped keeps no slot or timer.
 14. `stop_background` never loses a cleanup, cuts one short or runs one twice.
 15. README.md's shutdown loses no request, nor any cleanup that fits its grace period, and leftover work can't block it.
 16. Every `max_steps` of one or more works. A queued step starts as soon as the limit allows, and unused places cost no time or memory.
 17. A step is canceled only when it's abandoned, or its workers are canceled from outside. It has no siblings but the tasks that it starts.
+18. A stop spares work that something else waits for. That work goes on only for as long as the other thing wants it.
 
 ## Other rules
 - A cycle is the caller's mistake, and the table doesn't look for one. It keeps its slots and whatever else it waits for, and can keep a closed table's workers from returning.
@@ -44,7 +45,8 @@
 - A closed table's workers stay for a timer that's still wanted, even one of `forever`, and even by a detached handle until `stop_background` is called.
 - `stop_background` counts a future once, however many of its handles were detached, and even if it's also behind another. One that only follows work that's still wanted may not be counted, since that work can have taken its place.
 - `stop_background` doesn't stop or count a future that's in a cycle.
-- The handles that a stopped step holds are still its own, so rule 4 covers their work, and a worker may start it. What the step is in `wait` for is released when the cancel reaches that wait, and what it follows, when it returns. What it detaches after the call runs as usual.
+- A detached future that a stop spares isn't counted, and is no longer detached, even if the call returns 0.
+- A canceled step lets go of what it's in `wait` for when the cancel reaches that wait, and of what it follows, when it returns. What it detaches after a stop runs as usual.
 - What a cleanup detaches is background work, though the cleanup isn't.
 - Timers belong to the table, so canceling or stopping workers interrupts none of them. With no workers they wait for the next to begin, and a `wait` doesn't fire them.
 - A step may reply with any failure, and its future has that failure unchanged.

@@ -60,7 +60,7 @@ Add the package with `stet add DIR acme/futures`, and write `may use tasks, Cloc
 | `time_limit(time, f)` | Has the outcome of `f`, if that arrives before the timer fires. Otherwise it fails with `:timed_out`, and releases `f`. |
 | `share(f)` | Returns a second handle to the same result. |
 | `release(f)`, `detach(f)` | Gives up a handle. `detach` lets the work run on, and drops its outcome. |
-| `stop_background()` | Abandons the futures that have been detached, and returns how many it stopped. Cleanups, and work that something else waits for, run on. |
+| `stop_background()` | Abandons the futures that have been detached, and returns how many it stopped. Cleanups, and work that something else holds or waits for, run on. |
 | `peek(f)`, `collect(f)` | Returns the outcome, if there is one yet. `collect` also releases the handle. |
 | `futures.wait(table, f, timeout)` | Waits for the outcome in a task, and releases the handle. The timeout is optional. |
 | `futures.work(table, perform)`, `close()` | Runs steps and fires timers on this thread, until the table is closed and has no step left, and no promise or timer that's wanted. |
@@ -193,15 +193,17 @@ fn main() {
 
 - **Closing sooner can hang a request, or lose a cleanup.** The table can't know that a request is between steps, so the workers may return then. The request's next step never starts, and nor does a cleanup that's queued later.
 - **Give each request's waits a timeout,** since the shutdown waits for the request, and other work may be holding every place.
-- **Three things outlast a stop,** and can keep the workers until they're canceled: a handle that was dropped, as by a request that panicked, a detached cycle, and a step that detaches its own next round.
+- **Three kinds of leftover work outlast a stop,** and can keep the workers until they're canceled: a handle that was dropped, as by a request that panicked, a detached cycle, and a step that detaches its own next round.
 - **Canceling can cut a cleanup short, or leave one queued,** so allow time for the cleanups to get places and finish. It only ends waits, so a step has to return once it's canceled.
 
 ### What `stop_background` does
-- **It stops each detached future that hasn't settled, and the work behind it.** Queued steps never start, running ones are canceled and their replies dropped, timers go, and promises are no longer wanted. No continuation runs, not even one for a failure.
+- **It stops each detached future that hasn't settled, and the work behind it.** What a running step holds or waits for is still its own, and can run, until the canceled step lets go. It isn't counted as stopped. Once the canceled steps have returned, none of the stopped work starts. All other work stops at once.
+- **Work that has stopped runs no continuation,** not even one for a failure. Its queued steps never start, its running ones are canceled and their replies dropped, its timers go, and its promises are no longer wanted.
+- **So something can still run just after the call.** If a detached step is in `wait` for a promise's continuation, settling that promise straight afterward can be accepted, and the continuation can run. Following that future, in place of waiting for it, avoids this. A loop that follows its next round can also run more rounds on other threads, since each round holds the next until it returns.
 - **Work that something else waits for goes on,** such as a prefetch that a request shares. It's no longer detached, so it's abandoned as soon as nothing else wants it. A cycle isn't stopped either.
 - **It returns how many detached futures it stopped,** each counted once, and without the work behind them. One that goes on isn't counted, and one that only follows work that goes on may not be.
 - **A promise's cleanup isn't background work.** It runs to its end with whatever it follows, whether it was queued before the call or because of it.
-- **It doesn't wait or close the table,** so call it from any thread, from a step, or from a loop of your own. A canceled step still has its own handles, so work that it's in `wait` for, or is about to follow, can start before the step lets go of them.
+- **It doesn't wait or close the table,** so call it from any thread, from a step, or from a loop of your own.
 - **Work that's detached afterward runs as usual.** That's why the requests finish first. Repeat a step with `:follow`, as above, since a canceled step that detaches its next round escapes the stop.
 
 ## Speed
@@ -233,7 +235,7 @@ A million time limits take about 0.2 s to set and remove in a plain loop. A mill
 - **Slots don't leak.** A slot is in use exactly when a handle, a cleanup or another future needs it. A handle that you just drop still counts, and so do futures that wait for each other in a cycle. That a detached future or a cleanup gives up its slot once it has settled is only tested.
 
 The proofs stop here:
-- **Abandoned work.** An abandoned future is proved to be gone, whether a release, a combinator, a limit or a stop abandoned it. That this queues a promise's cleanup, once, and never queues any other step, is only tested. So the rule that stopped work never starts another step is only tested.
+- **Abandoned work.** An abandoned future is proved to be gone, whether a release, a combinator, a limit or a stop abandoned it. That this queues a promise's cleanup, once, and never queues any other step, is only tested. So the rule that none of the stopped work starts, once the canceled steps have returned, is only tested.
 - **Workers and `wait`.** The proofs are about the table, one call at a time. Of `work` and `wait`, all that's proved is that they keep the table consistent, and take no future back to an earlier stage. That a running step is canceled when it's abandoned, or its worker is canceled, and never otherwise, is only tested.
 - **Long chains.** The proofs follow an outcome from one future to the next. That it arrives unchanged at the far end of a chain, or through a `:follow`, is only tested.
 - **Memory.** That a loop needs only a few slots, that the memory of slots and timers is freed or reused, and that `slots_in_use` counts correctly, are only tested.
@@ -255,7 +257,7 @@ Most of the claims are on the table's methods in futures.stet, and in rules.stet
 - That a step that cancels its siblings harms nothing, and is canceled just when it's abandoned, by examples and on generated steps (tests/siblings.tests), and on real threads (test/races.stet).
 - That steps start on time under any limit, and that unused places cost nothing, against a plain schedule (tests/limits.tests) and in the built program (test/memory.stet).
 - That workers fire timers on time whatever their steps are doing, notice a sooner one, and stay for just those that are wanted, by examples (tests/timers.tests), on generated loads (tests/deadlines.tests) and on real threads (test/races.stet).
-- What `stop_background` does to workers, running steps and cleanups, by examples (tests/background.tests), on generated work that several threads stop at once (tests/shutdowns.tests) and on real threads (test/races.stet). Its count is compared with the slow model.
+- What `stop_background` does to workers, running steps and cleanups, by examples (tests/background.tests), on generated work that several threads stop at once (tests/shutdowns.tests), on generated steps that hold or wait for their work (tests/letting_go.tests) and on real threads (test/races.stet). Its count is compared with the slow model.
 - That stopping one call of `work` leaves the steps of the others alone (tests/workers.tests and tests/endings.tests).
 - That nothing is left of a wait, a crew of workers or a worker's alarm (futures.tests).
 - That the shutdown above answers every request, runs every cleanup that fits, and ends despite leftover work, by examples and on generated requests (tests/graceful.tests), and on real threads (test/grant.sh).

@@ -269,7 +269,8 @@ pub fn Table.detach(edit self, take future: Future) uses tasks {
 
 // Releases every handle that has been detached, which abandons its future and the work behind it,
 // apart from whatever something else is waiting for. Cleanups run on, and so does work that's
-// detached later. It doesn't wait for the steps that it cancels, or close the table.
+// detached later. It doesn't wait for the steps that it cancels, or close the table. What one of
+// those holds or waits for is still its own, and can run until it lets go.
 //
 // Returns the number of detached futures that it stopped.
 pub fn Table.stop_background(edit self) -> Size uses tasks {
