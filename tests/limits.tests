@@ -95,3 +95,10 @@ test "under any limit, steps start as soon as it allows, and the workers are in 
   expect run_naps(naps, limit) == ends
   expect workers_hired() <= 2 * peak + 3
 }
+
+test "steps that are only queued need no workers" {
+  for n in 0..10_000 { Futures.detach(Futures.start(:give(n))) }
+  Futures.close()
+  futures.work(Futures, (step, _) => perform(step), tasks.unlimited)
+  expect workers_hired() <= 3 and Futures.slots_in_use() == 0
+}
