@@ -134,8 +134,11 @@ test "a step stays queued only while max_steps are outside wait" (
   run_load_with_no_step_held_up(scripts, limit)
 }
 
+// With more, so many waits could come at one instant that the simulator would add a millisecond.
+type FewScripts = List<List<Act>> where it.sum(acts => 1 + acts.size) <= 64
+
 test "a step isn't held up under a limit that's seldom or never reached" (
-  scripts: List<List<Act>>,
+  scripts: FewScripts,
   is_unlimited: Bool,
 ) {
   run_load_with_no_step_held_up(scripts, if is_unlimited { tasks.unlimited } else { 8 })

@@ -122,8 +122,9 @@ test "a step that has canceled its siblings is still canceled when it's abandone
   expect Cancels.all() == [(1, 30)] and now() == 30
 }
 
-// Its caller gives the step up if it takes more than `patience` milliseconds.
-data Errand { acts: List<Act>, patience: Int } where 1 <= patience <= 255
+// Its caller gives the step up if it takes more than `patience` milliseconds. It has few acts,
+// since the simulator adds a millisecond for every few thousand waits.
+data Errand { acts: List<Act>, patience: Int } where acts.size <= 8 and 1 <= patience <= 255
 
 fn time_of(act: Act) -> Int {
   if act is :sleep(time) | :wait_for_pause(time) | :take_first_answer(time) { time } else { 0 }
