@@ -201,7 +201,7 @@ fn main() {
 - **Work that has stopped runs no continuation,** not even one for a failure. Its queued steps never start, its running ones are canceled and their replies dropped, its timers go, and its promises are no longer wanted.
 - **So something can still run just after the call.** If a detached step is in `wait` for a promise's continuation, settling that promise straight afterward can be accepted, and the continuation can run. Following that future, in place of waiting for it, avoids this. A loop that follows its next round can also run more rounds on other threads, since each round holds the next until it returns.
 - **Work that something else waits for goes on,** such as a prefetch that a request shares. It's no longer detached, so it's abandoned as soon as nothing else wants it. A cycle isn't stopped either.
-- **It returns how many detached futures it stopped,** each counted once, and without the work behind them. One that goes on isn't counted, and one that only follows work that goes on may not be.
+- **It returns how many detached futures it stopped,** each counted once, even if it's behind another, and without the work behind them. One that goes on isn't counted, and one that only follows work that goes on may not be.
 - **A promise's cleanup isn't background work.** It runs to its end with whatever it follows, whether it was queued before the call or because of it.
 - **It doesn't wait or close the table,** so call it from any thread, from a step, or from a loop of your own.
 - **Work that's detached afterward runs as usual.** That's why the requests finish first. Repeat a step with `:follow`, as above, since a canceled step that detaches its next round escapes the stop.

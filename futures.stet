@@ -15,6 +15,8 @@ import ./core/timers { Timer, Timers }
 
 // A handle to a result that will arrive later. It can't be copied, so each one is given up only
 // once. Call `share` for a second one. One that's just dropped keeps its slot and its work alive.
+// It isn't `must finish`, since that would refuse a list of futures made by `map`, and a port that
+// holds a cache of them.
 pub unique type Future {
   table: tasks.Notify,
   link: u32,
