@@ -93,6 +93,15 @@ test "an old promise can't settle the next future in its slot" {
   expect not table.settle(stale, :value(1)) and table.peek(future) is none
 }
 
+test "the slots of released futures are used again" {
+  var table = Numbers.new()
+  for _ in 0..2 {
+    made = List.filled_by(1000, n => table.succeeded(n))
+    for future in take made { table.release(future) }
+    expect table.capacity() == 1000 and table.is_empty()
+  }
+}
+
 test "each step of a chain gets the value of the one before" {
   var table = Numbers.new()
   future = table.then(table.then(table.start(:give(1)), :add(10)), :add(100))
@@ -630,5 +639,7 @@ test "a handle that has been given up panics" {
 
 test "a failure prints its error, or says what happened" {
   expect "{Failure<Text>.error("sold out")}" == "sold out"
+  expect "{Failure<Text>.too_few_inputs}" == "a combinator wanted more results than it had inputs"
+  expect "{Failure<Text>.interrupted}" == "a step or a wait was canceled"
   expect "{Failure<Text>.timed_out}" == "the wait for a future timed out"
 }

@@ -12,8 +12,12 @@ type Step =
   | refresh
   // A cleanup that sleeps and then follows a pause.
   | tidy
+  // A cleanup that detaches a pause and then sleeps.
+  | detach_and_tidy
   | stop_and_nap
   | wait_for_nap
+  // It detaches a nap, and waits for a share of that.
+  | wait_for_detached_nap
   // It holds a handle for 50 ms, even if it's canceled, and then follows it.
   | linger
 
@@ -62,6 +66,11 @@ fn perform(step: Step, _input: Input<Int, Text>) -> Reply<Int, Text> {
       sleep_in(step, 100ms)
       :follow(Futures.pause(50ms, :give(1)))
     }
+    :detach_and_tidy => {
+      Futures.detach(Futures.pause(1h, :give(1)))
+      sleep_in(step, 100ms)
+      :value(0)
+    }
     :stop_and_nap => {
       expect Futures.stop_background() == 1
       sleep_in(step, 1h)
@@ -73,14 +82,20 @@ fn perform(step: Step, _input: Input<Int, Text>) -> Reply<Int, Text> {
       :follow(next)
     }
     :wait_for_nap => :value(futures.wait(Futures, Futures.start(:nap(1h, 1))) catch _ { 0 })
+    :wait_for_detached_nap => {
+      nap = Futures.start(:nap(1h, 1))
+      shared = Futures.share(nap)
+      Futures.detach(nap)
+      :value(futures.wait(Futures, shared) catch _ { 0 })
+    }
   }
 }
 
-// Runs `program` beside one worker thread, and returns when the workers did. It has to close the
+// Runs `program` beside the worker threads, and returns when the workers did. It has to close the
 // table itself, since closing it again would wake workers that had missed their cue.
-fn with_worker(max_steps: Size, program: concurrent fn()) -> Int {
+fn with_worker(max_steps: Size, threads: Int = 1, program: concurrent fn()) -> Int {
   start_clock()
-  ends = cores.map([0, 1], core => {
+  ends = cores.map(List.filled_by(threads + 1, core => core), core => {
     if core == 0 {
       program()
     } else {
@@ -91,7 +106,7 @@ fn with_worker(max_steps: Size, program: concurrent fn()) -> Int {
   })
 
   expect Futures.slots_in_use() == 0 and Futures.fire_timers() is none
-  ends[1]
+  ends[1..].max() else panic("there is a worker thread")
 }
 
 test "a stop ends an endless refresh, and leaves a request to finish" {
@@ -123,6 +138,17 @@ test "the idle workers of a table that was closed once return when its pause is 
       _ = tasks.sleep(1s)
       Futures.release(future)
     }
+  })
+
+  expect end == 1000 and Events.all().is_empty()
+}
+
+test "a closed table's workers stay for a detached pause of forever, until a stop" {
+  end = with_worker(256, () => {
+    Futures.detach(Futures.pause(forever, :give(1)))
+    Futures.close()
+    _ = tasks.sleep(1s)
+    expect Futures.stop_background() == 1
   })
 
   expect end == 1000 and Events.all().is_empty()
@@ -168,6 +194,18 @@ test "a closed table's workers stay for a cleanup that a stop has queued" {
   expect Events.all() == [(:began(:tidy), 10), (:woke(:tidy), 110), (:began(:give(1)), 160)]
 }
 
+test "a stop reaches what a cleanup has detached, and lets that cleanup finish" {
+  end = with_worker(256, () => {
+    Futures.release(Futures.promise_with_cleanup(:detach_and_tidy).1)
+    _ = tasks.sleep(10ms)
+    expect Futures.stop_background() == 1
+    Futures.close()
+  })
+
+  expect end == 100
+  expect Events.all() == [(:began(:detach_and_tidy), 0), (:woke(:detach_and_tidy), 100)]
+}
+
 test "work that's detached after a stop runs as usual" {
   nap = Step.nap(10ms, 1)
   end = with_worker(256, () => {
@@ -199,6 +237,20 @@ test "a stop reaches the work that a detached step is in wait for" {
 
   expect end == 10
   expect Events.all() == [(:began(:wait_for_nap), 0), (:began(nap), 0), (:canceled(nap), 10)]
+}
+
+test "a stop ends a detached step that another is in wait for, and doesn't count it" {
+  nap = Step.nap(1h, 1)
+  end = with_worker(256, threads: each(1, 3), () => {
+    Futures.detach(Futures.start(:wait_for_detached_nap))
+    _ = tasks.sleep(10ms)
+    expect Futures.stop_background() == 1
+    Futures.close()
+  })
+
+  expect end == 10
+  expect Events.all()
+    == [(:began(:wait_for_detached_nap), 0), (:began(nap), 0), (:canceled(nap), 10)]
 }
 
 test "a stop doesn't wait for a step, whose own handle keeps its work until it returns" {

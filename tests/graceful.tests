@@ -8,7 +8,7 @@ import ./notes { Notes }
 
 const grace_period = 1s
 
-type Step = refresh | poll | relaunch | nap(Duration) | give(Int) | tidy(Duration)
+type Step = refresh | poll | relaunch | nap(Duration) | deep_sleep | give(Int) | tidy(Duration)
 
 locked port Futures = Table<Int, Text, Step>
 
@@ -42,6 +42,10 @@ fn perform(step: Step) -> Reply<Int, Text> {
       :value(0)
     }
     :nap(time) => if tasks.sleep(time) == :woke { :value(1) } else { :error("canceled") }
+    :deep_sleep => {
+      _ = as_cleanup(() => tasks.sleep(3s))
+      :value(0)
+    }
     :give(n) => :value(n)
     :tidy(time) => {
       began = now()
@@ -140,6 +144,28 @@ test "a cleanup that has no place within the grace period is left queued" {
 
   expect Events.all().is_empty() and end == 1050 and has_reported_a_cancel()
   expect Futures.next_job()?.step == :tidy(1ms)
+}
+
+test "a step that no cancel reaches keeps the workers past the grace period" {
+  sim.set_max_delay(0ms)
+  _ = now()
+  Futures.detach(Futures.start(:deep_sleep))
+  _ = tasks.all(
+    () => run_and_shut_down(
+      () => cores.each(2, core => if core > 0 {
+        futures.work(Futures, (step, _) => perform(step))
+      }),
+      () => { _ = tasks.sleep(50ms) },
+    ),
+    () => {
+      _ = tasks.sleep(1050ms - 1us)
+      expect Console.print.calls.map(call => call.args.t) == ["stopped 1"]
+      _ = tasks.sleep(2us)
+      expect has_reported_a_cancel()
+    },
+  )
+
+  expect now() == 3000 and Futures.slots_in_use() == 0
 }
 
 // What a request does next. Each u8 is a time in milliseconds.

@@ -204,6 +204,37 @@ test "timers outlast the workers that are canceled or stopped, and wait for the 
   expect now() == 300 and Futures.slots_in_use() == 0
 }
 
+test "a wait fires no timer" {
+  start_clock()
+  limited = Futures.time_limit(50ms, Futures.promise().1)
+  expect futures.wait(Futures, Futures.share(limited), 200ms) fails :timed_out
+  expect now() == 200 and Futures.peek(limited) is none
+  expect Futures.fire_timers() is none and Futures.collect(limited) == :failure(:timed_out)
+  expect Futures.slots_in_use() == 0
+}
+
+test "a limit runs out on time while a step holds one of two threads" {
+  start_clock()
+  holder = each(1, 2)
+  Futures.detach(Futures.start(:give(0)))
+  cores.each(3, core => if core == 0 {
+    _ = tasks.sleep(10ms)
+    expect ending(Futures.time_limit(50ms, Futures.promise().1)) == (:failure(:timed_out), 60)
+    Futures.close()
+  } else {
+    if core != holder { _ = tasks.sleep(1ms) }
+    futures.work(Futures, (_, _) => {
+      expect core == holder and now() == 0
+
+      // `sim.block_core` would hold every thread. The simulator's clock creeps on during this.
+      while now() < 200 {}
+      :value(0)
+    })
+  })
+
+  expect now() == 200 and Futures.slots_in_use() == 0
+}
+
 test "idle workers notice a sooner timer that another thread sets" {
   with_workers(2, 2, () => {
     later = Futures.pause(1h, :give(1))

@@ -9,7 +9,7 @@ type Step = give(Int) | add(Int) | slow(Duration, Int) | spin | wait_for_slow(In
 locked port Futures = Table<Int, Text, Step>
 
 // What the steps did. A slow one is only listed as `canceled` if its sleep was.
-type Event = ran(Step) | canceled(Step)
+type Event = ran(Step) | canceled(Step) | finished(Step)
 type History { events: List<Event> = [] }
 
 fn History.add(edit self, event: Event) { @events.push(event) }
@@ -378,4 +378,33 @@ test "a call of work that's stopped by a panic leaves another call's step alone"
   })
 
   expect Futures.slots_in_use() == 0
+}
+
+test "a panic that stops a call of work cuts a cleanup short, and it doesn't run again" {
+  sim.set_max_delay(0ms)
+  sim.allow_panics(1)
+  start = Clock.monotonic()
+  cleanup = Step.slow(100ms, 1)
+  cores.each(2, core => if core == 0 {
+    Futures.release(Futures.promise_with_cleanup(cleanup).1)
+    expect futures.wait(Futures, Futures.start(:give(0))) fails :interrupted
+    expect Clock.monotonic() - start == 20ms
+    Futures.close()
+  } else {
+    loop {
+      tasks.isolated(() => futures.work(Futures, (step, input) => {
+        if step == :give(0) and tasks.sleep(20ms) == :woke { panic("a bug") }
+        reply = perform(step, input)
+        Events.add(:finished(step))
+        reply
+      })) catch tasks.StopReport(_) {
+        continue
+      }
+
+      break
+    }
+  })
+
+  expect Events.count(:ran(cleanup)) == 1 and Events.count(:finished(cleanup)) == 0
+  expect Clock.monotonic() - start == 20ms and Futures.slots_in_use() == 0
 }
