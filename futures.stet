@@ -5,7 +5,8 @@
 
 pub module
 
-part slots, settling, combining, abandoning, background, timing, workers, places, waiting, stops
+part slots, settling, combining, abandoning, background, timing
+part workers, slices, turns, places, waiting, stops
 part soundness, progress, rules
 
 import tasks

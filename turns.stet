@@ -1,0 +1,126 @@
+// The table's side of its exchange with the workers, which is done under its lock.
+
+part of futures
+
+// What a worker does next. One that's told to rest has left its place.
+internal type Turn<V, E, S> = run(Job<V, E, S>) | idle | give_way | abandoned | rest
+
+type Worker {
+  crew: Crew,
+  alarm: tasks.Notify,
+  // How many of its step's tasks are in `wait`.
+  waits: Size = 0,
+}
+
+// Returns a new worker's number.
+internal fn Table.enlist(edit self, crew: Crew, alarm: tasks.Notify) -> Int {
+  @graph.last_worker += 1
+  @graph.workers[@graph.last_worker] = Worker { crew, alarm }
+  @graph.last_worker
+}
+
+internal fn Table.dismiss(edit self, number: Int) uses tasks {
+  worker = @graph.workers.swap_remove(number) else panic("a worker is dismissed once")
+  _ = @graph.abandoned_workers.swap_remove(worker.alarm)
+
+  // It may have been given a wake that it never acted on.
+  @graph.has_work.wake_all()
+}
+
+internal fn Table.work_signal(self) -> tasks.Notify { @graph.has_work }
+
+internal fn Table.is_abandoned(self, alarm: tasks.Notify) -> Bool {
+  @graph.abandoned_workers.has(alarm)
+}
+
+// Returns none if the worker should wait for a wake.
+internal fn Table.next_turn(edit self, crew: Crew, alarm: tasks.Notify) -> Turn<V, E, S>?
+    uses tasks, Clock.monotonic {
+  _ = @fire_timers()
+
+  // A step that has gone on after its wait was stopped has to count before another starts.
+  if @graph.places(crew).waiting > 0 { @end_newly_stopped_waits() }
+
+  is_finished = @graph.is_finished()
+  edit places = @graph.places(crew)
+  if is_finished or places.taken > places.limit {
+    places.leave()
+
+    // Another worker has to act on the wake that this one had.
+    @graph.is_wake_pending = false
+    if is_finished { @graph.has_work.wake_all() } else { @graph.wake_a_worker() }
+    return :rest
+  }
+
+  // If this is the only idle worker, another has to look for the step after this one.
+  places.offer()
+  job = try @poll(alarm)
+  @graph.places(crew).idle -= 1
+  :run(job)
+}
+
+internal fn Table.poll(edit self, alarm: tasks.Notify) -> Job<V, E, S>? uses tasks {
+  claim @graph.has_dequeued(old @graph, result)
+
+  job = @graph.dequeue(:interrupt(alarm))
+  @graph.is_wake_pending = false
+
+  // Each worker that's woken wakes the next, so a burst of steps doesn't need a wake for each.
+  if not @graph.queue.is_empty() { @graph.wake_a_worker() }
+  job
+}
+
+// Settles a step's future. If the worker `wants_more`, it gets its next step under the same lock
+// and nobody is woken for that one, so a chain stays on one thread.
+internal fn Table.finish(
+  edit self,
+  crew: Crew,
+  alarm: tasks.Notify,
+  promise: Promise,
+  take reply: Reply<V, E>,
+  wants_more: Bool,
+) -> Turn<V, E, S> uses tasks, Clock.monotonic {
+  if not @is_wanted(promise) {
+    _ = @interrupt(crew, alarm, promise, reply)
+    return :abandoned
+  }
+
+  @graph.places(crew).idle += 1
+  if wants_more { @graph.is_wake_pending = true }
+  _ = @settle(promise, reply)
+  if wants_more { return @next_turn(crew, alarm) else :idle }
+  _ = @fire_timers()
+  :idle
+}
+
+// Drops the reply of a step that was canceled, since it may have done only part of its work.
+internal fn Table.interrupt(
+  edit self,
+  crew: Crew,
+  alarm: tasks.Notify,
+  promise: Promise,
+  take reply: Reply<V, E>,
+) -> Pause uses tasks, Clock.monotonic {
+  @graph.places(crew).idle += 1
+  is_wanted = @graph.resolve(promise, :failure(:interrupted))
+  if take reply is :follow(future) { @release(future) }
+  _ = @graph.abandoned_workers.swap_remove(alarm)
+  if is_wanted { return :stopped }
+  _ = @fire_timers()
+  :abandoned
+}
+
+fn Graph.wake_a_worker(edit self) {
+  if @is_wake_pending { return }
+  @is_wake_pending = true
+  @has_work.wake_one()
+}
+
+// A step that has been abandoned has no promise, but it can add more work until it returns.
+fn Graph.is_finished(self) -> Bool {
+  @is_closed
+    and @open_promises == 0
+    and @queue.is_empty()
+    and @timers.is_empty()
+    and @abandoned_workers.is_empty()
+}
