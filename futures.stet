@@ -10,6 +10,7 @@ part workers, slices, turns, places, waiting, stops
 part soundness, progress, rules
 
 import tasks
+import ./core/doorbell { Doorbell }
 import ./core/rings { Ring, Rings, no_node }
 import ./core/tally { Tally }
 import ./core/timers { Timer, Timers }
@@ -314,7 +315,7 @@ pub fn Table.close(edit self) uses tasks {
   claim @graph.is_closed and @graph.follows_from(old @graph)
 
   @graph.is_closed = true
-  @graph.wake_a_worker()
+  @graph.doorbell.ring()
 }
 
 // The number of futures that the table holds now.

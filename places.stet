@@ -12,7 +12,7 @@ internal type Crew {
   table: tasks.Notify,
   // Where the table keeps its `Places`.
   index: Size,
-  // Spares wait on this, and not on `has_work`, where they'd use up wakes that they can't act on.
+  // Spares wait on this, and not on the doorbell, where they'd use up wakes that they can't act on.
   has_room: tasks.Notify,
   // This is woken when a place should be filled and there's no spare to take it.
   is_short: tasks.Notify,

@@ -29,9 +29,7 @@ type Graph<V: Copy + Owned, E: Copy + Owned, S: Copy + Owned> {
   detached_numbers: List<Int> = [],
   // The promises that are still wanted, including those of running steps.
   open_promises: Size = 0,
-  // Idle workers wait on this. While a wake is pending, some worker is sure to look at the queue.
-  has_work: tasks.Notify,
-  is_wake_pending: Bool = false,
+  doorbell: Doorbell,
   is_closed: Bool = false,
   // Each call of `work`, at its crew's index. It's a list since it's read before every step.
   crews: List<Places?> = [],
@@ -58,7 +56,7 @@ fn Graph.new() -> Graph<V, E, S> {
 
   Graph {
     key: tasks.Notify.new(),
-    has_work: tasks.Notify.new(),
+    doorbell: Doorbell.new(),
     has_stop: tasks.Notify.new(),
     has_sooner_timer: tasks.Notify.new(),
     links: Rings.new(),
@@ -314,7 +312,7 @@ fn Graph.use_promise(edit self, promise: Promise) -> Bool {
 
 fn Graph.end_promise(edit self) {
   @open_promises -= 1
-  if @is_finished() { @wake_a_worker() }
+  if @is_finished() { @doorbell.ring() }
 }
 
 // Returns the outcome that a link leads to. The last link moves it out, and so has to be dropped

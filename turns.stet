@@ -24,10 +24,10 @@ internal fn Table.dismiss(edit self, number: Int) uses tasks {
   _ = @graph.abandoned_workers.swap_remove(worker.alarm)
 
   // It may have been given a wake that it never acted on.
-  @graph.has_work.wake_all()
+  @graph.doorbell.ring_for_all()
 }
 
-internal fn Table.work_signal(self) -> tasks.Notify { @graph.has_work }
+internal fn Table.work_signal(self) -> tasks.Notify { @graph.doorbell.signal }
 
 internal fn Table.is_abandoned(self, alarm: tasks.Notify) -> Bool {
   @graph.abandoned_workers.has(alarm)
@@ -47,8 +47,8 @@ internal fn Table.next_turn(edit self, crew: Crew, alarm: tasks.Notify) -> Turn<
     places.leave()
 
     // Another worker has to act on the wake that this one had.
-    @graph.is_wake_pending = false
-    if is_finished { @graph.has_work.wake_all() } else { @graph.wake_a_worker() }
+    @graph.doorbell.end_look(needs_another: not is_finished)
+    if is_finished { @graph.doorbell.ring_for_all() }
     return :rest
   }
 
@@ -63,10 +63,7 @@ internal fn Table.poll(edit self, alarm: tasks.Notify) -> Job<V, E, S>? uses tas
   claim @graph.has_dequeued(old @graph, result)
 
   job = @graph.dequeue(:interrupt(alarm))
-  @graph.is_wake_pending = false
-
-  // Each worker that's woken wakes the next, so a burst of steps doesn't need a wake for each.
-  if not @graph.queue.is_empty() { @graph.wake_a_worker() }
+  @graph.doorbell.end_look(needs_another: not @graph.queue.is_empty())
   job
 }
 
@@ -86,7 +83,7 @@ internal fn Table.finish(
   }
 
   @graph.places(crew).idle += 1
-  if wants_more { @graph.is_wake_pending = true }
+  if wants_more { @graph.doorbell.expect_look() }
   _ = @settle(promise, reply)
   if wants_more { return @next_turn(crew, alarm) else :idle }
   _ = @fire_timers()
@@ -108,12 +105,6 @@ internal fn Table.interrupt(
   if is_wanted { return :stopped }
   _ = @fire_timers()
   :abandoned
-}
-
-fn Graph.wake_a_worker(edit self) {
-  if @is_wake_pending { return }
-  @is_wake_pending = true
-  @has_work.wake_one()
 }
 
 // A step that has been abandoned has no promise, but it can add more work until it returns.
