@@ -6,11 +6,12 @@
 pub module
 
 part slots, settling, combining, abandoning, background, timing
-part workers, slices, turns, places, waiting, stops
+part workers, slices, turns, crews, waiting, stops
 part soundness, progress, rules
 
 import tasks
 import ./core/doorbell { Doorbell }
+import ./core/places { Places }
 import ./core/rings { Ring, Rings, no_node }
 import ./core/tally { Tally }
 import ./core/timers { Timer, Timers }

@@ -20,7 +20,7 @@ fn Table.is_empty(self) -> Bool {
     and @graph.timers.is_empty()
     and @graph.watchers.is_empty()
     and @graph.workers.is_empty()
-    and @graph.crews.all(places => places is none)
+    and @graph.crews.all(state => state is none)
     and @graph.abandoned_workers.is_empty()
     and @graph.announcing.is_empty()
     and @graph.dropping.is_empty()
@@ -581,7 +581,8 @@ test "a worker leaves nothing behind, whether its step is abandoned or interrupt
   alarm = tasks.Notify.new()
   number = table.enlist(crew, alarm)
   future = table.start(:give(1))
-  job = table.poll(alarm) else panic("a step is ready")
+  expect table.take_place(crew) == true
+  some(:run(job)) = table.next_turn(crew, alarm) else panic("a step is ready")
   reply: Reply<Int, Text> = :follow(table.start(:give(2)))
   if each(true, false) {
     table.release(future)

@@ -32,7 +32,7 @@ type Graph<V: Copy + Owned, E: Copy + Owned, S: Copy + Owned> {
   doorbell: Doorbell,
   is_closed: Bool = false,
   // Each call of `work`, at its crew's index. It's a list since it's read before every step.
-  crews: List<Places?> = [],
+  crews: List<CrewState?> = [],
   // Each worker, by a number that no other has had. None has 0, which is a note that isn't set.
   workers: Map<Int, Worker> = Map(),
   last_worker: Int = 0,

@@ -41,8 +41,8 @@ internal fn Table.end_stopped_waits(edit self) uses tasks {
 // Their running steps fail, as they would after a cancel.
 internal fn Table.dismiss_stopped_workers(edit self) uses tasks {
   crews = @graph.crews.filter_map(entry => {
-    places = try entry
-    if places.caller.unit.has_ended() { places.crew } else { none }
+    state = try entry
+    if state.caller.unit.has_ended() { state.crew } else { none }
   })
 
   if crews.is_empty() { return }

@@ -39,12 +39,12 @@ internal fn Table.next_turn(edit self, crew: Crew, alarm: tasks.Notify) -> Turn<
   _ = @fire_timers()
 
   // A step that has gone on after its wait was stopped has to count before another starts.
-  if @graph.places(crew).waiting > 0 { @end_newly_stopped_waits() }
+  if @graph.state_of(crew).places.has_waiting() { @end_newly_stopped_waits() }
 
   is_finished = @graph.is_finished()
-  edit places = @graph.places(crew)
-  if is_finished or places.taken > places.limit {
-    places.leave()
+  edit state = @graph.state_of(crew)
+  if is_finished or state.places.are_overfilled() {
+    state.places.leave_place()
 
     // Another worker has to act on the wake that this one had.
     @graph.doorbell.end_look(needs_another: not is_finished)
@@ -53,9 +53,9 @@ internal fn Table.next_turn(edit self, crew: Crew, alarm: tasks.Notify) -> Turn<
   }
 
   // If this is the only idle worker, another has to look for the step after this one.
-  places.offer()
+  state.offer_place()
   job = try @poll(alarm)
-  @graph.places(crew).idle -= 1
+  @graph.state_of(crew).places.begin_step()
   :run(job)
 }
 
@@ -82,7 +82,7 @@ internal fn Table.finish(
     return :abandoned
   }
 
-  @graph.places(crew).idle += 1
+  @graph.state_of(crew).places.end_step()
   if wants_more { @graph.doorbell.expect_look() }
   _ = @settle(promise, reply)
   if wants_more { return @next_turn(crew, alarm) else :idle }
@@ -98,7 +98,7 @@ internal fn Table.interrupt(
   promise: Promise,
   take reply: Reply<V, E>,
 ) -> Pause uses tasks, Clock.monotonic {
-  @graph.places(crew).idle += 1
+  @graph.state_of(crew).places.end_step()
   is_wanted = @graph.resolve(promise, :failure(:interrupted))
   if take reply is :follow(future) { @release(future) }
   _ = @graph.abandoned_workers.swap_remove(alarm)

@@ -38,7 +38,7 @@ internal fn Table.watch(edit self, future: Future, alarm: tasks.Notify, note: In
   @graph.set_role(link, :watched)
   if not @graph.watchers.has(link) {
     workers = @graph.calling_workers(note)
-    @graph.count_wait(workers, 1)
+    for worker in workers { @graph.begin_wait(worker) }
     @graph.watchers[link] = Watcher { alarm, caller: @graph.note_caller(), workers }
   }
 
@@ -48,7 +48,7 @@ internal fn Table.watch(edit self, future: Future, alarm: tasks.Notify, note: In
 internal fn Table.end_watch(edit self, take future: Future) -> Outcome<V, E>? uses tasks {
   if @graph.watchers.swap_remove(future.link) is some(watcher) {
     watcher.caller.end_wake.cancel()
-    @graph.count_wait(watcher.workers, -1)
+    for worker in watcher.workers { @graph.end_wait(worker) }
   }
 
   @collect(future)
