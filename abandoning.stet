@@ -161,10 +161,7 @@ fn Graph.tell_owner(edit self, take if_abandoned: IfAbandoned<S>) {
   match take if_abandoned {
     :nothing => {}
     :start(cleanup) => @set_role(@start(cleanup).link, :cleanup)
-    :interrupt(alarm) => {
-      @abandoned_workers.add(alarm)
-      alarm.wake_all()
-    }
+    :interrupt(worker) => @staff.abandon_step(worker)
   }
 
   proof did_only(old self, self, [], no_node)

@@ -1,11 +1,25 @@
-// Who works for a table. Each call of `work` has a crew of workers.
+// Who works for a table. Each call of `work` has a crew, and each of its workers is a task.
 
 part of futures
 
-// Names the workers of one call of `work`.
+// All that a table knows of its workers.
+type Staff {
+  // Each is at its crew's index. It's a list since it's read before every step.
+  crews: List<CrewState?> = [],
+  workers: Map<WorkerNumber, WorkerState> = Map(),
+  last_number: WorkerNumber = 0,
+  // The workers whose steps have been abandoned and haven't returned yet.
+  abandoned: Set<WorkerNumber> = Set(),
+  doorbell: Doorbell,
+}
+
+// The table knows a worker only by this. No two have had the same, and none has 0, which is a
+// `TaskNote` that isn't set.
+internal type WorkerNumber = Int
+
+// What a crew's tasks keep, to name it to the table and to wait on outside the lock.
 internal type Crew {
   table: tasks.Notify,
-  // Where the table keeps its `CrewState`.
   index: Size,
   // Spares wait on this, and not on the doorbell, where they'd use up wakes that they can't act on.
   has_room: tasks.Notify,
@@ -13,14 +27,20 @@ internal type Crew {
   is_short: tasks.Notify,
 }
 
+// The same for one worker. Its alarm is woken when its step is abandoned.
+internal type Worker { number: WorkerNumber, crew: Crew, alarm: tasks.Notify }
+
 type CrewState {
   crew: Crew,
   caller: Caller,
   // The workers whose steps the call of `work` is part of, which is usually none.
-  outer: List<Int>,
+  outer: List<WorkerNumber>,
   places: Places,
   is_done: Bool = false,
 }
+
+// `waits` is how many of its step's tasks are in `wait`.
+type WorkerState { worker: Worker, waits: Size = 0 }
 
 // If a place should be filled, this has a spare take it, or more spares hired.
 fn CrewState.offer_place(self) {
@@ -28,59 +48,64 @@ fn CrewState.offer_place(self) {
   if @places.has_spare() { @crew.has_room.wake_one() } else { @crew.is_short.wake_all() }
 }
 
-fn Graph.state_of(self, crew: Crew) -> edit CrewState {
+fn Staff.state_of(self, crew: Crew) -> edit CrewState {
   @crews[crew.index] else panic("a crew outlasts its workers")
 }
 
 // Returns a new crew, which has hired one worker. `note` is the caller's.
 internal fn Table.form_crew(edit self, limit: Size, note: Int) -> Crew uses tasks {
-  index = @graph.crews.find_where(state => state is none) else @graph.crews.size
-  if index == @graph.crews.size { @graph.crews.push(none) }
-  crew = Crew {
-    table: @graph.key,
-    index,
-    has_room: tasks.Notify.new(),
-    is_short: tasks.Notify.new(),
-  }
-
-  outer = @graph.calling_workers(note)
   caller = @graph.note_caller()
-  @graph.crews[index] = CrewState { crew, caller, outer, places: Places.new(limit) }
+  key = @graph.key
+  edit staff = @graph.staff
+  index = staff.crews.find_where(state => state is none) else staff.crews.size
+  if index == staff.crews.size { staff.crews.push(none) }
+  crew = Crew { table: key, index, has_room: tasks.Notify.new(), is_short: tasks.Notify.new() }
+  outer = staff.calling_workers(note)
+  staff.crews[index] = CrewState { crew, caller, outer, places: Places.new(limit) }
   crew
 }
 
 internal fn Table.disband(edit self, crew: Crew) uses tasks {
-  @graph.state_of(crew).caller.end_wake.cancel()
-  @graph.crews[crew.index] = none
+  @graph.staff.state_of(crew).caller.end_wake.cancel()
+  @graph.staff.crews[crew.index] = none
 }
 
 // Returns true if the caller should start `count` more workers, false if the crew is done, and none
 // if it should wait for `is_short`.
 internal fn Table.hire(edit self, crew: Crew, count: Size) -> Bool? {
-  edit state = @graph.state_of(crew)
+  edit state = @graph.staff.state_of(crew)
   if state.is_done { return false }
   if state.places.has_spare() or not state.places.wants_worker() { return none }
   state.places.hire(count)
   true
 }
 
-// Returns true if a spare now has a place, false if the crew is done, and none if it should wait
-// for `has_room`. A crew leaves all at once, so that a step never waits with no one to relieve it.
-internal fn Table.take_place(edit self, crew: Crew) -> Bool? uses tasks, Clock.monotonic {
-  _ = @fire_timers()
-  is_finished = @graph.is_finished()
-  edit state = @graph.state_of(crew)
-  if is_finished and state.places.are_all_free() and not state.is_done {
-    state.is_done = true
-    crew.has_room.wake_all()
-    crew.is_short.wake_all()
-  }
+// Each worker that has been hired calls this as it begins.
+internal fn Table.enlist(edit self, crew: Crew) -> Worker uses tasks {
+  edit staff = @graph.staff
+  staff.last_number += 1
+  worker = Worker { number: staff.last_number, crew, alarm: tasks.Notify.new() }
+  staff.workers[worker.number] = WorkerState { worker }
+  worker
+}
 
-  if state.is_done { return false }
-  if is_finished or not state.places.wants_worker() { return none }
-  state.places.take_place()
-  state.offer_place()
-  true
+internal fn Table.dismiss(edit self, worker: Worker) uses tasks {
+  edit staff = @graph.staff
+  _ = staff.workers.swap_remove(worker.number) else panic("a worker is dismissed once")
+  _ = staff.abandoned.swap_remove(worker.number)
+
+  // It may have been given a wake that it never acted on.
+  staff.doorbell.ring_for_all()
+}
+
+// Has a worker cancel its step.
+fn Staff.abandon_step(edit self, number: WorkerNumber) {
+  @abandoned.add(number)
+  (@workers.get(number) else panic("a worker outlasts its step's promise")).worker.alarm.wake_all()
+}
+
+internal fn Table.is_abandoned(self, worker: Worker) -> Bool {
+  @graph.staff.abandoned.has(worker.number)
 }
 
 // A number that each task has for each table. It's 0 until it's set, and the tasks and `isolated`
@@ -96,30 +121,28 @@ pub port TaskNote {
 
 internal fn Table.key(self) -> tasks.Notify { @graph.key }
 
-// Returns the number of the worker of each step that a task with this note is part of. There's more
-// than one only if a step calls `work` on its own table.
-fn Graph.calling_workers(self, note: Int) -> List<Int> {
-  worker = @workers.get(note) else return []
-  @state_of(worker.crew).outer + [note]
+// Returns the worker of each step that a task with this note is part of. There's more than one only
+// if a step calls `work` on its own table.
+fn Staff.calling_workers(self, note: Int) -> List<WorkerNumber> {
+  state = @workers.get(note) else return []
+  @state_of(state.worker.crew).outer + [note]
 }
 
 // A step gives up its place when the first of its tasks begins to wait.
-fn Graph.begin_wait(edit self, number: Int) {
-  edit worker = @workers.get(number) else return
-  worker.waits += 1
-  if worker.waits > 1 { return }
-  crew = worker.crew
-
-  edit state = @state_of(crew)
-  state.places.begin_wait()
-  state.offer_place()
+fn Staff.begin_wait(edit self, number: WorkerNumber) {
+  edit state = @workers.get(number) else return
+  state.waits += 1
+  if state.waits > 1 { return }
+  crew = state.worker.crew
+  @state_of(crew).places.begin_wait()
+  @state_of(crew).offer_place()
 }
 
 // If the wait was stopped, its worker may have gone.
-fn Graph.end_wait(edit self, number: Int) {
-  edit worker = @workers.get(number) else return
-  worker.waits -= 1
-  if worker.waits > 0 { return }
-  crew = worker.crew
+fn Staff.end_wait(edit self, number: WorkerNumber) {
+  edit state = @workers.get(number) else return
+  state.waits -= 1
+  if state.waits > 0 { return }
+  crew = state.worker.crew
   @state_of(crew).places.end_wait()
 }

@@ -316,7 +316,7 @@ pub fn Table.close(edit self) uses tasks {
   claim @graph.is_closed and @graph.follows_from(old @graph)
 
   @graph.is_closed = true
-  @graph.doorbell.ring()
+  @graph.staff.doorbell.ring()
 }
 
 // The number of futures that the table holds now.

@@ -19,9 +19,9 @@ fn Table.is_empty(self) -> Bool {
     and @graph.open_promises == 0
     and @graph.timers.is_empty()
     and @graph.watchers.is_empty()
-    and @graph.workers.is_empty()
-    and @graph.crews.all(state => state is none)
-    and @graph.abandoned_workers.is_empty()
+    and @graph.staff.workers.is_empty()
+    and @graph.staff.crews.all(state => state is none)
+    and @graph.staff.abandoned.is_empty()
     and @graph.announcing.is_empty()
     and @graph.dropping.is_empty()
 }
@@ -578,23 +578,22 @@ test "a wait leaves nothing behind, whether or not its future settles" {
 test "a worker leaves nothing behind, whether its step is abandoned or interrupted" {
   var table = Numbers.new()
   crew = table.form_crew(1, 0)
-  alarm = tasks.Notify.new()
-  number = table.enlist(crew, alarm)
+  worker = table.enlist(crew)
   future = table.start(:give(1))
   expect table.take_place(crew) == true
-  some(:run(job)) = table.next_turn(crew, alarm) else panic("a step is ready")
+  some(:run(job)) = table.next_turn(worker) else panic("a step is ready")
   reply: Reply<Int, Text> = :follow(table.start(:give(2)))
   if each(true, false) {
     table.release(future)
-    expect table.is_abandoned(alarm)
-      and table.finish(crew, alarm, job.promise, reply, true) is :abandoned
+    expect table.is_abandoned(worker)
+      and table.finish(worker, job.promise, reply, true) is :abandoned
   } else {
-    expect table.interrupt(crew, alarm, job.promise, reply) == :stopped
+    expect table.interrupt(worker, job.promise, reply) == :stopped
     expect table.collect(future) == :failure(:interrupted)
   }
 
-  expect not table.is_abandoned(alarm)
-  table.dismiss(number)
+  expect not table.is_abandoned(worker)
+  table.dismiss(worker)
   table.disband(crew)
   expect table.is_empty()
 }

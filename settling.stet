@@ -504,7 +504,7 @@ fn Graph.enqueue(edit self, slot: u32, take step: S, inputs: Inputs) {
   @notes = proof_only(@notes.with_place(first, :first))
   proof recount(old @links, @links, entry)
   proof is_still_well_linked(self)
-  @doorbell.ring()
+  @staff.doorbell.ring()
 }
 
 fn Graph.dequeue(edit self, take if_abandoned: IfAbandoned<S>) -> Job<V, E, S>? {

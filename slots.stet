@@ -29,15 +29,8 @@ type Graph<V: Copy + Owned, E: Copy + Owned, S: Copy + Owned> {
   detached_numbers: List<Int> = [],
   // The promises that are still wanted, including those of running steps.
   open_promises: Size = 0,
-  doorbell: Doorbell,
   is_closed: Bool = false,
-  // Each call of `work`, at its crew's index. It's a list since it's read before every step.
-  crews: List<CrewState?> = [],
-  // Each worker, by a number that no other has had. None has 0, which is a note that isn't set.
-  workers: Map<Int, Worker> = Map(),
-  last_worker: Int = 0,
-  // The alarm of each worker whose step has been abandoned and hasn't returned yet.
-  abandoned_workers: Set<tasks.Notify> = Set(),
+  staff: Staff,
   // Each task that's in `wait`, by its handle's link.
   watchers: Map<u32, Watcher> = Map(),
   // This is woken when a crew or a watcher has been stopped.
@@ -56,7 +49,7 @@ fn Graph.new() -> Graph<V, E, S> {
 
   Graph {
     key: tasks.Notify.new(),
-    doorbell: Doorbell.new(),
+    staff: Staff { doorbell: Doorbell.new() },
     has_stop: tasks.Notify.new(),
     has_sooner_timer: tasks.Notify.new(),
     links: Rings.new(),
@@ -96,8 +89,8 @@ type State<V: Copy + Owned, E: Copy + Owned, S: Copy + Owned> =
   // The outcome has been moved out through the slot's last link, which is about to be dropped.
   | drained
 
-// How a promise's owner is told: by a cleanup step, or by the alarm of the worker that has it.
-type IfAbandoned<S: Copy + Owned> = nothing | start(S) | interrupt(tasks.Notify)
+// How a promise's owner is told: by a cleanup step, or by interrupting the worker that has it.
+type IfAbandoned<S: Copy + Owned> = nothing | start(S) | interrupt(WorkerNumber)
 
 // Which outcomes a continuation runs for.
 type Trigger = success | failure | either
@@ -312,7 +305,7 @@ fn Graph.use_promise(edit self, promise: Promise) -> Bool {
 
 fn Graph.end_promise(edit self) {
   @open_promises -= 1
-  if @is_finished() { @doorbell.ring() }
+  if @is_finished() { @staff.doorbell.ring() }
 }
 
 // Returns the outcome that a link leads to. The last link moves it out, and so has to be dropped

@@ -40,23 +40,22 @@ internal fn Table.end_stopped_waits(edit self) uses tasks {
 
 // Their running steps fail, as they would after a cancel.
 internal fn Table.dismiss_stopped_workers(edit self) uses tasks {
-  crews = @graph.crews.filter_map(entry => {
+  crews = @graph.staff.crews.filter_map(entry => {
     state = try entry
     if state.caller.unit.has_ended() { state.crew } else { none }
   })
 
   if crews.is_empty() { return }
 
-  workers = @graph.workers.filter((_, worker) => crews.has(worker.crew))
-  stopped = Set.of(workers.map((_, worker) => worker.alarm))
+  workers = @graph.staff.workers.filter((_, state) => crews.has(state.worker.crew))
   for slot in 0..@graph.slots.size {
-    if @graph.slots[slot].state is :promised(serial, :interrupt(alarm)) and stopped.has(alarm) {
+    if @graph.slots[slot].state is :promised(serial, :interrupt(number)) and workers.has(number) {
       promise = Promise { table: @graph.key, slot: u32(slot), serial }
       _ = @graph.resolve(promise, :failure(:interrupted))
     }
   }
 
   // This comes last, since failing one worker's step may abandon another's.
-  for number, _ in workers { @dismiss(number) }
+  for _, state in workers { @dismiss(state.worker) }
   for crew in crews { @disband(crew) }
 }

@@ -84,7 +84,7 @@ fn Graph.set_timer(edit self, due: MonotonicTime, slot: u32) -> Timer {
 
 fn Graph.remove_timer(edit self, timer: Timer) {
   @timers.remove(timer)
-  if @is_finished() { @doorbell.ring() }
+  if @is_finished() { @staff.doorbell.ring() }
 }
 
 // Each call of `work` runs this until it's canceled, in a task that has no place to give up. They

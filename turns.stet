@@ -5,65 +5,58 @@ part of futures
 // What a worker does next. One that's told to rest has left its place.
 internal type Turn<V, E, S> = run(Job<V, E, S>) | idle | give_way | abandoned | rest
 
-type Worker {
-  crew: Crew,
-  alarm: tasks.Notify,
-  // How many of its step's tasks are in `wait`.
-  waits: Size = 0,
-}
+internal fn Table.work_signal(self) -> tasks.Notify { @graph.staff.doorbell.signal }
 
-// Returns a new worker's number.
-internal fn Table.enlist(edit self, crew: Crew, alarm: tasks.Notify) -> Int {
-  @graph.last_worker += 1
-  @graph.workers[@graph.last_worker] = Worker { crew, alarm }
-  @graph.last_worker
-}
+// Returns true if a spare now has a place, false if the crew is done, and none if it should wait
+// for `has_room`. A crew leaves all at once, so that a step never waits with no one to relieve it.
+internal fn Table.take_place(edit self, crew: Crew) -> Bool? uses tasks, Clock.monotonic {
+  _ = @fire_timers()
+  is_finished = @graph.is_finished()
+  edit state = @graph.staff.state_of(crew)
+  if is_finished and state.places.are_all_free() and not state.is_done {
+    state.is_done = true
+    crew.has_room.wake_all()
+    crew.is_short.wake_all()
+  }
 
-internal fn Table.dismiss(edit self, number: Int) uses tasks {
-  worker = @graph.workers.swap_remove(number) else panic("a worker is dismissed once")
-  _ = @graph.abandoned_workers.swap_remove(worker.alarm)
-
-  // It may have been given a wake that it never acted on.
-  @graph.doorbell.ring_for_all()
-}
-
-internal fn Table.work_signal(self) -> tasks.Notify { @graph.doorbell.signal }
-
-internal fn Table.is_abandoned(self, alarm: tasks.Notify) -> Bool {
-  @graph.abandoned_workers.has(alarm)
+  if state.is_done { return false }
+  if is_finished or not state.places.wants_worker() { return none }
+  state.places.take_place()
+  state.offer_place()
+  true
 }
 
 // Returns none if the worker should wait for a wake.
-internal fn Table.next_turn(edit self, crew: Crew, alarm: tasks.Notify) -> Turn<V, E, S>?
+internal fn Table.next_turn(edit self, worker: Worker) -> Turn<V, E, S>?
     uses tasks, Clock.monotonic {
   _ = @fire_timers()
 
   // A step that has gone on after its wait was stopped has to count before another starts.
-  if @graph.state_of(crew).places.has_waiting() { @end_newly_stopped_waits() }
+  if @graph.staff.state_of(worker.crew).places.has_waiting() { @end_newly_stopped_waits() }
 
   is_finished = @graph.is_finished()
-  edit state = @graph.state_of(crew)
+  edit state = @graph.staff.state_of(worker.crew)
   if is_finished or state.places.are_overfilled() {
     state.places.leave_place()
 
     // Another worker has to act on the wake that this one had.
-    @graph.doorbell.end_look(needs_another: not is_finished)
-    if is_finished { @graph.doorbell.ring_for_all() }
+    @graph.staff.doorbell.end_look(needs_another: not is_finished)
+    if is_finished { @graph.staff.doorbell.ring_for_all() }
     return :rest
   }
 
   // If this is the only idle worker, another has to look for the step after this one.
   state.offer_place()
-  job = try @poll(alarm)
-  @graph.state_of(crew).places.begin_step()
+  job = try @poll(worker)
+  @graph.staff.state_of(worker.crew).places.begin_step()
   :run(job)
 }
 
-internal fn Table.poll(edit self, alarm: tasks.Notify) -> Job<V, E, S>? uses tasks {
+internal fn Table.poll(edit self, worker: Worker) -> Job<V, E, S>? uses tasks {
   claim @graph.has_dequeued(old @graph, result)
 
-  job = @graph.dequeue(:interrupt(alarm))
-  @graph.doorbell.end_look(needs_another: not @graph.queue.is_empty())
+  job = @graph.dequeue(:interrupt(worker.number))
+  @graph.staff.doorbell.end_look(needs_another: not @graph.queue.is_empty())
   job
 }
 
@@ -71,21 +64,20 @@ internal fn Table.poll(edit self, alarm: tasks.Notify) -> Job<V, E, S>? uses tas
 // and nobody is woken for that one, so a chain stays on one thread.
 internal fn Table.finish(
   edit self,
-  crew: Crew,
-  alarm: tasks.Notify,
+  worker: Worker,
   promise: Promise,
   take reply: Reply<V, E>,
   wants_more: Bool,
 ) -> Turn<V, E, S> uses tasks, Clock.monotonic {
   if not @is_wanted(promise) {
-    _ = @interrupt(crew, alarm, promise, reply)
+    _ = @interrupt(worker, promise, reply)
     return :abandoned
   }
 
-  @graph.state_of(crew).places.end_step()
-  if wants_more { @graph.doorbell.expect_look() }
+  @graph.staff.state_of(worker.crew).places.end_step()
+  if wants_more { @graph.staff.doorbell.expect_look() }
   _ = @settle(promise, reply)
-  if wants_more { return @next_turn(crew, alarm) else :idle }
+  if wants_more { return @next_turn(worker) else :idle }
   _ = @fire_timers()
   :idle
 }
@@ -93,15 +85,14 @@ internal fn Table.finish(
 // Drops the reply of a step that was canceled, since it may have done only part of its work.
 internal fn Table.interrupt(
   edit self,
-  crew: Crew,
-  alarm: tasks.Notify,
+  worker: Worker,
   promise: Promise,
   take reply: Reply<V, E>,
 ) -> Pause uses tasks, Clock.monotonic {
-  @graph.state_of(crew).places.end_step()
+  @graph.staff.state_of(worker.crew).places.end_step()
   is_wanted = @graph.resolve(promise, :failure(:interrupted))
   if take reply is :follow(future) { @release(future) }
-  _ = @graph.abandoned_workers.swap_remove(alarm)
+  _ = @graph.staff.abandoned.swap_remove(worker.number)
   if is_wanted { return :stopped }
   _ = @fire_timers()
   :abandoned
@@ -113,5 +104,5 @@ fn Graph.is_finished(self) -> Bool {
     and @open_promises == 0
     and @queue.is_empty()
     and @timers.is_empty()
-    and @abandoned_workers.is_empty()
+    and @staff.abandoned.is_empty()
 }

@@ -25,7 +25,7 @@ pub fn wait<V: Copy + Owned, E: Copy + Owned, S: Copy + Owned>(
 }
 
 // `workers` has those whose steps are in `wait` because this task is.
-type Watcher { alarm: tasks.Notify, caller: Caller, workers: List<Int> }
+type Watcher { alarm: tasks.Notify, caller: Caller, workers: List<WorkerNumber> }
 
 // Returns true if the future has settled, and otherwise has `alarm` woken when it does.
 internal fn Table.watch(edit self, future: Future, alarm: tasks.Notify, note: Int) -> Bool
@@ -37,8 +37,8 @@ internal fn Table.watch(edit self, future: Future, alarm: tasks.Notify, note: In
   if @graph.has_settled(link) { return true }
   @graph.set_role(link, :watched)
   if not @graph.watchers.has(link) {
-    workers = @graph.calling_workers(note)
-    for worker in workers { @graph.begin_wait(worker) }
+    workers = @graph.staff.calling_workers(note)
+    for worker in workers { @graph.staff.begin_wait(worker) }
     @graph.watchers[link] = Watcher { alarm, caller: @graph.note_caller(), workers }
   }
 
@@ -48,7 +48,7 @@ internal fn Table.watch(edit self, future: Future, alarm: tasks.Notify, note: In
 internal fn Table.end_watch(edit self, take future: Future) -> Outcome<V, E>? uses tasks {
   if @graph.watchers.swap_remove(future.link) is some(watcher) {
     watcher.caller.end_wake.cancel()
-    for worker in watcher.workers { @graph.end_wait(worker) }
+    for worker in watcher.workers { @graph.staff.end_wait(worker) }
   }
 
   @collect(future)

@@ -57,20 +57,21 @@ fn run_worker<V: Copy + Owned, E: Copy + Owned, S: Copy + Owned>(
   crew: Crew,
   perform: concurrent fn(take S, take Input<V, E>) -> Reply<V, E>,
 ) {
-  alarm = tasks.Notify.new()
-  number = table.enlist(crew, alarm)
+  worker = table.enlist(crew)
 
   // This task ends with the worker, so the note needn't be put back.
-  TaskNote.set(crew.table, number)
+  TaskNote.set(crew.table, worker.number)
   while crew.has_room.wait_for_item(() => table.take_place(crew)) is :ok(true) {
     // `tasks.cancel_on_wake` would be cheaper, but a stray wake would cancel a wanted step.
     while tasks.cancel_when(
-      () => without_siblings(() => run_jobs(table, crew, alarm, perform)),
-      () => { _ = alarm.wait_until(() => table.is_abandoned(alarm)) },
+      () => without_siblings(() => run_jobs(table, worker, perform)),
+      () => {
+        _ = worker.alarm.wait_until(() => table.is_abandoned(worker))
+      },
     ) == :abandoned {}
   }
 
-  table.dismiss(number)
+  table.dismiss(worker)
 }
 
 // Runs `f` in this task, in a group whose only other task ends at once. So `tasks.cancel_siblings`
@@ -86,8 +87,7 @@ type Pause = abandoned | stopped
 // was abandoned, so that the cancel can't reach the next one.
 fn run_jobs<V: Copy + Owned, E: Copy + Owned, S: Copy + Owned>(
   table: port Table<V, E, S>,
-  crew: Crew,
-  alarm: tasks.Notify,
+  worker: Worker,
   perform: concurrent fn(take S, take Input<V, E>) -> Reply<V, E>,
 ) -> Pause {
   has_work = table.work_signal()
@@ -98,11 +98,7 @@ fn run_jobs<V: Copy + Owned, E: Copy + Owned, S: Copy + Owned>(
       :abandoned => return :abandoned
       :idle => {
         :ok(next) = has_work.wait_for_item(() => {
-          if Slices.is_over(Clock.monotonic()) {
-            some(:give_way)
-          } else {
-            table.next_turn(crew, alarm)
-          }
+          if Slices.is_over(Clock.monotonic()) { some(:give_way) } else { table.next_turn(worker) }
         }) else return :stopped
 
         turn = next
@@ -116,10 +112,10 @@ fn run_jobs<V: Copy + Owned, E: Copy + Owned, S: Copy + Owned>(
       :run(Job { step, input, promise }) => {
         Slices.count_step()
         reply = perform(step, input)
-        if tasks.is_canceled() { return table.interrupt(crew, alarm, promise, reply) }
+        if tasks.is_canceled() { return table.interrupt(worker, promise, reply) }
 
         // It never yields with a job in hand, which another thread could be running.
-        turn = table.finish(crew, alarm, promise, reply, not Slices.is_over(Clock.monotonic()))
+        turn = table.finish(worker, promise, reply, not Slices.is_over(Clock.monotonic()))
       }
     }
   }
