@@ -588,7 +588,7 @@ test "a worker leaves nothing behind, whether its step is abandoned or interrupt
     expect table.is_abandoned(worker)
       and table.finish(worker, job.promise, reply, true) is :abandoned
   } else {
-    expect table.interrupt(worker, job.promise, reply) == :stopped
+    expect table.interrupt(worker, job.promise, reply) is :rest
     expect table.collect(future) == :failure(:interrupted)
   }
 

@@ -10,7 +10,7 @@ const steps_per_slice = 4096
 
 shared port Slices = TimeSlice { is_over, count_step, current, start_after }
 
-type TimeSlice { number: Int = 0, start: MonotonicTime, steps: Int = 0 }
+type TimeSlice { serial: Int = 0, start: MonotonicTime, steps: Int = 0 }
 
 // Each slice has room for one step, however fast the clock goes.
 fn TimeSlice.is_over(self, now: MonotonicTime) -> Bool {
@@ -19,9 +19,9 @@ fn TimeSlice.is_over(self, now: MonotonicTime) -> Bool {
 
 fn TimeSlice.count_step(edit self) { @steps += 1 }
 
-fn TimeSlice.current(self) -> Int { @number }
+fn TimeSlice.current(self) -> Int { @serial }
 
 // Of the workers that gave way when a slice ended, only the first to come back starts the next.
 fn TimeSlice.start_after(edit self, ended: Int, now: MonotonicTime) {
-  if ended == @number { self = TimeSlice { number: ended + 1, start: now } }
+  if ended == @serial { self = TimeSlice { serial: ended + 1, start: now } }
 }

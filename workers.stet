@@ -1,5 +1,6 @@
 // The loop that runs steps. Each call of `work` has a crew of workers, which are tasks on the
-// calling thread, so a step that waits holds up a task and not a thread.
+// calling thread, so a step that waits holds up a task and not a thread. turns.stet has the table's
+// side of the loop.
 
 part of futures
 
@@ -68,7 +69,7 @@ fn run_worker<V: Copy + Owned, E: Copy + Owned, S: Copy + Owned>(
       () => {
         _ = worker.alarm.wait_until(() => table.is_abandoned(worker))
       },
-    ) == :abandoned {}
+    ) is :abandoned {}
   }
 
   table.dismiss(worker)
@@ -77,45 +78,46 @@ fn run_worker<V: Copy + Owned, E: Copy + Owned, S: Copy + Owned>(
 // Runs `f` in this task, in a group whose only other task ends at once. So `tasks.cancel_siblings`
 // in `f` reaches nothing, and a cancel from outside still reaches `f`. A task of its own would do
 // as well, but would cost each step that waits another stack.
-fn without_siblings(f: fn() -> Pause) -> Pause {
+fn without_siblings<R: Owned>(f: fn() -> R) -> R {
   tasks.all(f, () => {}).0
 }
 
-type Pause = abandoned | stopped
-
-// Runs steps until the worker leaves its place or is canceled. It also returns after a step that
-// was abandoned, so that the cancel can't reach the next one.
+// Takes turns until one is `:rest` or `:abandoned`, and returns that. After an abandoned step it's
+// called anew, so that the cancel can't reach the next one.
 fn run_jobs<V: Copy + Owned, E: Copy + Owned, S: Copy + Owned>(
   table: port Table<V, E, S>,
   worker: Worker,
   perform: concurrent fn(take S, take Input<V, E>) -> Reply<V, E>,
-) -> Pause {
+) -> Turn<V, E, S> {
   has_work = table.work_signal()
   var turn = Turn<V, E, S>.idle
   loop {
     match take turn {
-      :rest => return :stopped
+      :rest => return :rest
       :abandoned => return :abandoned
       :idle => {
         :ok(next) = has_work.wait_for_item(() => {
           if Slices.is_over(Clock.monotonic()) { some(:give_way) } else { table.next_turn(worker) }
-        }) else return :stopped
+        }) else return :rest
 
         turn = next
       }
       :give_way => {
-        number = Slices.current()
+        slice = Slices.current()
         _ = tasks.sleep(0s)
-        Slices.start_after(number, Clock.monotonic())
+        Slices.start_after(slice, Clock.monotonic())
         turn = :idle
       }
       :run(Job { step, input, promise }) => {
         Slices.count_step()
         reply = perform(step, input)
-        if tasks.is_canceled() { return table.interrupt(worker, promise, reply) }
-
-        // It never yields with a job in hand, which another thread could be running.
-        turn = table.finish(worker, promise, reply, not Slices.is_over(Clock.monotonic()))
+        turn = if tasks.is_canceled() {
+          table.interrupt(worker, promise, reply)
+        } else {
+          // It never yields with a job in hand, which another thread could be running.
+          wants_more = not Slices.is_over(Clock.monotonic())
+          table.finish(worker, promise, reply, wants_more)
+        }
       }
     }
   }
