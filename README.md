@@ -250,17 +250,17 @@ The proofs stop here:
 Most of the claims are on the table's methods in futures.stet, and in rules.stet and proved.stet. What's done with an input's outcome is claimed of `tell` and the functions below it. When a detached handle may go is claimed of `let_go`, and when a timer may fire, of `fire`. soundness.stet and progress.stet define their terms. To read the code without its proofs, run `stet doc FILE --code`. Proving it all from scratch takes about ten minutes, which a program that imports the package doesn't pay.
 
 **Only tested:**
-- The order in which steps are handed out, including those of pauses, a combinator's values, and cleanup steps. These and the rules above are compared with a slow model on generated calls (tests/agreement.tests). Where one call settles more inputs than a quorum wants, any of them may be chosen.
-- Waking the workers, canceling and interrupting steps, closing, and `wait`, with races in many simulated orders (tests/workers.tests) and on real threads (test/races.stet).
-- On generated workloads, when `work` returns and what's left after a deadline, a cancel or a panic (tests/endings.tests), and the workers' time slice (tests/slices.tests).
-- That a step in `wait` never keeps a queued one from starting, and that none starts while `max_steps` count, by examples (tests/places.tests), on generated loads (tests/loads.tests) and on real threads (test/waits.stet).
-- That a step that cancels its siblings harms nothing, and is canceled just when it's abandoned, by examples and on generated steps (tests/siblings.tests), and on real threads (test/races.stet).
-- That steps start on time under any limit, and that unused places cost nothing, against a plain schedule (tests/limits.tests) and in the built program (test/memory.stet).
-- That workers fire timers on time whatever their steps are doing, notice a sooner one, and stay for just those that are wanted, by examples (tests/timers.tests), on generated loads (tests/deadlines.tests) and on real threads (test/races.stet).
-- What `stop_background` does to workers, running steps and cleanups, by examples (tests/background.tests), on generated work that several threads stop at once (tests/shutdowns.tests), on generated steps that hold or wait for their work (tests/letting_go.tests) and on real threads (test/races.stet). Its count is compared with the slow model.
-- That stopping one call of `work` leaves the steps of the others alone (tests/workers.tests and tests/endings.tests).
+- The order in which steps are handed out, including those of pauses, a combinator's values, and cleanup steps. These and the rules above are compared with a slow model on generated calls (tests/model/agreement.tests). Where one call settles more inputs than a quorum wants, any of them may be chosen.
+- Waking the workers, canceling and interrupting steps, closing, and `wait`, with races in many simulated orders (tests/workers/examples.tests) and on real threads (test/races.stet).
+- On generated workloads, when `work` returns and what's left after a deadline, a cancel or a panic (tests/workers/endings.tests), and the workers' time slice (tests/workers/slices.tests).
+- That a step in `wait` never keeps a queued one from starting, and that none starts while `max_steps` count, by examples (tests/max_steps/examples.tests), on generated loads (tests/max_steps/loads.tests) and on real threads (test/waits.stet).
+- That a step that cancels its siblings harms nothing, and is canceled just when it's abandoned, by examples and on generated steps (tests/workers/siblings.tests), and on real threads (test/races.stet).
+- That steps start on time under any limit, and that unused places cost nothing, against a plain schedule (tests/max_steps/schedule.tests) and in the built program (test/memory.stet).
+- That workers fire timers on time whatever their steps are doing, notice a sooner one, and stay for just those that are wanted, by examples (tests/timers/examples.tests), on generated loads (tests/timers/loads.tests) and on real threads (test/races.stet).
+- What `stop_background` does to workers, running steps and cleanups, by examples (tests/stop_background/examples.tests), on generated work that several threads stop at once (tests/stop_background/loads.tests), on generated steps that hold or wait for their work (tests/stop_background/held_work.tests) and on real threads (test/races.stet). Its count is compared with the slow model.
+- That stopping one call of `work` leaves the steps of the others alone (tests/workers/examples.tests and tests/workers/endings.tests).
 - That nothing is left of a wait, a crew of workers or a worker's alarm (futures.tests).
-- That the shutdown above answers every request, runs every cleanup that fits, and ends despite leftover work, by examples and on generated requests (tests/graceful.tests), and on real threads (test/grant.sh).
+- That the shutdown above answers every request, runs every cleanup that fits, and ends despite leftover work, by examples and on generated requests (tests/shutdown.tests), and on real threads (test/grant.sh).
 - Chains, loops and combinators of a million steps, a million timers, and stopping a million futures, for their answers, their stack and their slots (test/million.stet).
 
 **Refused by the compiler:** using a handle twice and copying a table (test/misuse.sh), and leaving out the note. test/grant.sh checks that, and runs the examples here in a fresh project that grants only tasks and the clock.

@@ -1,7 +1,7 @@
 import sim
 import tasks
-import ./tests/clocks { ManualClock }
-import ./tests/notes
+import ./tests/support/clocks { ManualClock }
+import ./tests/support/notes
 
 type Step = give(Int) | add(Int) | refuse(Text) | count_down(Int) | digits
 type Numbers = Table<Int, Text, Step>
@@ -600,8 +600,8 @@ test "a worker leaves nothing behind, whether its step is abandoned or interrupt
 
 locked port Futures = Numbers
 
-// tests/workers.tests has the harm that this prevents, and passes either way. That's because
-// `wait_for_item` wakes one other task when it's canceled, though it doesn't promise to.
+// tests/workers/examples.tests has the harm that this prevents, and passes either way. That's
+// because `wait_for_item` wakes one other task when it's canceled, though it doesn't promise to.
 test "a call of work that's canceled wakes all the other workers"
     with Futures = Numbers.new(), TaskNote = notes.Notes {} {
   (endings, _) = tasks.all(

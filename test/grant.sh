@@ -51,7 +51,7 @@ canceled the workers that remained"
 shutdown() { sed -n '/^fn run_and_shut_down/,/^}/p'; }
 example 3 | shutdown > shown
 [ -s shown ]
-shutdown < "$package/tests/graceful.tests" | diff shown -
+shutdown < "$package/tests/shutdown.tests" | diff shown -
 
 # This keeps the example's imports, types and note.
 { example 1 | sed '/^fn perform/,$d'; cat <<'END'; } | expect 256

@@ -3,7 +3,7 @@
 import futures { Table }
 import runtime
 import tasks
-import /tests/notes { Notes }
+import /tests/support/notes { Notes }
 
 locked port Futures = Table<Int, Text, Int>
 

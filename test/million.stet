@@ -5,7 +5,7 @@ import cores
 import futures { Future, Input, Reply, Table }
 import runtime
 import tasks
-import /tests/notes { Notes }
+import /tests/support/notes { Notes }
 
 const million = 1_000_000
 

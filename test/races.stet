@@ -5,7 +5,7 @@
 import cores
 import futures { Input, Reply, Table }
 import tasks
-import /tests/notes { Notes }
+import /tests/support/notes { Notes }
 
 const callers = 20
 const rounds = 1000

@@ -4,7 +4,7 @@
 import cores
 import futures { Future, Input, Reply, Table }
 import tasks
-import /tests/notes { Notes }
+import /tests/support/notes { Notes }
 
 const many = 100_000
 

@@ -4,7 +4,7 @@ import cores
 import futures { Future, Input, Outcome, Reply, Table }
 import sim
 import tasks
-import ./notes { Notes }
+import /tests/support/notes { Notes }
 
 type Step =
   | give(Int)

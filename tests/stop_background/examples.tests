@@ -4,7 +4,7 @@ import cores
 import futures { Input, Reply, Table }
 import sim
 import tasks
-import ./notes { Notes }
+import /tests/support/notes { Notes }
 
 type Step =
   | give(Int)

@@ -4,7 +4,7 @@ import cores
 import futures { Future, Promise, Reply, Table }
 import sim
 import tasks
-import ./notes { Notes }
+import /tests/support/notes { Notes }
 
 // What a step does with the future that it has made. One that lingers holds it for this many
 // milliseconds after the stop, and then follows it.

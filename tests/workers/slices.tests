@@ -3,7 +3,7 @@
 import futures { Reply, Table }
 import sim
 import tasks
-import ./notes { Notes }
+import /tests/support/notes { Notes }
 
 // An endless loop, whose every round computes for this long and never waits.
 type Micros = Int where 100 <= it <= 1000

@@ -2,7 +2,7 @@
 
 import futures { Failure, Future, Input, Promise, Reply, Table }
 import random
-import ./clocks { ManualClock }
+import /tests/support/clocks { ManualClock }
 import ./model { Candidate, Combinator, Kind, Model }
 
 with Clock = ManualClock {}

@@ -4,7 +4,7 @@ import cores
 import futures { Future, Reply, Table }
 import sim
 import tasks
-import ./notes { Notes }
+import /tests/support/notes { Notes }
 
 // No chore ends by itself. Each u8 is a time in milliseconds.
 type Chore =

@@ -3,7 +3,7 @@
 import futures { Future, Reply, Table }
 import sim
 import tasks
-import ./notes { Notes }
+import /tests/support/notes { Notes }
 
 // A nap replies with how long after `start` it ended, in milliseconds.
 type Step = give(Int) | nap(Duration, MonotonicTime)

@@ -4,7 +4,7 @@ import cores
 import futures { Input, Reply, Table }
 import sim
 import tasks
-import ./notes { Notes }
+import /tests/support/notes { Notes }
 
 // A step takes `time` unless it's canceled, and then `wind_down` in any case. Its caller waits for
 // as long as `patience`. All are in milliseconds.

@@ -5,7 +5,7 @@ import cores
 import futures { Outcome, Reply, Table }
 import sim
 import tasks
-import ./notes { Notes }
+import /tests/support/notes { Notes }
 
 // A step that begins after `pause` and then takes `time`, under `limit`. All are in seconds,
 // since the simulator's clock moves by a millisecond for every few thousand calls or turns.

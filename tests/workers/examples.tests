@@ -1,8 +1,10 @@
+// How workers run, cancel and interrupt steps, when they return, and what `wait` gives.
+
 import cores
 import futures { Future, Input, Reply, Table }
 import sim
 import tasks
-import ./notes { Notes }
+import /tests/support/notes { Notes }
 
 type Step = give(Int) | add(Int) | slow(Duration, Int) | spin | wait_for_slow(Int)
 

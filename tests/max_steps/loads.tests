@@ -4,7 +4,7 @@
 import futures { Future, Reply, Table }
 import sim
 import tasks
-import ./notes { Notes }
+import /tests/support/notes { Notes }
 
 type Ticks = Int where 0 <= it <= 5
 type Limit = Int where 1 <= it <= 3

@@ -4,7 +4,7 @@ import cores
 import futures { Reply, Table }
 import sim
 import tasks
-import ./notes { Notes }
+import /tests/support/notes { Notes }
 
 const grace_period = 1s
 
