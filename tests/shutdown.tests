@@ -4,6 +4,8 @@ import cores
 import futures { Reply, Table }
 import sim
 import tasks
+import /tests/support/clocks { Stopwatch, Watch, ms, now, start_clock }
+import /tests/support/history { History }
 import /tests/support/notes { Notes }
 
 const grace_period = 1s
@@ -12,25 +14,11 @@ type Step = refresh | poll | relaunch | nap(Duration) | deep_sleep | give(Int) |
 
 locked port Futures = Table<Int, Text, Step>
 
-// `tidied` has the times at which each cleanup began and ended, unless it was cut short.
-type History { start: MonotonicTime? = none, tidied: List<(Int, Int)> = [] }
+// It has the times at which each cleanup began and ended, unless it was cut short.
+locked port Events = History<(Int, Int)> { add, all }
 
-// The first call starts the clock.
-fn History.ms_at(edit self, now: MonotonicTime) -> Int {
-  start = @start else now
-  @start = start
-  (now - start).ms()
-}
-
-fn History.add(edit self, began: Int, ended: Int) { @tidied.push((began, ended)) }
-fn History.all(self) -> List<(Int, Int)> { @tidied }
-
-locked port Events = History { ms_at, add, all }
-
-with futures.TaskNote = Notes {}
-with Futures = Table<Int, Text, Step>.new(), Events = History {}
-
-fn now() -> Int { Events.ms_at(Clock.monotonic()) }
+with futures.TaskNote = Notes {}, Stopwatch = Watch {}
+with Futures = Table<Int, Text, Step>.new(), Events = History<(Int, Int)> {}
 
 fn perform(step: Step) -> Reply<Int, Text> {
   match step {
@@ -49,7 +37,7 @@ fn perform(step: Step) -> Reply<Int, Text> {
     :give(n) => :value(n)
     :tidy(time) => {
       began = now()
-      if tasks.sleep(time) == :woke { Events.add(began, now()) }
+      if tasks.sleep(time) == :woke { Events.add((began, now())) }
       :value(0)
     }
   }
@@ -74,8 +62,7 @@ fn run_and_shut_down(run_workers: fn(), take_requests: concurrent fn()) {
 
 // Begins to shut down at `time`, and returns when the last of the workers did.
 fn shut_down_at(time: Duration, threads: Int, max_steps: Size, requests: concurrent fn()) -> Int {
-  sim.set_max_delay(0ms)
-  _ = now()
+  start_clock()
   Futures.detach(Futures.start(:refresh))
   run_and_shut_down(
     () => cores.each(threads + 1, core => if core > 0 {
@@ -147,8 +134,7 @@ test "a cleanup that has no place within the grace period is left queued" {
 }
 
 test "a step that no cancel reaches keeps the workers past the grace period" {
-  sim.set_max_delay(0ms)
-  _ = now()
+  start_clock()
   Futures.detach(Futures.start(:deep_sleep))
   _ = tasks.all(
     () => run_and_shut_down(
@@ -170,8 +156,6 @@ test "a step that no cancel reaches keeps the workers past the grace period" {
 
 // What a request does next. Each u8 is a time in milliseconds.
 type Act = step(u8) | sleep(u8) | detach_promise(u8) | release_promise(u8) | detach_refresh
-
-fn ms(count: u8) -> Duration { Duration.from_ms(count) }
 
 fn carry_out(act: Act) {
   match act {
@@ -233,7 +217,7 @@ fn time_of(act: Act) -> Int {
   if act is :step(time) | :sleep(time) { time } else { 0 }
 }
 
-// There are few requests, since the simulator adds a millisecond for every few thousand waits.
+// There are few requests, so that the clock doesn't creep (clocks.tests).
 test "a shutdown ends with its last cleanup, or a grace period after the close" (
   requests: [[Act; 3]; 3],
   leftover: Leftover?,

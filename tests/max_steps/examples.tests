@@ -4,6 +4,8 @@ import cores
 import futures { Future, Input, Promise, Reply, Table }
 import sim
 import tasks
+import /tests/support/clocks { Stopwatch, Watch, now, start_clock }
+import /tests/support/history { History }
 import /tests/support/notes { Notes }
 
 type Step =
@@ -20,27 +22,14 @@ locked port Futures = Table<Int, Text, Step>
 
 locked port Others = Table<Int, Text, Step>
 
-type Record { start: MonotonicTime? = none, promises: List<Promise> = [] }
+// The promises that steps wait for forever.
+locked port Promises = History<Promise> { add, all }
 
-// The first call starts the clock.
-fn Record.ms_at(edit self, now: MonotonicTime) -> Int {
-  start = @start else now
-  @start = start
-  (now - start).ms()
-}
-
-fn Record.add(edit self, promise: Promise) { @promises.push(promise) }
-fn Record.made(self) -> List<Promise> { @promises }
-
-locked port Records = Record { ms_at, add, made }
-
-with futures.TaskNote = Notes {}
+with futures.TaskNote = Notes {}, Stopwatch = Watch {}
 
 with Futures = Table<Int, Text, Step>.new(),
   Others = Table<Int, Text, Step>.new(),
-  Records = Record {}
-
-fn now() -> Int { Records.ms_at(Clock.monotonic()) }
+  Promises = History<Promise> {}
 
 fn nap(time: Duration) -> Reply<Int, Text> {
   _ = tasks.sleep(time)
@@ -80,7 +69,7 @@ fn perform(step: Step, input: Input<Int, Text>) -> Reply<Int, Text> {
     }
     :wait_forever => {
       (promise, future) = Futures.promise()
-      Records.add(promise)
+      Promises.add(promise)
       :value(futures.wait(Futures, future) catch _ { -1 })
     }
   }
@@ -93,8 +82,7 @@ fn value_of(take future: Future) -> Int {
 
 // Runs `program` on a thread of its own, and then has the workers return and leave nothing behind.
 fn with_workers(threads: Int, max_steps: Size, program: concurrent fn()) {
-  sim.set_max_delay(0ms)
-  _ = now()
+  start_clock()
   cores.each(threads + 1, core => if core == 0 {
     program()
     Futures.close()
@@ -142,8 +130,7 @@ test "a wait on another table makes no room" {
 }
 
 test "a wait makes room only in its own step's call of work" {
-  sim.set_max_delay(0ms)
-  _ = now()
+  start_clock()
   steps: List<Step> = [:nap(1s), :wait_twice(500ms), :nap(100ms), :nap(100ms)]
   started = steps.map(step => Futures.start(step))
   Futures.close()
@@ -168,11 +155,11 @@ test "steps in wait are interrupted if their call of work is canceled or stopped
   ) catch tasks.StopReport(_) {}
 
   // Only a stop leaves anything for the next call to clear up.
-  expect Records.made().size == 300
-  expect Records.made().all(promise => Futures.is_wanted(promise) == is_stopped)
+  expect Promises.all().size == 300
+  expect Promises.all().all(promise => Futures.is_wanted(promise) == is_stopped)
   Futures.close()
   futures.work(Futures, perform)
-  expect not Records.made().any(promise => Futures.is_wanted(promise))
+  expect not Promises.all().any(promise => Futures.is_wanted(promise))
   for future in take started { expect Futures.collect(future) == :failure(:interrupted) }
   expect Futures.slots_in_use() == 0
 }
@@ -182,14 +169,13 @@ test "a step that's abandoned in wait is canceled, and leaves the limit as it wa
     expect futures.wait(Futures, Futures.start(:wait_forever), 10ms) fails :timed_out
     (first, second) = (Futures.start(:nap(100ms)), Futures.start(:nap(100ms)))
     expect value_of(first) == 110 and value_of(second) == 210
-    expect Records.made().map(promise => Futures.is_wanted(promise)) == [false]
+    expect Promises.all().map(promise => Futures.is_wanted(promise)) == [false]
   })
 }
 
 // The first step runs the second from a call of `work` of its own, which is then full.
 test "a step is in wait while a step that it runs is" {
-  sim.set_max_delay(0ms)
-  _ = now()
+  start_clock()
   steps: List<Step> = [:sum, :wait_twice(500ms), :nap(100ms), :nap(100ms)]
   started = steps.map(step => Futures.start(step))
   Futures.close()
@@ -243,8 +229,7 @@ test "a closed table that's given more steps has all of its places again" {
 
 // The workers of both tables have the same numbers, so each table needs a note of its own.
 test "a step is in wait while a step that it runs for another table waits on its own" {
-  sim.set_max_delay(0ms)
-  _ = now()
+  start_clock()
   Futures.detach(Futures.start(:sum))
   queued = Futures.start(:nap(100ms))
   Futures.close()

@@ -134,7 +134,7 @@ test "a step stays queued only while max_steps are outside wait" (
   run_load_with_no_step_held_up(scripts, limit)
 }
 
-// With more, so many waits could come at one instant that the simulator would add a millisecond.
+// With more, the clock could creep (clocks.tests).
 type FewScripts = List<List<Act>> where it.sum(acts => 1 + acts.size) <= 64
 
 test "a step isn't held up under a limit that's seldom or never reached" (

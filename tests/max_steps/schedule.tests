@@ -3,6 +3,7 @@
 import futures { Future, Reply, Table }
 import sim
 import tasks
+import /tests/support/clocks { ms }
 import /tests/support/notes { Notes }
 
 // A nap replies with how long after `start` it ended, in milliseconds.
@@ -57,8 +58,8 @@ fn run_naps(naps: [Nap], limit: Size) -> List<Int> {
   _ = tasks.all(
     () => {
       for nap in naps {
-        if nap.gap > 0 { _ = tasks.sleep(Duration.from_ms(nap.gap)) }
-        started.push(Futures.start(:nap(Duration.from_ms(nap.time), start)))
+        if nap.gap > 0 { _ = tasks.sleep(ms(nap.gap)) }
+        started.push(Futures.start(:nap(ms(nap.time), start)))
       }
 
       Futures.close()
@@ -75,8 +76,7 @@ fn run_naps(naps: [Nap], limit: Size) -> List<Int> {
   ends
 }
 
-// The simulator adds a millisecond for every few thousand waits, so this counts whole tenths of a
-// second.
+// The clock creeps under this load (clocks.tests), so it counts whole tenths of a second.
 test "thousands of steps start together, or in batches as large as the limit" {
   (limit, batches) = each((tasks.unlimited, List.filled(1, 10_000)), (1000, [1000, 1000, 500]))
   ends = run_naps(List.filled(batches.sum(), Nap { gap: 0, time: 100 }), limit)

@@ -2,8 +2,9 @@
 
 import cores
 import futures { Input, Reply, Table }
-import sim
 import tasks
+import /tests/support/clocks { Stopwatch, Watch, now, start_clock }
+import /tests/support/history { History }
 import /tests/support/notes { Notes }
 
 type Step =
@@ -24,37 +25,20 @@ type Step =
 locked port Futures = Table<Int, Text, Step>
 
 type Event = began(Step) | woke(Step) | canceled(Step)
-type History { start: MonotonicTime? = none, events: List<(Event, Int)> = [] }
 
-// The first call starts the clock.
-fn History.ms_at(edit self, now: MonotonicTime) -> Int {
-  start = @start else now
-  @start = start
-  (now - start).ms()
-}
+// Each event has its time.
+locked port Events = History<(Event, Int)> { add, all }
 
-fn History.add(edit self, event: Event, now: MonotonicTime) { @events.push((event, @ms_at(now))) }
-fn History.all(self) -> List<(Event, Int)> { @events }
-
-locked port Events = History { ms_at, add, all }
-
-with futures.TaskNote = Notes {}
-with Futures = Table<Int, Text, Step>.new(), Events = History {}
-
-fn now() -> Int { Events.ms_at(Clock.monotonic()) }
-
-fn start_clock() {
-  sim.set_max_delay(0ms)
-  _ = now()
-}
+with futures.TaskNote = Notes {}, Stopwatch = Watch {}
+with Futures = Table<Int, Text, Step>.new(), Events = History<(Event, Int)> {}
 
 fn sleep_in(step: Step, time: Duration) {
   event: Event = if tasks.sleep(time) == :woke { :woke(step) } else { :canceled(step) }
-  Events.add(event, Clock.monotonic())
+  Events.add((event, now()))
 }
 
 fn perform(step: Step, _input: Input<Int, Text>) -> Reply<Int, Text> {
-  Events.add(:began(step), Clock.monotonic())
+  Events.add((:began(step), now()))
   match step {
     :give(n) => :value(n)
     :nap(time, n) => {

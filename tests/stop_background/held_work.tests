@@ -4,6 +4,7 @@ import cores
 import futures { Future, Promise, Reply, Table }
 import sim
 import tasks
+import /tests/support/clocks { ms }
 import /tests/support/notes { Notes }
 
 // What a step does with the future that it has made. One that lingers holds it for this many
@@ -42,7 +43,7 @@ fn hold(how: Hold, take future: Future) -> Reply<Int, Text> {
     :wait => :value(futures.wait(Futures, future) catch _ { 0 })
     :linger(time) => {
       _ = tasks.sleep(1h)
-      _ = as_cleanup(() => tasks.sleep(Duration.from_ms(time)))
+      _ = as_cleanup(() => tasks.sleep(ms(time)))
       :follow(future)
     }
   }

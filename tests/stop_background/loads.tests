@@ -4,6 +4,8 @@ import cores
 import futures { Future, Reply, Table }
 import sim
 import tasks
+import /tests/support/clocks { ms }
+import /tests/support/history { History }
 import /tests/support/notes { Notes }
 
 // No chore ends by itself. Each u8 is a time in milliseconds.
@@ -27,17 +29,10 @@ type Step =
 
 locked port Futures = Table<Int, Text, Step>
 
-type History { steps: List<Step> = [] }
-
-fn History.add(edit self, step: Step) { @steps.push(step) }
-fn History.count(self, step: Step) -> Int { @steps.count(other => other == step) }
-
-locked port Begun = History { add, count }
+locked port Begun = History<Step> { add, count }
 
 with futures.TaskNote = Notes {}
-with Futures = Table<Int, Text, Step>.new(), Begun = History {}
-
-fn ms(count: Int) -> Duration { Duration.from_ms(count) }
+with Futures = Table<Int, Text, Step>.new(), Begun = History<Step> {}
 
 fn perform(step: Step) -> Reply<Int, Text> {
   Begun.add(step)

@@ -4,6 +4,8 @@ import cores
 import futures { Future, Input, Outcome, Reply, Table }
 import sim
 import tasks
+import /tests/support/clocks { Stopwatch, Watch, ms, now, start_clock }
+import /tests/support/history { History }
 import /tests/support/notes { Notes }
 
 type Step =
@@ -19,40 +21,23 @@ type Numbers = Table<Int, Text, Step>
 locked port Futures = Numbers
 
 type Event = began(Step) | canceled(Step)
-type History { start: MonotonicTime? = none, events: List<(Event, Int)> = [] }
 
-// The first call starts the clock.
-fn History.ms_at(edit self, now: MonotonicTime) -> Int {
-  start = @start else now
-  @start = start
-  (now - start).ms()
-}
+// Each event has its time.
+locked port Events = History<(Event, Int)> { add, all }
 
-fn History.add(edit self, event: Event, now: MonotonicTime) { @events.push((event, @ms_at(now))) }
-fn History.all(self) -> List<(Event, Int)> { @events }
-
-locked port Events = History { ms_at, add, all }
-
-with futures.TaskNote = Notes {}
-with Futures = Numbers.new(), Events = History {}
-
-fn now() -> Int { Events.ms_at(Clock.monotonic()) }
-
-fn start_clock() {
-  sim.set_max_delay(0ms)
-  _ = now()
-}
+with futures.TaskNote = Notes {}, Stopwatch = Watch {}
+with Futures = Numbers.new(), Events = History<(Event, Int)> {}
 
 fn times_of(event: Event) -> List<Int> {
-  Events.all().filter_map(((other, ms)) => if other == event { some(ms) } else { none })
+  Events.all().filter_map(((other, time)) => if other == event { some(time) } else { none })
 }
 
 fn perform(step: Step, input: Input<Int, Text>) -> Reply<Int, Text> {
-  Events.add(:began(step), Clock.monotonic())
+  Events.add((:began(step), now()))
   match (step, input) {
     (:give(n), :nothing) => :value(n)
     (:nap(time, n), :nothing) => {
-      if tasks.sleep(time) != :woke { Events.add(:canceled(step), Clock.monotonic()) }
+      if tasks.sleep(time) != :woke { Events.add((:canceled(step), now())) }
       :value(n)
     }
     (:sum, :values(values)) => :value(values.sum())
@@ -83,8 +68,7 @@ fn with_workers(threads: Int, max_steps: Size, program: concurrent fn()) {
   expect Futures.slots_in_use() == 0
 }
 
-// The simulator's clock moves by a millisecond for every thousand or so calls, even if nothing
-// waits. The next two tests make that many, so their times are in seconds.
+// The next two tests have loads large enough for the clock to creep (clocks.tests).
 fn in_seconds(ended: (Outcome<Int, Text>, Int)) -> (Outcome<Int, Text>, Int) {
   (ended.0, ended.1 / 1000)
 }
@@ -97,7 +81,7 @@ test "a limit runs out on time while every place is taken" {
   })
 
   expect times_of(:began(nap)).size == 768
-  expect times_of(:canceled(nap)).map(ms => ms / 1000) == List.filled(768, 50)
+  expect times_of(:canceled(nap)).map(time => time / 1000) == List.filled(768, 50)
 }
 
 test "pauses take no place" {
@@ -226,7 +210,7 @@ test "a limit runs out on time while a step holds one of two threads" {
     futures.work(Futures, (_, _) => {
       expect core == holder and now() == 0
 
-      // `sim.block_core` would hold every thread. The simulator's clock creeps on during this.
+      // `sim.block_core` would hold every thread. The clock creeps on in here (clocks.tests).
       while now() < 200 {}
       :value(0)
     })
@@ -247,14 +231,14 @@ test "idle workers notice a sooner timer that another thread sets" {
   expect Futures.fire_timers.calls.size <= 20
 }
 
-test "a timer fires on time while the queue never empties" (loops: u8, more_steps: u8, ms: u8) {
+test "a timer fires on time while the queue never empties" (loops: u8, more_steps: u8, due: u8) {
   start_clock()
   for _ in 0..=Int(loops) { Futures.detach(Futures.start(:give(0))) }
-  limited = Futures.time_limit(Duration.from_ms(ms), Futures.promise().1)
+  limited = Futures.time_limit(ms(due), Futures.promise().1)
   Futures.close()
   futures.work(Futures, (_, _) => {
     if Futures.peek(limited) is not none { return :value(0) }
-    expect now() < ms
+    expect now() < due
     sim.block_core(250us)
     :follow(Futures.start(:give(0)))
   }, max_steps: 1 + Int(more_steps))

@@ -8,7 +8,7 @@ import tasks
 import /tests/support/notes { Notes }
 
 // A step that begins after `pause` and then takes `time`, under `limit`. All are in seconds,
-// since the simulator's clock moves by a millisecond for every few thousand calls or turns.
+// which hides the clock's creep (clocks.tests).
 data Errand { pause: u8, time: u8, limit: u8, is_waiting: Bool }
 
 data Step { id: Int, errand: Errand, set_at: MonotonicTime }

@@ -4,6 +4,7 @@ import cores
 import futures { Input, Reply, Table }
 import sim
 import tasks
+import /tests/support/clocks { ms }
 import /tests/support/notes { Notes }
 
 // A step takes `time` unless it's canceled, and then `wind_down` in any case. Its caller waits for
@@ -26,8 +27,6 @@ locked port Begun = Counter { add, total }
 
 with futures.TaskNote = Notes {}
 with Futures = Table<Int, Text, Step>.new(), UnderWay = Counter {}, Begun = Counter {}
-
-fn ms(count: u8) -> Duration { Duration.from_ms(count) }
 
 fn perform(step: Step, _input: Input<Int, Text>) -> Reply<Int, Text> {
   UnderWay.add(1)

@@ -4,6 +4,7 @@ import cores
 import futures { Future, Input, Reply, Table }
 import sim
 import tasks
+import /tests/support/history { History }
 import /tests/support/notes { Notes }
 
 type Step = give(Int) | add(Int) | slow(Duration, Int) | spin | wait_for_slow(Int)
@@ -12,15 +13,11 @@ locked port Futures = Table<Int, Text, Step>
 
 // What the steps did. A slow one is only listed as `canceled` if its sleep was.
 type Event = ran(Step) | canceled(Step) | finished(Step)
-type History { events: List<Event> = [] }
 
-fn History.add(edit self, event: Event) { @events.push(event) }
-fn History.count(self, event: Event) -> Int { @events.count(other => other == event) }
-
-locked port Events = History { add, count }
+locked port Events = History<Event> { add, count }
 
 with futures.TaskNote = Notes {}
-with Futures = Table<Int, Text, Step>.new(), Events = History {}
+with Futures = Table<Int, Text, Step>.new(), Events = History<Event> {}
 
 fn perform(step: Step, input: Input<Int, Text>) -> Reply<Int, Text> {
   if step != :spin { Events.add(:ran(step)) }

@@ -2,8 +2,9 @@
 
 import cores
 import futures { Future, Reply, Table }
-import sim
 import tasks
+import /tests/support/clocks { Stopwatch, Watch, ms, now, start_clock }
+import /tests/support/history { History }
 import /tests/support/notes { Notes }
 
 // What a step does next. Each u8 is a time in milliseconds.
@@ -22,27 +23,11 @@ data Step { id: Int, acts: List<Act> }
 
 locked port Futures = Table<Int, Text, Step>
 
-// `cancels` has the step and the time of each wait that was cut short.
-type History { start: MonotonicTime? = none, cancels: List<(Int, Int)> = [] }
+// It has the step and the time of each wait that was cut short.
+locked port Cancels = History<(Int, Int)> { add, all }
 
-// The first call starts the clock.
-fn History.ms_at(edit self, now: MonotonicTime) -> Int {
-  start = @start else now
-  @start = start
-  (now - start).ms()
-}
-
-fn History.add(edit self, id: Int, now: MonotonicTime) { @cancels.push((id, @ms_at(now))) }
-fn History.all(self) -> List<(Int, Int)> { @cancels }
-
-locked port Cancels = History { ms_at, add, all }
-
-with futures.TaskNote = Notes {}
-with Futures = Table<Int, Text, Step>.new(), Cancels = History {}
-
-fn now() -> Int { Cancels.ms_at(Clock.monotonic()) }
-
-fn ms(count: Int) -> Duration { Duration.from_ms(count) }
+with futures.TaskNote = Notes {}, Stopwatch = Watch {}
+with Futures = Table<Int, Text, Step>.new(), Cancels = History<(Int, Int)> {}
 
 // Returns false if it was cut short.
 fn carry_out(act: Act) -> Bool {
@@ -68,7 +53,7 @@ fn answer_after(delay: Duration) -> Bool {
 }
 
 fn perform(step: Step) -> Reply<Int, Text> {
-  if not step.acts.all(act => carry_out(act)) { Cancels.add(step.id, Clock.monotonic()) }
+  if not step.acts.all(act => carry_out(act)) { Cancels.add((step.id, now())) }
   :value(step.id)
 }
 
@@ -79,8 +64,7 @@ fn value_of(take future: Future) -> Int {
 
 // Runs `program` on a thread of its own, and then has the workers return and leave nothing behind.
 fn with_workers(threads: Int, max_steps: Size, program: concurrent fn()) {
-  sim.set_max_delay(0ms)
-  _ = now()
+  start_clock()
   cores.each(threads + 1, core => if core == 0 {
     program()
     Futures.close()
@@ -122,8 +106,8 @@ test "a step that has canceled its siblings is still canceled when it's abandone
   expect Cancels.all() == [(1, 30)] and now() == 30
 }
 
-// Its caller gives the step up if it takes more than `patience` milliseconds. It has few acts,
-// since the simulator adds a millisecond for every few thousand waits.
+// Its caller gives the step up if it takes more than `patience` milliseconds. It has few acts, so
+// that the clock doesn't creep (clocks.tests).
 data Errand { acts: List<Act>, patience: Int } where acts.size <= 8 and 1 <= patience <= 255
 
 fn time_of(act: Act) -> Int {

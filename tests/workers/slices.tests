@@ -3,6 +3,7 @@
 import futures { Reply, Table }
 import sim
 import tasks
+import /tests/support/clocks { ms }
 import /tests/support/notes { Notes }
 
 // An endless loop, whose every round computes for this long and never waits.
@@ -27,7 +28,7 @@ test "a task that's ready waits for no more than a time slice and a step" (
   for cost in loops { Futures.detach(Futures.start(cost)) }
   _ = tasks.race(
     () => {
-      _ = tasks.sleep(Duration.from_ms(delay_ms))
+      _ = tasks.sleep(ms(delay_ms))
       for _ in 0..3 {
         start = Clock.monotonic()
         _ = tasks.sleep(0s)
