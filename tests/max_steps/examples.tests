@@ -5,6 +5,7 @@ import futures { Future, Input, Promise, Reply, Table }
 import sim
 import tasks
 import /tests/support/clocks { Stopwatch, Watch, now, start_clock }
+import /tests/support/harness { with_workers }
 import /tests/support/history { History }
 import /tests/support/notes { Notes }
 
@@ -80,33 +81,22 @@ fn value_of(take future: Future) -> Int {
   futures.wait(Futures, future, 3s) catch _ { -1 }
 }
 
-// Runs `program` on a thread of its own, and then has the workers return and leave nothing behind.
-fn with_workers(threads: Int, max_steps: Size, program: concurrent fn()) {
-  start_clock()
-  cores.each(threads + 1, core => if core == 0 {
-    program()
-    Futures.close()
-  } else {
-    futures.work(Futures, perform, max_steps)
-  })
-
-  expect Futures.slots_in_use() == 0
-}
-
 test "more steps than there are places can each wait for another" {
   (threads, count) = each((1, 256), (3, 10_000))
-  with_workers(threads, 256, () => {
+  with_workers(Futures, perform, threads, () => {
     expect value_of(Futures.all(List.filled_by(count, _ => Futures.start(:nest(1))), :sum)) == count
   })
 }
 
 test "waits can nest far deeper than the limit" {
-  with_workers(1, 1, () => { expect value_of(Futures.start(:nest(1000))) == 1000 })
+  with_workers(Futures, perform, max_steps: 1, () => {
+    expect value_of(Futures.start(:nest(1000))) == 1000
+  })
 }
 
 // Queues the steps in order, and has a task outside any step wait for each.
 fn expect_ends(max_steps: Size, steps: [Step], times: [Int]) {
-  with_workers(1, max_steps, () => {
+  with_workers(Futures, perform, max_steps: max_steps, () => {
     started = steps.map(step => Futures.start(step))
     expect tasks.map_index(steps.size, at => value_of(Futures.share(started[at]))) == times
     for future in take started { Futures.release(future) }
@@ -165,7 +155,7 @@ test "steps in wait are interrupted if their call of work is canceled or stopped
 }
 
 test "a step that's abandoned in wait is canceled, and leaves the limit as it was" {
-  with_workers(1, 1, () => {
+  with_workers(Futures, perform, max_steps: 1, () => {
     expect futures.wait(Futures, Futures.start(:wait_forever), 10ms) fails :timed_out
     (first, second) = (Futures.start(:nap(100ms)), Futures.start(:nap(100ms)))
     expect value_of(first) == 110 and value_of(second) == 210

@@ -1,9 +1,9 @@
 // What `stop_background` does to workers and their steps.
 
-import cores
 import futures { Input, Reply, Table }
 import tasks
-import /tests/support/clocks { Stopwatch, Watch, now, start_clock }
+import /tests/support/clocks { Stopwatch, Watch, now }
+import /tests/support/harness { beside_workers }
 import /tests/support/history { History }
 import /tests/support/notes { Notes }
 
@@ -75,27 +75,9 @@ fn perform(step: Step, _input: Input<Int, Text>) -> Reply<Int, Text> {
   }
 }
 
-// Runs `program` beside the worker threads, and returns when the workers did. It has to close the
-// table itself, since closing it again would wake workers that had missed their cue.
-fn with_worker(max_steps: Size, threads: Int = 1, program: concurrent fn()) -> Int {
-  start_clock()
-  ends = cores.map(List.filled_by(threads + 1, core => core), core => {
-    if core == 0 {
-      program()
-    } else {
-      expect tasks.within(24h, () => futures.work(Futures, perform, max_steps)) is :whole(_)
-    }
-
-    now()
-  })
-
-  expect Futures.slots_in_use() == 0 and Futures.fire_timers() is none
-  ends[1..].max() else panic("there is a worker thread")
-}
-
 test "a stop ends an endless refresh, and leaves a request to finish" {
   request = Step.nap(200ms, 7)
-  end = with_worker(256, () => {
+  end = beside_workers(Futures, perform, () => {
     Futures.detach(Futures.start(:refresh))
     kept = Futures.start(request)
     Futures.close()
@@ -110,7 +92,7 @@ test "a stop ends an endless refresh, and leaves a request to finish" {
 
 test "the idle workers of a table that was closed once return when its pause is given up" {
   is_detached = each(true, false)
-  end = with_worker(256, () => {
+  end = beside_workers(Futures, perform, () => {
     future = Futures.pause(2h, :give(1))
     if is_detached {
       Futures.detach(future)
@@ -128,7 +110,7 @@ test "the idle workers of a table that was closed once return when its pause is 
 }
 
 test "a closed table's workers stay for a detached pause of forever, until a stop" {
-  end = with_worker(256, () => {
+  end = beside_workers(Futures, perform, () => {
     Futures.detach(Futures.pause(forever, :give(1)))
     Futures.close()
     _ = tasks.sleep(1s)
@@ -140,7 +122,7 @@ test "a closed table's workers stay for a detached pause of forever, until a sto
 
 test "a stop cancels the steps that are running, and the queued ones never start" {
   nap = Step.nap(1h, 1)
-  end = with_worker(2, () => {
+  end = beside_workers(Futures, perform, max_steps: 2, () => {
     for _ in 0..5 { Futures.detach(Futures.start(nap)) }
     _ = tasks.sleep(10ms)
     expect Futures.stop_background() == 5 and Futures.stop_background() == 0
@@ -153,7 +135,7 @@ test "a stop cancels the steps that are running, and the queued ones never start
 }
 
 test "a cleanup runs to its end through a stop, along with what it follows" {
-  end = with_worker(256, () => {
+  end = beside_workers(Futures, perform, () => {
     Futures.release(Futures.promise_with_cleanup(:tidy).1)
     _ = tasks.sleep(10ms)
     expect Futures.stop_background() == 0
@@ -167,7 +149,7 @@ test "a cleanup runs to its end through a stop, along with what it follows" {
 }
 
 test "a closed table's workers stay for a cleanup that a stop has queued" {
-  end = with_worker(256, () => {
+  end = beside_workers(Futures, perform, () => {
     Futures.detach(Futures.time_limit(1h, Futures.promise_with_cleanup(:tidy).1))
     Futures.close()
     _ = tasks.sleep(10ms)
@@ -179,7 +161,7 @@ test "a closed table's workers stay for a cleanup that a stop has queued" {
 }
 
 test "a stop reaches what a cleanup has detached, and lets that cleanup finish" {
-  end = with_worker(256, () => {
+  end = beside_workers(Futures, perform, () => {
     Futures.release(Futures.promise_with_cleanup(:detach_and_tidy).1)
     _ = tasks.sleep(10ms)
     expect Futures.stop_background() == 1
@@ -192,7 +174,7 @@ test "a stop reaches what a cleanup has detached, and lets that cleanup finish" 
 
 test "work that's detached after a stop runs as usual" {
   nap = Step.nap(10ms, 1)
-  end = with_worker(256, () => {
+  end = beside_workers(Futures, perform, () => {
     Futures.detach(Futures.start(nap))
     _ = tasks.sleep(20ms)
     expect Futures.stop_background() == 0
@@ -206,13 +188,13 @@ test "work that's detached after a stop runs as usual" {
 
 test "a detached step can stop itself, and its reply is dropped" {
   Futures.detach(Futures.start(:stop_and_nap))
-  expect with_worker(256, () => Futures.close()) == 0
+  expect beside_workers(Futures, perform, () => Futures.close()) == 0
   expect Events.all() == [(:began(:stop_and_nap), 0), (:canceled(:stop_and_nap), 0)]
 }
 
 test "a stop reaches the work that a detached step is in wait for" {
   nap = Step.nap(1h, 1)
-  end = with_worker(1, () => {
+  end = beside_workers(Futures, perform, max_steps: 1, () => {
     Futures.detach(Futures.start(:wait_for_nap))
     Futures.close()
     _ = tasks.sleep(10ms)
@@ -225,7 +207,7 @@ test "a stop reaches the work that a detached step is in wait for" {
 
 test "a stop ends a detached step that another is in wait for, and doesn't count it" {
   nap = Step.nap(1h, 1)
-  end = with_worker(256, threads: each(1, 3), () => {
+  end = beside_workers(Futures, perform, threads: each(1, 3), () => {
     Futures.detach(Futures.start(:wait_for_detached_nap))
     _ = tasks.sleep(10ms)
     expect Futures.stop_background() == 1
@@ -239,7 +221,7 @@ test "a stop ends a detached step that another is in wait for, and doesn't count
 
 test "a stop doesn't wait for a step, whose own handle keeps its work until it returns" {
   nap = Step.nap(1h, 1)
-  end = with_worker(256, () => {
+  end = beside_workers(Futures, perform, () => {
     Futures.detach(Futures.start(:linger))
     Futures.close()
     _ = tasks.sleep(10ms)
@@ -253,7 +235,7 @@ test "a stop doesn't wait for a step, whose own handle keeps its work until it r
 test "a stop spares a prefetch that a request is in wait for, but only for that long" {
   patience = each(100ms, 1s)
   prefetch = Step.nap(200ms, 7)
-  end = with_worker(256, () => {
+  end = beside_workers(Futures, perform, () => {
     (value, stopped) = tasks.all(
       () => {
         future = Futures.start(prefetch)

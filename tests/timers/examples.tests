@@ -5,6 +5,7 @@ import futures { Future, Input, Outcome, Reply, Table }
 import sim
 import tasks
 import /tests/support/clocks { Stopwatch, Watch, ms, now, start_clock }
+import /tests/support/harness { with_workers }
 import /tests/support/history { History }
 import /tests/support/notes { Notes }
 
@@ -55,19 +56,6 @@ fn ending(take future: Future) -> (Outcome<Int, Text>, Int) {
   (:value(value), now())
 }
 
-// Runs `program` on a thread of its own, and then has the workers return and leave nothing behind.
-fn with_workers(threads: Int, max_steps: Size, program: concurrent fn()) {
-  start_clock()
-  cores.each(threads + 1, core => if core == 0 {
-    program()
-    Futures.close()
-  } else {
-    futures.work(Futures, perform, max_steps)
-  })
-
-  expect Futures.slots_in_use() == 0
-}
-
 // The next two tests have loads large enough for the clock to creep (clocks.tests).
 fn in_seconds(ended: (Outcome<Int, Text>, Int)) -> (Outcome<Int, Text>, Int) {
   (ended.0, ended.1 / 1000)
@@ -75,7 +63,7 @@ fn in_seconds(ended: (Outcome<Int, Text>, Int)) -> (Outcome<Int, Text>, Int) {
 
 test "a limit runs out on time while every place is taken" {
   nap = Step.nap(2000s, 1)
-  with_workers(3, 256, () => {
+  with_workers(Futures, perform, threads: 3, () => {
     total = Futures.all(List.filled_by(1000, _ => Futures.start(nap)), :sum)
     expect in_seconds(ending(Futures.time_limit(50s, total))) == (:failure(:timed_out), 50)
   })
@@ -85,7 +73,7 @@ test "a limit runs out on time while every place is taken" {
 }
 
 test "pauses take no place" {
-  with_workers(1, 1, () => {
+  with_workers(Futures, perform, max_steps: 1, () => {
     total = Futures.all(List.filled_by(10_000, _ => Futures.pause(100s, :give(1))), :sum)
     _ = tasks.sleep(10s)
     expect in_seconds(ending(Futures.start(:give(2)))) == (:value(2), 10)
@@ -94,7 +82,7 @@ test "pauses take no place" {
 }
 
 test "paused steps run in the order that they're due" {
-  with_workers(1, 1, () => {
+  with_workers(Futures, perform, max_steps: 1, () => {
     for n, time in [30ms, 10ms, 30ms, 0ms] { Futures.detach(Futures.pause(time, :give(n))) }
   })
 
@@ -107,7 +95,7 @@ test "paused steps run in the order that they're due" {
 }
 
 test "a retry pauses between its attempts, and passes the last failure on" {
-  with_workers(1, 256, () => {
+  with_workers(Futures, perform, () => {
     expect ending(Futures.start(:attempt(1))) == (:failure(:timed_out), 450)
   })
 
@@ -116,7 +104,7 @@ test "a retry pauses between its attempts, and passes the last failure on" {
 }
 
 test "a limit covers a whole loop of retries" {
-  with_workers(1, 256, () => {
+  with_workers(Futures, perform, () => {
     limited = Futures.time_limit(200ms, Futures.start(:attempt(1)))
     expect ending(limited) == (:failure(:timed_out), 200)
   })
@@ -127,7 +115,7 @@ test "a limit covers a whole loop of retries" {
 
 test "a closed table's workers stay for a timer that's wanted, and for no other" {
   has_detached = each(false, true)
-  with_workers(1, 256, () => {
+  with_workers(Futures, perform, () => {
     first = Futures.first_success([Futures.start(:nap(30ms, 1)), Futures.pause(1h, :give(2))])
     if has_detached { Futures.detach(Futures.pause(200ms, :give(3))) }
     Futures.close()
@@ -141,7 +129,7 @@ test "a closed table's workers stay for a timer that's wanted, and for no other"
 
 test "idle workers of a closed table return when its last timer is abandoned" {
   time = each(2h, forever)
-  with_workers(2, 2, () => {
+  with_workers(Futures, perform, threads: 2, max_steps: 2, () => {
     future = Futures.pause(time, :give(1))
     Futures.close()
     _ = tasks.sleep(1h)
@@ -154,7 +142,7 @@ test "idle workers of a closed table return when its last timer is abandoned" {
 }
 
 test "each handle to a future can have its own limit" {
-  with_workers(1, 256, () => {
+  with_workers(Futures, perform, () => {
     future = Futures.start(:nap(200ms, 7))
     short = Futures.time_limit(50ms, Futures.share(future))
     long = Futures.time_limit(300ms, future)
@@ -220,7 +208,7 @@ test "a limit runs out on time while a step holds one of two threads" {
 }
 
 test "idle workers notice a sooner timer that another thread sets" {
-  with_workers(2, 2, () => {
+  with_workers(Futures, perform, threads: 2, max_steps: 2, () => {
     later = Futures.pause(1h, :give(1))
     _ = tasks.sleep(10ms)
     expect ending(Futures.pause(20ms, :give(2))) == (:value(2), 30)

@@ -1,10 +1,10 @@
 // Generated mixes of pauses, limits and steps that sleep or wait, with several threads setting and
 // firing timers at once.
 
-import cores
-import futures { Outcome, Reply, Table }
-import sim
+import futures { Input, Outcome, Reply, Table }
 import tasks
+import /tests/support/clocks { Stopwatch, Watch, now }
+import /tests/support/harness { race_with_workers, with_workers }
 import /tests/support/notes { Notes }
 
 // A step that begins after `pause` and then takes `time`, under `limit`. All are in seconds,
@@ -22,12 +22,12 @@ fn Starts.has(self, id: Int) -> Bool { @ids.has(id) }
 
 locked port Begun = Starts { add, has }
 
-with futures.TaskNote = Notes {}
+with futures.TaskNote = Notes {}, Stopwatch = Watch {}
 with Futures = Table<Int, Text, Step>.new(), Begun = Starts {}
 
 fn seconds(count: Int) -> Duration { Duration.from_seconds(count) }
 
-fn perform(step: Step) -> Reply<Int, Text> {
+fn perform(step: Step, _input: Input<Int, Text>) -> Reply<Int, Text> {
   expect Begun.add(step.id) and Clock.monotonic() - step.set_at >= seconds(step.errand.pause)
   if step.errand.is_waiting {
     _ = futures.wait(Futures, Futures.promise().1, seconds(step.errand.time)) catch _ { 0 }
@@ -52,25 +52,17 @@ fn run(id: Int, errand: Errand) -> (Outcome<Int, Text>, Duration) {
 test "in any order of tasks, no timer fires early or twice, and none is lost" (
   errands: List<Errand>,
 ) {
-  simulate(only: [], () => cores.each(3, core => if core == 0 {
+  race_with_workers(Futures, perform, () => {
     tasks.each_index(errands.size, id => {
       (outcome, time) = run(id, errands[id])
       expect outcome == :value(id)
         or (outcome == :failure(:timed_out) and time >= seconds(errands[id].limit))
     })
-
-    Futures.close()
-  } else {
-    futures.work(Futures, (step, _) => perform(step), max_steps: 2)
-  }))
-
-  expect Futures.slots_in_use() == 0 and Futures.fire_timers() is none
+  })
 }
 
 test "no limit is late, however few places there are" (errands: List<Errand>, more_steps: Bool) {
-  sim.set_max_delay(0ms)
-  start = Clock.monotonic()
-  cores.each(2, core => if core == 0 {
+  with_workers(Futures, perform, max_steps: 1 + Int(more_steps), () => {
     tasks.each_index(errands.size, id => {
       Errand { pause, time, limit, .. } = errands[id]
       (outcome, taken) = run(id, errands[id])
@@ -80,14 +72,9 @@ test "no limit is late, however few places there are" (errands: List<Errand>, mo
         expect outcome == :failure(:timed_out) and taken.seconds() == limit
       }
     })
-
-    Futures.close()
-  } else {
-    futures.work(Futures, (step, _) => perform(step), max_steps: 1 + Int(more_steps))
   })
 
   // Nothing was kept alive past its limit, and no pause that was cut short has fired since.
-  expect (Clock.monotonic() - start).seconds() <= (errands.map(errand => errand.limit).max() else 0)
+  expect now() / 1000 <= (errands.map(errand => errand.limit).max() else 0)
   for id, errand in errands { expect errand.pause <= errand.limit or not Begun.has(id) }
-  expect Futures.slots_in_use() == 0
 }

@@ -5,6 +5,7 @@ import futures { Input, Reply, Table }
 import sim
 import tasks
 import /tests/support/clocks { ms }
+import /tests/support/harness { race_with_workers }
 import /tests/support/notes { Notes }
 
 // A step takes `time` unless it's canceled, and then `wind_down` in any case. Its caller waits for
@@ -70,17 +71,11 @@ fn run_until(ending: Ending, call: concurrent fn()) {
 
 test "however a wait ends, its work is abandoned and its slot recycled" (endings: List<Ending>) {
   sim.allow_panics(endings.size)
-  simulate(only: [], () => cores.each(3, core => if core == 0 {
+  race_with_workers(Futures, perform, () => {
     tasks.each_index(endings.size, at => run_until(endings[at], () => {
       _ = futures.wait(Futures, Futures.promise().1) catch :interrupted { 0 }
     }))
-
-    Futures.close()
-  } else {
-    expect tasks.within(24h, () => futures.work(Futures, perform, max_steps: 2)) is :whole(_)
-  }))
-
-  expect Futures.slots_in_use() == 0
+  })
 }
 
 // One thread's calls of `work` are cut short, one after another. The other's lasts, or begins only

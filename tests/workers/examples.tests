@@ -4,6 +4,7 @@ import cores
 import futures { Future, Input, Reply, Table }
 import sim
 import tasks
+import /tests/support/harness { race_with_workers }
 import /tests/support/history { History }
 import /tests/support/notes { Notes }
 
@@ -36,20 +37,8 @@ fn perform(step: Step, input: Input<Int, Text>) -> Reply<Int, Text> {
   }
 }
 
-// Runs `program` on one thread and workers on two more, in many orders.
-fn race_with_workers(program: concurrent fn()) {
-  simulate(only: [], () => cores.each(3, core => if core == 0 {
-    program()
-    Futures.close()
-  } else {
-    futures.work(Futures, perform, max_steps: 2)
-  }))
-
-  expect Futures.slots_in_use() == 0
-}
-
 test "a continuation runs once, even if it's attached as a worker settles its future" {
-  race_with_workers(() => {
+  race_with_workers(Futures, perform, () => {
     future = Futures.start(:give(1))
     for n in 0..4 { Futures.detach(Futures.then(Futures.share(future), :add(n))) }
     Futures.release(future)
@@ -67,7 +56,7 @@ test "of the threads that race to settle a promise, one wins" {
 }
 
 test "a race cancels its loser, but not a loser that something else waits for" {
-  race_with_workers(() => {
+  race_with_workers(Futures, perform, () => {
     shared = Futures.start(:slow(1h, 1))
     Futures.detach(Futures.then(Futures.share(shared), :add(1)))
     loser = Futures.then(Futures.start(:slow(1h, 2)), :add(2))
@@ -79,7 +68,7 @@ test "a race cancels its loser, but not a loser that something else waits for" {
 }
 
 test "abandoning a step as it ends never cancels the worker's next one" {
-  race_with_workers(() => {
+  race_with_workers(Futures, perform, () => {
     unwanted = List.filled_by(4, n => Futures.start(:slow(0s, n)))
     for n in 0..4 {
       Futures.detach(Futures.then(Futures.start(:slow(1s, n)), :add(n)))
@@ -95,7 +84,7 @@ test "abandoning a step as it ends never cancels the worker's next one" {
 
 test "workers of a closed table stay for a promise, and for its cleanup" {
   is_settled = each(true, false)
-  race_with_workers(() => {
+  race_with_workers(Futures, perform, () => {
     (promise, future) = Futures.promise_with_cleanup(:give(0))
     chained = Futures.then(future, :add(1))
     Futures.close()
@@ -140,7 +129,7 @@ test "a canceled worker fails its running step, and leaves the queued ones to th
 }
 
 test "tasks that wait for one future each get its value" {
-  race_with_workers(() => {
+  race_with_workers(Futures, perform, () => {
     future = Futures.then(Futures.start(:give(1)), :add(2))
     values = tasks.map_index(3, _ => futures.wait(Futures, Futures.share(future)) catch _ { 0 })
     expect values == [3, 3, 3]
@@ -166,7 +155,7 @@ test "a wait that gives up abandons only the work that nothing else wants" {
 }
 
 test "abandoning a step abandons what it's waiting for" {
-  race_with_workers(() => {
+  race_with_workers(Futures, perform, () => {
     expect futures.wait(Futures, Futures.start(:wait_for_slow(1)), timeout: 10m) fails :timed_out
   })
 
@@ -330,7 +319,7 @@ test "a backlog of steps doesn't keep the thread from its other tasks" {
 
 test "a wait whose request is stopped by a panic abandons its work" {
   sim.allow_panics(1)
-  race_with_workers(() => {
+  race_with_workers(Futures, perform, () => {
     expect tasks.isolated(
       () => tasks.all(
         () => futures.wait(Futures, Futures.start(:slow(1h, 1))) catch _ { 0 },

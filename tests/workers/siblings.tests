@@ -1,9 +1,9 @@
 // A step has no siblings but those that it starts itself.
 
-import cores
-import futures { Future, Reply, Table }
+import futures { Future, Input, Reply, Table }
 import tasks
-import /tests/support/clocks { Stopwatch, Watch, ms, now, start_clock }
+import /tests/support/clocks { Stopwatch, Watch, ms, now }
+import /tests/support/harness { with_workers }
 import /tests/support/history { History }
 import /tests/support/notes { Notes }
 
@@ -52,7 +52,7 @@ fn answer_after(delay: Duration) -> Bool {
   true
 }
 
-fn perform(step: Step) -> Reply<Int, Text> {
+fn perform(step: Step, _input: Input<Int, Text>) -> Reply<Int, Text> {
   if not step.acts.all(act => carry_out(act)) { Cancels.add((step.id, now())) }
   :value(step.id)
 }
@@ -62,23 +62,9 @@ fn value_of(take future: Future) -> Int {
   futures.wait(Futures, future, 1h) catch _ { -1 }
 }
 
-// Runs `program` on a thread of its own, and then has the workers return and leave nothing behind.
-fn with_workers(threads: Int, max_steps: Size, program: concurrent fn()) {
-  start_clock()
-  cores.each(threads + 1, core => if core == 0 {
-    program()
-    Futures.close()
-  } else {
-    expect tasks.within(24h, () => futures.work(Futures, (step, _) => perform(step), max_steps))
-      is :whole(_)
-  })
-
-  expect Futures.slots_in_use() == 0
-}
-
 test "a step that cancels its siblings leaves its continuation and the workers alone" {
   (threads, max_steps) = each((1, 256), (3, 256), (1, 1))
-  with_workers(threads, max_steps, () => {
+  with_workers(Futures, perform, threads, max_steps, () => {
     first = Futures.start(Step { id: 1, acts: [:sleep(10), :cancel_siblings] })
     expect value_of(Futures.then(first, Step { id: 2, acts: [:sleep(50)] })) == 2 and now() == 60
   })
@@ -89,7 +75,7 @@ test "a step that cancels its siblings leaves its continuation and the workers a
 const sleeps_on = Step { id: 1, acts: [:sleep(10), :cancel_siblings, :sleep(50)] }
 
 test "a step that cancels its siblings leaves its own later waits and its reply alone" {
-  with_workers(1, 256, () => {
+  with_workers(Futures, perform, () => {
     expect value_of(Futures.start(sleeps_on)) == 1 and now() == 60
   })
 
@@ -97,7 +83,7 @@ test "a step that cancels its siblings leaves its own later waits and its reply 
 }
 
 test "a step that has canceled its siblings is still canceled when it's abandoned" {
-  with_workers(1, 256, () => {
+  with_workers(Futures, perform, () => {
     future = Futures.start(sleeps_on)
     _ = tasks.sleep(30ms)
     Futures.release(future)
@@ -136,7 +122,8 @@ test "whatever steps do to their siblings, one is canceled just when it's abando
   callers: [[Errand; 3]; 2],
   has_two_threads: Bool,
 ) {
-  simulate(only: [], () => with_workers(1 + Int(has_two_threads), callers.size, () => {
+  threads = 1 + Int(has_two_threads)
+  simulate(only: [], () => with_workers(Futures, perform, threads, max_steps: callers.size, () => {
     tasks.each_index(callers.size, caller => {
       for at, errand in callers[caller] { ask(1 + 3 * caller + at, errand) }
     })
