@@ -3,11 +3,10 @@
 import futures { Table }
 import runtime
 import tasks
+import /tests/support/checks { check }
 import /tests/support/notes { Notes }
 
 locked port Futures = Table<Int, Text, Int>
-
-data Wrong { what: Text }
 
 // Returns the process's size in kilobytes, as the step saw it.
 fn size_under(max_steps: Size) -> Int {
@@ -31,6 +30,6 @@ fn main() {
   for max_steps in [10_000, 1_000_000, tasks.unlimited] {
     size = size_under(max_steps)
     Console.print("{size} KB under a limit of {max_steps}, and {usual} KB by default")
-    if size > usual + 2048 { fail Wrong { what: "unused places cost memory" } }
+    check(size <= usual + 2048, "unused places cost no memory")
   }
 }

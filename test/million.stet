@@ -5,6 +5,7 @@ import cores
 import futures { Future, Input, Reply, Table }
 import runtime
 import tasks
+import /tests/support/checks { check }
 import /tests/support/notes { Notes }
 
 const million = 1_000_000
@@ -13,12 +14,6 @@ type Step = give(Int) | add_one | sum | count_down(Int)
 type Numbers = Table<Int, Text, Step>
 
 locked port Futures = Numbers
-
-data Wrong { what: Text }
-
-fn check(is_right: Bool, what: Str) {
-  if not is_right { fail Wrong { what } }
-}
 
 fn perform(step: Step, input: Input<Int, Text>, start: fn(Step) -> Future) -> Reply<Int, Text> {
   match (step, input) {

@@ -5,6 +5,7 @@
 import cores
 import futures { Input, Reply, Table }
 import tasks
+import /tests/support/checks { Wrong, check }
 import /tests/support/notes { Notes }
 
 const callers = 20
@@ -19,8 +20,6 @@ type Step =
   | compute_until_unwanted(futures.Promise)
 
 locked port Futures = Table<Int, Text, Step>
-
-data Wrong { what: Text }
 
 fn perform(step: Step, input: Input<Int, Text>) -> Reply<Int, Text> {
   match step {
@@ -53,26 +52,25 @@ fn race(round: Int) {
   ]
 
   winner = futures.wait(Futures, Futures.first_success(rivals))
-  if winner != 1 or futures.wait(Futures, kept) != 2 { fail Wrong { what: "a wrong value" } }
+  check(winner == 1 and futures.wait(Futures, kept) == 2, "a race has the right values")
 }
 
 // Both steps cancel their siblings. One still has to finish, and the other to be canceled.
 fn race_siblings(round: Int) {
   rivals = [1h, 20us * (round % 7)].map(time => Futures.start(:nap_alone(time)))
-  if futures.wait(Futures, Futures.then(Futures.first_success(rivals), :add_one)) != 2 {
-    fail Wrong { what: "a wrong value" }
-  }
+  value = futures.wait(Futures, Futures.then(Futures.first_success(rivals), :add_one))
+  check(value == 2, "a step that cancels its siblings has the right value")
 }
 
 // Waits for `future` under a limit that has to run out, and no sooner than it's due.
 fn time_out(time: Duration, take future: futures.Future) {
   start = Clock.monotonic()
   _ = futures.wait(Futures, Futures.time_limit(time, future)) catch :timed_out {
-    if Clock.monotonic() - start < time { fail Wrong { what: "a limit ran out early" } }
+    check(Clock.monotonic() - start >= time, "no limit runs out early")
     return
   }
 
-  fail Wrong { what: "a limit didn't run out" }
+  fail Wrong { what: "a limit runs out" }
 }
 
 fn race_timers(round: Int) {
@@ -81,7 +79,7 @@ fn race_timers(round: Int) {
   paused = Futures.pause(time, :nap(0s))
   rival = Futures.time_limit(20us * (round % 5), Futures.share(paused))
   _ = futures.wait(Futures, Futures.first_success([rival, paused, Futures.pause(1h, :nap(0s))]))
-  if Clock.monotonic() - start < time { fail Wrong { what: "a pause ended early" } }
+  check(Clock.monotonic() - start >= time, "no pause ends early")
   time_out(time, Futures.start(:nap(1h)))
 }
 
@@ -104,13 +102,9 @@ fn race_stops(round: Int) {
   (promise, cleaned) = Futures.promise()
   Futures.detach(Futures.promise_with_cleanup(:confirm(promise)).1)
   _ = tasks.sleep(20us * (round % 5))
-  if Futures.stop_background() != 3 or Futures.stop_background() != 0 {
-    fail Wrong { what: "a wrong number of futures was stopped" }
-  }
-
-  if futures.wait(Futures, needed) != 1 or futures.wait(Futures, cleaned) != 1 {
-    fail Wrong { what: "a stop reached work that was wanted" }
-  }
+  check(Futures.stop_background() == 3 and Futures.stop_background() == 0, "a stop counts right")
+  values = (futures.wait(Futures, needed), futures.wait(Futures, cleaned))
+  check(values == (1, 1), "a stop spares the work that's wanted")
 }
 
 fn main() {
@@ -133,8 +127,8 @@ fn main() {
       futures.work(Futures, perform)
     }))
 
-    if ending is :cut_short(_) { fail Wrong { what: "the workers never finished" } }
-    if Futures.slots_in_use() != 0 { fail Wrong { what: "a slot leaked" } }
+    check(ending is :whole(_), "the workers finish")
+    check(Futures.slots_in_use() == 0, "no slot leaks")
     Console.print("{(2 * callers + 2) * rounds} races in {Futures.capacity()} slots")
   }
 }

@@ -4,6 +4,7 @@
 import cores
 import futures { Future, Input, Reply, Table }
 import tasks
+import /tests/support/checks { Wrong, check }
 import /tests/support/notes { Notes }
 
 const many = 100_000
@@ -11,8 +12,6 @@ const many = 100_000
 type Step = nest(Int) | nest_in_isolation | be_stopped | sum
 
 locked port Futures = Table<Int, Text, Step>
-
-data Wrong { what: Text }
 
 fn one_more_than(depth: Int) -> Int { futures.wait(Futures, Futures.start(:nest(depth))) + 1 }
 
@@ -29,7 +28,10 @@ fn value(step: Step, input: Input<Int, Text>) -> Int {
     ) catch tasks.StopReport(_) {
       1
     }
-    :sum => if input is :values(values) { values.sum() } else { fail Wrong { what: "no values" } }
+    :sum => {
+      :values(values) = input else fail Wrong { what: "a sum is given values" }
+      values.sum()
+    }
   }
 }
 
@@ -45,14 +47,14 @@ fn run(step: Step, count: Size, expected: Int, threads: Int, max_steps: Size) {
     started: List<Future> = List.filled_by(count, _ => Futures.start(step))
     total = Futures.all(started, :sum)
     cores.each(threads + 1, core => if core == 0 {
-      if futures.wait(Futures, Futures.share(total), 2m) != expected { fail Wrong { what: name } }
+      check(futures.wait(Futures, Futures.share(total), 2m) == expected, name)
       Futures.close()
     } else {
       futures.work(Futures, perform, max_steps)
     })
 
     Futures.release(total)
-    if Futures.slots_in_use() != 0 { fail Wrong { what: "a slot leaked" } }
+    check(Futures.slots_in_use() == 0, "no slot leaks")
   }
 
   Console.print("{name.pad_end(64)}{"{(Clock.monotonic() - start).ms()}".pad_start(6)} ms")
