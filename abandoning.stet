@@ -44,15 +44,15 @@ fn Graph.drop_link(edit self, link: u32) {
   @drop_links(link)
 }
 
-// Notes that whoever had a link has given it up. This is only for the proofs.
+// Records that whoever had a link has given it up. This is only for the proofs.
 fn Graph.let_go(edit self, link: u32, is_stopping: ProofOnly<Bool>) {
   proved require @is_sound() and @can_let_go(link, is_stopping)
   claim @is_sound()
-    and @place(link) == :loose
+    and @anchor(link) == :loose
     and @sibling(link) == no_node
-    and @keeps_places(old self, [link])
+    and @keeps_anchors(old self, [link])
 
-  @notes = proof_only(@notes.with_place(link, :loose))
+  @anchors = proof_only(@anchors.with_anchor(link, :loose))
 }
 
 // Drops a link and the siblings after it.
@@ -73,7 +73,7 @@ fn Graph.drop_links(edit self, first: u32) {
     invariant @keeps_cleanups(old self) and @detaches_nothing(old self)
     invariant @role(first) != :detached or link == first
     invariant every other: u32 {
-      Int(@place(other) == :loose)
+      Int(@anchor(other) == :loose)
         == @dropping.count_of(other) + Int(other == link and link != no_node)
     }
 
@@ -96,14 +96,14 @@ fn Graph.drop_links(edit self, first: u32) {
 
 // Frees a link, and returns the slot that it led to.
 fn Graph.unlink(edit self, link: u32) -> u32 {
-  proved require @is_sound() and @place(link) == :loose and @sibling(link) == no_node
+  proved require @is_sound() and @anchor(link) == :loose and @sibling(link) == no_node
   claim @is_sound_but(result)
     and result == (old self).source(link)
     and @state(result) is not :vacant(_)
   claim @slots[result].holds == (old @slots)[result].holds - 1
-  claim @role(link) == :queue_entry and @place(link) == :held
+  claim @role(link) == :queue_entry and @anchor(link) == :held
   claim @keeps_links(old self, [link])
-    and @keeps_places(old self, [link])
+    and @keeps_anchors(old self, [link])
     and @keeps_states(old self, [])
   claim not (old self).is_needed(link)
 
@@ -112,7 +112,7 @@ fn Graph.unlink(edit self, link: u32) -> u32 {
   if @links.is_in_a_ring(link) { @links.remove(edit @slots[source].listeners, link) }
   @links.free(link)
   @slots[source].holds -= 1
-  @notes = proof_only(@notes.with_place(link, :held))
+  @anchors = proof_only(@anchors.with_anchor(link, :held))
   proof recount(old @links, @links, link)
   proof is_still_well_linked(self)
   source
@@ -127,8 +127,8 @@ fn Graph.abandon(edit self, slot: u32) -> u32 {
   claim @is_sound()
     and @has_told_all()
     and @adds_no_waiter(old self)
-    and @keeps_places(old self, [result])
-  claim result == no_node or ((old self).place(result) == :first and @place(result) == :loose)
+    and @keeps_anchors(old self, [result])
+  claim result == no_node or ((old self).anchor(result) == :first and @anchor(result) == :loose)
   claim @follows_from(old self)
   claim @only_abandons(old self)
   claim @keeps_cleanups(old self) and @detaches_nothing(old self)
@@ -152,7 +152,7 @@ fn Graph.tell_owner(edit self, take if_abandoned: IfAbandoned<S>) {
   claim @is_sound()
     and @has_told_all()
     and @adds_no_waiter(old self)
-    and @keeps_places(old self, [])
+    and @keeps_anchors(old self, [])
   claim @follows_from(old self)
   claim @only_abandons(old self)
   claim @keeps_cleanups(old self) and @detaches_nothing(old self)

@@ -22,7 +22,7 @@ fn Graph.combine(edit self, wanted: Size, take futures: List<Future>, take step:
 
   combined = @add_future(:empty)
   slot = @slot_of(combined)
-  @note_quota(slot, wanted)
+  @set_quota(slot, wanted)
   inputs = @listen_to_all(slot, futures)
   prove not links_of(futures).has(combined.link) and slot != no_node
   prove @is_handle(combined.link) and @source(combined.link) == slot
@@ -46,7 +46,7 @@ fn Graph.combine(edit self, wanted: Size, take futures: List<Future>, take step:
 
   prove listening.is_handle(combined.link)
     and listening.source(combined.link) == slot
-    and listening.place(combined.link) == :held
+    and listening.anchor(combined.link) == :held
   prove listening.state(slot) is :empty | :settled(_) | :combining(_, _, _)
   spec heard = self
   @announce()
@@ -77,7 +77,7 @@ fn Graph.combine(edit self, wanted: Size, take futures: List<Future>, take step:
 }
 
 // This is only for the proofs.
-fn Graph.note_quota(edit self, slot: u32, wanted: Size) {
+fn Graph.set_quota(edit self, slot: u32, wanted: Size) {
   proved require @is_sound() and @state(slot) is :empty
   claim @is_sound()
   claim every other: u32 {
@@ -95,7 +95,7 @@ fn Graph.listen_to_all(edit self, slot: u32, futures: [Future]) -> u32 {
   claim @has_loose([result])
     and if futures.is_empty() { result == no_node } else { @waiter(result) == slot }
   claim every link: u32 { @waiter(link) != slot or @role(link) == :input(slot) }
-  claim @keeps_links(old self, links_of(futures)) and @keeps_places(old self, links_of(futures))
+  claim @keeps_links(old self, links_of(futures)) and @keeps_anchors(old self, links_of(futures))
   claim every link in links_of(futures) {
     (old self).is_handle(link)
       and @role(link) == :input(slot)
@@ -113,7 +113,7 @@ fn Graph.listen_to_all(edit self, slot: u32, futures: [Future]) -> u32 {
       and (at == 0) == (inputs.first == no_node)
     invariant every link: u32 { @waiter(link) != slot or @role(link) == :input(slot) }
     invariant @keeps_links(old self, links_of(futures))
-      and @keeps_places(old self, links_of(futures))
+      and @keeps_anchors(old self, links_of(futures))
     invariant every link: u32 {
       @role(link) == (old self).role(link)
         or ((old self).is_handle(link) and @role(link) == :input(slot))
@@ -186,7 +186,7 @@ fn Graph.count_input(edit self, slot: u32, link: u32) {
       and @announcing == old @announcing
       and @keeps_links(old self, [link])
       and @keeps_siblings(old self, [])
-      and @keeps_places(old self, [])
+      and @keeps_anchors(old self, [])
       and @keeps_states(old self, [slot])
   } else {
     @has_told_all()
@@ -217,7 +217,7 @@ fn Graph.count_input(edit self, slot: u32, link: u32) {
   if verdict == :undecided {
     @start_waiting(slot, :combining(step, tally, inputs))
     prove @keeps_states(old self, [slot])
-      and @keeps_places(old self, [])
+      and @keeps_anchors(old self, [])
       and can_become((old self).state(slot), @state(slot))
     proof did_only(old self, self, [], no_node)
     return
@@ -275,7 +275,7 @@ fn Graph.enqueue_counted(edit self, slot: u32, take step: S, first: u32) {
     invariant @is_sound() and @keeps_links(old self, []) and @keeps_states(old self, [])
     invariant @has_loose([link, counted.first, others.first]) and @has_reached(slot, link, done)
     invariant every other: u32 {
-      @waiter(other) == slot or @place(other) == (old self).place(other)
+      @waiter(other) == slot or @anchor(other) == (old self).anchor(other)
     }
 
     invariant @has_list(counted, slot) and @has_list(others, slot)
@@ -349,22 +349,22 @@ type Siblings { first: u32 = no_node, last: u32 = no_node }
 fn Graph.join(edit self, edit list: Siblings, link: u32) {
   spec last = old list.last
   proved require @is_sound()
-    and @place(link) == :loose
+    and @anchor(link) == :loose
     and @sibling(link) == no_node
     and link != list.last
   proved require @state(@waiter(link)) is :empty and @has_list(list, @waiter(link))
   claim @is_sound()
     and list == Siblings { first: if last == no_node { link } else { old list.first }, last: link }
-  claim @place(link) == if last == no_node { Place.loose } else { :after(last) }
+  claim @anchor(link) == if last == no_node { Anchor.loose } else { :after(last) }
   claim @keeps_links(old self, [])
     and @keeps_siblings(old self, [last])
-    and @keeps_places(old self, [link])
+    and @keeps_anchors(old self, [link])
 
   if list.last == no_node {
     list.first = link
   } else {
     @links.set(list.last, Link { ..@links.at(list.last), sibling: link })
-    @notes = proof_only(@notes.with_link_after(list.last, link))
+    @anchors = proof_only(@anchors.with_link_after(list.last, link))
     proof recount(old @links, @links, no_node)
   }
 

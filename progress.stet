@@ -113,9 +113,9 @@ spec fn skips<V: Copy + Owned, E: Copy + Owned>(trigger: Trigger, outcome: Outco
 // A handle stays a handle, and an input stays an input for as long as its waiter has a use for it.
 // Either keeps its future from being abandoned.
 spec fn Graph.is_still_served(self, before: Graph<V, E, S>, link: u32, touched: u32) -> Bool {
-  if before.place(link) == :held {
+  if before.anchor(link) == :held {
     return not before.is_handle(link)
-      or (@is_handle(link) and @place(link) == :held and @keeps_future(before, link, touched))
+      or (@is_handle(link) and @anchor(link) == :held and @keeps_future(before, link, touched))
   }
 
   waiter = before.waiter(link)
@@ -124,7 +124,7 @@ spec fn Graph.is_still_served(self, before: Graph<V, E, S>, link: u32, touched: 
     and @is_same_future(before, waiter)
     and (@is_waiting(waiter) or before.state(waiter) is :queued(_, _, _))
   not is_wanted
-    or (@place(link) != :held
+    or (@anchor(link) != :held
       and @is_needed(link)
       and @waiter(link) == waiter
       and @keeps_future(before, link, touched))
@@ -138,8 +138,8 @@ spec fn Graph.is_no_stray_handle(
   given_up: [u32],
   touched: u32,
 ) -> Bool {
-  not (@is_handle(link) and @place(link) == :held)
-    or (before.is_handle(link) and before.place(link) == :held and not given_up.has(link))
+  not (@is_handle(link) and @anchor(link) == :held)
+    or (before.is_handle(link) and before.anchor(link) == :held and not given_up.has(link))
     or (@source(link) == touched and touched != no_node and before.state(touched) is :vacant(_))
 }
 
@@ -170,7 +170,7 @@ spec fn Graph.has_made(self, before: Graph<V, E, S>, future: Future, given_up: [
 
 spec fn Graph.has_handle(self, future: Future) -> Bool {
   @is_handle(future.link)
-    and @place(future.link) == :held
+    and @anchor(future.link) == :held
     and @state(@source(future.link)) is not (:vacant(_) | :drained)
 }
 
@@ -247,7 +247,7 @@ spec fn Graph.has_chained(
     and can_become(State<V, E, S>.chained(step, trigger, input.link), @state(slot))
     and if @is_waiting(slot) {
       @waiter(input.link) == slot
-        and @place(input.link) != :held
+        and @anchor(input.link) != :held
         and @keeps_future(before, input.link, no_node)
     } else {
       before.has_outcome(before.source(input.link))
@@ -412,8 +412,8 @@ spec fn Graph.spares_held_work(self, before: Graph<V, E, S>, given_up: u32) -> B
 // Whether each cleanup that was under way is still held, and leads to the same future.
 spec fn Graph.keeps_cleanups(self, before: Graph<V, E, S>) -> Bool {
   every link: u32 {
-    if before.role(link) == :cleanup and before.place(link) == :held {
-      @role(link) == :cleanup and @place(link) == :held and @keeps_future(before, link, no_node)
+    if before.role(link) == :cleanup and before.anchor(link) == :held {
+      @role(link) == :cleanup and @anchor(link) == :held and @keeps_future(before, link, no_node)
     }
   }
 }

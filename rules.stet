@@ -43,7 +43,7 @@ pub proof fn combinators_are_never_late<V: Copy + Owned, E: Copy + Owned, S: Cop
 }
 
 // A slot is in use exactly when a link leads to it, and a link is in use only as a handle, a
-// detached handle, a cleanup's, an input that's needed, or a queued step's place in the queue.
+// detached handle, a cleanup's, an input that's needed, or a queued step's entry in the queue.
 pub proof fn nothing_leaks<V: Copy + Owned, E: Copy + Owned, S: Copy + Owned>(
   table: Table<V, E, S>,
   slot: u32,

@@ -8,12 +8,12 @@ fn Graph.start(edit self, take step: S) -> Future {
   claim @is_sound() and result.table == @key
   claim (old self).role(result.link) == :queue_entry
     and @role(result.link) == :handle
-    and @place(result.link) == :held
+    and @anchor(result.link) == :held
   claim (old self).state(@source(result.link)) is :vacant(_)
     and @state(@source(result.link)) is :queued(queued, :nothing, _)
     and identical(queued, step)
   claim @keeps_links(old self, [result.link])
-    and @keeps_places(old self, [])
+    and @keeps_anchors(old self, [])
     and @keeps_states(old self, [@source(result.link)])
   claim @has_made(old self, result, [])
 
@@ -126,10 +126,10 @@ fn Graph.start_waiting(edit self, slot: u32, take state: State<V, E, S>) {
   claim @is_sound()
     and @has_loose([])
     and identical(@state(slot), state)
-    and @place(first) == :first
-  claim @keeps_places(old self, [first]) and @keeps_states(old self, [slot])
+    and @anchor(first) == :first
+  claim @keeps_anchors(old self, [first]) and @keeps_states(old self, [slot])
 
-  @notes = proof_only(@notes.with_place(first, :first))
+  @anchors = proof_only(@anchors.with_anchor(first, :first))
   @slots[slot].state = state
   proof is_still_well_linked(self)
 }
@@ -145,10 +145,10 @@ inline fn Graph.take_state(edit self, slot: u32) -> State<V, E, S> {
     and @slots.size == old @slots.size
   claim identical(result, (old self).state(slot)) and @state(slot) is :empty
   claim first == no_node
-    or ((old self).place(first) == :first and @place(first) == :loose and @waiter(first) == slot)
+    or ((old self).anchor(first) == :first and @anchor(first) == :loose and @waiter(first) == slot)
   claim @keeps_links(old self, [])
     and @keeps_siblings(old self, [])
-    and @keeps_places(old self, [first])
+    and @keeps_anchors(old self, [first])
     and @keeps_states(old self, [slot])
 
   proof are_counted(@links, slot, no_node)
@@ -161,7 +161,7 @@ inline fn Graph.take_state(edit self, slot: u32) -> State<V, E, S> {
     @remove_timer(timer)
   }
 
-  @notes = proof_only(@notes.with_place(first, :loose))
+  @anchors = proof_only(@anchors.with_anchor(first, :loose))
   state = replace(edit @slots[slot].state, :empty)
 
   // Only this slot's timer has gone, and no other slot named it.
@@ -180,7 +180,7 @@ fn Graph.bypass_follower(edit self, slot: u32) {
   proved require @is_sound() and @has_told_all()
   claim @is_sound() and @has_told_all() and @adds_no_waiter(old self)
   claim every link: u32 {
-    (@place(link) == :loose) == ((old self).place(link) == :loose)
+    (@anchor(link) == :loose) == ((old self).anchor(link) == :loose)
   }
 
   claim @follows_from(old self)
@@ -211,7 +211,7 @@ fn Graph.bypass_follower(edit self, slot: u32) {
   @vacate(slot)
   prove @keeps_states(old self, [slot])
     and @keeps_links(old self, [listener, input])
-    and @keeps_places(old self, [input])
+    and @keeps_anchors(old self, [input])
   proof did_only(old self, self, [], no_node)
 }
 
@@ -219,7 +219,7 @@ fn Graph.bypass_follower(edit self, slot: u32) {
 fn Graph.hand_over(edit self, slot: u32, input: u32) {
   spec moved = (old @slots)[slot].listeners.first
   proved require @is_sound() and @state(slot) is :empty and @slots[slot].holds == 1
-  proved require @place(input) == :loose
+  proved require @anchor(input) == :loose
     and @sibling(input) == no_node
     and @is_listening(input)
     and @source(input) != slot
@@ -227,13 +227,13 @@ fn Graph.hand_over(edit self, slot: u32, input: u32) {
   claim @is_sound_but(slot)
     and @slots[slot].holds == 0
     and @role(input) == :queue_entry
-    and @place(input) == :held
+    and @anchor(input) == :held
   claim @role(moved) == (old self).role(moved)
     and (old self).source(moved) == slot
     and @source(moved) == (old self).source(input)
     and @is_listening(moved)
   claim @keeps_links(old self, [moved, input])
-    and @keeps_places(old self, [input])
+    and @keeps_anchors(old self, [input])
     and @keeps_states(old self, [])
 
   listener = @slots[slot].listeners.first
@@ -258,7 +258,7 @@ fn Graph.hand_over(edit self, slot: u32, input: u32) {
   spec linked = @links
   @links.free(input)
   proof recount(linked, @links, input)
-  @notes = proof_only(@notes.with_place(input, :held))
+  @anchors = proof_only(@anchors.with_anchor(input, :held))
   @slots[slot].holds = 0
   prove @links.is_valid()
   prove @keeps_states(old self, [])
@@ -286,21 +286,21 @@ fn Graph.listen(edit self, slot: u32, link: u32) {
   proved require @is_sound()
     and @state(slot) is :empty
     and @is_handle(link)
-    and @place(link) == :held
+    and @anchor(link) == :held
   claim @is_sound()
     and @role(link) == :input(slot)
-    and @place(link) == :loose
+    and @anchor(link) == :loose
     and @sibling(link) == no_node
   claim @keeps_source(old self, link) and @state(@source(link)) is not :drained
   claim @is_listening(link) or @has_settled(link)
   claim @keeps_links(old self, [link])
     and @keeps_siblings(old self, [])
-    and @keeps_places(old self, [link])
+    and @keeps_anchors(old self, [link])
     and @keeps_states(old self, [])
 
   proof unfold @is_well_linked()
   @links.set(link, Link { ..@links.at(link), role: :input(slot) })
-  @notes = proof_only(@notes.with_place(link, :loose))
+  @anchors = proof_only(@anchors.with_anchor(link, :loose))
   proof recount(old @links, @links, link)
   proof is_still_well_linked(self)
 
@@ -476,7 +476,7 @@ fn Graph.pass_on(edit self, slot: u32, link: u32, inputs: u32) {
 fn Graph.enqueue(edit self, slot: u32, take step: S, inputs: Inputs) {
   spec first = inputs.first()
   proved require @is_sound() and @state(slot) is :empty
-  proved require first == no_node or (@place(first) == :loose and @waiter(first) == slot)
+  proved require first == no_node or (@anchor(first) == :loose and @waiter(first) == slot)
   proved require match inputs {
     :nothing => true
     :one(_) => @role(first) == :input(slot)
@@ -491,17 +491,17 @@ fn Graph.enqueue(edit self, slot: u32, take step: S, inputs: Inputs) {
     and @state(slot) is :queued(queued, given, _)
     and identical(queued, step)
     and given == inputs
-  claim first == no_node or @place(first) == :first
+  claim first == no_node or @anchor(first) == :first
   claim @keeps_links(old self, [])
     and @keeps_siblings(old self, [])
-    and @keeps_places(old self, [first])
+    and @keeps_anchors(old self, [first])
     and @keeps_states(old self, [slot])
 
   proof unfold @is_well_linked()
   entry = @links.add(Link { source: slot, role: :queue_entry })
   @links.push_back(edit @queue, entry)
   @slots[slot].state = :queued(step, inputs, entry)
-  @notes = proof_only(@notes.with_place(first, :first))
+  @anchors = proof_only(@anchors.with_anchor(first, :first))
   proof recount(old @links, @links, entry)
   proof is_still_well_linked(self)
   @staff.doorbell.ring()
@@ -553,18 +553,18 @@ fn Graph.take_input(edit self, slot: ProofOnly<u32>, inputs: Inputs) -> Input<V,
 fn Graph.take_outcome(edit self, link: u32) -> Outcome<V, E> {
   spec next = (old self).sibling(link)
   spec slot = (old self).source(link)
-  proved require @is_sound() and @place(link) == :loose
+  proved require @is_sound() and @anchor(link) == :loose
   claim @is_sound() and identical((old self).state(slot), :settled(result))
   claim @role(link) == :queue_entry
-    and @place(link) == :held
+    and @anchor(link) == :held
     and (next == no_node
-      or ((old self).place(next) == :after(link)
-        and @place(next) == :loose
+      or ((old self).anchor(next) == :after(link)
+        and @anchor(next) == :loose
         and @waiter(next) == (old self).waiter(link)))
-  claim every other: u32 { other == next or (old self).place(other) != :after(link) }
+  claim every other: u32 { other == next or (old self).anchor(other) != :after(link) }
   claim identical(@state(slot), (old self).state(slot)) or @state(slot) is :vacant(_)
   claim @keeps_links(old self, [link])
-    and @keeps_places(old self, [link, next])
+    and @keeps_anchors(old self, [link, next])
     and @keeps_states(old self, [slot])
   claim @follows_from(old self)
   claim @keeps_unsettled(old self)

@@ -37,7 +37,7 @@ type Graph<V: Copy + Owned, E: Copy + Owned, S: Copy + Owned> {
   has_stop: tasks.Notify,
   // What `tasks.end_wake_count` was at the last look for stopped watchers.
   stops_seen: Int = 0,
-  notes: ProofOnly<Notes> = proof_only(Notes {}),
+  anchors: ProofOnly<Anchors> = proof_only(Anchors {}),
   // How often each slot has been recycled, so that a proof can tell its futures apart.
   generations: ProofOnly<Column> = proof_only(Column {}),
   // How many results the combinator in each slot was asked for.
@@ -113,7 +113,7 @@ type Role =
   // An input that the combinator in this slot has counted, as a success or as a failure.
   | succeeded(u32)
   | failed(u32)
-  // It only holds its slot's place in the queue, and isn't one of that slot's `holds`.
+  // It only stands for its slot in the queue, and isn't one of that slot's `holds`.
   | queue_entry
 
 // Returns the link to the first of a state's inputs, or no_node.
@@ -156,12 +156,12 @@ fn Graph.add_future(edit self, take state: State<V, E, S>) -> Future {
   claim @is_sound() and result.table == @key
   claim (old self).role(result.link) == :queue_entry
     and @role(result.link) == :handle
-    and @place(result.link) == :held
+    and @anchor(result.link) == :held
   claim (old self).state(@source(result.link)) is :vacant(_)
     and identical(@state(@source(result.link)), state)
   claim @keeps_links(old self, [result.link])
     and @keeps_siblings(old self, [])
-    and @keeps_places(old self, [])
+    and @keeps_anchors(old self, [])
     and @keeps_states(old self, [@source(result.link)])
 
   @last_future += 1
@@ -204,7 +204,7 @@ fn Graph.add_handle(edit self, slot: u32, number: Int) -> Future {
   claim @is_sound() and result.table == @key
   claim (old self).role(result.link) == :queue_entry
     and @role(result.link) == :handle
-    and @place(result.link) == :held
+    and @anchor(result.link) == :held
   claim @source(result.link) == slot
   claim @keeps_links(old self, [result.link])
     and @keeps_siblings(old self, [])
@@ -233,21 +233,21 @@ fn Graph.set_role(edit self, link: u32, role: Role) {
 
 // Parts a link from the siblings after it, and returns the first of those, or no_node.
 fn Graph.cut(edit self, link: u32) -> u32 {
-  proved require @is_sound() and @place(link) == :loose
+  proved require @is_sound() and @anchor(link) == :loose
   claim @is_sound() and result == (old self).sibling(link) and @sibling(link) == no_node
   claim result == no_node
-    or ((old self).place(result) == :after(link)
-      and @place(result) == :loose
+    or ((old self).anchor(result) == :after(link)
+      and @anchor(result) == :loose
       and @waiter(result) == @waiter(link)
       and not @is_needed(result))
   claim @keeps_links(old self, [])
     and @keeps_siblings(old self, [link])
-    and @keeps_places(old self, [result])
+    and @keeps_anchors(old self, [result])
 
   proof unfold @is_well_linked()
   next = @links.at(link).sibling
   @links.set(link, Link { ..@links.at(link), sibling: no_node })
-  @notes = proof_only(@notes.with_place(next, :loose))
+  @anchors = proof_only(@anchors.with_anchor(next, :loose))
   proof recount(old @links, @links, link)
   proof is_still_well_linked(self)
   next
@@ -295,7 +295,7 @@ fn Graph.use_promise(edit self, promise: Promise) -> Bool {
   }
 
   claim @keeps_links(old self, [])
-  claim @keeps_places(old self, [])
+  claim @keeps_anchors(old self, [])
 
   if not @is_wanted(promise) { return false }
   _ = @take_state(promise.slot)
@@ -312,7 +312,7 @@ fn Graph.end_promise(edit self) {
 // next.
 fn Graph.extract_outcome(edit self, link: u32) -> Outcome<V, E> {
   spec slot = (old self).source(link)
-  proved require @is_sound() and @place(link) != :held and not @is_needed(link)
+  proved require @is_sound() and @anchor(link) != :held and not @is_needed(link)
   claim @is_sound() and identical((old self).state(slot), :settled(result))
   claim @keeps_states(old self, [])
     or (@keeps_states(old self, [slot]) and @state(slot) is :drained and @slots[slot].holds == 1)

@@ -3,16 +3,16 @@
 
 part of futures
 
-// What the proofs know that the code doesn't store.
-spec data Notes {
-  places: SpecMap<u32, Place> = SpecMap<u32, Place>(),
+// Each link's anchor, which the proofs know and the code doesn't store.
+spec data Anchors {
+  by_link: SpecMap<u32, Anchor> = SpecMap<u32, Anchor>(),
   // It rises along each list of siblings, so none of them is a cycle.
   ranks: Column = Column {},
 }
 
 // What refers to a link, and so has to drop it in the end.
-type Place =
-  // A Future, or a slot's place in the queue. A detached or cleanup link goes when it's told.
+type Anchor =
+  // A Future, or a slot's entry in the queue. A detached or cleanup link goes when it's told.
   | held
   // The state of the slot that's waiting.
   | first
@@ -44,13 +44,17 @@ spec fn Column.with_number(self, id: u32, number: Int) -> Column {
   }
 }
 
-spec fn Notes.with_place(self, link: u32, place: Place) -> Notes {
-  if link == no_node { self } else { Notes { ..self, places: @places.with_entry(link, place) } }
+spec fn Anchors.with_anchor(self, link: u32, anchor: Anchor) -> Anchors {
+  if link == no_node {
+    self
+  } else {
+    Anchors { ..self, by_link: @by_link.with_entry(link, anchor) }
+  }
 }
 
-spec fn Notes.with_link_after(self, previous: u32, link: u32) -> Notes {
-  Notes {
-    ..@with_place(link, :after(previous)),
+spec fn Anchors.with_link_after(self, previous: u32, link: u32) -> Anchors {
+  Anchors {
+    ..@with_anchor(link, :after(previous)),
     ranks: @ranks.with_number(link, @ranks.at(previous) + 1),
   }
 }
@@ -67,7 +71,7 @@ spec fn Graph.role(self, link: u32) -> Role { link_in(@links, link).role }
 
 spec fn Graph.sibling(self, link: u32) -> u32 { link_in(@links, link).sibling }
 
-spec fn Graph.place(self, link: u32) -> Place { @notes.places.get(link) else :held }
+spec fn Graph.anchor(self, link: u32) -> Anchor { @anchors.by_link.get(link) else :held }
 
 spec fn Graph.state(self, slot: u32) -> State<V, E, S> {
   if slot < @slots.size and slot != no_node { @slots[slot].state } else { :vacant(no_node) }
@@ -169,7 +173,7 @@ spec fn Graph.is_well_linked(self) -> Bool {
   opaque
   @has_its_lists()
     and (every link: u32 { @is_in_its_ring(link) })
-    and (every link: u32 { @is_in_its_place(link) })
+    and (every link: u32 { @has_its_anchor(link) })
     and (every slot: u32 { @has_its_listeners(slot) })
     and (every slot: u32 { @has_its_inputs(slot) })
     and (every slot: u32 { @has_its_count(slot, @state(slot)) })
@@ -182,7 +186,7 @@ proof fn is_still_well_linked<V: Copy + Owned, E: Copy + Owned, S: Copy + Owned>
 ) {
   require graph.has_its_lists()
   require every link: u32 { graph.is_in_its_ring(link) }
-  require every link: u32 { graph.is_in_its_place(link) }
+  require every link: u32 { graph.has_its_anchor(link) }
   require every slot: u32 { graph.has_its_listeners(slot) }
   require every slot: u32 { graph.has_its_inputs(slot) }
   require every slot: u32 { graph.has_its_count(slot, graph.state(slot)) }
@@ -213,9 +217,9 @@ spec fn Graph.is_in_its_ring(self, link: u32) -> Bool {
   }
 }
 
-spec fn Graph.is_in_its_place(self, link: u32) -> Bool {
-  if not @links.is_in_use(link) { return @place(link) == :held }
-  is_placed = match @place(link) {
+spec fn Graph.has_its_anchor(self, link: u32) -> Bool {
+  if not @links.is_in_use(link) { return @anchor(link) == :held }
+  is_anchored = match @anchor(link) {
     :held => @role(link) is :handle | :watched | :detached | :cleanup | :queue_entry
       and @sibling(link) == no_node
     :first => first_input(@state(@waiter(link))) == link
@@ -223,13 +227,13 @@ spec fn Graph.is_in_its_place(self, link: u32) -> Bool {
       and @waiter(previous) == @waiter(link)
       and @waiter(link) != no_node
       and @is_needed(previous) == @is_needed(link)
-      and @notes.ranks.at(previous) < @notes.ranks.at(link)
+      and @anchors.ranks.at(previous) < @anchors.ranks.at(link)
     :loose => @role(link) != :queue_entry and not @is_needed(link)
   }
 
-  is_placed
-    and (@sibling(link) == no_node or @place(@sibling(link)) == :after(link))
-    and (@state(@source(link)) is not :drained or (@place(link) != :held and not @is_needed(link)))
+  is_anchored
+    and (@sibling(link) == no_node or @anchor(@sibling(link)) == :after(link))
+    and (@state(@source(link)) is not :drained or (@anchor(link) != :held and not @is_needed(link)))
 }
 
 spec fn Graph.has_its_listeners(self, slot: u32) -> Bool {
@@ -246,7 +250,7 @@ spec fn Graph.has_its_listeners(self, slot: u32) -> Bool {
 
 spec fn Graph.has_its_inputs(self, slot: u32) -> Bool {
   first = first_input(@state(slot))
-  has_first = @place(first) == :first and @waiter(first) == slot and @is_needed(first)
+  has_first = @anchor(first) == :first and @waiter(first) == slot and @is_needed(first)
   has_only_one = has_first and @role(first) == :input(slot) and @sibling(first) == no_node
   match @state(slot) {
     :chained(_, _, _) | :following(_) | :limited(_, _) => has_only_one
@@ -287,7 +291,7 @@ spec fn Graph.has_its_timers(self) -> Bool {
 // Whether these are the loose links, apart from any that's no_node.
 spec fn Graph.has_loose(self, links: [u32]) -> Bool {
   every link: u32 {
-    (@place(link) == :loose) == (link != no_node and links.has(link))
+    (@anchor(link) == :loose) == (link != no_node and links.has(link))
   }
 }
 
@@ -318,7 +322,7 @@ spec fn Graph.is_parted(self, slot: u32, first: u32) -> Bool {
 
 spec fn Graph.is_with_its_kind(self, link: u32, first: u32) -> Bool {
   (@role(link) is :succeeded(_))
-    == if @place(link) is :after(previous) {
+    == if @anchor(link) is :after(previous) {
       @role(previous) is :succeeded(_)
     } else {
       link == first
@@ -343,14 +347,14 @@ spec fn Graph.has_reached(self, slot: u32, next: u32, done: SpecSet<u32>) -> Boo
   (next == no_node or (@waiter(next) == slot and not done.has(next)))
     and (every link: u32 {
       if @waiter(link) == slot and link != next {
-        if @place(link) is :after(previous) {
+        if @anchor(link) is :after(previous) {
           done.has(previous) == done.has(link)
         } else {
           done.has(link)
         }
       }
     })
-    and (if @place(next) is :after(previous) { done.has(previous) })
+    and (if @anchor(next) is :after(previous) { done.has(previous) })
 }
 
 // These say what a step left alone. Each lists the links or the slot that it may have changed.
@@ -367,9 +371,9 @@ spec fn Graph.keeps_source(self, before: Graph<V, E, S>, link: u32) -> Bool {
   @source(link) == before.source(link) and @is_listening(link) == before.is_listening(link)
 }
 
-spec fn Graph.keeps_places(self, before: Graph<V, E, S>, changed: [u32]) -> Bool {
+spec fn Graph.keeps_anchors(self, before: Graph<V, E, S>, changed: [u32]) -> Bool {
   every link: u32 {
-    (link != no_node and changed.has(link)) or @place(link) == before.place(link)
+    (link != no_node and changed.has(link)) or @anchor(link) == before.anchor(link)
   }
 }
 
@@ -409,13 +413,13 @@ proof fn has_a_head<V: Copy + Owned, E: Copy + Owned, S: Copy + Owned>(
 ) {
   require graph.is_well_linked()
   require every later: u32 {
-    if test(later) { graph.place(later) is :after(previous) and test(previous) }
+    if test(later) { graph.anchor(later) is :after(previous) and test(previous) }
   }
 
-  decreases graph.notes.ranks.at(link)
+  decreases graph.anchors.ranks.at(link)
   claim not test(link)
 
-  if test(link) and graph.place(link) is :after(previous) { has_a_head(graph, test, previous) }
+  if test(link) and graph.anchor(link) is :after(previous) { has_a_head(graph, test, previous) }
 }
 
 proof fn reached_the_end<V: Copy + Owned, E: Copy + Owned, S: Copy + Owned>(
@@ -439,7 +443,7 @@ proof fn sources_are_in_use<V: Copy + Owned, E: Copy + Owned, S: Copy + Owned>(
   }
 
   claim every link: u32 {
-    (graph.place(link) == :held) == (graph.waiter(link) == no_node) or graph.place(link) == :loose
+    (graph.anchor(link) == :held) == (graph.waiter(link) == no_node) or graph.anchor(link) == :loose
   }
 }
 
@@ -448,8 +452,8 @@ proof fn inputs_are_needed<V: Copy + Owned, E: Copy + Owned, S: Copy + Owned>(
   graph: Graph<V, E, S>,
 ) {
   require graph.is_well_linked() and graph.has_loose([])
-  claim every link: u32 { graph.place(link) == :held or graph.is_needed(link) } by {
-    has_a_head(graph, input => graph.place(input) != :held and not graph.is_needed(input), link)
+  claim every link: u32 { graph.anchor(link) == :held or graph.is_needed(link) } by {
+    has_a_head(graph, input => graph.anchor(input) != :held and not graph.is_needed(input), link)
   }
 
   claim graph.has_none_drained()

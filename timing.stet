@@ -67,11 +67,11 @@ fn Graph.start_limit(edit self, slot: u32, input: u32, due: MonotonicTime) {
   proved require @role(input) == :input(slot)
     and @sibling(input) == no_node
     and @state(@source(input)) is not :drained
-  claim @is_sound() and @has_loose([]) and @place(input) == :first
+  claim @is_sound() and @has_loose([]) and @anchor(input) == :first
   claim @state(slot) is :limited(link, timer) and link == input and timer.due == due
-  claim @keeps_places(old self, [input]) and @keeps_states(old self, [slot])
+  claim @keeps_anchors(old self, [input]) and @keeps_states(old self, [slot])
 
-  @notes = proof_only(@notes.with_place(input, :first))
+  @anchors = proof_only(@anchors.with_anchor(input, :first))
   @slots[slot].state = :limited(input, @set_timer(due, slot))
   proof is_still_well_linked(self)
 }
