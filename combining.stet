@@ -231,7 +231,7 @@ fn Graph.count_input(edit self, slot: u32, link: u32) {
     @pass_on(slot, link, inputs)
   }
 
-  proof stopped_waiting(old self, emptied, self, slot)
+  proof finished_waiting(old self, emptied, self, slot)
 }
 
 fn Graph.mark_counted(edit self, slot: u32, link: u32, has_succeeded: Bool) {

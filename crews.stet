@@ -54,7 +54,7 @@ fn Staff.state_of(self, crew: Crew) -> edit CrewState {
 
 // Returns a new crew, which has hired one worker. `note` is the caller's.
 internal fn Table.form_crew(edit self, limit: Size, note: Int) -> Crew uses tasks {
-  caller = @graph.note_caller()
+  caller = @graph.track_caller()
   key = @graph.key
   edit staff = @graph.staff
   index = staff.crews.find_where(state => state is none) else staff.crews.size
@@ -138,7 +138,7 @@ fn Staff.begin_wait(edit self, number: WorkerNumber) {
   @state_of(crew).offer_place()
 }
 
-// If the wait was stopped, its worker may have gone.
+// If the wait crashed, its worker may have gone.
 fn Staff.end_wait(edit self, number: WorkerNumber) {
   edit state = @workers.get(number) else return
   state.waits -= 1

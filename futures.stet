@@ -6,7 +6,7 @@
 pub module
 
 part slots, settling, combining, abandoning, background, timing
-part workers, slices, turns, crews, waiting, stops
+part workers, slices, turns, crews, waiting, crashes
 part soundness, progress, rules
 
 import tasks
@@ -36,7 +36,7 @@ pub type Failure<E> =
   | error(E)
   // A combinator was asked for more results than it had inputs.
   | too_few_inputs
-  // The step's worker was canceled or stopped, or the task that called `wait` was canceled.
+  // The step's worker was canceled or crashed, or the task that called `wait` was canceled.
   | interrupted
   // A time limit, or the timeout of a `wait`, ran out.
   | timed_out
@@ -104,7 +104,7 @@ pub fn Table.promise(edit self) -> (Promise, Future) {
 }
 
 // Like `promise`, but if the future is abandoned before the promise is used, `cleanup` is queued,
-// and runs to its end with no handle, unless its workers are canceled or stopped. That's the place
+// and runs to its end with no handle, unless its workers are canceled or crash. That's the place
 // to call off the operation.
 pub fn Table.promise_with_cleanup(edit self, take cleanup: S) -> (Promise, Future) {
   claim @graph.has_promised(old @graph, result.0, result.1)

@@ -481,7 +481,7 @@ proof fn did_only<V: Copy + Owned, E: Copy + Owned, S: Copy + Owned>(
 }
 
 // A slot is empty on its way from waiting to being queued or settled.
-proof fn stopped_waiting<V: Copy + Owned, E: Copy + Owned, S: Copy + Owned>(
+proof fn finished_waiting<V: Copy + Owned, E: Copy + Owned, S: Copy + Owned>(
   before: Graph<V, E, S>,
   emptied: Graph<V, E, S>,
   after: Graph<V, E, S>,

@@ -441,7 +441,7 @@ fn Graph.resume(edit self, slot: u32, link: u32) {
     else => panic("only a slot that's waiting has inputs to hear from")
   }
 
-  proof stopped_waiting(old self, emptied, self, slot)
+  proof finished_waiting(old self, emptied, self, slot)
 }
 
 table runs_for(trigger: Trigger, has_succeeded: Bool) -> Bool {

@@ -33,10 +33,7 @@ type Graph<V: Copy + Owned, E: Copy + Owned, S: Copy + Owned> {
   staff: Staff,
   // Each task that's in `wait`, by its handle's link.
   watchers: Map<u32, Watcher> = Map(),
-  // This is woken when a crew or a watcher has been stopped.
-  has_stop: tasks.Notify,
-  // What `tasks.end_wake_count` was at the last look for stopped watchers.
-  stops_seen: Int = 0,
+  crashes: Crashes,
   anchors: ProofOnly<Anchors> = proof_only(Anchors {}),
   // How often each slot has been recycled, so that a proof can tell its futures apart.
   generations: ProofOnly<Column> = proof_only(Column {}),
@@ -50,7 +47,7 @@ fn Graph.new() -> Graph<V, E, S> {
   Graph {
     key: tasks.Notify.new(),
     staff: Staff { doorbell: Doorbell.new() },
-    has_stop: tasks.Notify.new(),
+    crashes: Crashes { signal: tasks.Notify.new() },
     has_sooner_timer: tasks.Notify.new(),
     links: Rings.new(),
     queue: Ring.new(),

@@ -88,7 +88,7 @@ fn Graph.remove_timer(edit self, timer: Timer) {
 }
 
 // Each call of `work` runs this until it's canceled, in a task that has no place to give up. They
-// all sleep until the same timer, since any one of them may be held up or stopped.
+// all sleep until the same timer, since any one of them may be held up or crash.
 fn keep_time<V: Copy + Owned, E: Copy + Owned, S: Copy + Owned>(table: port Table<V, E, S>) {
   has_sooner_timer = table.timer_signal()
   while has_sooner_timer.wait(table.fire_timers() else forever) is :woke | :timed_out {}

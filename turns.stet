@@ -41,8 +41,8 @@ internal fn Table.next_turn(edit self, worker: Worker) -> Turn<V, E, S>?
     uses tasks, Clock.monotonic {
   @help_keep_time()
 
-  // A step that has gone on after its wait was stopped has to count before another starts.
-  if @graph.staff.state_of(worker.crew).places.has_waiting() { @end_newly_stopped_waits() }
+  // A step that has gone on after its wait crashed has to count before another starts.
+  if @graph.staff.state_of(worker.crew).places.has_waiting() { @end_newly_crashed_waits() }
 
   is_finished = @graph.is_finished()
   edit state = @graph.staff.state_of(worker.crew)

@@ -5,7 +5,7 @@ part of futures
 // Waits for a future, and returns its value or fails with its failure. It fails with `:timed_out`
 // after `timeout`, and with `:interrupted` if this task is canceled or passes its deadline.
 //
-// However it ends, the handle is released. If a panic or a limit stops this task, a call of `work`
+// However it ends, the handle is released. If a panic or a limit ends this task, a call of `work`
 // does that for it. To keep the work going after a timeout, pass a `share`.
 //
 // A step that's in here doesn't count against `max_steps`, if it's one of this table's.
@@ -39,7 +39,7 @@ internal fn Table.watch(edit self, future: Future, alarm: tasks.Notify, note: In
   if not @graph.watchers.has(link) {
     workers = @graph.staff.calling_workers(note)
     for worker in workers { @graph.staff.begin_wait(worker) }
-    @graph.watchers[link] = Watcher { alarm, caller: @graph.note_caller(), workers }
+    @graph.watchers[link] = Watcher { alarm, caller: @graph.track_caller(), workers }
   }
 
   false

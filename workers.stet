@@ -14,7 +14,7 @@ part of futures
 //
 // If a step is abandoned, its waits are canceled and its reply is dropped. If this task is
 // canceled, the steps that are running fail with `:interrupted`, and those that are queued stay
-// queued. If a panic or a limit stops it, another call of `work` fails them in its place.
+// queued. If a panic or a limit ends it, another call of `work` fails them in its place.
 pub fn work<V: Copy + Owned, E: Copy + Owned, S: Copy + Owned>(
   table: port Table<V, E, S>,
   perform: concurrent fn(take S, take Input<V, E>) -> Reply<V, E>,
@@ -27,7 +27,7 @@ pub fn work<V: Copy + Owned, E: Copy + Owned, S: Copy + Owned>(
     tasks.cancel_when(
       () => run_workers(table, crew, 1, perform),
       () => {
-        _ = tasks.all(() => watch_for_stops(table), () => keep_time(table))
+        _ = tasks.all(() => watch_for_crashes(table), () => keep_time(table))
       },
     )
   }
@@ -37,7 +37,7 @@ pub fn work<V: Copy + Owned, E: Copy + Owned, S: Copy + Owned>(
 
 // Runs `count` workers, and twice as many more if the crew runs short. A group of tasks can't grow,
 // so each one is inside the last, and the doubling keeps that shallow. `tasks.workers` can grow,
-// but it would stop a step's panic from reaching the caller, and copy each step's input and reply.
+// but it would keep a step's panic from reaching the caller, and copy each step's input and reply.
 fn run_workers<V: Copy + Owned, E: Copy + Owned, S: Copy + Owned>(
   table: port Table<V, E, S>,
   crew: Crew,

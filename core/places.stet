@@ -17,8 +17,8 @@ pub type Places {
   idle: Size = 0,
   // It has a step, and has a place unless it's also counted in `waiting`.
   busy: Size = 0,
-  // The workers whose steps are in `wait`. One whose wait was ended by a panic is counted until the
-  // table notices, by when it may be idle.
+  // The workers whose steps are in `wait`. One whose wait has crashed is counted until the table
+  // notices, by when it may be idle.
   waiting: Size = 0,
 }
   claim every pub method except [hire] { @hired() == (old self).hired() }

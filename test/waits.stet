@@ -9,7 +9,7 @@ import /tests/support/notes { Notes }
 
 const many = 100_000
 
-type Step = nest(Int) | nest_in_isolation | be_stopped | sum
+type Step = nest(Int) | nest_in_isolation | crash_in_wait | sum
 
 locked port Futures = Table<Int, Text, Step>
 
@@ -20,7 +20,7 @@ fn value(step: Step, input: Input<Int, Text>) -> Int {
     :nest(0) => 0
     :nest(depth) => one_more_than(depth - 1)
     :nest_in_isolation => tasks.isolated(() => one_more_than(0))
-    :be_stopped => tasks.isolated(
+    :crash_in_wait => tasks.isolated(
       () => tasks.cancel_when(
         () => futures.wait(Futures, Futures.promise().1),
         () => if tasks.sleep(1ms) == :woke { panic("this is meant to happen") },
@@ -66,6 +66,6 @@ fn main() {
     run(:nest(1), many, many, threads, tasks.unlimited)
     run(:nest(many), 1, many, threads, 1)
     run(:nest_in_isolation, 1000, 1000, threads, 1)
-    run(:be_stopped, 2, 2, threads, 1)
+    run(:crash_in_wait, 2, 2, threads, 1)
   }
 }

@@ -129,24 +129,24 @@ test "a wait makes room only in its own step's call of work" {
     == [:value(1000), :value(500), :value(100), :value(200)]
 }
 
-test "steps in wait are interrupted if their call of work is canceled or stopped" {
+test "steps in wait are interrupted if their call of work is canceled or crashes" {
   sim.set_max_delay(0ms)
   sim.allow_panics(1)
-  is_stopped = each(false, true)
+  crashes = each(false, true)
   started = List.filled_by(300, _ => Futures.start(:wait_forever))
   tasks.isolated(
     () => tasks.cancel_when(
       () => futures.work(Futures, perform),
       () => {
         _ = tasks.sleep(10ms)
-        if is_stopped { panic("a bug") }
+        if crashes { panic("a bug") }
       },
     )
   ) catch tasks.StopReport(_) {}
 
-  // Only a stop leaves anything for the next call to clear up.
+  // Only a crash leaves anything for the next call to clear up.
   expect Promises.all().size == 300
-  expect Promises.all().all(promise => Futures.is_wanted(promise) == is_stopped)
+  expect Promises.all().all(promise => Futures.is_wanted(promise) == crashes)
   Futures.close()
   futures.work(Futures, perform)
   expect not Promises.all().any(promise => Futures.is_wanted(promise))

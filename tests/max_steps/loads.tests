@@ -17,8 +17,8 @@ type Act =
   | delegate_in_isolation(Ticks)
   | delegate_twice(Ticks, Ticks)
   | delegate_and_sleep(Ticks, Ticks)
-  // A panic stops the `isolated` call that it's waiting in.
-  | be_stopped(Ticks)
+  // A panic ends the `isolated` call that it's waiting in.
+  | crash_in_wait(Ticks)
 
 data Step { id: Int, acts: List<Act> }
 
@@ -73,7 +73,7 @@ fn carry_out(id: Int, act: Act) {
     :delegate_and_sleep(first, second) => {
       _ = tasks.all(() => delegate(id, first), () => tasks.sleep(time(second)))
     }
-    :be_stopped(ticks) => {
+    :crash_in_wait(ticks) => {
       Census.add_waits(id, 1)
       tasks.isolated(
         () => tasks.cancel_when(
@@ -99,7 +99,7 @@ fn perform(step: Step, limit: Size) -> Reply<Int, Text> {
 
 // Each step also has a task outside any step that waits for it.
 fn run_load(scripts: [List<Act>], limit: Size) {
-  sim.allow_panics(scripts.sum(acts => acts.count(act => act is :be_stopped(_))))
+  sim.allow_panics(scripts.sum(acts => acts.count(act => act is :crash_in_wait(_))))
   _ = tasks.all(
     () => {
       tasks.each_index(scripts.size, at => {

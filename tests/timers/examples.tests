@@ -152,10 +152,10 @@ test "each handle to a future can have its own limit" {
   expect now() == 200
 }
 
-test "timers outlast the workers that are canceled or stopped, and wait for the next" {
+test "timers outlast the workers that are canceled or crash, and wait for the next" {
   start_clock()
   sim.allow_panics(1)
-  is_stopped = each(false, true)
+  crashes = each(false, true)
   (paused, limited) =
     (Futures.pause(100ms, :give(1)), Futures.time_limit(50ms, Futures.promise().1))
   tasks.isolated(
@@ -163,7 +163,7 @@ test "timers outlast the workers that are canceled or stopped, and wait for the 
       () => futures.work(Futures, perform),
       () => {
         _ = tasks.sleep(20ms)
-        if is_stopped { panic("a bug") }
+        if crashes { panic("a bug") }
       },
     )
   ) catch tasks.StopReport(_) {}

@@ -55,7 +55,7 @@ test "no call of work returns while a step is under way or still to come" (erran
   }))
 }
 
-// What cuts a call short, and after how many milliseconds. A panic stops it with no more of its
+// What cuts a call short, and after how many milliseconds. A panic ends it with no more of its
 // code run, as one in a server's request does.
 type Ending = deadline(u8) | cancel(u8) | panic(u8)
 

@@ -317,7 +317,7 @@ test "a backlog of steps doesn't keep the thread from its other tasks" {
   )
 }
 
-test "a wait whose request is stopped by a panic abandons its work" {
+test "a wait whose request crashes abandons its work" {
   sim.allow_panics(1)
   race_with_workers(Futures, perform, () => {
     expect tasks.isolated(
@@ -331,7 +331,7 @@ test "a wait whose request is stopped by a panic abandons its work" {
   expect Events.count(:canceled(:slow(1h, 1))) == 1
 }
 
-test "a call of work that's stopped by a panic has its running steps interrupted" {
+test "a call of work that crashes has its running steps interrupted" {
   sim.allow_panics(1)
   (broken, bystander) = (Futures.start(:give(0)), Futures.start(:slow(1h, 1)))
   Futures.close()
@@ -345,7 +345,7 @@ test "a call of work that's stopped by a panic has its running steps interrupted
   expect Futures.collect(bystander) == :failure(:interrupted)
 }
 
-test "a call of work that's stopped by a panic leaves another call's step alone" {
+test "a call of work that crashes leaves another call's step alone" {
   sim.set_max_delay(0ms)
   sim.allow_panics(1)
   start = Clock.monotonic()
@@ -368,7 +368,7 @@ test "a call of work that's stopped by a panic leaves another call's step alone"
   expect Futures.slots_in_use() == 0
 }
 
-test "a panic that stops a call of work cuts a cleanup short, and it doesn't run again" {
+test "a call of work that crashes cuts a cleanup short, and it doesn't run again" {
   sim.set_max_delay(0ms)
   sim.allow_panics(1)
   start = Clock.monotonic()
