@@ -3,17 +3,6 @@
 
 part of futures
 
-fn Graph.detach(edit self, link: u32, number: Int) {
-  proved require @is_at_rest() and @is_handle(link)
-  claim @is_at_rest() and @does_only(old self, [link], no_node)
-  claim (old self).has_settled(link) or (@role(link) == :detached and @keeps_source(old self, link))
-  claim @only_abandons(old self)
-
-  if @has_settled(link) { return @drop_link(link) }
-  @note_number(link, number)
-  @set_role(link, :detached)
-}
-
 fn Graph.collect(edit self, link: u32) -> Outcome<V, E>? {
   proved require @is_at_rest() and @is_handle(link)
   claim @is_at_rest() and @does_only(old self, [link], no_node)
@@ -55,7 +44,8 @@ fn Graph.let_go(edit self, link: u32, is_stopping: ProofOnly<Bool>) {
   @anchors = proof_only(@anchors.with_anchor(link, :loose))
 }
 
-// Drops a link and the siblings after it.
+// Drops a link and the siblings after it. `holds_without` predicts what this abandons, so a change
+// to that has to be made in both.
 fn Graph.drop_links(edit self, first: u32) {
   proved require @is_sound() and @has_loose([first]) and @has_told_all() and @dropping.is_empty()
   claim @is_calm() and @adds_no_waiter(old self)

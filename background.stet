@@ -1,21 +1,54 @@
-// How background work is stopped. Detached links are found by a search, so that a program that
-// never stops them doesn't pay to keep a list.
+// How background work is detached and stopped, and how a stop is counted. Detached links are found
+// by a search, so that a program that never stops them doesn't pay to keep a list.
 
 part of futures
+
+// A stop counts a future once, however many of its handles were detached. So those handles have the
+// same key, which no other future's have. Their slot wouldn't do, since a follower's handle may be
+// moved to the slot that it follows.
+type StopKey = Int
+
+type StopKeys {
+  last: StopKey = 0,
+  // The key of each detached link. A link that's past the end was its future's only one.
+  by_link: List<StopKey> = [],
+}
+
+fn StopKeys.issue(edit self) -> StopKey {
+  @last += 1
+  @last
+}
+
+// The list grows only for a link that's shared, so most programs never pay for it. Each link that
+// it grows past gets a key of its own.
+fn StopKeys.record(edit self, link: u32, key: StopKey, is_shared: Bool) {
+  if link >= @by_link.size and not is_shared { return }
+  while link >= @by_link.size { @by_link.push(@issue()) }
+  @by_link[link] = key
+}
+
+// Returns how many of these detached links are for the same future as an earlier one.
+fn StopKeys.count_repeats(self, links: [u32]) -> Size {
+  keys = links.filter_map(link => @by_link.get(link))
+  keys.size - Set.of(keys).size
+}
+
+// Whether another link leads to the same slot.
+fn Graph.is_shared(self, link: u32) -> Bool { @slots[@links.at(link).source].holds > 1 }
 
 fn Graph.is_detached(self, link: u32) -> Bool {
   @links.is_in_use(link) and @links.at(link).role == :detached
 }
 
-// Notes which future a link is being detached from. The list grows only for one that may be shared,
-// since no other can be counted twice.
-fn Graph.note_number(edit self, link: u32, number: Int) {
-  if link >= @detached_numbers.size {
-    if @slots[@links.at(link).source].holds == 1 { return }
-    @detached_numbers.grow_to(Int(link) + 1, 0)
-  }
+fn Graph.detach(edit self, link: u32, stop_key: StopKey) {
+  proved require @is_at_rest() and @is_handle(link)
+  claim @is_at_rest() and @does_only(old self, [link], no_node)
+  claim (old self).has_settled(link) or (@role(link) == :detached and @keeps_source(old self, link))
+  claim @only_abandons(old self)
 
-  @detached_numbers[link] = number
+  if @has_settled(link) { return @drop_link(link) }
+  @stop_keys.record(link, stop_key, is_shared: @is_shared(link))
+  @set_role(link, :detached)
 }
 
 // Returns how many detached futures would go if every detached link were dropped. It's worked out
@@ -30,7 +63,16 @@ fn Graph.count_stoppable(self) -> Size {
     if @is_detached(u32(link)) { detached.push(u32(link)) }
   }
 
-  var holds = @slots.map(slot => slot.holds), dropping = copy detached
+  holds = @holds_without(detached)
+  detached.retain(link => holds[@links.at(link).source] == 0)
+  detached.size - @stop_keys.count_repeats(detached.filter(link => @is_shared(link)))
+}
+
+// Returns the holds that each slot would have left if these links were dropped. This is a dry run
+// of `drop_links`, and the two have to agree on what's abandoned. No proof ties them together, so
+// tests/model/agreement.tests compares both with the model.
+fn Graph.holds_without(self, links: [u32]) -> List<u32> {
+  var holds = @slots.map(slot => slot.holds), dropping = copy links
   while dropping.pop() is some(link) {
     if link == no_node { continue }
     Link { source, sibling, .. } = @links.at(link)
@@ -39,10 +81,7 @@ fn Graph.count_stoppable(self) -> Size {
     if holds[source] == 0 { dropping.push(first_input(@slots[source].state)) }
   }
 
-  detached.retain(link => holds[@links.at(link).source] == 0)
-  numbers = detached.filter_map(link => @detached_numbers.get(link)).filter(number => number != 0)
-  repeats = numbers.size - Set.of(numbers).size
-  detached.size - repeats
+  holds
 }
 
 fn Graph.drop_detached(edit self) {

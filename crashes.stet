@@ -44,7 +44,8 @@ internal fn Table.end_newly_crashed_waits(edit self) uses tasks {
 
 internal fn Table.end_crashed_waits(edit self) uses tasks {
   for link in @graph.watchers.filter((_, watcher) => watcher.caller.unit.has_ended()).keys() {
-    _ = @end_watch(Future { table: @graph.key, link })
+    // This stands in for the lost handle. It's never detached, so any key will do.
+    _ = @end_watch(Future { table: @graph.key, link, stop_key: 0 })
   }
 }
 

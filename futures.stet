@@ -20,13 +20,7 @@ import ./core/timers { Timer, Timers }
 // once. Call `share` for a second one. One that's just dropped keeps its slot and its work alive.
 // It isn't `must finish`, since that would refuse a list of futures made by `map`, and a port that
 // holds a cache of them.
-pub unique type Future {
-  table: tasks.Notify,
-  link: u32,
-  // Only the handles to one future have the same number. Their slot doesn't tell futures apart,
-  // since a follower's handle may be moved to the slot that it follows.
-  number: Int = 0,
-}
+pub unique type Future { table: tasks.Notify, link: u32, stop_key: StopKey }
 
 // The right to settle a future. Any number of copies may race, and the first one wins.
 pub type Promise { table: tasks.Notify, slot: u32, serial: Int }
@@ -251,7 +245,7 @@ pub fn Table.share(edit self, future: Future) -> Future {
   claim @graph.is_handle(result.link) and (old @graph).role(result.link) == :queue_entry
   claim @graph.source(result.link) == @graph.source(future.link)
 
-  @graph.add_handle(@graph.slot_of(future), future.number)
+  @graph.add_handle(@graph.slot_of(future), future.stop_key)
 }
 
 // Gives up a handle. If nothing else is waiting for the future, its work is abandoned.
@@ -269,7 +263,7 @@ pub fn Table.detach(edit self, take future: Future) uses tasks {
   claim (old @graph).outcome_at(future.link) is not none or @graph.role(future.link) == :detached
   claim @graph.only_abandons(old @graph)
 
-  @graph.detach(@graph.link_of(future), future.number)
+  @graph.detach(@graph.link_of(future), future.stop_key)
 }
 
 // Releases every handle that has been detached, which abandons its future and the work behind it,

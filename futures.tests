@@ -548,6 +548,20 @@ test "a stop counts the futures that follow the same work apart, whenever they w
   expect table.stop_background() == 2 and table.is_empty()
 }
 
+test "a stop counts followers apart that were detached before any shared future was" {
+  var table = Numbers.new()
+  (_, followed) = table.promise()
+  (followers, futures) = promises(edit table, 2)
+  for future in take futures { table.detach(future) }
+  for follower in followers {
+    expect table.settle(follower, :follow(table.share(followed)))
+  }
+
+  table.detach(table.share(followed))
+  table.detach(followed)
+  expect table.stop_background() == 3 and table.is_empty()
+}
+
 test "a stop doesn't count a follower that a handle needs, though its slot is recycled" {
   var table = Numbers.new()
   (promise, kept) = table.promise()
@@ -631,7 +645,7 @@ test "a handle that has been given up panics" {
   expect tasks.isolated(() => {
     var table = Numbers.new()
     future = table.start(:give(1))
-    stale = Future { table: future.table, link: future.link }
+    stale = Future { table: future.table, link: future.link, stop_key: future.stop_key }
     table.release(future)
     if is_input { table.detach(table.all([stale], :digits)) } else { table.release(stale) }
   }) fails tasks.StopReport { reason: :panic, .. }

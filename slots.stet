@@ -23,10 +23,7 @@ type Graph<V: Copy + Owned, E: Copy + Owned, S: Copy + Owned> {
   dropping: List<u32> = [],
   // Each promise has a number of its own, so an old one can't settle its slot's next future.
   last_serial: Int = 0,
-  last_future: Int = 0,
-  // For each detached link, the `number` of its Future. It may be 0 or missing if that future has
-  // no other link. The entries of other links mean nothing.
-  detached_numbers: List<Int> = [],
+  stop_keys: StopKeys = StopKeys {},
   // The promises that are still wanted, including those of running steps.
   open_promises: Size = 0,
   is_closed: Bool = false,
@@ -161,8 +158,7 @@ fn Graph.add_future(edit self, take state: State<V, E, S>) -> Future {
     and @keeps_anchors(old self, [])
     and @keeps_states(old self, [@source(result.link)])
 
-  @last_future += 1
-  @add_handle(@add_slot(state), @last_future)
+  @add_handle(@add_slot(state), @stop_keys.issue())
 }
 
 fn Graph.add_settled(edit self, take outcome: Outcome<V, E>) -> Future {
@@ -196,7 +192,7 @@ fn Graph.add_slot(edit self, take state: State<V, E, S>) -> u32 {
   slot
 }
 
-fn Graph.add_handle(edit self, slot: u32, number: Int) -> Future {
+fn Graph.add_handle(edit self, slot: u32, stop_key: StopKey) -> Future {
   proved require @is_sound_but(slot) and @state(slot) is not (:vacant(_) | :drained)
   claim @is_sound() and result.table == @key
   claim (old self).role(result.link) == :queue_entry
@@ -213,7 +209,7 @@ fn Graph.add_handle(edit self, slot: u32, number: Int) -> Future {
   if source.state is not :settled(_) { @links.push_back(edit source.listeners, link) }
   proof recount(old @links, @links, link)
   proof is_still_well_linked(self)
-  Future { table: @key, link, number }
+  Future { table: @key, link, stop_key }
 }
 
 // Changes who has a handle's link.
