@@ -247,7 +247,7 @@ The proofs stop here:
   - A detached handle, or a cleanup, stays with its future.
 - **Your own types.** The proofs are made for `Table<Int, Int, Int>`, and for the types in demo/ and test/.
 
-Most of the claims are on the table's methods in futures.stet, and in rules.stet and proved.stet. What's done with an input's outcome is claimed of `tell` and the functions below it. When a detached handle may go is claimed of `let_go`, and when a timer may fire, of `fire`. soundness.stet and progress.stet define their terms. To read the code without its proofs, run `stet doc FILE --code`. Proving it all from scratch takes about ten minutes, which a program that imports the package doesn't pay.
+Most of the claims are on the table's methods in futures.stet, and in at_rest.stet and proved.stet. What's done with an input's outcome is claimed of `tell` and the functions below it. When a detached handle may go is claimed of `let_go`, and when a timer may fire, of `fire`. soundness.stet and progress.stet define their terms. To read the code without its proofs, run `stet doc FILE --code`. Proving it all from scratch takes about ten minutes, which a program that imports the package doesn't pay.
 
 **Only tested:**
 - The order in which steps are handed out, including those of pauses, a combinator's values, and cleanup steps. These and the rules above are compared with a slow model on generated calls (tests/model/agreement.tests). Where one call settles more inputs than a quorum wants, any of them may be chosen.

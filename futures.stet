@@ -7,7 +7,7 @@ pub module
 
 part slots, settling, combining, abandoning, background, timing
 part workers, slices, turns, crews, waiting, crashes
-part soundness, progress, rules
+part soundness, progress, at_rest
 
 import tasks
 import ./core/doorbell { Doorbell }
@@ -67,7 +67,7 @@ pub data Job<V, E, S> { step: S, input: Input<V, E>, promise: Promise }
 pub unique port type Table<V: Copy + Owned, E: Copy + Owned, S: Copy + Owned> {
   graph: Graph<V, E, S>,
 }
-  // rules.stet spells out what this means.
+  // at_rest.stet spells out what this means.
   claim @graph.is_at_rest()
   // A future settles once, and a step is handed out once.
   claim every method { @graph.only_moves_on(old @graph) }

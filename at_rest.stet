@@ -1,4 +1,5 @@
-// What a Table's claim that it's at rest means for its users. This file is only for the proofs.
+// What's true of a table at rest, which is whenever none of its calls is under way. This file is
+// only for the proofs. proved.stet has the rules that span several calls.
 
 part of futures
 
