@@ -63,13 +63,16 @@ fn run_worker<V: Copy + Owned, E: Copy + Owned, S: Copy + Owned>(
   // This task ends with the worker, so the note needn't be put back.
   TaskNote.set(crew.table, worker.number)
   while crew.has_room.wait_for_item(() => table.take_place(crew)) is :ok(true) {
-    // `tasks.cancel_on_wake` would be cheaper, but a stray wake would cancel a wanted step.
-    while tasks.cancel_when(
-      () => without_siblings(() => run_jobs(table, worker, perform)),
-      () => {
-        _ = worker.alarm.wait_until(() => table.is_abandoned(worker))
-      },
-    ) is :abandoned {}
+    var has_place = true
+    while has_place {
+      // `tasks.cancel_on_wake` would be cheaper, but a stray wake would cancel a wanted step.
+      has_place = tasks.cancel_when(
+        () => without_siblings(() => run_jobs(table, worker, perform)),
+        () => {
+          _ = worker.alarm.wait_until(() => table.is_abandoned(worker))
+        },
+      )
+    }
   }
 
   table.dismiss(worker)
@@ -78,27 +81,27 @@ fn run_worker<V: Copy + Owned, E: Copy + Owned, S: Copy + Owned>(
 // Runs `f` in this task, in a group whose only other task ends at once. So `tasks.cancel_siblings`
 // in `f` reaches nothing, and a cancel from outside still reaches `f`. A task of its own would do
 // as well, but would cost each step that waits another stack.
-fn without_siblings<R: Owned>(f: fn() -> R) -> R {
+fn without_siblings(f: fn() -> Bool) -> Bool {
   tasks.all(f, () => {}).0
 }
 
-// Takes turns until one is `:rest` or `:abandoned`, and returns that. After an abandoned step it's
-// called anew, so that the cancel can't reach the next one.
+// Runs steps until the worker rests, and then returns false. After a step that was abandoned it
+// returns true, to be called anew, so that the cancel can't reach the next one.
 fn run_jobs<V: Copy + Owned, E: Copy + Owned, S: Copy + Owned>(
   table: port Table<V, E, S>,
   worker: Worker,
   perform: concurrent fn(take S, take Input<V, E>) -> Reply<V, E>,
-) -> Turn<V, E, S> {
+) -> Bool {
   has_work = table.work_signal()
   var turn = Turn<V, E, S>.idle
   loop {
     match take turn {
-      :rest => return :rest
-      :abandoned => return :abandoned
+      :rest => return false
+      :abandoned => return true
       :idle => {
         :ok(next) = has_work.wait_for_item(() => {
           if Slices.is_over(Clock.monotonic()) { some(:give_way) } else { table.next_turn(worker) }
-        }) else return :rest
+        }) else return false
 
         turn = next
       }
