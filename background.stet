@@ -22,15 +22,13 @@ fn StopKeys.issue(edit self) -> StopKey {
 // The list grows only for a link that's shared, so most programs never pay for it. Each link that
 // it grows past gets a key of its own.
 fn StopKeys.record(edit self, link: u32, key: StopKey, is_shared: Bool) {
-  if link >= @by_link.size and not is_shared { return }
-  while link >= @by_link.size { @by_link.push(@issue()) }
-  @by_link[link] = key
-}
+  if link >= @by_link.size {
+    if not is_shared { return }
+    @by_link.reserve(Int(link) + 1 - @by_link.size)
+    while link >= @by_link.size { @by_link.push(@issue()) }
+  }
 
-// Returns how many of these detached links are for the same future as an earlier one.
-fn StopKeys.count_repeats(self, links: [u32]) -> Size {
-  keys = links.filter_map(link => @by_link.get(link))
-  keys.size - Set.of(keys).size
+  @by_link[link] = key
 }
 
 // Whether another link leads to the same slot.
@@ -65,20 +63,39 @@ fn Graph.count_stoppable(self) -> Size {
 
   holds = @holds_without(detached)
   detached.retain(link => holds[@links.at(link).source] == 0)
-  detached.size - @stop_keys.count_repeats(detached.filter(link => @is_shared(link)))
+  detached.size - @count_repeats(detached)
+}
+
+// Returns how many of these detached links are for the same future as an earlier one. Only those
+// that share a slot can be.
+fn Graph.count_repeats(self, links: [u32]) -> Size {
+  var keys = links.filter_map(link => {
+    key = try @stop_keys.by_link.get(link)
+    if @is_shared(link) { some(key) } else { none }
+  })
+
+  keys.sort_by_int(key => key)
+  count = keys.size
+  keys.dedup()
+  count - keys.size
 }
 
 // Returns the holds that each slot would have left if these links were dropped. This is a dry run
 // of `drop_links`, and the two have to agree on what's abandoned. No proof ties them together, so
 // tests/model/agreement.tests compares both with the model.
 fn Graph.holds_without(self, links: [u32]) -> List<u32> {
-  var holds = @slots.map(slot => slot.holds), dropping = copy links
-  while dropping.pop() is some(link) {
-    if link == no_node { continue }
-    Link { source, sibling, .. } = @links.at(link)
-    dropping.push(sibling)
-    holds[source] -= 1
-    if holds[source] == 0 { dropping.push(first_input(@slots[source].state)) }
+  var holds = @slots.map(slot => slot.holds), dropping = List<u32>()
+  for first in links {
+    var link = first
+    loop {
+      if link == no_node { link = dropping.pop() else break }
+      Link { source, sibling, .. } = @links.at(link)
+      link = sibling
+      holds[source] -= 1
+      if holds[source] > 0 { continue }
+      inputs = first_input(@slots[source].state)
+      if inputs != no_node { dropping.push(inputs) }
+    }
   }
 
   holds
