@@ -114,15 +114,26 @@ fn run_load(scripts: [List<Act>], limit: Size) {
   expect Futures.slots_in_use() == 0
 }
 
+// With more, the clock could creep (clocks.tests).
+fn is_small(scripts: [List<Act>]) -> Bool { scripts.sum(acts => 1 + acts.size) <= 64 }
+
+// A creep can reach an odd millisecond while the steps are still acting. So under a large load, a
+// queued step has until the clock next moves to start.
+fn expect_no_step_held_up(limit: Size, may_creep: Bool) {
+  look = Clock.monotonic()
+  while Census.has_queued() and Census.counted() < limit {
+    _ = tasks.sleep(0s)
+    expect may_creep and Clock.monotonic() == look
+  }
+}
+
 fn run_load_with_no_step_held_up(scripts: [List<Act>], limit: Size) {
   sim.set_max_delay(0ms)
   tasks.cancel_when(
     () => run_load(scripts, limit),
     () => {
       _ = tasks.sleep(1ms)
-      while tasks.sleep(2ms) == :woke {
-        expect not Census.has_queued() or Census.counted() >= limit
-      }
+      while tasks.sleep(2ms) == :woke { expect_no_step_held_up(limit, not is_small(scripts)) }
     },
   )
 }
@@ -134,8 +145,7 @@ test "a step stays queued only while max_steps are outside wait" (
   run_load_with_no_step_held_up(scripts, limit)
 }
 
-// With more, the clock could creep (clocks.tests).
-type FewScripts = List<List<Act>> where it.sum(acts => 1 + acts.size) <= 64
+type FewScripts = List<List<Act>> where is_small(it)
 
 test "a step isn't held up under a limit that's seldom or never reached" (
   scripts: FewScripts,
@@ -149,4 +159,9 @@ test "in any order of tasks, every step ends and none starts over the limit" (
   limit: Limit,
 ) {
   simulate(only: [], () => run_load(scripts.map(acts => acts.list()), limit))
+}
+
+test "a step isn't held up under a load that makes the clock creep" {
+  acts: List<Act> = [:crash_in_wait(1), :delegate_and_sleep(0, 0), :time_out(0), :delegate(0)]
+  run_load_with_no_step_held_up(List.filled(200, acts), 1)
 }
